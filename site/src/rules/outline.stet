@@ -1,0 +1,63 @@
+// The shape of a stone, or of a piece of one: a convex polygon whose sides are its facets.
+import ./plane { Point, Segment, point }
+
+// `outward` has a length of 1, and is square to the edge.
+pub data Facet { edge: Segment, outward: Point }
+
+// How far a place is inside this facet's line. It's negative outside.
+pub fn Facet.depth_of(self, place: Point) -> F64 { (@edge.from - place).dot(@outward) }
+
+// Where a place would seem to be if this facet were a mirror.
+pub fn Facet.mirror(self, place: Point) -> Point { place + @outward * (2.0 * @depth_of(place)) }
+
+pub type Outline { pub readonly facets: List<Facet> }
+
+// The corners go clockwise, as they're seen on the screen.
+pub fn Outline.new(corners: [Point]) -> Outline {
+  var facets = List<Facet>()
+  for i, corner in corners {
+    edge = Segment { from: corner, to: corners[(i + 1) % corners.size] }
+    if edge.length() < 1e-9 { continue }
+    along = edge.direction()
+    facets.push(Facet { edge, outward: point(along.y, -along.x) })
+  }
+
+  Outline { facets }
+}
+
+pub fn Outline.corners(self) -> List<Point> { @facets.map(facet => facet.edge.from) }
+
+pub fn Outline.area(self) -> F64 {
+  var doubled = 0.0
+  for facet in @facets { doubled += facet.edge.from.cross(facet.edge.to) }
+  doubled / 2.0
+}
+
+// The center of gravity.
+pub fn Outline.center(self) -> Point {
+  var sum = point(0.0, 0.0)
+  for facet in @facets {
+    sum += (facet.edge.from + facet.edge.to) * facet.edge.from.cross(facet.edge.to)
+  }
+
+  sum / (6.0 * @area())
+}
+
+// Whether a place is inside, and at least `margin` from every facet.
+pub fn Outline.holds(self, place: Point, margin: F64 = 0.0) -> Bool {
+  @facets.all(facet => facet.depth_of(place) >= margin)
+}
+
+// The part that lies more than `offset` from the origin in the direction `toward`, if there is one.
+pub fn Outline.part_beyond(self, toward: Point, offset: F64) -> Outline? {
+  var corners = List<Point>()
+  for facet in @facets {
+    start = facet.edge.from.dot(toward) - offset
+    end = facet.edge.to.dot(toward) - offset
+    if start >= 0.0 { corners.push(facet.edge.from) }
+    if start * end < 0.0 { corners.push(facet.edge.at(start / (start - end))) }
+  }
+
+  part = Outline(corners)
+  if part.facets.size >= 3 { part } else { none }
+}

@@ -1,0 +1,41 @@
+// Points and segments on the bench. The origin is the middle of the stone, y points down, and no
+// stone reaches more than 100 units from the origin.
+import vectors { Vec2, vec2 }
+
+pub type Point = Vec2<F64>
+
+pub fn point(x: F64, y: F64) -> Point { vec2(x, y) }
+
+pub fn distance(a: Point, b: Point) -> F64 { (a - b).length() }
+
+// The direction of length 1 that's turned clockwise from east by this many degrees.
+pub fn direction_at(degrees: F64) -> Point {
+  point(degrees.to_radians().cos(), degrees.to_radians().sin())
+}
+
+pub data Segment { from: Point, to: Point }
+
+pub fn Segment.length(self) -> F64 { distance(@from, @to) }
+
+pub fn Segment.direction(self) -> Point { (@to - @from).normalize_or_zero() }
+
+// The point that's this share of the way along.
+pub fn Segment.at(self, share: F64) -> Point { @from + (@to - @from) * share }
+
+pub fn Segment.nearest_to(self, place: Point) -> Point {
+  span = @to - @from
+  if span.length_squared() == 0.0 { return @from }
+  @at(((place - @from).dot(span) / span.length_squared()).clamp(0.0, 1.0))
+}
+
+pub fn Segment.distance_to(self, place: Point) -> F64 { distance(@nearest_to(place), place) }
+
+// Where two segments cross. Parallel ones never do, even if they overlap.
+pub fn Segment.crossing(self, other: Segment) -> Point? {
+  (span, other_span, gap) = (@to - @from, other.to - other.from, other.from - @from)
+  turn = span.cross(other_span)
+  if turn.abs() < 1e-9 { return none }
+  share = gap.cross(other_span) / turn
+  other_share = gap.cross(span) / turn
+  if 0.0 <= share <= 1.0 and 0.0 <= other_share <= 1.0 { @at(share) } else { none }
+}
