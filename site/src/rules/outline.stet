@@ -1,4 +1,5 @@
 // The shape of a stone, or of a piece of one: a convex polygon whose sides are its facets.
+import ./compass { Compass }
 import ./plane { Point, Segment, point }
 
 // `outward` has a length of 1, and is square to the edge.
@@ -6,6 +7,9 @@ pub data Facet { edge: Segment, outward: Point }
 
 // How far a place is inside this facet's line. It's negative outside.
 pub fn Facet.depth_of(self, place: Point) -> F64 { (@edge.from - place).dot(@outward) }
+
+// Whether a loupe can see the outside of this facet. One that's exactly side on can't be seen.
+pub fn Facet.faces(self, view: Compass) -> Bool { view.gaze().dot(@outward) < -1e-9 }
 
 // Where a place would seem to be if this facet were a mirror.
 pub fn Facet.mirror(self, place: Point) -> Point { place + @outward * (2.0 * @depth_of(place)) }

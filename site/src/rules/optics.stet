@@ -1,0 +1,42 @@
+// How light turns at one facet. A direction has a length of 1, so the cross product of two is the
+// sine of the angle between them, and the dot product is its cosine.
+import ./plane { Point, point }
+
+pub const refractive_index = 1.77
+
+const rounding = 1e-9
+
+// The limits on x and y follow from the length, but the prover has to be told them.
+spec fn is_direction(v: Point, tolerance: F64) -> Bool {
+  v.x.abs() <= 2.0 and v.y.abs() <= 2.0 and (v.length_squared() - 1.0).abs() <= tolerance
+}
+
+// The direction that a sight line takes once it has gone from the air into the sapphire.
+pub fn refract(heading: Point, outward: Point) -> Point {
+  // This is Snell's law, and the line goes on into the stone.
+  claim if is_direction(heading, 1e-12) and is_direction(outward, 1e-12) {
+    (outward.cross(heading) - 1.77 * outward.cross(result)).abs() <= rounding
+      and is_direction(result, rounding)
+      and result.dot(outward) < 0.0
+  }
+
+  sine = outward.cross(heading) / refractive_index
+  cosine = (1.0 - sine * sine).sqrt()
+  point(-outward.y * sine - outward.x * cosine, outward.x * sine - outward.y * cosine)
+}
+
+// Whether a facet that's met from inside acts as a mirror. It does at more than about 34.4° from
+// square on, where Snell's law leaves the light no way out.
+pub fn is_trapped(heading: Point, outward: Point) -> Bool {
+  outward.cross(heading).abs() * refractive_index > 1.0
+}
+
+pub fn reflect(heading: Point, outward: Point) -> Point {
+  // The line keeps its speed along the facet, and comes away as steeply as it arrived.
+  claim if is_direction(heading, 1e-12) and is_direction(outward, 1e-12) {
+    (outward.cross(result) - outward.cross(heading)).abs() <= rounding
+      and (outward.dot(result) + outward.dot(heading)).abs() <= rounding
+  }
+
+  heading - outward * (2.0 * heading.dot(outward))
+}
