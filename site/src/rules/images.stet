@@ -11,6 +11,7 @@ pub const exactly = 1e-6
 // The sight lines from a loupe that go through a place, from the left of the view to the right.
 pub fn images_of(place: Point, stone: Outline, view: Compass) -> List<SightLine> {
   claim every line in result { line.view == view and line.passes(place, exactly) }
+  claim every line in result { line.is_traced_in(stone) }
 
   var lines = List<SightLine>()
   for offset in likely_offsets(place, stone, view) {

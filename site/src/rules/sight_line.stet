@@ -56,6 +56,11 @@ pub fn trace(stone: Outline, view: Compass, offset: F64) -> SightLine? {
   SightLine { view, offset, legs }
 }
 
+// Whether this is the very line that `trace` finds in that stone.
+pub spec fn SightLine.is_traced_in(self, stone: Outline) -> Bool {
+  identical(trace(stone, @view, @offset), some(self))
+}
+
 fn find_entry(stone: Outline, view: Compass, offset: F64) -> (Point, Facet)? {
   for facet in stone.facets {
     if not facet.faces(view) { continue }
