@@ -1,0 +1,60 @@
+// Makes up puzzles. It only proposes them, and Puzzle.of decides whether they're fair.
+import random { Rng }
+import ./compass { Compass }
+import ./design { Design }
+import ./outline { Outline }
+import ./plane { Point, point }
+import ./puzzle { Puzzle, has_room_for, is_revealed, specks_of }
+import ./saw { best_piece }
+import ./sight_line { SightLine }
+
+// Two specks that are nearer than this in one view would look like one.
+const speck_spacing = 1.5
+
+// A design and a lot number always give the same stone, on any device.
+pub fn deal(design: Design, lot: Int) -> Puzzle {
+  claim result.design == design
+
+  var rng = random.stream(lot, Int(design))
+  for _ in 0..1000 {
+    stone = design.outline(edit rng)
+    views = rng.sample(Compass.all, design.loupes).sorted_by(view => Int(view))
+    flaws = scatter_flaws(design.flaw_count, stone, views, edit rng)
+    puzzle = Puzzle.of(design, stone, views, flaws) else continue
+    if is_worth_cutting(puzzle) { return puzzle }
+  }
+
+  panic("no fair stone was found")
+}
+
+// This may come back with too few, if the first ones leave no room.
+fn scatter_flaws(count: Int, stone: Outline, views: [Compass], edit rng: Rng) -> List<Point> {
+  var flaws = List<Point>(), specks = List<SightLine>()
+  for _ in 0..300 {
+    if flaws.size == count { break }
+    flaw = point(rng.float() * 200.0 - 100.0, rng.float() * 200.0 - 100.0)
+    if not has_room_for(flaw, stone, flaws) { continue }
+    images = specks_of([flaw], stone, views)
+    if is_revealed(flaw, images) and are_distinct(specks + images) {
+      flaws.push(flaw)
+      specks.append(images)
+    }
+  }
+
+  flaws
+}
+
+fn are_distinct(specks: [SightLine]) -> Bool {
+  specks.all(speck => specks.count(other => overlap(speck, other)) == 1)
+}
+
+fn overlap(a: SightLine, b: SightLine) -> Bool {
+  a.view == b.view and (a.offset - b.offset).abs() < speck_spacing
+}
+
+// A good puzzle has reflections to see through, and its best cut is neither a chip nor a trim.
+fn is_worth_cutting(puzzle: Puzzle) -> Bool {
+  best = best_piece(puzzle.stone, puzzle.flaws) else return false
+  0.35 <= best.outline.area() / puzzle.stone.area() <= 0.8
+    and puzzle.specks.size >= 2 * puzzle.views.size * puzzle.flaws.size
+}

@@ -1,0 +1,67 @@
+import ./images { images_of }
+import ./plane { distance }
+
+test "each lot is dealt, with its design's flaws and loupes" (design: Design, lot: u32) {
+  puzzle = deal(design, lot)
+  expect puzzle.flaws.size == design.flaw_count
+  expect Set.of(puzzle.views).size == design.loupes
+
+  // Each image of each flaw is among the specks, and can be told from its neighbors.
+  for view in puzzle.views {
+    images = puzzle.flaws.flat_map(flaw => images_of(flaw, puzzle.stone, view))
+    offsets = puzzle.specks.filter(speck => speck.view == view).map(speck => speck.offset)
+    expect offsets == images.map(image => image.offset).sorted()
+    for i in 1..offsets.size { expect offsets[i] - offsets[i - 1] >= 1.5 }
+  }
+}
+
+test "a lot is the same each time, and differs from the next" {
+  expect deal(:pear, 7) == deal(:pear, 7)
+  expect deal(:pear, 7).flaws != deal(:pear, 8).flaws
+}
+
+// Where sight lines from two different views cross.
+fn crossings(specks: [SightLine]) -> List<Point> {
+  var found = List<Point>()
+  for a in specks {
+    for b in specks.filter(other => Int(other.view) > Int(a.view)) {
+      for leg in a.legs {
+        found.extend(b.legs.filter_map(other => leg.path.crossing(other.path)))
+      }
+    }
+  }
+
+  found
+}
+
+// A solver that never sees the flaws. It keeps each crossing whose images are all among the specks.
+fn solve(stone: Outline, views: [Compass], specks: [SightLine]) -> List<Point> {
+  var found = List<Point>()
+  for place in crossings(specks) {
+    if not stone.holds(place, margin: 1.0) or found.any(it => distance(it, place) < 1e-3) {
+      continue
+    }
+
+    is_consistent = views.all(view => {
+      images_of(place, stone, view).all(image => {
+        specks.any(speck => speck.view == view and speck.offset.is_near(image.offset, 1e-4))
+      })
+    })
+
+    if is_consistent { found.push(place) }
+  }
+
+  found
+}
+
+test "the specks alone lead to the flaws, and to nothing else" {
+  set_time_limit(120s)
+  for design in Design.all {
+    for lot in 1..=3 {
+      puzzle = deal(design, lot)
+      found = solve(puzzle.stone, puzzle.views, puzzle.specks)
+      expect found.size == puzzle.flaws.size
+      expect puzzle.flaws.all(flaw => found.any(place => distance(place, flaw) < 1e-3))
+    }
+  }
+}
