@@ -1,6 +1,8 @@
-// Plain shapes for tests whose answers are worked out by hand.
+// Plain shapes and puzzles, for tests whose answers are worked out by hand.
 import ./outline { Outline }
 import ./plane { Point, distance, point }
+import ./puzzle { Puzzle }
+import ./saw { Cut }
 
 // A square of 100 by 100, centered on the origin.
 pub fn square() -> Outline {
@@ -13,3 +15,12 @@ pub fn prism() -> Outline {
 }
 
 pub fn is_at(place: Point, x: F64, y: F64) -> Bool { distance(place, point(x, y)) < 0.01 }
+
+// The square with flaws at (20, -30) and (20, 30). Its best cut is at x = 18, and keeps 6,800.
+pub fn square_puzzle() -> Puzzle {
+  flaws = [point(20.0, -30.0), point(20.0, 30.0)]
+  Puzzle.of(:shield, square(), [:north_west, :east, :south], flaws) else panic("this one is fair")
+}
+
+// A cut that runs down the screen.
+pub fn cut_at(x: F64) -> Cut { Cut { normal: point(1.0, 0.0), offset: x } }
