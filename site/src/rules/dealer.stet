@@ -35,7 +35,7 @@ fn scatter_flaws(count: Int, stone: Outline, views: [Compass], edit rng: Rng) ->
     flaw = point(rng.float() * 200.0 - 100.0, rng.float() * 200.0 - 100.0)
     if not has_room_for(flaw, stone, flaws) { continue }
     images = specks_of([flaw], stone, views)
-    if is_revealed(flaw, images) and are_distinct(specks + images) {
+    if is_revealed(flaw, images) and are_distinct(images, specks) {
       flaws.push(flaw)
       specks.append(images)
     }
@@ -44,8 +44,12 @@ fn scatter_flaws(count: Int, stone: Outline, views: [Compass], edit rng: Rng) ->
   flaws
 }
 
-fn are_distinct(specks: [SightLine]) -> Bool {
-  specks.all(speck => specks.count(other => overlap(speck, other)) == 1)
+// Whether a new flaw's images can be told from each other, and from the specks that are there
+// already.
+fn are_distinct(images: [SightLine], specks: [SightLine]) -> Bool {
+  images.all(image => {
+    images.count(other => overlap(image, other)) == 1 and not specks.any(it => overlap(image, it))
+  })
 }
 
 fn overlap(a: SightLine, b: SightLine) -> Bool {

@@ -1,0 +1,117 @@
+// One stone, from the first look to the cut. The puzzle is private, so nothing outside this file
+// can learn where the flaws are until the appraisal hands them over.
+import ./appraisal { Appraisal, appraise }
+import ./compass { Compass }
+import ./design { Design }
+import ./outline { Outline }
+import ./plane { Point }
+import ./puzzle { Puzzle }
+import ./saw { Cut }
+import ./sight_line { SightLine }
+
+pub type Game {
+  puzzle: Puzzle,
+  pub readonly looks: List<Compass> = [],
+  pub readonly marks: List<Point> = [],
+  pub readonly appraisal: Appraisal? = none,
+}
+  // Only the allowed views are looked through, and none is counted twice.
+  claim every view in @looks { @puzzle.views.has(view) }
+  claim every i in 0..@looks.size {
+    every j in 0..i { @looks[i] != @looks[j] }
+  }
+  // There are never more marks than flaws, and they're all on the stone.
+  claim @marks.size <= @puzzle.flaws.size
+  claim every mark in @marks { @puzzle.stone.holds(mark) }
+  claim if @appraisal is some(it) { identical(it.puzzle, @puzzle) }
+
+pub fn Game.new(puzzle: Puzzle) -> Game { Game { puzzle } }
+
+pub fn Game.design(self) -> Design { @puzzle.design }
+
+pub fn Game.stone(self) -> read Outline { @puzzle.stone }
+
+pub fn Game.views(self) -> [Compass] { @puzzle.views }
+
+pub fn Game.is_cut(self) -> Bool { @appraisal is not none }
+
+// This is the number that the player is told.
+pub fn Game.flaw_count(self) -> Int {
+  claim result == @puzzle.flaws.size
+
+  @puzzle.design.flaw_count
+}
+
+pub fn Game.marks_left(self) -> Int { @flaw_count() - @marks.size }
+
+// The sight lines of the specks that a loupe has shown, from left to right.
+pub fn Game.seen_from(self, view: Compass) -> List<SightLine> {
+  claim every line in result {
+    @looks.has(line.view) and @puzzle.specks.any(it => identical(it, line))
+  }
+
+  claim if @looks.has(view) {
+    result.size == @puzzle.specks.count(line => line.view == view)
+  }
+
+  if @looks.has(view) { @puzzle.specks.filter(line => line.view == view) } else { [] }
+}
+
+pub fn Game.look(edit self, view: Compass) {
+  claim if old @is_cut() { identical(self, old self) }
+  claim if not old @is_cut() and @puzzle.views.has(view) { @looks.has(view) }
+  claim identical(self, Game { ..old self, looks: @looks })
+
+  if @is_cut() or not @puzzle.views.has(view) or @looks.has(view) { return }
+  @looks.push(view)
+}
+
+// Returns false if there's no mark left, or nowhere to put it.
+pub fn Game.add_mark(edit self, place: Point) -> Bool {
+  claim if old @is_cut() { not result }
+  claim if result {
+    identical(self, Game { ..old self, marks: old @marks + [place] })
+  } else {
+    identical(self, old self)
+  }
+
+  if @is_cut() or @marks_left() == 0 or not @puzzle.stone.holds(place) { return false }
+  @marks.push(place)
+  true
+}
+
+pub fn Game.move_mark(edit self, index: Size, place: Point) {
+  claim if old @is_cut() { identical(self, old self) }
+  claim identical(self, Game { ..old self, marks: @marks })
+
+  if @is_cut() or index >= @marks.size or not @puzzle.stone.holds(place) { return }
+  @marks[index] = place
+}
+
+pub fn Game.remove_mark(edit self, index: Size) {
+  claim if old @is_cut() { identical(self, old self) }
+  claim identical(self, Game { ..old self, marks: @marks })
+
+  if @is_cut() or index >= @marks.size { return }
+  _ = @marks.remove(index)
+}
+
+// Whether a cut would make two pieces. One that misses the stone doesn't use up the player's turn.
+pub fn Game.is_split_by(self, cut: Cut) -> Bool {
+  corners = @puzzle.stone.corners()
+  corners.any(it => cut.height_of(it) > 1.0) and corners.any(it => cut.height_of(it) < -1.0)
+}
+
+// There's only one cut, and nothing can change after it.
+pub fn Game.cut(edit self, cut: Cut) {
+  claim if old @is_cut() or not old @is_split_by(cut) {
+    identical(self, old self)
+  } else {
+    @appraisal is some(it) and identical(it.cut, cut)
+  }
+
+  claim identical(self, Game { ..old self, appraisal: @appraisal })
+
+  if @is_cut() or not @is_split_by(cut) { return }
+  @appraisal = appraise(@puzzle, cut, @marks, @looks.size)
+}
