@@ -1,0 +1,40 @@
+// Puts the whole picture together, from the back to the front.
+import browser
+import ../rules/compass { Compass }
+import ../rules/plane { direction_at, point }
+import ../scene { Scene, bench_size, dial_radius }
+import ./gem { paint_gem }
+import ./light { paint_beam, paint_speck }
+import ./motion { Motion }
+import ./drawing { Pen, circle, layer, path_through, stroke }
+
+const brass = "#c9a961"
+
+pub fn paint(pen: Pen, scene: Scene, motion: Motion) {
+  pixels = F64(pen.canvas.width)
+  pen.reset_transform()
+  pen.clear_rect(0, 0, pixels, pixels)
+  pen.translate(pixels / 2.0, pixels / 2.0)
+  pen.scale(pixels / bench_size, pixels / bench_size)
+  pen.line_cap = :round
+  pen.line_join = :round
+
+  layer(pen, 0.4, () => paint_dial(pen))
+  paint_gem(pen, scene.stone, motion.luster)
+  for view in Compass.all {
+    layer(pen, motion.beams[Int(view)], () => paint_beam(pen, scene.stone, view))
+  }
+
+  for speck in scene.specks { paint_speck(pen, speck) }
+}
+
+fn paint_dial(pen: Pen) {
+  circle(pen, point(0.0, 0.0), dial_radius)
+  stroke(pen, brass, 0.4)
+  for degrees in 0..360 by 5 {
+    toward = direction_at(F64(degrees))
+    length = if degrees % 45 == 0 { 5.0 } else { 2.0 }
+    path_through(pen, [toward * dial_radius, toward * (dial_radius + length)])
+    stroke(pen, brass, 0.35)
+  }
+}

@@ -1,0 +1,30 @@
+// All that the canvas shows, as plain values.
+import ./rules/compass { Compass }
+import ./rules/outline { Outline }
+import ./rules/sight_line { SightLine }
+
+// The canvas is this many of the bench's units across, with the origin in its middle.
+pub const bench_size = 300.0
+
+// The radius of the graduated ring round the stone. The loupes stand just outside it.
+pub const dial_radius = 112.0
+pub const loupe_radius = 131.0
+
+pub data Scene {
+  stone: Outline,
+  // This loupe's light is shown spreading through the stone.
+  beam: Compass?,
+  specks: List<SightLine>,
+}
+
+// Each loupe has a color, which its specks and lines share.
+pub table color_of(view: Compass) -> Literal {
+  :north      => "#ffd166"
+  :north_east => "#ffa070"
+  :east       => "#ff92c2"
+  :south_east => "#d5adff"
+  :south      => "#7fe3ff"
+  :south_west => "#6ff0bd"
+  :west       => "#c8f169"
+  :north_west => "#f3e9d2"
+}

@@ -1,0 +1,40 @@
+.stage {
+  position: relative;
+  align-self: start;
+  aspect-ratio: 1;
+  user-select: none;
+}
+
+canvas {
+  display: block;
+  width: 100%;
+  height: 100%;
+  touch-action: none;
+}
+
+.loupe {
+  position: absolute;
+  display: grid;
+  place-items: center;
+  width: max(2.6rem, 7.5%);
+  aspect-ratio: 1;
+  padding: 0;
+  translate: -50% -50%;
+  border: 2px solid;
+  border-radius: 50%;
+  background: radial-gradient(circle at 32% 28%, rgb(255 255 255 / 0.24), #0b1230 62%);
+  box-shadow: 0 0 1.2rem -0.3rem;
+  font-size: 0.85rem;
+  font-weight: 700;
+  cursor: pointer;
+  transition: scale 0.15s, opacity 0.3s;
+}
+
+.loupe:hover { scale: 1.1; }
+
+.loupe[aria-pressed="true"] {
+  background: currentcolor;
+  box-shadow: none;
+}
+
+.loupe[aria-pressed="true"] span { color: var(--velvet); }

@@ -1,0 +1,77 @@
+// The canvas, and the loupes that stand round it.
+import browser
+import ../bench
+import ../paint/motion { Motion }
+import ../paint/picture { paint }
+import ../rules/compass { Compass }
+import ../scene { bench_size, color_of, loupe_radius }
+
+pub view Stage() {
+  <div class="stage">
+    <Canvas/>
+    for view in bench.game.views() key view.name { <Loupe view={view}/> }
+  </div>
+}
+
+view Canvas() {
+  var canvas: HTMLCanvasElement? = none
+  var pixels = 0
+  var motion = Motion {}
+  var last_frame = 0.0
+
+  fn watch_size(element: HTMLCanvasElement) {
+    @canvas = element
+    ResizeObserver(_ => {
+      @pixels = (F64(element.client_width) * window.device_pixel_ratio).to_int_clamped(1, 4096)
+    }).observe(element)
+  }
+
+  // The canvas is painted only while something is changing.
+  task repaint {
+    restart on bench.scene, @pixels
+
+    element = @canvas else return
+    pen = element.get_context("2d") else return
+    loop {
+      now = await Window.next_frame()
+      is_moving = @motion.advance(bench.scene, seconds_between(@last_frame, now))
+      @last_frame = now
+      if element.width != @pixels {
+        element.width = @pixels
+        element.height = @pixels
+      }
+
+      paint(pen, bench.scene, @motion)
+      if not is_moving { return }
+    }
+  }
+
+  <canvas role="img" aria-label="The stone" on.mount={watch_size(element)}></canvas>
+}
+
+// A long gap counts as a short one. For someone who has asked for less motion, every gap is long
+// enough for all of it to finish.
+fn seconds_between(last_frame: F64, now: F64) -> F64 {
+  if Window.matches_media("(prefers-reduced-motion: reduce)") { return 60.0 }
+  (now - last_frame).clamp(1.0, 50.0) / 1000.0
+}
+
+view Loupe(view: Compass) {
+  live is_used = bench.game.looks.has(view)
+
+  <button
+    class="plain loupe"
+    aria-label="Look from the {view.label}"
+    aria-pressed={@is_used}
+    style.color={color_of(view)}
+    style.left="{50.0 + 100.0 * view.x * loupe_radius / bench_size}%"
+    style.top="{50.0 + 100.0 * view.y * loupe_radius / bench_size}%"
+    on.pointerenter={bench.consider(view)}
+    on.pointerleave={bench.consider(none)}
+    on.focus={bench.consider(view)}
+    on.blur={bench.consider(none)}
+    on.click={bench.look(view)}
+  >
+    <span>{view.letters}</span>
+  </button>
+}
