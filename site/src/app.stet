@@ -1,4 +1,4 @@
-import ./bench
+import ./views/panel { Panel }
 import ./views/stage { Stage }
 
 view Page() {
@@ -8,12 +8,7 @@ view Page() {
     </header>
     <main>
       <Stage/>
-      <aside class="panel">
-        <hgroup>
-          <h2>{bench.game.design().title}</h2>
-          <p class="flaw-count">"Exactly {bench.game.flaw_count().with_noun("flaw", "flaws")}"</p>
-        </hgroup>
-      </aside>
+      <Panel/>
     </main>
   </div>
 }

@@ -1,7 +1,7 @@
 // All that the canvas shows, as plain values.
 import ./rules/compass { Compass }
+import ./rules/evidence { Speck, SpeckId }
 import ./rules/outline { Outline }
-import ./rules/sight_line { SightLine }
 
 // The canvas is this many of the bench's units across, with the origin in its middle.
 pub const bench_size = 300.0
@@ -14,7 +14,9 @@ pub data Scene {
   stone: Outline,
   // This loupe's light is shown spreading through the stone.
   beam: Compass?,
-  specks: List<SightLine>,
+  specks: List<Speck>,
+  // This speck and its line stand out from the rest.
+  singled_out: SpeckId?,
 }
 
 // Each loupe has a color, which its specks and lines share.

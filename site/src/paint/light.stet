@@ -1,6 +1,7 @@
 // The light from the loupes, and the specks that they show.
 import browser
 import ../rules/compass { Compass }
+import ../rules/evidence { Speck }
 import ../rules/outline { Outline }
 import ../rules/plane { Point }
 import ../rules/sight_line { SightLine, trace }
@@ -25,12 +26,29 @@ pub fn paint_beam(pen: Pen, stone: Outline, view: Compass) {
   }
 }
 
+// Draws the first `share` of a speck's sight line, so that it can be seen to travel.
+pub fn paint_sight_line(pen: Pen, speck: Speck, share: F64, width: F64) {
+  (line, color) = (speck.line, color_of(speck.id.view))
+  layer(pen, 0.45 * share, () => {
+    path_through(pen, [start_of(line), line.entry()])
+    stroke(pen, color, width * 0.7)
+  })
+
+  var left = share * line.length()
+  for leg in line.legs {
+    if left <= 0.0 { break }
+    path_through(pen, [leg.path.from, leg.path.at(min(left / leg.path.length(), 1.0))])
+    stroke(pen, color, width)
+    left -= leg.path.length()
+  }
+}
+
 // Every speck looks the same, whether it's seen directly or by reflection.
-pub fn paint_speck(pen: Pen, line: SightLine) {
-  color = color_of(line.view)
-  path_through(pen, [line.entry() - line.view.gaze() * 9.0, line.entry()])
+pub fn paint_speck(pen: Pen, speck: Speck, radius: F64) {
+  (entry, color) = (speck.line.entry(), color_of(speck.id.view))
+  path_through(pen, [entry - speck.id.view.gaze() * 8.0, entry])
   stroke(pen, color, 0.6)
-  circle(pen, line.entry(), 2.1)
+  circle(pen, entry, radius)
   fill(pen, "#05081a")
   stroke(pen, color, 1.0)
 }

@@ -1,5 +1,6 @@
 // The parts of the picture that ease toward a scene, so that nothing appears all at once.
 import ../rules/compass { Compass }
+import ../rules/evidence { SpeckId }
 import ../scene { Scene }
 
 // Each number runs from 0 to 1.
@@ -7,6 +8,8 @@ pub data Motion {
   luster: F64 = 1.0,
   // There's one for each point of the compass.
   beams: [F64; 8] = [0.0; 8],
+  // How much of each speck's sight line has been drawn.
+  lines: Map<SpeckId, F64> = Map(),
 }
 
 // Returns whether anything moved.
@@ -15,6 +18,11 @@ pub fn Motion.advance(edit self, scene: Scene, seconds: F64) -> Bool {
   approach(edit @luster, scene.specks.is_empty(), seconds / 0.7)
   for view in Compass.all {
     approach(edit @beams[Int(view)], scene.beam == view, seconds / 0.45)
+  }
+
+  @lines.retain((id, _) => scene.specks.any(speck => speck.id == id))
+  for speck in scene.specks {
+    approach(edit @lines.get_or_insert(speck.id, 0.0), speck.is_traced, seconds / 0.6)
   }
 
   self != before

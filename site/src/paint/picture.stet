@@ -4,7 +4,7 @@ import ../rules/compass { Compass }
 import ../rules/plane { direction_at, point }
 import ../scene { Scene, bench_size, dial_radius }
 import ./gem { paint_gem }
-import ./light { paint_beam, paint_speck }
+import ./light { paint_beam, paint_sight_line, paint_speck }
 import ./motion { Motion }
 import ./drawing { Pen, circle, layer, path_through, stroke }
 
@@ -25,7 +25,27 @@ pub fn paint(pen: Pen, scene: Scene, motion: Motion) {
     layer(pen, motion.beams[Int(view)], () => paint_beam(pen, scene.stone, view))
   }
 
-  for speck in scene.specks { paint_speck(pen, speck) }
+  paint_specks(pen, scene, motion)
+}
+
+fn paint_specks(pen: Pen, scene: Scene, motion: Motion) {
+  is_following = scene.specks.any(speck => speck.is_traced and scene.singled_out == speck.id)
+  for speck in scene.specks {
+    share = motion.lines.get(speck.id) else 0.0
+    if scene.singled_out == speck.id {
+      paint_sight_line(pen, speck, share, 1.0)
+    } else {
+      layer(
+        pen,
+        if is_following { 0.4 } else { 0.9 },
+        () => paint_sight_line(pen, speck, share, 0.55),
+      )
+    }
+  }
+
+  for speck in scene.specks {
+    paint_speck(pen, speck, if scene.singled_out == speck.id { 3.0 } else { 2.1 })
+  }
 }
 
 fn paint_dial(pen: Pen) {

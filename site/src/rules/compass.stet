@@ -1,4 +1,5 @@
 // The eight places round the bench where a loupe can stand.
+import json { Json }
 import ./plane { Point, point }
 
 const diagonal = 0.7071067811865476
@@ -13,6 +14,8 @@ pub table Compass | letters: Str | label: Str   | x: F64    | y: F64 {
   west            | "W"          | "west"       | -1.0      | 0.0
   north_west      | "NW"         | "north-west" | -diagonal | -diagonal
 }
+
+pub Compass is Json
 
 // The direction in which someone who stands here is looking.
 pub fn Compass.gaze(self) -> Point { point(-@x, -@y) }

@@ -11,11 +11,14 @@ import ./sight_line { SightLine }
 // Two specks that are nearer than this in one view would look like one.
 const speck_spacing = 1.5
 
+// With this, the very first stone has a flaw that appears in five places from one loupe.
+const first_seed = 8
+
 // A design and a lot number always give the same stone, on any device.
 pub fn deal(design: Design, lot: Int) -> Puzzle {
   claim result.design == design
 
-  var rng = random.stream(lot, Int(design))
+  var rng = random.stream(i128(lot) + first_seed, Int(design))
   for _ in 0..1000 {
     stone = design.outline(edit rng)
     views = rng.sample(Compass.all, design.loupes).sorted_by(view => Int(view))

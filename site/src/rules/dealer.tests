@@ -20,6 +20,10 @@ test "a lot is the same each time, and differs from the next" {
   expect deal(:pear, 7).flaws != deal(:pear, 8).flaws
 }
 
+test "the first stone's one flaw appears in five places from the east" {
+  expect deal(:lozenge, 1).specks.count(speck => speck.view == :east) == 5
+}
+
 // Where sight lines from two different views cross.
 fn crossings(specks: [SightLine]) -> List<Point> {
   var found = List<Point>()

@@ -88,6 +88,8 @@ fn run_to(facet: Facet, from: Point, heading: Point) -> F64 {
 // Where the line meets the stone's edge, which is where its speck appears.
 pub fn SightLine.entry(self) -> Point { @legs[0].path.from }
 
+pub fn SightLine.length(self) -> F64 { @legs.sum(leg => leg.path.length()) }
+
 // The first leg that comes within `tolerance` of a place. Its number is also how many reflections
 // there have been by then.
 pub fn SightLine.leg_through(self, place: Point, tolerance: F64) -> Int? {

@@ -12,6 +12,8 @@ canvas {
   touch-action: none;
 }
 
+canvas.over-speck { cursor: pointer; }
+
 .loupe {
   position: absolute;
   display: grid;

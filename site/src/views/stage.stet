@@ -1,6 +1,7 @@
 // The canvas, and the loupes that stand round it.
 import browser
 import ../bench
+import ../gestures
 import ../paint/motion { Motion }
 import ../paint/picture { paint }
 import ../rules/compass { Compass }
@@ -46,7 +47,15 @@ view Canvas() {
     }
   }
 
-  <canvas role="img" aria-label="The stone" on.mount={watch_size(element)}></canvas>
+  <canvas
+    role="img"
+    aria-label="The stone"
+    class.over-speck={bench.singled_out is not none}
+    on.mount={watch_size(element)}
+    on.pointerdown={gestures.press(event)}
+    on.pointermove={gestures.move(event)}
+    on.pointerleave={gestures.leave()}
+  ></canvas>
 }
 
 // A long gap counts as a short one. For someone who has asked for less motion, every gap is long

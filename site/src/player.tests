@@ -1,0 +1,40 @@
+// Steps and questions for the page tests, in the bench's own units.
+import test_tabs { BrowserTab, TestColor, css, open_blank_tab, wait }
+import ./rules/dealer { deal }
+import ./rules/plane { Point, point }
+import ./rules/puzzle { Puzzle }
+
+pub fn first_puzzle() -> Puzzle { deal(:lozenge, 1) }
+
+// Without motion, the picture is finished a frame after each step.
+pub fn open_workshop() -> BrowserTab {
+  tab = open_blank_tab()
+  tab.resize(1366, 800)
+  tab.set_reduced_motion(true)
+  tab.visit("/")
+  tab
+}
+
+pub fn pixel_of(tab: BrowserTab, place: Point) -> Point {
+  (place + point(150.0, 150.0)) * (tab.bounding_box(css("canvas")).width / 300.0)
+}
+
+pub fn point_to(tab: BrowserTab, place: Point) {
+  pixel = pixel_of(tab, place)
+  tab.point_at(css("canvas"), pixel.x, pixel.y)
+}
+
+pub fn click_at(tab: BrowserTab, place: Point) {
+  point_to(tab, place)
+  tab.pointer_down()
+  tab.pointer_up()
+}
+
+pub fn color_at(tab: BrowserTab, place: Point) -> TestColor {
+  wait(50ms)
+  pixel = pixel_of(tab, place)
+  tab.color_at(css("canvas"), pixel.x, pixel.y)
+}
+
+// The stone is deep blue, and whatever is drawn on it has far more red.
+pub fn is_drawn_on(tab: BrowserTab, place: Point) -> Bool { color_at(tab, place).r > 100 }

@@ -1,0 +1,73 @@
+// What each loupe has shown: the stone seen edge on, with its specks.
+import ../bench
+import ../rules/compass { Compass }
+import ../rules/evidence { Speck }
+import ../rules/outline { Facet }
+import ../scene { color_of }
+
+pub view Looks() {
+  <div class="looks">
+    for view in bench.game.looks key view.name { <Look view={view}/> }
+  </div>
+}
+
+view Look(view: Compass) {
+  live specks = bench.specks.filter(speck => speck.id.view == view)
+  live is_all_traced = @specks.all(speck => speck.is_traced)
+  live verb = if @is_all_traced { "Hide" } else { "Trace" }
+
+  <div class="look" role="group" aria-label="From the {view.label}" style.color={color_of(view)}>
+    <div class="caption">
+      <strong>"From the {view.label}"</strong>
+      <span class="tally">{@specks.size.with_noun("speck", "specks")}</span>
+      if not @specks.is_empty() {
+        <button
+          class="small ghost"
+          aria-label="{@verb} all from the {view.label}"
+          on.click={bench.trace_view(view, not @is_all_traced)}
+        >
+          "{@verb} all"
+        </button>
+      }
+    </div>
+    <div class="eyepiece">
+      for i, facet in bench.game.stone().facets key i {
+        if facet.faces(view) { <Band facet={facet} view={view}/> }
+      }
+      for speck in @specks key speck.id.number { <SpeckButton speck={speck}/> }
+    </div>
+  </div>
+}
+
+// Where an offset from the middle of the view is in the eyepiece, as a percentage of its width.
+fn across(offset: F64) -> F64 { 50.0 + offset / 2.0 }
+
+// A facet is brighter the more squarely it faces the loupe.
+view Band(facet: Facet, view: Compass) {
+  left = across(facet.edge.to.dot(view.right()))
+  right = across(facet.edge.from.dot(view.right()))
+
+  <span
+    class="band"
+    style.left="{left}%"
+    style.width="{right - left}%"
+    style.opacity="{0.4 - 0.6 * facet.outward.dot(view.gaze())}"
+  ></span>
+}
+
+// Neighbors take turns in three rows, so that close ones can still be pressed.
+view SpeckButton(speck: Speck) {
+  <button
+    class="plain speck"
+    class.singled-out={bench.singled_out == speck.id}
+    aria-label="Speck {speck.id.view.letters} {speck.id.number}"
+    aria-pressed={speck.is_traced}
+    style.left="{across(speck.line.offset)}%"
+    style.top="{22 + speck.id.number % 3 * 28}%"
+    on.pointerenter={bench.single_out(speck.id)}
+    on.pointerleave={bench.single_out(none)}
+    on.focus={bench.single_out(speck.id)}
+    on.blur={bench.single_out(none)}
+    on.click={bench.toggle_trace(speck.id)}
+  ></button>
+}
