@@ -1,5 +1,7 @@
+import ./dealer { deal }
+import ./design { Design }
 import ./plane { point }
-import ./shapes { square_puzzle }
+import ./shapes { is_at, square_puzzle }
 
 fn game_after(looks: [Compass]) -> Game {
   var game = Game(square_puzzle())
@@ -15,4 +17,40 @@ test "specks are numbered within their view, and are found by their place on the
   // Someone in the east has the north on their right.
   expect speck_near(point(53.0, -27.0), specks, 5.0) == second
   expect speck_near(point(53.0, -25.0), specks, 5.0) is none
+}
+
+fn all_traced(game: Game) -> List<Speck> {
+  specks_seen(game, Set()).map(speck => Speck { ..speck, is_traced: true })
+}
+
+test "a mark explains the specks whose lines it's on, and is shown up by those that it lacks" {
+  var game = game_after([:east, :south])
+
+  // This is on the line from the east to one flaw, but the south shows nothing at x = -10.
+  expect game.add_mark(point(-10.0, 30.0))
+  from_east = all_traced(game).filter(speck => speck.id.view == :east)
+  expect from_east.map(speck => speck.mark_at?.round()) == [some(60.0), none]
+  missing = missing_specks(game)
+  expect missing.size == 1 and is_at(missing[0].entry(), -10.0, 50.0)
+}
+
+test "marks on the flaws explain every speck, and lack none" (design: Design, lot: u16) {
+  puzzle = deal(design, lot)
+  var game = Game(puzzle)
+  for view in puzzle.views { game.look(view) }
+  for flaw in puzzle.flaws {
+    // A press that's a little wide is drawn onto the flaw.
+    place = snap(flaw + point(1.5, -2.0), all_traced(game), 4.0)
+    expect distance(place, flaw) < 1e-4 and game.add_mark(place)
+  }
+
+  expect all_traced(game).all(speck => speck.is_explained()) and missing_specks(game).is_empty()
+}
+
+test "a mark snaps only to lines that are traced and within reach" {
+  game = game_after([:east, :south])
+  expect is_at(snap(point(22.0, 28.0), all_traced(game), 4.0), 20.0, 30.0)
+  expect is_at(snap(point(0.0, 28.0), all_traced(game), 4.0), 0.0, 30.0)
+  expect is_at(snap(point(0.0, 25.0), all_traced(game), 4.0), 0.0, 25.0)
+  expect is_at(snap(point(22.0, 28.0), specks_seen(game, Set()), 4.0), 22.0, 28.0)
 }

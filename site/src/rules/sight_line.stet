@@ -2,7 +2,7 @@
 import ./compass { Compass }
 import ./optics { is_trapped, reflect, refract }
 import ./outline { Facet, Outline }
-import ./plane { Point, Segment }
+import ./plane { Point, Segment, distance }
 
 // An image that has been reflected more often than this is too dim to see.
 pub const most_reflections = 2
@@ -76,12 +76,12 @@ fn find_entry(stone: Outline, view: Compass, offset: F64) -> (Point, Facet)? {
 fn cross_stone(stone: Outline, from: Point, heading: Point, behind: Facet) -> Leg? {
   ahead = try stone.facets
     .filter(facet => heading.dot(facet.outward) > 1e-9)
-    .min_by(facet => run_to(facet, from, heading))
-  path = Segment { from, to: from + heading * run_to(ahead, from, heading) }
+    .min_by(facet => run_to_facet(facet, from, heading))
+  path = Segment { from, to: from + heading * run_to_facet(ahead, from, heading) }
   Leg { path, heading, behind, ahead }
 }
 
-fn run_to(facet: Facet, from: Point, heading: Point) -> F64 {
+fn run_to_facet(facet: Facet, from: Point, heading: Point) -> F64 {
   facet.depth_of(from) / heading.dot(facet.outward)
 }
 
@@ -94,6 +94,13 @@ pub fn SightLine.length(self) -> F64 { @legs.sum(leg => leg.path.length()) }
 // there have been by then.
 pub fn SightLine.leg_through(self, place: Point, tolerance: F64) -> Int? {
   @legs.find_where(leg => leg.path.distance_to(place) <= tolerance)
+}
+
+// How far the line has gone inside the stone when it first comes within `tolerance` of a place.
+pub fn SightLine.run_to(self, place: Point, tolerance: F64) -> F64? {
+  number = try @leg_through(place, tolerance)
+  path = @legs[number].path
+  @legs[..number].sum(leg => leg.path.length()) + distance(path.from, path.nearest_to(place))
 }
 
 pub fn SightLine.passes(self, place: Point, tolerance: F64) -> Bool {

@@ -20,6 +20,7 @@ test "a prism sends a line back the way that it came" {
   expect is_at(line.legs[1].path.to, 40.0, -20.0)
   expect is_at(line.legs[2].path.to, 0.0, -20.0)
   expect line.leg_through(point(40.5, 0.0), 1.0) == 1
+  expect line.run_to(point(40.5, 5.0), 1.0)?.round() == 55.0
   expect line.passes(point(40.5, 0.0), 1.0) and not line.passes(point(41.5, 0.0), 1.0)
 }
 
