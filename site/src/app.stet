@@ -1,3 +1,4 @@
+import widgets/toasts
 import ./views/panel { Panel }
 import ./views/stage { Stage }
 
@@ -10,5 +11,6 @@ view Page() {
       <Stage/>
       <Panel/>
     </main>
+    <toasts.ToastList/>
   </div>
 }

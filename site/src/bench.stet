@@ -1,8 +1,10 @@
 // The stone on the bench, and what the player has done to it.
+import widgets/toasts
 import ./rules/compass { Compass }
 import ./rules/dealer { deal }
-import ./rules/evidence { SpeckId, specks_seen }
+import ./rules/evidence { SpeckId, missing_specks, specks_seen }
 import ./rules/game { Game }
+import ./rules/plane { Point }
 import ./scene { Scene }
 
 pub var game = Game(deal(:lozenge, 1))
@@ -12,8 +14,10 @@ var traced = Set<SpeckId>()
 // The loupe, or the speck, that the pointer or the focus is on.
 var considered: Compass? = none
 pub var singled_out: SpeckId? = none
+pub var aim: Point? = none
 
 pub live specks = specks_seen(@game, @traced)
+pub live missing = missing_specks(@game)
 
 // Until the first look, one loupe's light shows what a stone does to it.
 live beam = if @game.looks.is_empty() and @considered is none {
@@ -27,6 +31,9 @@ pub live scene = Scene {
   beam: @beam,
   specks: @specks,
   singled_out: @singled_out,
+  marks: @game.marks,
+  missing: @missing,
+  aim: @aim,
 }
 
 pub fn consider(view: Compass?) { @considered = view }
@@ -47,3 +54,17 @@ pub fn trace_view(view: Compass, is_traced: Bool) {
     toggle_trace(speck.id)
   }
 }
+
+pub fn aim_at(place: Point?) { @aim = place }
+
+pub fn add_mark(place: Point) -> Bool {
+  if @game.marks_left() == 0 {
+    toasts.show("There's one mark for each flaw. Drag a mark to move it, or click it to lift it.")
+  }
+
+  @game.add_mark(place)
+}
+
+pub fn move_mark(index: Size, place: Point) { @game.move_mark(index, place) }
+
+pub fn remove_mark(index: Size) { @game.remove_mark(index) }

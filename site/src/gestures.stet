@@ -1,8 +1,16 @@
 // What the pointer does on the canvas.
 import ./bench
-import ./rules/evidence { speck_near }
-import ./rules/plane { Point, point }
+import ./rules/evidence { mark_near, snap, speck_near }
+import ./rules/plane { Point, distance, point }
 import ./scene { bench_size }
+
+// What's being dragged. A mark goes back to `home` if the drag is interrupted.
+type Held = new_mark(index: Size) | mark(index: Size, home: Point)
+
+data Drag { pointer: Int, start: Point, held: Held, has_moved: Bool = false }
+
+var drag: Drag? = none
+pub var is_over_mark = false
 
 fn place_of(event: PointerEvent) -> Point {
   (point(event.x / event.width, event.y / event.height) - 0.5) * bench_size
@@ -15,14 +23,71 @@ fn reach_of(event: PointerEvent) -> F64 {
 }
 
 pub fn press(event: PointerEvent) {
-  if event.button != 0 { return }
-  if speck_near(place_of(event), bench.specks, reach_of(event)) is some(speck) {
+  if event.button != 0 or @drag is not none { return }
+  held = take_hold(place_of(event), reach_of(event)) else return
+  @drag = Drag { pointer: event.id, start: place_of(event), held }
+  bench.aim_at(none)
+}
+
+fn take_hold(place: Point, reach: F64) -> Held? {
+  marks = bench.game.marks
+  if mark_near(place, marks, reach * 1.5) is some(index) { return :mark(index, marks[index]) }
+  if speck_near(place, bench.specks, reach) is some(speck) {
     bench.toggle_trace(speck)
+  } else if bench.game.stone().holds(place) and bench.add_mark(snap(place, bench.specks, reach)) {
+    return :new_mark(bench.game.marks.size - 1)
   }
+
+  none
 }
 
 pub fn move(event: PointerEvent) {
-  bench.single_out(speck_near(place_of(event), bench.specks, reach_of(event)))
+  (place, reach) = (place_of(event), reach_of(event))
+  ongoing = @drag else return hover(place, reach)
+  if ongoing.pointer != event.id { return }
+
+  // A hand shakes a little during a click.
+  if not ongoing.has_moved and distance(place, ongoing.start) < reach / 3.0 { return }
+  @drag = Drag { ..ongoing, has_moved: true }
+  match ongoing.held {
+    :new_mark(index) | :mark(index, _) => bench.move_mark(index, snap(place, bench.specks, reach))
+  }
 }
 
-pub fn leave() { bench.single_out(none) }
+fn hover(place: Point, reach: F64) {
+  @is_over_mark = mark_near(place, bench.game.marks, reach * 1.5) is not none
+  speck = if @is_over_mark { none } else { speck_near(place, bench.specks, reach) }
+  bench.single_out(speck)
+  would_mark = not @is_over_mark
+    and speck is none
+    and bench.game.marks_left() > 0
+    and bench.game.stone().holds(place)
+  bench.aim_at(if would_mark { snap(place, bench.specks, reach) } else { none })
+}
+
+// A mark is lifted by a click, or by being dragged off the stone.
+pub fn release(event: PointerEvent) {
+  ended = end_drag(event) else return
+  is_off_stone = not bench.game.stone().holds(place_of(event))
+  match ended.held {
+    :new_mark(index) => if is_off_stone { bench.remove_mark(index) }
+    :mark(index, _) => if is_off_stone or not ended.has_moved { bench.remove_mark(index) }
+  }
+}
+
+pub fn cancel(event: PointerEvent) {
+  ended = end_drag(event) else return
+  match ended.held {
+    :new_mark(index) => bench.remove_mark(index)
+    :mark(index, home) => bench.move_mark(index, home)
+  }
+}
+
+fn end_drag(event: PointerEvent) -> Drag? {
+  if @drag?.pointer == event.id { @drag.take() } else { none }
+}
+
+pub fn leave() {
+  bench.single_out(none)
+  bench.aim_at(none)
+}

@@ -30,6 +30,24 @@ pub fn click_at(tab: BrowserTab, place: Point) {
   tab.pointer_up()
 }
 
+pub fn drag(tab: BrowserTab, from: Point, to: Point) {
+  point_to(tab, from)
+  tab.pointer_down()
+  point_to(tab, from.mix(to, 0.5))
+  point_to(tab, to)
+  tab.pointer_up()
+}
+
+// The looks, the marks and the specks that are unexplained.
+pub fn counts(tab: BrowserTab) -> List<Text> { tab.texts(css(".counts dd")) }
+
+pub fn advice_on(tab: BrowserTab) -> Text { tab.texts(css(".advice")).join("") }
+
+pub fn look_and_trace(tab: BrowserTab, direction: Str) {
+  tab.click("Look from the {direction}")
+  tab.click("Trace all from the {direction}")
+}
+
 pub fn color_at(tab: BrowserTab, place: Point) -> TestColor {
   wait(50ms)
   pixel = pixel_of(tab, place)

@@ -2,6 +2,8 @@
 import ./rules/compass { Compass }
 import ./rules/evidence { Speck, SpeckId }
 import ./rules/outline { Outline }
+import ./rules/plane { Point }
+import ./rules/sight_line { SightLine }
 
 // The canvas is this many of the bench's units across, with the origin in its middle.
 pub const bench_size = 300.0
@@ -17,7 +19,13 @@ pub data Scene {
   specks: List<Speck>,
   // This speck and its line stand out from the rest.
   singled_out: SpeckId?,
+  marks: List<Point>,
+  missing: List<SightLine>,
+  // This is where a mark would go.
+  aim: Point?,
 }
+
+pub const warning_color = "#ff5a5f"
 
 // Each loupe has a color, which its specks and lines share.
 pub table color_of(view: Compass) -> Literal {

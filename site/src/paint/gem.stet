@@ -10,7 +10,7 @@ const toward_lamp = point(-0.6, -0.8)
 pub fn paint_gem(pen: Pen, outline: Outline, luster: F64) {
   paint_halo(pen, outline, luster)
   paint_body(pen, outline)
-  layer(pen, 0.1 + 0.9 * luster, () => paint_face(pen, outline))
+  layer(pen, 0.18 + 0.82 * luster, () => paint_face(pen, outline))
   for facet in outline.facets {
     polygon(pen, [facet.edge.from, facet.edge.to])
     stroke(pen, "hsl(214 100% {74.0 + 18.0 * facet.outward.dot(toward_lamp)}%)", 0.9)

@@ -26,7 +26,8 @@ pub fn paint_beam(pen: Pen, stone: Outline, view: Compass) {
   }
 }
 
-// Draws the first `share` of a speck's sight line, so that it can be seen to travel.
+// Draws the first `share` of a speck's sight line, so that it can be seen to travel. A flaw would
+// block the line, so it's faint beyond a mark.
 pub fn paint_sight_line(pen: Pen, speck: Speck, share: F64, width: F64) {
   (line, color) = (speck.line, color_of(speck.id.view))
   layer(pen, 0.45 * share, () => {
@@ -34,21 +35,30 @@ pub fn paint_sight_line(pen: Pen, speck: Speck, share: F64, width: F64) {
     stroke(pen, color, width * 0.7)
   })
 
-  var left = share * line.length()
-  for leg in line.legs {
-    if left <= 0.0 { break }
-    path_through(pen, [leg.path.from, leg.path.at(min(left / leg.path.length(), 1.0))])
-    stroke(pen, color, width)
-    left -= leg.path.length()
-  }
+  drawn = share * line.length()
+  if speck.is_explained() { layer(pen, 0.14, () => paint_legs(pen, line, drawn, width)) }
+  paint_legs(pen, line, min(drawn, speck.mark_at else drawn), width)
 }
 
-// Every speck looks the same, whether it's seen directly or by reflection.
+fn paint_legs(pen: Pen, line: SightLine, length: F64, width: F64) {
+  var points: List<Point> = [line.entry()], left = length
+  for leg in line.legs {
+    if left <= 0.0 { break }
+    points.push(leg.path.at(min(left / leg.path.length(), 1.0)))
+    left -= leg.path.length()
+  }
+
+  if points.size < 2 { return }
+  path_through(pen, points)
+  stroke(pen, color_of(line.view), width)
+}
+
+// A speck is filled in once it's explained. Nothing shows whether it's direct or a reflection.
 pub fn paint_speck(pen: Pen, speck: Speck, radius: F64) {
   (entry, color) = (speck.line.entry(), color_of(speck.id.view))
   path_through(pen, [entry - speck.id.view.gaze() * 8.0, entry])
   stroke(pen, color, 0.6)
   circle(pen, entry, radius)
-  fill(pen, "#05081a")
+  fill(pen, if speck.is_explained() { color } else { "#05081a" })
   stroke(pen, color, 1.0)
 }

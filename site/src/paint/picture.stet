@@ -5,6 +5,7 @@ import ../rules/plane { direction_at, point }
 import ../scene { Scene, bench_size, dial_radius }
 import ./gem { paint_gem }
 import ./light { paint_beam, paint_sight_line, paint_speck }
+import ./marks { paint_aim, paint_mark, paint_missing }
 import ./motion { Motion }
 import ./drawing { Pen, circle, layer, path_through, stroke }
 
@@ -26,6 +27,9 @@ pub fn paint(pen: Pen, scene: Scene, motion: Motion) {
   }
 
   paint_specks(pen, scene, motion)
+  for line in scene.missing { paint_missing(pen, line.entry()) }
+  for mark in scene.marks { paint_mark(pen, mark) }
+  if scene.aim is some(aim) { paint_aim(pen, aim) }
 }
 
 fn paint_specks(pen: Pen, scene: Scene, motion: Motion) {
@@ -35,11 +39,9 @@ fn paint_specks(pen: Pen, scene: Scene, motion: Motion) {
     if scene.singled_out == speck.id {
       paint_sight_line(pen, speck, share, 1.0)
     } else {
-      layer(
-        pen,
-        if is_following { 0.4 } else { 0.9 },
-        () => paint_sight_line(pen, speck, share, 0.55),
-      )
+      // The lines that are still to be explained are the ones that matter.
+      opacity = if is_following { 0.35 } else if speck.is_explained() { 0.5 } else { 0.95 }
+      layer(pen, opacity, () => paint_sight_line(pen, speck, share, 0.55))
     }
   }
 

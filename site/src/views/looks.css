@@ -57,3 +57,16 @@
 .speck[aria-pressed="true"]::after { box-shadow: 0 0 0.5rem 1px; }
 
 .speck.singled-out::after { scale: 1.45; }
+
+.speck.explained::after { background: currentcolor; }
+
+.missing {
+  position: absolute;
+  top: 50%;
+  translate: -50% -50%;
+  color: #ff5a5f;
+  font-size: 1.4rem;
+  font-weight: 700;
+  text-shadow: 0 0 3px black;
+  pointer-events: none;
+}

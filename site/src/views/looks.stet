@@ -19,7 +19,7 @@ view Look(view: Compass) {
   <div class="look" role="group" aria-label="From the {view.label}" style.color={color_of(view)}>
     <div class="caption">
       <strong>"From the {view.label}"</strong>
-      <span class="tally">{@specks.size.with_noun("speck", "specks")}</span>
+      <span class="tally">{tally(@specks)}</span>
       if not @specks.is_empty() {
         <button
           class="small ghost"
@@ -35,8 +35,24 @@ view Look(view: Compass) {
         if facet.faces(view) { <Band facet={facet} view={view}/> }
       }
       for speck in @specks key speck.id.number { <SpeckButton speck={speck}/> }
+      for i, line in bench.missing.filter(it => it.view == view) key i {
+        <span
+          class="missing"
+          role="img"
+          aria-label="A missing speck"
+          style.left="{across(line.offset)}%"
+        >
+          "×"
+        </span>
+      }
     </div>
   </div>
+}
+
+fn tally(specks: [Speck]) -> Text {
+  explained = specks.count(speck => speck.is_explained())
+  if explained == 0 { return specks.size.with_noun("speck", "specks") }
+  "{explained} of {specks.size} explained"
 }
 
 // Where an offset from the middle of the view is in the eyepiece, as a percentage of its width.
@@ -59,6 +75,7 @@ view Band(facet: Facet, view: Compass) {
 view SpeckButton(speck: Speck) {
   <button
     class="plain speck"
+    class.explained={speck.is_explained()}
     class.singled-out={bench.singled_out == speck.id}
     aria-label="Speck {speck.id.view.letters} {speck.id.number}"
     aria-pressed={speck.is_traced}

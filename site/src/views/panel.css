@@ -23,6 +23,42 @@ h2 {
   font-weight: 600;
 }
 
+.counts {
+  display: grid;
+  grid-template-columns: repeat(3, 1fr);
+  margin: 0;
+  padding-block: 0.6rem;
+  border-block: 1px solid var(--hairline);
+}
+
+.counts div {
+  display: flex;
+  flex-direction: column;
+}
+
+.counts dt {
+  color: var(--muted-foreground);
+  font-size: 0.7rem;
+  letter-spacing: 0.08em;
+  text-transform: uppercase;
+}
+
+.counts dd {
+  margin: 0;
+  font-size: 1.35rem;
+  font-variant-numeric: tabular-nums;
+}
+
+.counts small { font-size: 0.85rem; }
+
+/* This keeps room for three lines, so that what's below it stays still as the advice changes. */
+.advice {
+  min-height: 3lh;
+  margin: 0;
+  font-size: 1rem;
+  line-height: 1.45;
+}
+
 @media (max-aspect-ratio: 1) or (max-width: 40rem) {
   .panel { padding: 0.25rem 1rem 1.5rem; }
   h2 { font-size: 1.5rem; }

@@ -13,6 +13,7 @@ canvas {
 }
 
 canvas.over-speck { cursor: pointer; }
+canvas.over-mark { cursor: grab; }
 
 .loupe {
   position: absolute;

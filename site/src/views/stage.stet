@@ -51,9 +51,12 @@ view Canvas() {
     role="img"
     aria-label="The stone"
     class.over-speck={bench.singled_out is not none}
+    class.over-mark={gestures.is_over_mark}
     on.mount={watch_size(element)}
     on.pointerdown={gestures.press(event)}
     on.pointermove={gestures.move(event)}
+    on.pointerup={gestures.release(event)}
+    on.pointercancel={gestures.cancel(event)}
     on.pointerleave={gestures.leave()}
   ></canvas>
 }

@@ -1,0 +1,34 @@
+// The sentence that tells the player where they stand, and what to try next.
+import ./rules/evidence { Speck }
+import ./rules/game { Game }
+
+pub fn advice(game: Game, specks: [Speck], missing: Int) -> Text {
+  if game.looks.is_empty() {
+    return "This sapphire is flawed, but you can't see where. Choose one of the loupes round it, and look in."
+  }
+
+  if missing > 0 {
+    return "A mark is wrong. A flaw there would also show at each red ×, and no speck is there. Drag the mark along a line."
+  }
+
+  if specks.is_empty() { return "Nothing shows from there. Try another loupe." }
+  if not game.marks.is_empty() { return progress(game, specks) }
+  if not specks.any(speck => speck.is_traced) {
+    return "Each speck on the edge is a flaw, or a reflection of one. Click a speck to trace its sight line into the stone."
+  }
+
+  "A flaw lies somewhere on every line. Two lines can cross by chance, so trace more, and click where many meet to mark it."
+}
+
+fn progress(game: Game, specks: [Speck]) -> Text {
+  unexplained = specks.count(speck => not speck.is_explained())
+  flaws_left = game.marks_left().with_noun("flaw", "flaws")
+  match (game.marks_left() == 0, unexplained == 0) {
+    (true, true) => "Your marks explain every speck that you've seen. Plan the cut."
+    (true, false) =>
+      "Every mark is placed, but a hollow speck is still unexplained. One mark must be wrong."
+    (false, true) =>
+      "Every speck so far is explained, with {flaws_left} still to mark. Try another loupe."
+    (false, false) => "That leaves {flaws_left} to mark. Follow the lines from the hollow specks."
+  }
+}

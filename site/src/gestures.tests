@@ -1,0 +1,84 @@
+import test_tabs { BrowserTab, css, role }
+import ./player {
+  advice_on, click_at, color_at, counts, drag, first_puzzle, look_and_trace, open_workshop,
+  pixel_of, point_to,
+}
+import ./rules/images { images_of }
+
+with test_tabs
+
+const nowhere = point(20.0, 10.0)
+
+fn flaw() -> Point { first_puzzle().flaws[0] }
+
+fn is_marked(tab: BrowserTab, place: Point) -> Bool {
+  color = color_at(tab, place + point(1.0, 0.0))
+  color.r == 255 and color.g == 255
+}
+
+fn traced_stone() -> BrowserTab {
+  tab = open_workshop()
+  look_and_trace(tab, "east")
+  tab
+}
+
+test "a click near where the lines meet marks the flaw, and explains every speck" {
+  tab = traced_stone()
+  expect counts(tab) == ["1 par 2", "0 of 1", "5"]
+  click_at(tab, flaw() + point(2.0, 2.0))
+  expect is_marked(tab, flaw())
+  expect counts(tab) == ["1 par 2", "1 of 1", "0"]
+    and tab.texts(css(".tally")) == ["5 of 5 explained"]
+  expect advice_on(tab).starts_with("Your marks explain every speck")
+}
+
+test "a wrong mark gets a red cross wherever it would have been seen, until it's dragged right" {
+  tab = open_workshop()
+  tab.click("Look from the east")
+  click_at(tab, nowhere)
+  images = images_of(nowhere, first_puzzle().stone, :east)
+  expect images.size > 0 and tab.count(role(:img, "A missing speck")) == images.size
+  expect images.all(image => color_at(tab, image.entry()).g == 0x5a)
+  expect advice_on(tab).starts_with("A mark is wrong")
+
+  tab.click("Trace all from the east")
+  drag(tab, nowhere, flaw())
+  expect is_marked(tab, flaw()) and not is_marked(tab, nowhere)
+  expect tab.count(role(:img, "A missing speck")) == 0
+}
+
+test "a mark is lifted by a click, or by being dragged off the stone" {
+  tab = traced_stone()
+  click_at(tab, flaw())
+  click_at(tab, flaw())
+  expect counts(tab)[1] == "0 of 1"
+  click_at(tab, flaw())
+  expect counts(tab)[1] == "1 of 1"
+  drag(tab, flaw(), point(-120.0, 120.0))
+  expect counts(tab)[1] == "0 of 1"
+}
+
+test "a mark too many is refused with a reason, and a click off the stone does nothing" {
+  tab = traced_stone()
+  click_at(tab, point(-120.0, 120.0))
+  expect counts(tab)[1] == "0 of 1"
+  click_at(tab, flaw())
+  click_at(tab, nowhere)
+  expect is_marked(tab, flaw()) and not is_marked(tab, nowhere)
+  expect tab.has_text(css(".toast"), "one mark for each flaw")
+}
+
+test "an interrupted drag puts the mark back, and a second finger can't take it" {
+  tab = traced_stone()
+  click_at(tab, flaw())
+  (from, to) = (pixel_of(tab, flaw()), pixel_of(tab, nowhere))
+  tab.finger_down(css("canvas"), from.x, from.y)
+  tab.finger_down(css("canvas"), from.x, from.y, finger: 2)
+  tab.finger_move(css("canvas"), to.x, to.y, finger: 2)
+  tab.finger_up(finger: 2)
+  expect is_marked(tab, flaw())
+  tab.finger_move(css("canvas"), to.x, to.y)
+  expect not is_marked(tab, flaw())
+  tab.cancel_touch()
+  expect is_marked(tab, flaw()) and counts(tab) == ["1 par 2", "1 of 1", "0"]
+}
