@@ -1,6 +1,6 @@
 @import "stet/look";
 
-@palette { color: #3f6fff }
+@palette { color: #d9bb76; gray: cool }
 
 :root {
   --font-heading: "Iowan Old Style", "Palatino Linotype", Palatino, Georgia, serif;
@@ -43,6 +43,23 @@ main {
   gap: clamp(1rem, 3vw, 3.5rem);
   padding-inline: 1.5rem;
 }
+
+.choices {
+  display: flex;
+  gap: 0.6rem;
+}
+
+.choices > button {
+  flex: 1;
+  min-height: 2.75rem;
+}
+
+.choices > button:not(.primary) {
+  border: 1px solid var(--hairline);
+  background: rgb(120 150 255 / 0.1);
+}
+
+.choices > button:not(.primary):hover { background: rgb(120 150 255 / 0.2); }
 
 /* On a phone the panel goes below the stone. */
 @media (max-aspect-ratio: 1) or (max-width: 40rem) {

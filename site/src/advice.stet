@@ -1,6 +1,7 @@
 // The sentence that tells the player where they stand, and what to try next.
 import ./rules/evidence { Speck }
 import ./rules/game { Game }
+import ./scene { Plan }
 
 pub fn advice(game: Game, specks: [Speck], missing: Int) -> Text {
   if game.looks.is_empty() {
@@ -31,4 +32,16 @@ fn progress(game: Game, specks: [Speck]) -> Text {
       "Every speck so far is explained, with {flaws_left} still to mark. Try another loupe."
     (false, false) => "That leaves {flaws_left} to mark. Follow the lines from the hollow specks."
   }
+}
+
+pub fn advice_for_cut(game: Game, plan: Plan) -> Str {
+  if not game.is_split_by(plan.cut) {
+    return "The saw would miss the stone. Drag a line across it."
+  }
+
+  if plan.piece is none {
+    return "Every mark has to be on one side of the saw. Drag a new line across the stone, or move this one by its middle or its ends."
+  }
+
+  "Drag the line, or its ends, to make the bright piece as large as you can. Try other sides too, since you get just one cut."
 }

@@ -4,12 +4,17 @@ import ./rules/compass { Compass }
 import ./rules/dealer { deal }
 import ./rules/evidence { SpeckId, missing_specks, specks_seen }
 import ./rules/game { Game }
+import ./rules/plan { cut_at, expected_piece }
 import ./rules/plane { Point }
-import ./scene { Scene }
+import ./rules/saw { Cut }
+import ./scene { Plan, Scene }
 
 pub var game = Game(deal(:lozenge, 1))
 
 var traced = Set<SpeckId>()
+
+pub var is_planning = false
+pub var cut = cut_at(20.0, 0.0)
 
 // The loupe, or the speck, that the pointer or the focus is on.
 var considered: Compass? = none
@@ -18,9 +23,12 @@ pub var aim: Point? = none
 
 pub live specks = specks_seen(@game, @traced)
 pub live missing = missing_specks(@game)
+pub live expected = expected_piece(@game.stone(), @cut, @game.marks)
 
 // Until the first look, one loupe's light shows what a stone does to it.
-live beam = if @game.looks.is_empty() and @considered is none {
+live beam = if @is_planning {
+  none
+} else if @game.looks.is_empty() and @considered is none {
   @game.views().first()
 } else {
   @considered
@@ -34,6 +42,7 @@ pub live scene = Scene {
   marks: @game.marks,
   missing: @missing,
   aim: @aim,
+  plan: if @is_planning { Plan { cut: @cut, piece: @expected } } else { none },
 }
 
 pub fn consider(view: Compass?) { @considered = view }
@@ -68,3 +77,12 @@ pub fn add_mark(place: Point) -> Bool {
 pub fn move_mark(index: Size, place: Point) { @game.move_mark(index, place) }
 
 pub fn remove_mark(index: Size) { @game.remove_mark(index) }
+
+pub fn set_planning(is_planning: Bool) {
+  @is_planning = is_planning
+  @considered = none
+  @singled_out = none
+  @aim = none
+}
+
+pub fn set_cut(cut: Cut) { @cut = cut }

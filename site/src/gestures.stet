@@ -1,16 +1,22 @@
 // What the pointer does on the canvas.
 import ./bench
 import ./rules/evidence { mark_near, snap, speck_near }
+import ./rules/plan { chord_of, rest_against, tidied }
 import ./rules/plane { Point, distance, point }
-import ./scene { bench_size }
+import ./rules/saw { Cut }
+import ./scene { bench_size, dial_radius }
 
-// What's being dragged. A mark goes back to `home` if the drag is interrupted.
-type Held = new_mark(index: Size) | mark(index: Size, home: Point)
+// What's being dragged. It goes back to `home` if the drag is interrupted.
+type Held =
+  | new_mark(index: Size)
+  | mark(index: Size, home: Point)
+  | whole_cut(home: Cut)
+  | end_of_cut(home: Cut, pivot: Point)
 
 data Drag { pointer: Int, start: Point, held: Held, has_moved: Bool = false }
 
 var drag: Drag? = none
-pub var is_over_mark = false
+pub var can_grab = false
 
 fn place_of(event: PointerEvent) -> Point {
   (point(event.x / event.width, event.y / event.height) - 0.5) * bench_size
@@ -24,12 +30,31 @@ fn reach_of(event: PointerEvent) -> F64 {
 
 pub fn press(event: PointerEvent) {
   if event.button != 0 or @drag is not none { return }
-  held = take_hold(place_of(event), reach_of(event)) else return
-  @drag = Drag { pointer: event.id, start: place_of(event), held }
+  (place, reach) = (place_of(event), reach_of(event))
+  held = if bench.is_planning {
+    take_cut(place, reach)
+  } else {
+    take_mark(place, reach) else return
+  }
+
+  @drag = Drag { pointer: event.id, start: place, held }
   bench.aim_at(none)
 }
 
-fn take_hold(place: Point, reach: F64) -> Held? {
+// A press that's away from the cut begins a new one, which turns about that point.
+fn take_cut(place: Point, reach: F64) -> Held {
+  part_of_cut(place, reach) else :end_of_cut(bench.cut, place)
+}
+
+fn part_of_cut(place: Point, reach: F64) -> Held? {
+  chord = chord_of(bench.cut, dial_radius)
+  if distance(place, chord.from) <= reach * 2.0 { return :end_of_cut(bench.cut, chord.to) }
+  if distance(place, chord.to) <= reach * 2.0 { return :end_of_cut(bench.cut, chord.from) }
+  if chord.distance_to(place) <= reach * 1.5 { :whole_cut(bench.cut) } else { none }
+}
+
+// A press on a speck traces it, and there's nothing to hold.
+fn take_mark(place: Point, reach: F64) -> Held? {
   marks = bench.game.marks
   if mark_near(place, marks, reach * 1.5) is some(index) { return :mark(index, marks[index]) }
   if speck_near(place, bench.specks, reach) is some(speck) {
@@ -51,14 +76,27 @@ pub fn move(event: PointerEvent) {
   @drag = Drag { ..ongoing, has_moved: true }
   match ongoing.held {
     :new_mark(index) | :mark(index, _) => bench.move_mark(index, snap(place, bench.specks, reach))
+    :whole_cut(home) => {
+      lay_cut(Cut { ..home, offset: home.offset + (place - ongoing.start).dot(home.normal) }, reach)
+    }
+    :end_of_cut(_, pivot) => if Cut.through(pivot, place) is some(cut) { lay_cut(cut, reach) }
   }
 }
 
+fn lay_cut(cut: Cut, reach: F64) {
+  bench.set_cut(rest_against(bench.game.marks, tidied(cut), reach * 0.75))
+}
+
 fn hover(place: Point, reach: F64) {
-  @is_over_mark = mark_near(place, bench.game.marks, reach * 1.5) is not none
-  speck = if @is_over_mark { none } else { speck_near(place, bench.specks, reach) }
+  if bench.is_planning {
+    @can_grab = part_of_cut(place, reach) is not none
+    return
+  }
+
+  @can_grab = mark_near(place, bench.game.marks, reach * 1.5) is not none
+  speck = if @can_grab { none } else { speck_near(place, bench.specks, reach) }
   bench.single_out(speck)
-  would_mark = not @is_over_mark
+  would_mark = not @can_grab
     and speck is none
     and bench.game.marks_left() > 0
     and bench.game.stone().holds(place)
@@ -72,6 +110,7 @@ pub fn release(event: PointerEvent) {
   match ended.held {
     :new_mark(index) => if is_off_stone { bench.remove_mark(index) }
     :mark(index, _) => if is_off_stone or not ended.has_moved { bench.remove_mark(index) }
+    :whole_cut(_) | :end_of_cut(_, _) => {}
   }
 }
 
@@ -80,6 +119,7 @@ pub fn cancel(event: PointerEvent) {
   match ended.held {
     :new_mark(index) => bench.remove_mark(index)
     :mark(index, home) => bench.move_mark(index, home)
+    :whole_cut(home) | :end_of_cut(home, _) => bench.set_cut(home)
   }
 }
 

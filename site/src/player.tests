@@ -48,6 +48,20 @@ pub fn look_and_trace(tab: BrowserTab, direction: Str) {
   tab.click("Trace all from the {direction}")
 }
 
+// The first stone, with its flaw marked after one look, and the saw out.
+pub fn open_at_saw() -> BrowserTab {
+  tab = open_workshop()
+  look_and_trace(tab, "east")
+  click_at(tab, first_puzzle().flaws[0])
+  tab.click("Plan the cut")
+  tab
+}
+
+pub fn set_saw(tab: BrowserTab, angle: Str, position: Str) {
+  tab.type("Angle", angle)
+  tab.type("Position", position)
+}
+
 pub fn color_at(tab: BrowserTab, place: Point) -> TestColor {
   wait(50ms)
   pixel = pixel_of(tab, place)

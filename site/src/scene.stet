@@ -3,6 +3,7 @@ import ./rules/compass { Compass }
 import ./rules/evidence { Speck, SpeckId }
 import ./rules/outline { Outline }
 import ./rules/plane { Point }
+import ./rules/saw { Cut, Piece }
 import ./rules/sight_line { SightLine }
 
 // The canvas is this many of the bench's units across, with the origin in its middle.
@@ -11,6 +12,9 @@ pub const bench_size = 300.0
 // The radius of the graduated ring round the stone. The loupes stand just outside it.
 pub const dial_radius = 112.0
 pub const loupe_radius = 131.0
+
+// A cut that's being planned, and the piece that it would leave if the marks are right.
+pub data Plan { cut: Cut, piece: Piece? }
 
 pub data Scene {
   stone: Outline,
@@ -23,8 +27,10 @@ pub data Scene {
   missing: List<SightLine>,
   // This is where a mark would go.
   aim: Point?,
+  plan: Plan?,
 }
 
+pub const brass = "#d9bb76"
 pub const warning_color = "#ff5a5f"
 
 // Each loupe has a color, which its specks and lines share.

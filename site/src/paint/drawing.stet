@@ -32,6 +32,19 @@ pub fn stroke(pen: Pen, color: Str, width: F64, dashes: [F64] = []) {
   pen.stroke()
 }
 
+// Centered text, with a dark edge so that it can be read on anything.
+pub fn label(pen: Pen, text: Str, center: Point, color: Str, size: F64) {
+  pen.font = "600 {size}px system-ui, sans-serif"
+  pen.text_align = :center
+  pen.text_baseline = :middle
+  pen.stroke_style = "rgb(5 8 26 / 0.75)"
+  pen.line_width = size / 4.0
+  pen.set_line_dash(List<F64>())
+  pen.stroke_text(text, center.x, center.y)
+  pen.fill_style = color
+  pen.fill_text(text, center.x, center.y)
+}
+
 // Runs `draw` with this much of the present opacity, and then undoes its changes to the pen.
 pub fn layer(pen: Pen, opacity: F64, draw: fn()) {
   if opacity <= 0.0 { return }

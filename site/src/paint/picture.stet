@@ -2,14 +2,13 @@
 import browser
 import ../rules/compass { Compass }
 import ../rules/plane { direction_at, point }
-import ../scene { Scene, bench_size, dial_radius }
+import ../scene { Scene, bench_size, brass, dial_radius }
+import ./blade { paint_blade, paint_expected_piece, paint_shade }
 import ./gem { paint_gem }
 import ./light { paint_beam, paint_sight_line, paint_speck }
 import ./marks { paint_aim, paint_mark, paint_missing }
 import ./motion { Motion }
 import ./drawing { Pen, circle, layer, path_through, stroke }
-
-const brass = "#c9a961"
 
 pub fn paint(pen: Pen, scene: Scene, motion: Motion) {
   pixels = F64(pen.canvas.width)
@@ -26,10 +25,13 @@ pub fn paint(pen: Pen, scene: Scene, motion: Motion) {
     layer(pen, motion.beams[Int(view)], () => paint_beam(pen, scene.stone, view))
   }
 
-  paint_specks(pen, scene, motion)
+  layer(pen, motion.evidence, () => paint_specks(pen, scene, motion))
+  layer(pen, 1.0 - motion.evidence, () => paint_shade(pen, scene.stone))
+  if scene.plan?.piece is some(piece) { paint_expected_piece(pen, scene.stone, piece.outline) }
   for line in scene.missing { paint_missing(pen, line.entry()) }
   for mark in scene.marks { paint_mark(pen, mark) }
   if scene.aim is some(aim) { paint_aim(pen, aim) }
+  if scene.plan is some(plan) { paint_blade(pen, plan) }
 }
 
 fn paint_specks(pen: Pen, scene: Scene, motion: Motion) {

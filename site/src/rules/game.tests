@@ -1,5 +1,5 @@
 import ./plane { point }
-import ./shapes { cut_at, square_puzzle }
+import ./shapes { upright_cut, square_puzzle }
 
 test "specks are seen only from a loupe that's allowed, and has been looked through" {
   var game = Game(square_puzzle())
@@ -28,10 +28,10 @@ test "a cut that misses can be tried again, but a real one is final" {
   var game = Game(square_puzzle())
   game.look(:east)
   expect game.add_mark(point(20.0, 30.0))
-  game.cut(cut_at(55.0))
+  game.cut(upright_cut(55.0))
   expect not game.is_cut()
-  game.cut(cut_at(0.0))
-  game.cut(cut_at(17.0))
+  game.cut(upright_cut(0.0))
+  game.cut(upright_cut(17.0))
   appraisal = game.appraisal else panic("it has been cut")
   expect (appraisal.weight, appraisal.flaws_found, appraisal.looks) == (200, 1, 1)
 }

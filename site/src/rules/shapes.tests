@@ -23,4 +23,4 @@ pub fn square_puzzle() -> Puzzle {
 }
 
 // A cut that runs down the screen.
-pub fn cut_at(x: F64) -> Cut { Cut { normal: point(1.0, 0.0), offset: x } }
+pub fn upright_cut(x: F64) -> Cut { Cut { normal: point(1.0, 0.0), offset: x } }

@@ -10,10 +10,11 @@ canvas {
   width: 100%;
   height: 100%;
   touch-action: none;
+  cursor: crosshair;
 }
 
 canvas.over-speck { cursor: pointer; }
-canvas.over-mark { cursor: grab; }
+canvas.can-grab { cursor: grab; }
 
 .loupe {
   position: absolute;

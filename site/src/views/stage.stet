@@ -10,7 +10,9 @@ import ../scene { bench_size, color_of, loupe_radius }
 pub view Stage() {
   <div class="stage">
     <Canvas/>
-    for view in bench.game.views() key view.name { <Loupe view={view}/> }
+    if not bench.is_planning {
+      for view in bench.game.views() key view.name { <Loupe view={view}/> }
+    }
   </div>
 }
 
@@ -51,7 +53,7 @@ view Canvas() {
     role="img"
     aria-label="The stone"
     class.over-speck={bench.singled_out is not none}
-    class.over-mark={gestures.is_over_mark}
+    class.can-grab={gestures.can_grab}
     on.mount={watch_size(element)}
     on.pointerdown={gestures.press(event)}
     on.pointermove={gestures.move(event)}

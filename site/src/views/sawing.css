@@ -1,0 +1,16 @@
+.forecast {
+  display: flex;
+  align-items: baseline;
+  justify-content: space-between;
+  margin: 0;
+  padding: 0.7rem 0.9rem;
+  border: 1px solid var(--hairline);
+  border-radius: 0.5rem;
+}
+
+.forecast span { color: var(--muted-foreground); }
+
+.forecast strong {
+  font-size: 1.1rem;
+  font-variant-numeric: tabular-nums;
+}

@@ -1,0 +1,50 @@
+// The controls for planning the cut. The sliders do all that dragging does.
+import icons { Icon }
+import ../bench
+import ../rules/appraisal { carats, price_of, weight_of }
+import ../rules/plan { cut_at, degrees_of, farthest_offset }
+
+pub view Sawing() {
+  live degrees = degrees_of(bench.cut).round_to(2)
+
+  <p class="forecast">
+    if bench.expected is some(piece) {
+      weight = weight_of(piece.outline)
+      <span>
+        if bench.game.marks.is_empty() { "If it's clean" } else { "If your marks are right" }
+      </span>
+      <strong>"{carats(weight)} · ${price_of(weight).with_commas()}"</strong>
+    } else {
+      <span>"If your marks are right"</span>
+      <strong class="danger">"No clean piece"</strong>
+    }
+  </p>
+  <label>
+    "Angle"
+    <input
+      type="range"
+      min="-90"
+      max="90"
+      step="0.5"
+      autofocus
+      value={@degrees}
+      on.input={bench.set_cut(cut_at(value, bench.cut.offset))}
+    />
+  </label>
+  <label>
+    "Position"
+    <input
+      type="range"
+      min={-farthest_offset}
+      max={farthest_offset}
+      step="0.25"
+      value={bench.cut.offset}
+      on.input={bench.set_cut(cut_at(degrees_of(bench.cut), value))}
+    />
+  </label>
+  <div class="choices">
+    <button on.click={bench.set_planning(false)}>
+      <Icon name={icons.arrow_left}/>"Keep looking"
+    </button>
+  </div>
+}
