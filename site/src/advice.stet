@@ -1,6 +1,8 @@
 // The sentence that tells the player where they stand, and what to try next.
+import ./rules/appraisal { Appraisal }
 import ./rules/evidence { Speck }
 import ./rules/game { Game }
+import ./rules/saw { Piece, flaw_radius }
 import ./scene { Plan }
 
 pub fn advice(game: Game, specks: [Speck], missing: Int) -> Text {
@@ -44,4 +46,40 @@ pub fn advice_for_cut(game: Game, plan: Plan) -> Str {
   }
 
   "Drag the line, or its ends, to make the bright piece as large as you can. Try other sides too, since you get just one cut."
+}
+
+pub fn doubt_about_cut(game: Game, expected: Piece?, missing: Int) -> Text? {
+  if expected is none { return "By your own marks, neither piece will be clean." }
+  if game.marks_left() > 0 {
+    return "You still have {game.marks_left().with_noun("flaw", "flaws")} to mark."
+  }
+
+  if missing > 0 { "A red × shows that one of your marks is wrong." } else { none }
+}
+
+// Says what went wrong, if anything did, and how to read the picture.
+pub fn review(appraisal: Appraisal) -> Text {
+  flaws = appraisal.puzzle.flaws
+  var sentences = List<Text>()
+  if flaws.any(flaw => appraisal.cut.height_of(flaw).abs() < flaw_radius) {
+    sentences.push("The saw went through a flaw.")
+  } else if appraisal.kept is none {
+    sentences.push("There's a flaw in each piece.")
+  }
+
+  sentences.push(
+    if appraisal.flaws_found == flaws.size {
+      "You marked every flaw."
+    } else {
+      "Any flaw that you missed is red."
+    }
+  )
+  sentences.push(
+    if appraisal.percent() < 100 {
+      "The dashed line was the best cut."
+    } else {
+      "This is as good as a cut gets."
+    }
+  )
+  sentences.join(" ")
 }

@@ -1,3 +1,4 @@
+import widgets/dialog
 import widgets/toasts
 import ./views/panel { Panel }
 import ./views/stage { Stage }
@@ -11,6 +12,7 @@ view Page() {
       <Stage/>
       <Panel/>
     </main>
+    <dialog.ConfirmDialog/>
     <toasts.ToastList/>
   </div>
 }

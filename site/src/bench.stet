@@ -1,5 +1,7 @@
 // The stone on the bench, and what the player has done to it.
+import widgets/dialog
 import widgets/toasts
+import ./advice { doubt_about_cut }
 import ./rules/compass { Compass }
 import ./rules/dealer { deal }
 import ./rules/evidence { SpeckId, missing_specks, specks_seen }
@@ -21,12 +23,13 @@ var considered: Compass? = none
 pub var singled_out: SpeckId? = none
 pub var aim: Point? = none
 
+pub live is_examining = not @is_planning and not @game.is_cut()
 pub live specks = specks_seen(@game, @traced)
 pub live missing = missing_specks(@game)
 pub live expected = expected_piece(@game.stone(), @cut, @game.marks)
 
 // Until the first look, one loupe's light shows what a stone does to it.
-live beam = if @is_planning {
+live beam = if not @is_examining {
   none
 } else if @game.looks.is_empty() and @considered is none {
   @game.views().first()
@@ -43,6 +46,7 @@ pub live scene = Scene {
   missing: @missing,
   aim: @aim,
   plan: if @is_planning { Plan { cut: @cut, piece: @expected } } else { none },
+  appraisal: @game.appraisal,
 }
 
 pub fn consider(view: Compass?) { @considered = view }
@@ -86,3 +90,22 @@ pub fn set_planning(is_planning: Bool) {
 }
 
 pub fn set_cut(cut: Cut) { @cut = cut }
+
+// The cut can't be undone, so this asks first if the marks give reason for doubt.
+pub action make_cut() {
+  skip if running
+
+  if doubt_about_cut(@game, @expected, @missing.size) is some(doubt) {
+    is_sure = await dialog.confirm(
+      "Cut it anyway?",
+      detail: doubt,
+      accept: "Cut it",
+      decline: "Not yet",
+      is_destructive: true,
+    )
+    if not is_sure { return }
+  }
+
+  @game.cut(@cut)
+  set_planning(not @game.is_cut())
+}

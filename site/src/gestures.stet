@@ -29,7 +29,7 @@ fn reach_of(event: PointerEvent) -> F64 {
 }
 
 pub fn press(event: PointerEvent) {
-  if event.button != 0 or @drag is not none { return }
+  if event.button != 0 or @drag is not none or bench.game.is_cut() { return }
   (place, reach) = (place_of(event), reach_of(event))
   held = if bench.is_planning {
     take_cut(place, reach)
@@ -88,8 +88,8 @@ fn lay_cut(cut: Cut, reach: F64) {
 }
 
 fn hover(place: Point, reach: F64) {
-  if bench.is_planning {
-    @can_grab = part_of_cut(place, reach) is not none
+  if not bench.is_examining {
+    @can_grab = bench.is_planning and part_of_cut(place, reach) is not none
     return
   }
 

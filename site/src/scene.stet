@@ -1,4 +1,5 @@
 // All that the canvas shows, as plain values.
+import ./rules/appraisal { Appraisal }
 import ./rules/compass { Compass }
 import ./rules/evidence { Speck, SpeckId }
 import ./rules/outline { Outline }
@@ -28,6 +29,7 @@ pub data Scene {
   // This is where a mark would go.
   aim: Point?,
   plan: Plan?,
+  appraisal: Appraisal?,
 }
 
 pub const brass = "#d9bb76"

@@ -8,6 +8,7 @@ pub data Motion {
   luster: F64 = 1.0,
   // The sight lines and specks fade while a cut is planned.
   evidence: F64 = 1.0,
+  cutting: F64 = 0.0,
   // There's one for each point of the compass.
   beams: [F64; 8] = [0.0; 8],
   // How much of each speck's sight line has been drawn.
@@ -19,6 +20,12 @@ pub fn Motion.advance(edit self, scene: Scene, seconds: F64) -> Bool {
   before = copy self
   approach(edit @luster, scene.specks.is_empty() and scene.plan is none, seconds / 0.7)
   approach(edit @evidence, scene.plan is none, seconds / 0.3)
+  if scene.appraisal is none {
+    @cutting = 0.0
+  } else {
+    approach(edit @cutting, true, seconds / 2.6)
+  }
+
   for view in Compass.all {
     approach(edit @beams[Int(view)], scene.beam == view, seconds / 0.45)
   }

@@ -8,6 +8,7 @@ import ./gem { paint_gem }
 import ./light { paint_beam, paint_sight_line, paint_speck }
 import ./marks { paint_aim, paint_mark, paint_missing }
 import ./motion { Motion }
+import ./pieces { paint_pieces }
 import ./drawing { Pen, circle, layer, path_through, stroke }
 
 pub fn paint(pen: Pen, scene: Scene, motion: Motion) {
@@ -20,6 +21,14 @@ pub fn paint(pen: Pen, scene: Scene, motion: Motion) {
   pen.line_join = :round
 
   layer(pen, 0.4, () => paint_dial(pen))
+  if scene.appraisal is some(appraisal) {
+    paint_pieces(pen, appraisal, scene.marks, motion.cutting)
+  } else {
+    paint_whole_stone(pen, scene, motion)
+  }
+}
+
+fn paint_whole_stone(pen: Pen, scene: Scene, motion: Motion) {
   paint_gem(pen, scene.stone, motion.luster)
   for view in Compass.all {
     layer(pen, motion.beams[Int(view)], () => paint_beam(pen, scene.stone, view))

@@ -59,6 +59,11 @@ h2 {
   line-height: 1.45;
 }
 
+.review {
+  margin: 0;
+  color: var(--muted-foreground);
+}
+
 @media (max-aspect-ratio: 1) or (max-width: 40rem) {
   .panel { padding: 0.25rem 1rem 1.5rem; }
   h2 { font-size: 1.5rem; }

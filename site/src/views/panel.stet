@@ -1,7 +1,8 @@
 // The notes beside the stone.
 import icons { Icon }
-import ../advice { advice, advice_for_cut }
+import ../advice { advice, advice_for_cut, review }
 import ../bench
+import ./certificate { Certificate }
 import ./looks { Looks }
 import ./sawing { Sawing }
 
@@ -11,25 +12,28 @@ pub view Panel() {
       <h2>{bench.game.design().title}</h2>
       <p class="flaw-count">"Exactly {bench.game.flaw_count().with_noun("flaw", "flaws")}"</p>
     </hgroup>
-    <Counts/>
-    <p class="advice" role="status">
-      if bench.scene.plan is some(plan) {
-        {advice_for_cut(bench.game, plan)}
-      } else {
-        {advice(bench.game, bench.specks, bench.missing.size)}
-      }
-    </p>
-    if bench.is_planning {
+    if bench.game.appraisal is some(appraisal) {
+      <Certificate appraisal={appraisal}/>
+      <p class="review">{review(appraisal)}</p>
+    } else if bench.scene.plan is some(plan) {
+      <Counts/>
+      <p class="advice" role="status">{advice_for_cut(bench.game, plan)}</p>
       <Sawing/>
     } else {
-      <div class="choices">
-        <button class.primary={bench.game.marks_left() == 0} on.click={bench.set_planning(true)}>
-          <Icon name={icons.slice}/>"Plan the cut"
-        </button>
-      </div>
-      <Looks/>
+      <Examining/>
     }
   </aside>
+}
+
+view Examining() {
+  <Counts/>
+  <p class="advice" role="status">{advice(bench.game, bench.specks, bench.missing.size)}</p>
+  <div class="choices">
+    <button class.primary={bench.game.marks_left() == 0} on.click={bench.set_planning(true)}>
+      <Icon name={icons.slice}/>"Plan the cut"
+    </button>
+  </div>
+  <Looks/>
 }
 
 view Counts() {

@@ -46,5 +46,12 @@ pub view Sawing() {
     <button on.click={bench.set_planning(false)}>
       <Icon name={icons.arrow_left}/>"Keep looking"
     </button>
+    <button
+      class="primary"
+      disabled={not bench.game.is_split_by(bench.cut)}
+      on.click={bench.make_cut()}
+    >
+      <Icon name={icons.slice}/>"Make the cut"
+    </button>
   </div>
 }

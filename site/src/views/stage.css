@@ -15,6 +15,7 @@ canvas {
 
 canvas.over-speck { cursor: pointer; }
 canvas.can-grab { cursor: grab; }
+canvas.finished { cursor: auto; touch-action: auto; }
 
 .loupe {
   position: absolute;

@@ -10,7 +10,7 @@ import ../scene { bench_size, color_of, loupe_radius }
 pub view Stage() {
   <div class="stage">
     <Canvas/>
-    if not bench.is_planning {
+    if bench.is_examining {
       for view in bench.game.views() key view.name { <Loupe view={view}/> }
     }
   </div>
@@ -53,6 +53,7 @@ view Canvas() {
     role="img"
     aria-label="The stone"
     class.over-speck={bench.singled_out is not none}
+    class.finished={bench.game.is_cut()}
     class.can-grab={gestures.can_grab}
     on.mount={watch_size(element)}
     on.pointerdown={gestures.press(event)}

@@ -1,0 +1,55 @@
+// The appraiser's report on the cut.
+import icons { Icon }
+import ../rules/appraisal { Appraisal, Merit, carats, fine_percent }
+
+pub view Certificate(appraisal: Appraisal) {
+  puzzle = appraisal.puzzle
+
+  <section class="certificate light" aria-label="Appraisal" tabindex="-1" autofocus>
+    <p class="heading">"Certificate of appraisal"</p>
+    <h3>{verdict(appraisal)}</h3>
+    <p class="price">"${appraisal.price().with_commas()}"</p>
+    <dl>
+      <Entry name="Clean piece">
+        if appraisal.kept is none { "None" } else { {carats(appraisal.weight)} }
+      </Entry>
+      <Entry name="Best possible">{carats(appraisal.best_weight)}</Entry>
+      <Entry name="Share of the best">"{appraisal.percent()}%"</Entry>
+      <Entry name="Flaws marked">"{appraisal.flaws_found} of {puzzle.flaws.size}"</Entry>
+      <Entry name="Looks taken">"{appraisal.looks}"</Entry>
+    </dl>
+    <ul>
+      for merit in Merit.all key merit.name {
+        is_earned = appraisal.has(merit)
+        <li class.earned={is_earned}>
+          <span role="img" aria-label={if is_earned { "Earned" } else { "Not earned" }}>
+            <Icon name={icons.star}/>
+          </span>
+          {condition_of(merit, puzzle.design.par)}
+        </li>
+      }
+    </ul>
+  </section>
+}
+
+view Entry(name: Str, children: view()) {
+  <div><dt>{name}</dt><dd>children()</dd></div>
+}
+
+fn verdict(appraisal: Appraisal) -> Str {
+  if appraisal.kept is none { return "Ruined" }
+  if appraisal.has(:fine_cut) { return "A master's cut" }
+  match appraisal.percent() {
+    85..=100 => "A fine stone"
+    60..=84 => "A cautious cut"
+    else => "Clean, but small"
+  }
+}
+
+fn condition_of(merit: Merit, par: Int) -> Text {
+  match merit {
+    :fine_cut => "A clean piece, {fine_percent}% of the best or more"
+    :all_found => "A clean piece, with every flaw marked"
+    :few_looks => "Clean and all marked, in {par} looks or fewer"
+  }
+}

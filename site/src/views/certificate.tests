@@ -1,0 +1,78 @@
+// The first stone's flaw is at (-36.2, -3.6), and its best piece weighs 5.57 ct. The weights here
+// were worked out apart from the page, from the corners of that stone.
+import test_tabs { BrowserTab, css, role }
+import ../player { click_at, color_at, drag, first_puzzle, open_at_saw, open_workshop, set_saw }
+import ../rules/plane { point }
+
+with test_tabs
+
+fn report(tab: BrowserTab) -> List<Text> { tab.texts(css(".certificate :is(h3, .price, dd)")) }
+
+fn stars(tab: BrowserTab) -> Int { tab.count(role(:img, "Earned")) }
+
+test "a close cut, on a flaw that was found in one look, earns every star" {
+  tab = open_at_saw()
+  set_saw(tab, "0", "-34")
+  tab.double_click("Make the cut")
+  expect report(tab) == ["A master's cut", "$24,553", "5.54 ct", "5.57 ct", "99%", "1 of 1", "1"]
+  expect stars(tab) == 3
+
+  // The flaw has moved 6 to the left with its piece, and is gold. The pieces have a gap between
+  // them.
+  flaw = color_at(tab, first_puzzle().flaws[0] - point(6.0, 0.0))
+  expect (flaw.r, flaw.g) == (0xd9, 0xbb)
+  expect color_at(tab, point(-34.0, 30.0)).a < 255 and color_at(tab, point(-24.0, 30.0)).a == 255
+}
+
+test "a timid cut after every look earns only the star for the marks" {
+  tab = open_at_saw()
+  tab.click("Keep looking")
+  tab.click("Look from the north-east")
+  tab.click("Look from the north-west")
+  tab.click("Plan the cut")
+  set_saw(tab, "0", "20")
+  tab.click("Make the cut")
+  expect report(tab) == ["Clean, but small", "$5,788", "2.69 ct", "5.57 ct", "48%", "1 of 1", "3"]
+  expect tab.texts(css("li.earned")) == ["A clean piece, with every flaw marked"]
+  expect tab.is_visible("You marked every flaw. The dashed line was the best cut.")
+}
+
+test "a blind cut is questioned, and is paid for the piece that's really clean" {
+  tab = open_workshop()
+  tab.click("Plan the cut")
+  set_saw(tab, "0", "-60")
+  tab.click("Make the cut")
+  expect tab.is_visible("You still have 1 flaw to mark.")
+  tab.click("Not yet")
+  expect report(tab).is_empty()
+  tab.click("Make the cut")
+  tab.click("Cut it")
+  expect report(tab) == ["Clean, but small", "$414", "0.72 ct", "5.57 ct", "13%", "0 of 1", "0"]
+  expect color_at(tab, first_puzzle().flaws[0] + point(6.0, 0.0)).g == 0x5a
+}
+
+test "a cut through the flaw ruins the stone" {
+  tab = open_at_saw()
+  set_saw(tab, "0", "-35")
+  tab.click("Make the cut")
+  expect tab.is_visible("By your own marks, neither piece will be clean.")
+  tab.click("Cut it")
+  expect report(tab) == ["Ruined", "$0", "None", "5.57 ct", "0%", "1 of 1", "1"] and stars(tab) == 0
+  expect tab.has_text(css(".review"), "The saw went through a flaw.")
+}
+
+test "a cut that misses the stone can't be made" {
+  tab = open_at_saw()
+  set_saw(tab, "90", "90")
+  expect tab.is_disabled("Make the cut") and tab.has_text(css(".advice"), "would miss the stone")
+}
+
+test "nothing on the canvas changes the appraisal" {
+  tab = open_at_saw()
+  set_saw(tab, "0", "20")
+  tab.click("Make the cut")
+  before = report(tab)
+  click_at(tab, point(10.0, 10.0))
+  drag(tab, point(-30.0, -90.0), point(-30.0, 90.0))
+  expect report(tab) == before and tab.count(css(".loupe, .toast")) == 0
+}
