@@ -35,6 +35,15 @@ h1 {
   font-weight: 500;
 }
 
+.star-count { color: var(--brass); }
+
+dialog {
+  border: 1px solid var(--hairline);
+  background: #0e1430;
+}
+
+dialog h2 { font: 500 1.6rem var(--font-heading); }
+
 main {
   --room: calc(100dvh - var(--header-height));
   display: grid;

@@ -1,22 +1,27 @@
 // The stone on the bench, and what the player has done to it.
+import storage
 import widgets/dialog
 import widgets/toasts
 import ./advice { doubt_about_cut }
 import ./rules/compass { Compass }
-import ./rules/dealer { deal }
+import ./rules/design { Design }
 import ./rules/evidence { SpeckId, missing_specks, specks_seen }
-import ./rules/game { Game }
+import ./rules/ledger { Ledger, Notes, replay }
 import ./rules/plan { cut_at, expected_piece }
 import ./rules/plane { Point }
 import ./rules/saw { Cut }
 import ./scene { Plan, Scene }
 
-pub var game = Game(deal(:lozenge, 1))
+const first_cut = cut_at(20.0, 0.0)
 
-var traced = Set<SpeckId>()
+pub live ledger = storage.slot("sapphire-ledger", Ledger {})
+
+pub var lot = last_notes().lot
+pub var game = replay(@ledger.value.current, last_notes())
+var traced = Set.of(last_notes().traced)
 
 pub var is_planning = false
-pub var cut = cut_at(20.0, 0.0)
+pub var cut = first_cut
 
 // The loupe, or the speck, that the pointer or the focus is on.
 var considered: Compass? = none
@@ -47,6 +52,32 @@ pub live scene = Scene {
   aim: @aim,
   plan: if @is_planning { Plan { cut: @cut, piece: @expected } } else { none },
   appraisal: @game.appraisal,
+}
+
+live notes = Notes {
+  lot: @lot,
+  looks: @game.looks,
+  traced: @specks.filter(speck => speck.is_traced).map(speck => speck.id),
+  marks: @game.marks,
+  cut: @game.appraisal?.cut,
+}
+
+fn last_notes() -> Notes { @ledger.value.entry(@ledger.value.current).notes }
+
+task keep_notes {
+  restart on @game, @notes
+
+  (latest_game, latest_notes) = (@game, @notes)
+  @ledger.change(it => it.record(latest_game, latest_notes))
+}
+
+pub fn take_from_tray(design: Design) {
+  waiting = @ledger.value.waiting(design)
+  @lot = waiting.lot
+  @game = replay(design, waiting)
+  @traced = Set.of(waiting.traced)
+  @cut = first_cut
+  set_planning(false)
 }
 
 pub fn consider(view: Compass?) { @considered = view }

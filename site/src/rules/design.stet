@@ -18,13 +18,16 @@ pub table Design | title: Str | flaw_count: Int | loupes: Int | par: Int {
 
 pub Design is Json
 
+// The one to try after this. The last is followed by the first.
+pub fn Design.next(self) -> Design { Design.all[(Int(self) + 1) % Design.all.size] }
+
 // A stone of this design, lying on the bench at any angle.
 pub fn Design.outline(self, edit rng: Rng) -> Outline {
   turn = direction_at(F64(rng.below(360)))
   Outline(@corners(edit rng).map(corner => corner.rotate(turn)))
 }
 
-fn Design.corners(self, edit rng: Rng) -> List<Point> {
+pub fn Design.corners(self, edit rng: Rng) -> List<Point> {
   match self {
     :lozenge => mirrored([(0, -100), (66, -42), (66, 42), (0, 100)])
     :shield => mirrored([(44, -84), (82, -48), (66, 38), (0, 100)])

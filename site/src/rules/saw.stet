@@ -1,4 +1,5 @@
 // One straight cut, the pieces that it makes, and the search for the best one.
+import json { Json }
 import ./outline { Outline }
 import ./plane { Point, direction_at }
 
@@ -7,6 +8,7 @@ pub const flaw_radius = 2.0
 
 // The cut is square to the direction `normal`, and `offset` along it from the origin.
 pub data Cut { normal: Point, offset: F64 }
+pub Cut is Json
 
 // The same cut, with its two sides exchanged.
 pub fn Cut.reversed(self) -> Cut { Cut { normal: -@normal, offset: -@offset } }

@@ -16,6 +16,8 @@ h2 {
   font: 500 2rem / 1.1 var(--font-heading);
 }
 
+.lot { margin: 0; }
+
 .flaw-count {
   margin: 0 0 0 auto;
   color: var(--brass);

@@ -10,11 +10,13 @@ pub view Panel() {
   <aside class="panel">
     <hgroup>
       <h2>{bench.game.design().title}</h2>
+      <p class="lot">"Lot {bench.lot}"</p>
       <p class="flaw-count">"Exactly {bench.game.flaw_count().with_noun("flaw", "flaws")}"</p>
     </hgroup>
     if bench.game.appraisal is some(appraisal) {
       <Certificate appraisal={appraisal}/>
       <p class="review">{review(appraisal)}</p>
+      <WhatNext is_clean={appraisal.kept is not none}/>
     } else if bench.scene.plan is some(plan) {
       <Counts/>
       <p class="advice" role="status">{advice_for_cut(bench.game, plan)}</p>
@@ -34,6 +36,19 @@ view Examining() {
     </button>
   </div>
   <Looks/>
+}
+
+view WhatNext(is_clean: Bool) {
+  design = bench.game.design()
+
+  <div class="choices">
+    <button class.primary={not is_clean} on.click={bench.take_from_tray(design)}>
+      "Another {design.title}"
+    </button>
+    <button class.primary={is_clean} on.click={bench.take_from_tray(design.next())}>
+      "Next: {design.next().title}"<Icon name={icons.arrow_right}/>
+    </button>
+  </div>
 }
 
 view Counts() {

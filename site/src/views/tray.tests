@@ -1,0 +1,93 @@
+import test_tabs { BrowserTab, css, open_tab, role }
+import ../player {
+  click_at, counts, drag, first_puzzle, look_and_trace, open_at_saw, open_workshop, set_saw,
+}
+import ../rules/dealer { deal }
+import ../rules/saw { best_piece }
+import ../rules/plan { chord_of }
+
+with test_tabs
+
+fn heading(tab: BrowserTab) -> List<Text> { tab.texts(css(".panel > hgroup > *")) }
+
+fn choose(tab: BrowserTab, title: Str) {
+  tab.click("Tray")
+  tab.click(css(".stone", showing: title))
+}
+
+fn open_after_cut() -> BrowserTab {
+  tab = open_at_saw()
+  set_saw(tab, "0", "-34")
+  tab.click("Make the cut")
+  tab
+}
+
+test "the tray shows the stars and the best price, after a reload too" {
+  tab = open_after_cut()
+  tab.reload()
+  expect tab.texts(css(".price")) == ["$24,553"] and tab.texts(css(".star-count")) == ["★ 3"]
+  tab.click("Tray")
+  expect tab.texts(css(".stone small")) == [
+    "1 flaw · $24,553", "2 flaws", "2 flaws", "3 flaws", "3 flaws", "4 flaws", "4 flaws", "5 flaws",
+  ]
+  expect tab.count(role(:img, "3 of 3 stars")) == 1 and tab.count(css(".stars .earned")) == 3
+}
+
+test "after a cut, there's the next design or a new lot of the same" {
+  tab = open_after_cut()
+  tab.click("Next: Shield")
+  expect heading(tab) == ["Shield", "Lot 1", "Exactly 2 flaws"]
+  expect counts(tab) == ["0 par 3", "0 of 2", "0"]
+  choose(tab, "Lozenge")
+  expect heading(tab) == ["Lozenge", "Lot 2", "Exactly 1 flaw"]
+}
+
+test "an unfinished stone keeps its looks, lines and marks through the tray and a reload" {
+  tab = open_workshop()
+  look_and_trace(tab, "east")
+  click_at(tab, first_puzzle().flaws[0])
+  choose(tab, "Pear")
+  expect counts(tab) == ["0 par 2", "0 of 3", "0"]
+  tab.reload()
+  expect heading(tab)[0] == "Pear"
+  choose(tab, "Lozenge")
+  tab.reload()
+  expect counts(tab) == ["1 par 2", "1 of 1", "0"]
+    and tab.count(css(".speck[aria-pressed=true]")) == 5
+}
+
+test "a second tab that's behind loses neither the stars nor the cut" {
+  first = open_at_saw()
+  second = open_tab("/")
+  set_saw(first, "0", "-34")
+  first.click("Make the cut")
+  second.click("Look from the north-west")
+  second.reload()
+  expect second.texts(css(".star-count")) == ["★ 3"] and second.texts(css(".price")) == ["$24,553"]
+}
+
+test "the game goes on if nothing can be saved" {
+  tab = open_at_saw()
+  tab.set_storage_full(true)
+  set_saw(tab, "0", "-34")
+  tab.click("Make the cut")
+  tab.click("Another Lozenge")
+  expect heading(tab)[1] == "Lot 2" and counts(tab)[0] == "0 par 2"
+}
+
+test "the hardest stone can be played to three stars with the pointer" {
+  set_time_limit(120s)
+  tab = open_workshop()
+  choose(tab, "Rough")
+  puzzle = deal(:rough, 1)
+  for view in puzzle.views[..3] { look_and_trace(tab, view.label) }
+  for flaw in puzzle.flaws { click_at(tab, flaw + 1.0) }
+  expect counts(tab) == ["3 par 3", "5 of 5", "0"]
+
+  tab.click("Plan the cut")
+  best = best_piece(puzzle.stone, puzzle.flaws) else panic("every stone has a best piece")
+  chord = chord_of(best.cut, 135.0)
+  drag(tab, chord.from, chord.to)
+  tab.click("Make the cut")
+  expect tab.count(role(:img, "Earned")) == 3
+}
