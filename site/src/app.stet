@@ -2,12 +2,14 @@ import icons { Icon }
 import widgets/dialog
 import widgets/toasts
 import ./bench
+import ./views/help { Help }
 import ./views/panel { Panel }
 import ./views/stage { Stage }
 import ./views/tray { Tray }
 
 view Page() {
   var is_tray_open = false
+  var is_help_open = false
 
   <div class="workshop dark">
     <header>
@@ -17,12 +19,16 @@ view Page() {
         "Tray"
         <span class="star-count">"★ {bench.ledger.value.stars()}"</span>
       </button>
+      <button class="ghost" aria-label="How to play" on.click={@is_help_open = true}>
+        <Icon name={icons.circle_question_mark}/><span class="wide-only">"How to play"</span>
+      </button>
     </header>
     <main>
       <Stage/>
       <Panel/>
     </main>
     if @is_tray_open { <Tray on.close={@is_tray_open = false}/> }
+    if @is_help_open { <Help on.close={@is_help_open = false}/> }
     <dialog.ConfirmDialog/>
     <toasts.ToastList/>
   </div>

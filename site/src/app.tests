@@ -1,5 +1,5 @@
 import test_tabs { css }
-import ./player { click_at, first_puzzle, is_drawn_on, open_workshop }
+import ./player { click_at, first_puzzle, is_drawn_on, open_at_saw, open_workshop }
 
 with test_tabs
 
@@ -46,4 +46,28 @@ test "a flaw can't be seen until its lines are traced, and those can all be hidd
   expect tab.count(css(".speck[aria-pressed=true]")) == 5 and is_drawn_on(tab, flaw)
   tab.click("Hide all from the east")
   expect tab.count(css(".speck[aria-pressed=true]")) == 0 and not is_drawn_on(tab, flaw)
+}
+
+test "the help opens and closes" {
+  tab = open_workshop()
+  tab.click("How to play")
+  expect tab.has_text(css("dialog"), "97% of the best possible")
+  tab.press("escape")
+  expect tab.count(css("dialog")) == 0
+}
+
+test "every screen fits a phone" {
+  tab = open_at_saw()
+  tab.resize(360, 700)
+  for step in ["Keep looking", "Plan the cut", "Make the cut", "Tray"] {
+    tab.click(step)
+    expect not tab.overflows_horizontally(css("html"))
+  }
+
+  expect tab.bounding_box(css("dialog")).width <= 360.0
+}
+
+test "nothing that's done at random makes the page panic" {
+  set_time_limit(120s)
+  open_workshop().run_random_steps(80)
 }

@@ -118,6 +118,9 @@ pub fn set_planning(is_planning: Bool) {
   @considered = none
   @singled_out = none
   @aim = none
+
+  // The button that was pressed is about to go, so the focus needs somewhere to be.
+  if @is_examining { Window.focus("stone") }
 }
 
 pub fn set_cut(cut: Cut) { @cut = cut }
@@ -126,6 +129,7 @@ pub fn set_cut(cut: Cut) { @cut = cut }
 pub action make_cut() {
   skip if running
 
+  planned = @cut
   if doubt_about_cut(@game, @expected, @missing.size) is some(doubt) {
     is_sure = await dialog.confirm(
       "Cut it anyway?",
@@ -137,6 +141,6 @@ pub action make_cut() {
     if not is_sure { return }
   }
 
-  @game.cut(@cut)
+  @game.cut(planned)
   set_planning(not @game.is_cut())
 }

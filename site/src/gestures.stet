@@ -29,7 +29,11 @@ fn reach_of(event: PointerEvent) -> F64 {
 }
 
 pub fn press(event: PointerEvent) {
-  if event.button != 0 or @drag is not none or bench.game.is_cut() { return }
+  if event.button != 0 or bench.game.is_cut() { return }
+
+  // A second finger is ignored. If the same pointer presses again, its release was never reported.
+  if @drag is some(ongoing) and ongoing.pointer != event.id { return }
+  @drag = none
   (place, reach) = (place_of(event), reach_of(event))
   held = if bench.is_planning {
     take_cut(place, reach)

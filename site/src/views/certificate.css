@@ -26,7 +26,7 @@ p, h3, dl, dd { margin: 0; }
   text-transform: uppercase;
 }
 
-h3 { font: italic 500 1.4rem / 1.5 var(--font-heading); }
+h3 { outline: none; font: italic 500 1.4rem / 1.5 var(--font-heading); }
 
 .price {
   color: #16309a;
@@ -40,6 +40,7 @@ dl {
 
 dl div {
   display: flex;
+  align-items: baseline;
   justify-content: space-between;
   padding-block: 0.2rem;
   border-bottom: 1px dotted #b39a5c;

@@ -5,9 +5,9 @@ import ../rules/appraisal { Appraisal, Merit, carats, fine_percent }
 pub view Certificate(appraisal: Appraisal) {
   puzzle = appraisal.puzzle
 
-  <section class="certificate light" aria-label="Appraisal" tabindex="-1" autofocus>
+  <section class="certificate light" aria-label="Appraisal">
     <p class="heading">"Certificate of appraisal"</p>
-    <h3>{verdict(appraisal)}</h3>
+    <h3 tabindex="-1" autofocus>{verdict(appraisal)}</h3>
     <p class="price">"${appraisal.price().with_commas()}"</p>
     <dl>
       <Entry name="Clean piece">

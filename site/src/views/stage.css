@@ -10,6 +10,8 @@ canvas {
   width: 100%;
   height: 100%;
   touch-action: none;
+  border-radius: 1rem;
+  outline-offset: -0.4rem;
   cursor: crosshair;
 }
 

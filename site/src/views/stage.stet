@@ -2,6 +2,7 @@
 import browser
 import ../bench
 import ../gestures
+import ../keys
 import ../paint/motion { Motion }
 import ../paint/picture { paint }
 import ../rules/compass { Compass }
@@ -50,12 +51,17 @@ view Canvas() {
   }
 
   <canvas
-    role="img"
+    id="stone"
+    role="application"
+    tabindex="0"
     aria-label="The stone"
+    aria-description="The arrow keys aim, and Enter places or lifts a mark."
     class.over-speck={bench.singled_out is not none}
     class.finished={bench.game.is_cut()}
     class.can-grab={gestures.can_grab}
     on.mount={watch_size(element)}
+    on.keydown={keys.press(event)}
+    on.blur={bench.aim_at(none)}
     on.pointerdown={gestures.press(event)}
     on.pointermove={gestures.move(event)}
     on.pointerup={gestures.release(event)}

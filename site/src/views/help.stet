@@ -1,0 +1,45 @@
+// How to play.
+import icons { Icon }
+import widgets/dialog
+import ../rules/appraisal { fine_percent }
+
+pub view Help(on.close) {
+  <dialog.Dialog class="help" aria-label="How to play" on.close={on.close()}>
+    <header>
+      <h2>"How to play"</h2>
+      <button class="ghost icon" aria-label="Close" on.click={on.close()}>
+        <Icon name={icons.x}/>
+      </button>
+    </header>
+    <p>
+      "Light bends as it enters a sapphire, and a facet that it meets at a slant from inside is a mirror. "
+      "So one flaw can appear in five places. Every speck is a true image of a flaw, after two reflections at most."
+    </p>
+    <ol>
+      <li>
+        <strong>"Look. "</strong>
+        "Choose a loupe, and specks appear on the stone's edge. At least two of the loupes show each flaw."
+      </li>
+      <li>
+        <strong>"Trace. "</strong>
+        "Click a speck to follow its sight line. Its flaw is somewhere on that line, perhaps after a bounce."
+      </li>
+      <li>
+        <strong>"Mark. "</strong>
+        "Click where many lines meet. A mark fills in the specks that it explains, and a red × means that it's wrong. "
+        "Drag a mark to move it, or click it to lift it."
+      </li>
+      <li>
+        <strong>"Cut. "</strong>
+        "Drag one straight line that has every flaw on the same side. The other piece is appraised."
+      </li>
+    </ol>
+    <p>
+      "A clean piece can earn three stars: for being {fine_percent}% of the best possible, for having every flaw marked, "
+      "and for marking them all with no more looks than par."
+    </p>
+    <p class="muted">
+      "With a keyboard, tab to the stone and aim with the arrow keys. Shift goes faster, and Enter places or lifts a mark."
+    </p>
+  </dialog.Dialog>
+}
