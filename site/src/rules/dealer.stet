@@ -24,7 +24,7 @@ pub fn deal(design: Design, lot: Int) -> Puzzle {
     views = rng.sample(Compass.all, design.loupes).sorted_by(view => Int(view))
     flaws = scatter_flaws(design.flaw_count, stone, views, edit rng)
     puzzle = Puzzle.of(design, stone, views, flaws) else continue
-    if is_worth_cutting(puzzle) { return puzzle }
+    if is_worth_cutting(puzzle) and two_looks_can_do(puzzle) { return puzzle }
   }
 
   panic("no fair stone was found")
@@ -64,4 +64,16 @@ fn is_worth_cutting(puzzle: Puzzle) -> Bool {
   best = best_piece(puzzle.stone, puzzle.flaws) else return false
   0.35 <= best.outline.area() / puzzle.stone.area() <= 0.8
     and puzzle.specks.size >= 2 * puzzle.views.size * puzzle.flaws.size
+}
+
+// Whether some pair of loupes reveals every flaw, so that par can be made.
+fn two_looks_can_do(puzzle: Puzzle) -> Bool {
+  for i, first in puzzle.views {
+    for second in puzzle.views[..i] {
+      seen = puzzle.specks.filter(speck => speck.view == first or speck.view == second)
+      if puzzle.flaws.all(flaw => is_revealed(flaw, seen)) { return true }
+    }
+  }
+
+  false
 }

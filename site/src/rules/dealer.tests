@@ -69,3 +69,15 @@ test "the specks alone lead to the flaws, and to nothing else" {
     }
   }
 }
+
+test "par can be made: some two loupes are enough to lead to the flaws" {
+  set_time_limit(120s)
+  for design in Design.all {
+    puzzle = deal(design, 1)
+    pairs = puzzle.views.flat_map(first => puzzle.views.map(second => [first, second]))
+    expect design.par >= 2 and pairs.any(pair => {
+      found = solve(puzzle.stone, pair, puzzle.specks.filter(speck => pair.has(speck.view)))
+      puzzle.flaws.all(flaw => found.any(place => distance(place, flaw) < 1e-3))
+    })
+  }
+}

@@ -11,9 +11,9 @@ pub table Design | title: Str | flaw_count: Int | loupes: Int | par: Int {
   emerald        | "Emerald"  | 2               | 4           | 2
   trillion       | "Trillion" | 3               | 5           | 3
   pear           | "Pear"     | 3               | 5           | 2
-  marquise       | "Marquise" | 4               | 5           | 3
-  cushion        | "Cushion"  | 4               | 6           | 3
-  rough          | "Rough"    | 5               | 6           | 3
+  marquise       | "Marquise" | 4               | 5           | 2
+  cushion        | "Cushion"  | 4               | 6           | 2
+  rough          | "Rough"    | 5               | 6           | 2
 }
 
 pub Design is Json

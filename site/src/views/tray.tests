@@ -80,9 +80,9 @@ test "the hardest stone can be played to three stars with the pointer" {
   tab = open_workshop()
   choose(tab, "Rough")
   puzzle = deal(:rough, 1)
-  for view in puzzle.views[..3] { look_and_trace(tab, view.label) }
+  for view in puzzle.views[..2] { look_and_trace(tab, view.label) }
   for flaw in puzzle.flaws { click_at(tab, flaw + 1.0) }
-  expect counts(tab) == ["3 par 3", "5 of 5", "0"]
+  expect counts(tab) == ["2 par 2", "5 of 5", "0"]
 
   tab.click("Plan the cut")
   best = best_piece(puzzle.stone, puzzle.flaws) else panic("every stone has a best piece")
