@@ -1,6 +1,6 @@
 // The sentence that tells the player where they stand, and what to try next.
 import ./rules/appraisal { Appraisal }
-import ./rules/evidence { Speck }
+import ./rules/evidence { Speck, has_loose_mark }
 import ./rules/game { Game }
 import ./rules/saw { Piece, flaw_radius }
 import ./scene { Plan }
@@ -11,7 +11,7 @@ pub fn advice(game: Game, specks: [Speck], missing: Int) -> Text {
   }
 
   if missing > 0 {
-    return "A mark is wrong. A flaw there would also show at each red ×, and no speck is there. Drag the mark along a line."
+    return "A mark is wrong. A flaw there would also show at each red ×, and no speck is there. Drag it to where lines meet."
   }
 
   if specks.is_empty() { return "Nothing shows from there. Try another loupe." }
@@ -27,6 +27,7 @@ fn progress(game: Game, specks: [Speck]) -> Text {
   unexplained = specks.count(speck => not speck.is_explained())
   flaws_left = game.marks_left().with_noun("flaw", "flaws")
   match (game.marks_left() == 0, unexplained == 0) {
+    (true, true) if has_loose_mark(game.marks, specks) => "Every speck is explained, but a mark that isn't where two lines meet is only a guess. Another loupe may settle it."
     (true, true) => "Your marks explain every speck that you've seen. Plan the cut."
     (true, false) =>
       "Every mark is placed, but a hollow speck is still unexplained. One mark must be wrong."
@@ -48,13 +49,23 @@ pub fn advice_for_cut(game: Game, plan: Plan) -> Str {
   "Drag the line, or its ends, to make the bright piece as large as you can. Try other sides too, since you get just one cut."
 }
 
-pub fn doubt_about_cut(game: Game, expected: Piece?, missing: Int) -> Text? {
+// A reason to think again before cutting, if the player's own evidence gives one.
+pub fn doubt_about_cut(game: Game, specks: [Speck], missing: Int, expected: Piece?) -> Text? {
   if expected is none { return "By your own marks, neither piece will be clean." }
   if game.marks_left() > 0 {
     return "You still have {game.marks_left().with_noun("flaw", "flaws")} to mark."
   }
 
-  if missing > 0 { "A red × shows that one of your marks is wrong." } else { none }
+  if missing > 0 { return "A red × shows that one of your marks is wrong." }
+  if not specks.all(speck => speck.is_explained()) {
+    return "Your marks don't explain every speck."
+  }
+
+  if has_loose_mark(game.marks, specks) {
+    "One of your marks isn't where two lines meet."
+  } else {
+    none
+  }
 }
 
 // Says what went wrong, if anything did, and how to read the picture.

@@ -130,7 +130,7 @@ pub action make_cut() {
   skip if running
 
   planned = @cut
-  if doubt_about_cut(@game, @expected, @missing.size) is some(doubt) {
+  if doubt_about_cut(@game, @specks, @missing.size, @expected) is some(doubt) {
     is_sure = await dialog.confirm(
       "Cut it anyway?",
       detail: doubt,

@@ -55,6 +55,11 @@ pub fn missing_specks(game: Game) -> List<SightLine> {
   missing
 }
 
+// Whether some mark is on fewer than two sight lines, so that the specks don't fix its place.
+pub fn has_loose_mark(marks: [Point], specks: [Speck]) -> Bool {
+  marks.any(mark => specks.count(speck => speck.line.passes(mark, mark_tolerance)) < 2)
+}
+
 // Where a mark that's put at `place` comes to rest. That's the busiest crossing of the traced lines
 // within reach, or else the nearest of those lines, or else the place itself.
 pub fn snap(place: Point, specks: [Speck], reach: F64) -> Point {
