@@ -7,7 +7,7 @@ import ./scene { Plan }
 
 pub fn advice(game: Game, specks: [Speck], missing: Int) -> Text {
   if game.looks.is_empty() {
-    return "This sapphire is flawed, but you can't see where. Choose one of the loupes round it, and look in."
+    return "This sapphire is flawed, and its facets bend and mirror whatever you see in it. Click one of the glowing loupes round the stone to look inside."
   }
 
   if missing > 0 {

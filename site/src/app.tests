@@ -1,5 +1,8 @@
-import test_tabs { css }
-import ./player { click_at, first_puzzle, is_drawn_on, open_at_saw, open_workshop }
+import test_tabs { css, open_tab, wait }
+import ./player {
+  click_at, color_at, first_puzzle, is_drawn_on, open_at_saw, open_workshop, set_saw,
+}
+import ./rules/plane { point }
 
 with test_tabs
 
@@ -46,6 +49,26 @@ test "a flaw can't be seen until its lines are traced, and those can all be hidd
   expect tab.count(css(".speck[aria-pressed=true]")) == 5 and is_drawn_on(tab, flaw)
   tab.click("Hide all from the east")
   expect tab.count(css(".speck[aria-pressed=true]")) == 0 and not is_drawn_on(tab, flaw)
+}
+
+test "with motion, a line travels to its flaw, and the saw crosses before the pieces part" {
+  tab = open_tab("/")
+  tab.set_frame_rate(20)
+  flaw = first_puzzle().flaws[0]
+  tab.click("Look from the east")
+  wait(1s)
+  tab.click("Trace all from the east")
+  expect not is_drawn_on(tab, flaw)
+  wait(1s)
+  expect is_drawn_on(tab, flaw)
+
+  click_at(tab, flaw)
+  tab.click("Plan the cut")
+  set_saw(tab, "0", "0")
+  tab.click("Make the cut")
+  expect color_at(tab, point(3.0, 30.0)).a == 255
+  wait(2s)
+  expect color_at(tab, point(3.0, 30.0)).a < 255
 }
 
 test "the help opens and closes" {

@@ -35,14 +35,14 @@ pub data Scene {
 pub const brass = "#d9bb76"
 pub const warning_color = "#ff5a5f"
 
-// Each loupe has a color, which its specks and lines share.
+// Each loupe has a color, which its specks and lines share. Neighbors are far apart in hue.
 pub table color_of(view: Compass) -> Literal {
   :north      => "#ffd166"
-  :north_east => "#ffa070"
+  :north_east => "#7fe3ff"
   :east       => "#ff92c2"
-  :south_east => "#d5adff"
-  :south      => "#7fe3ff"
-  :south_west => "#6ff0bd"
-  :west       => "#c8f169"
-  :north_west => "#f3e9d2"
+  :south_east => "#c8f169"
+  :south      => "#d5adff"
+  :south_west => "#f3e9d2"
+  :west       => "#ffa070"
+  :north_west => "#6ff0bd"
 }

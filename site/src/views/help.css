@@ -7,6 +7,8 @@
 ol {
   display: grid;
   gap: 0.5rem;
+  padding-left: 1.3rem;
+  font-size: 0.95rem;
 }
 
 strong, li::marker { color: var(--brass); }

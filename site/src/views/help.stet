@@ -13,27 +13,13 @@ pub view Help(on.close) {
     </header>
     <p>
       "Light bends as it enters a sapphire, and a facet that it meets at a slant from inside is a mirror. "
-      "So one flaw can appear in five places. Every speck is a true image of a flaw, after two reflections at most."
+      "So one flaw can appear in five places. Every speck is a true image of a flaw, after two reflections at most, and at least two loupes show each flaw."
     </p>
-    <ol>
-      <li>
-        <strong>"Look. "</strong>
-        "Choose a loupe, and specks appear on the stone's edge. At least two of the loupes show each flaw."
-      </li>
-      <li>
-        <strong>"Trace. "</strong>
-        "Click a speck to follow its sight line. Its flaw is somewhere on that line, perhaps after a bounce."
-      </li>
-      <li>
-        <strong>"Mark. "</strong>
-        "Click where many lines meet. A mark fills in the specks that it explains, and a red × means that it's wrong. "
-        "Drag a mark to move it, or click it to lift it."
-      </li>
-      <li>
-        <strong>"Cut. "</strong>
-        "Drag one straight line that has every flaw on the same side. The other piece is appraised."
-      </li>
-    </ol>
+    <Steps/>
+    <p>
+      "A mark fills in the specks that it explains, and a red × means that it's wrong. "
+      "Drag a mark to move it, or click it to lift it."
+    </p>
     <p>
       "A clean piece can earn three stars: for being {fine_percent}% of the best possible, for having every flaw marked, "
       "and for marking them all with no more looks than par."
@@ -42,4 +28,19 @@ pub view Help(on.close) {
       "With a keyboard, tab to the stone and aim with the arrow keys. Shift goes faster, and Enter places or lifts a mark."
     </p>
   </dialog.Dialog>
+}
+
+pub view Steps() {
+  <ol>
+    <li><strong>"Look "</strong>"through a loupe, and specks appear along the stone's edge."</li>
+    <li>
+      <strong>"Trace "</strong>
+      "a speck by clicking it. Its flaw is somewhere on that line, perhaps after a bounce."
+    </li>
+    <li><strong>"Mark "</strong>"each flaw by clicking where the lines really meet."</li>
+    <li>
+      <strong>"Cut "</strong>
+      "once, in a straight line, to leave the largest piece that has no flaw."
+    </li>
+  </ol>
 }

@@ -3,6 +3,7 @@ import icons { Icon }
 import ../advice { advice, advice_for_cut, review }
 import ../bench
 import ./certificate { Certificate }
+import ./help { Steps }
 import ./looks { Looks }
 import ./sawing { Sawing }
 
@@ -18,7 +19,7 @@ pub view Panel() {
       <p class="review">{review(appraisal)}</p>
       <WhatNext is_clean={appraisal.kept is not none}/>
     } else if bench.scene.plan is some(plan) {
-      <Counts/>
+      <div class="wide-only"><Counts/></div>
       <p class="advice" role="status">{advice_for_cut(bench.game, plan)}</p>
       <Sawing/>
     } else {
@@ -30,6 +31,7 @@ pub view Panel() {
 view Examining() {
   <Counts/>
   <p class="advice" role="status">{advice(bench.game, bench.specks, bench.missing.size)}</p>
+  if bench.game.looks.is_empty() and bench.ledger.value.stars() == 0 { <Steps/> }
   <div class="choices">
     <button class.primary={bench.game.marks_left() == 0} on.click={bench.set_planning(true)}>
       <Icon name={icons.slice}/>"Plan the cut"

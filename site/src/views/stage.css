@@ -5,6 +5,11 @@
   user-select: none;
 }
 
+/* The stone stays in sight if the panel beside it has to scroll. */
+@media not ((max-aspect-ratio: 1) or (max-width: 40rem)) {
+  .stage { position: sticky; top: 0; }
+}
+
 canvas {
   display: block;
   width: 100%;
@@ -45,3 +50,14 @@ canvas.finished { cursor: auto; touch-action: auto; }
 }
 
 .loupe[aria-pressed="true"] span { color: var(--velvet); }
+
+@media (prefers-reduced-motion: no-preference) {
+  .loupe.inviting { animation: invite 2s ease-out infinite; }
+}
+
+@keyframes invite {
+  from { outline: 2px solid currentcolor; outline-offset: 0; }
+  to { outline: 2px solid transparent; outline-offset: 0.6rem; }
+}
+
+.loupe.inviting:focus-visible { animation: none; }

@@ -82,6 +82,7 @@ view Loupe(view: Compass) {
 
   <button
     class="plain loupe"
+    class.inviting={bench.game.looks.is_empty()}
     aria-label="Look from the {view.label}"
     aria-pressed={@is_used}
     style.color={color_of(view)}
