@@ -89,7 +89,7 @@ pub fn review(appraisal: Appraisal) -> Text {
     if appraisal.percent() < 100 {
       "The dashed line was the best cut."
     } else {
-      "This is as good as a cut gets."
+      "No cut could have done noticeably better."
     }
   )
   sentences.join(" ")

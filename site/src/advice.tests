@@ -50,5 +50,5 @@ test "the review says how a cut went" {
   expect review(appraise(square_puzzle(), Cut { normal: point(0.0, 1.0), offset: 0.0 }, [upper], 2))
     == "There's a flaw in each piece. Any flaw that you missed is red. The dashed line was the best cut."
   expect review(appraise(square_puzzle(), upright_cut(17.9), [upper, lower], 2))
-    == "You marked every flaw. This is as good as a cut gets."
+    == "You marked every flaw. No cut could have done noticeably better."
 }

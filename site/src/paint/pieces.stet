@@ -72,8 +72,13 @@ fn paint_glint(pen: Pen, center: Point, size: F64) {
   fill(pen, "white")
 }
 
-// The flaws, the marks and the best cut, as far as they fall on this piece.
+// A mark goes whole with the piece that it's on. A flaw that was sawn through is on both.
 fn paint_truth(pen: Pen, appraisal: Appraisal, marks: [Point], piece: Piece) {
+  for mark in marks.filter(it => piece.cut.height_of(it) >= 0.0) {
+    circle(pen, mark, 5.0)
+    stroke(pen, "white", 0.6)
+  }
+
   polygon(pen, piece.outline.corners())
   pen.clip()
   if appraisal.best is some(best) and appraisal.percent() < 100 {
@@ -82,12 +87,7 @@ fn paint_truth(pen: Pen, appraisal: Appraisal, marks: [Point], piece: Piece) {
     stroke(pen, brass, 0.7, dashes: [2.5, 2.5])
   }
 
-  for mark in marks {
-    circle(pen, mark, 5.0)
-    stroke(pen, "white", 0.6)
-  }
-
-  for flaw in appraisal.puzzle.flaws {
+  for flaw in appraisal.puzzle.flaws.filter(it => piece.cut.height_of(it) > -flaw_radius) {
     paint_flaw(pen, flaw, if is_found(flaw, marks) { brass } else { warning_color })
   }
 }

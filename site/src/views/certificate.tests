@@ -1,7 +1,9 @@
 // The first stone's flaw is at (-36.2, -3.6), and its best piece weighs 5.57 ct. The weights here
 // were worked out apart from the page, from the corners of that stone.
 import test_tabs { BrowserTab, css, role }
-import ../player { click_at, color_at, drag, first_puzzle, open_at_saw, open_workshop, set_saw }
+import ../player {
+  click_at, color_at, drag, first_puzzle, is_drawn_on, open_at_saw, open_workshop, set_saw,
+}
 import ../rules/plane { point }
 
 with test_tabs
@@ -22,6 +24,9 @@ test "a close cut, on a flaw that was found in one look, earns every star" {
   flaw = color_at(tab, first_puzzle().flaws[0] - point(6.0, 0.0))
   expect (flaw.r, flaw.g) == (0xd9, 0xbb)
   expect color_at(tab, point(-34.0, 30.0)).a < 255 and color_at(tab, point(-24.0, 30.0)).a == 255
+
+  // No part of the mark's ring is left on the clean piece.
+  expect color_at(tab, first_puzzle().flaws[0] + point(11.0, 0.0)).r < 150
 }
 
 test "a timid cut after every look earns only the star for the marks" {
@@ -35,6 +40,10 @@ test "a timid cut after every look earns only the star for the marks" {
   expect report(tab) == ["Clean, but small", "$5,788", "2.69 ct", "5.57 ct", "48%", "1 of 1", "3"]
   expect tab.texts(css("li.earned")) == ["A clean piece, with every flaw marked"]
   expect tab.is_visible("You marked every flaw. The dashed line was the best cut.")
+
+  // The best cut leans 12° and passes (-34.2, -3.2). It has moved 6 to the left with the offcut.
+  along = point(-0.2079, 0.9781)
+  expect [30.0, 31.5, 33.0].any(run => is_drawn_on(tab, point(-40.2, -3.2) + along * run))
 }
 
 test "a blind cut is questioned, and is paid for the piece that's really clean" {
