@@ -69,7 +69,11 @@ pub fn is_found(flaw: Point, marks: [Point]) -> Bool {
   marks.any(mark => distance(mark, flaw) <= mark_tolerance)
 }
 
-pub fn Appraisal.price(self) -> Int { price_of(@weight) }
+pub fn Appraisal.price(self) -> Int {
+  claim if @kept is none { result == 0 }
+
+  price_of(@weight)
+}
 
 // The weight as a percentage of the best, to the nearest whole one.
 pub fn Appraisal.percent(self) -> Int {
@@ -93,4 +97,8 @@ pub fn Appraisal.has(self, merit: Merit) -> Bool {
   }
 }
 
-pub fn Appraisal.stars(self) -> Int { Merit.all.count(merit => @has(merit)) }
+pub fn Appraisal.stars(self) -> Int {
+  claim if @kept is none { result == 0 }
+
+  Merit.all.count(merit => @has(merit))
+}
