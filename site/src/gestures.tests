@@ -82,3 +82,12 @@ test "an interrupted drag puts the mark back, and a second finger can't take it"
   tab.cancel_touch()
   expect is_marked(tab, flaw()) and counts(tab) == ["1 par 2", "1 of 1", "0"]
 }
+
+test "a mark isn't left behind by a touch that's interrupted" {
+  tab = traced_stone()
+  pixel = pixel_of(tab, nowhere)
+  tab.finger_down(css("canvas"), pixel.x, pixel.y)
+  expect counts(tab)[1] == "1 of 1"
+  tab.cancel_touch()
+  expect counts(tab)[1] == "0 of 1"
+}

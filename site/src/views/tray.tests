@@ -40,6 +40,8 @@ test "after a cut, there's the next design or a new lot of the same" {
   expect counts(tab) == ["0 par 3", "0 of 2", "0"]
   choose(tab, "Lozenge")
   expect heading(tab) == ["Lozenge", "Lot 2", "Exactly 1 flaw"]
+  tab.click("Plan the cut")
+  expect (tab.value("Angle"), tab.value("Position")) == ("20", "0")
 }
 
 test "an unfinished stone keeps its looks, lines and marks through the tray and a reload" {

@@ -1,0 +1,49 @@
+import test_tabs { css }
+import ../player {
+  click_at, color_at, first_puzzle, is_drawn_on, look_and_trace, open_workshop, pixel_of,
+}
+import ../rules/images { images_of }
+import ../rules/plane { distance, point }
+
+with test_tabs
+
+test "each loupe stands at its point of the compass" {
+  tab = open_workshop()
+  canvas = tab.bounding_box(css("canvas"))
+  for (direction, place) in [("east", point(131.0, 0.0)), ("north-west", point(-92.6, -92.6))] {
+    box = tab.bounding_box("Look from the {direction}")
+    middle = point(box.x + box.width / 2.0 - canvas.x, box.y + box.height / 2.0 - canvas.y)
+    expect distance(middle, pixel_of(tab, place)) < 2.0
+  }
+}
+
+test "a traced line comes in from its loupe's side, and a mark fills its speck and cuts it short" {
+  tab = open_workshop()
+  look_and_trace(tab, "east")
+  flaw = first_puzzle().flaws[0]
+  lines = first_puzzle().specks.filter(it => it.view == :east)
+  direct = lines.first_where(it => it.leg_through(flaw, 0.01) == 0) else panic("it's seen directly")
+  beyond = flaw + direct.legs[0].heading * 20.0
+  expect color_at(tab, direct.entry() + point(16.0, 0.0)).r > 100
+  expect is_drawn_on(tab, beyond) and not is_drawn_on(tab, direct.entry())
+  click_at(tab, flaw)
+  expect not is_drawn_on(tab, beyond) and is_drawn_on(tab, direct.entry())
+}
+
+test "an eyepiece has a band for each facet in view, and only its own missing specks" {
+  tab = open_workshop()
+  tab.click("Look from the east")
+
+  // From the east, the corners in view are at y = 68.1, 5.2, -63.7 and -68.1.
+  unit = tab.bounding_box(css(".eyepiece")).width / 200.0
+  expect tab.bounding_boxes(css(".band")).map(box => (box.width / unit).round()).sorted()
+    == [4.0, 63.0, 69.0]
+
+  tab.click("Look from the north-west")
+  wrong = point(20.0, 10.0)
+  click_at(tab, wrong)
+  for view in [Compass.east, Compass.north_west] {
+    crosses = tab.count(css("[aria-label='From the {view.label}'] .missing"))
+    expect crosses == images_of(wrong, first_puzzle().stone, view).size
+  }
+}
