@@ -52,12 +52,17 @@ canvas.finished { cursor: auto; touch-action: auto; }
 .loupe[aria-pressed="true"] span { color: var(--velvet); }
 
 @media (prefers-reduced-motion: no-preference) {
-  .loupe.inviting { animation: invite 2s ease-out infinite; }
+  .loupe.inviting::after {
+    content: "";
+    position: absolute;
+    inset: -2px;
+    border: 2px solid;
+    border-radius: 50%;
+    animation: invite 2s ease-out infinite;
+    pointer-events: none;
+  }
 }
 
 @keyframes invite {
-  from { outline: 2px solid currentcolor; outline-offset: 0; }
-  to { outline: 2px solid transparent; outline-offset: 0.6rem; }
+  to { transform: scale(1.15); opacity: 0; }
 }
-
-.loupe.inviting:focus-visible { animation: none; }
