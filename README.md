@@ -30,7 +30,10 @@ It's written in Stet, whose pages are experimental. It has only been tried in Ch
 - "Clearly different directions" means lines from two views that cross at the flaw at 30° or more.
 - A flaw is a point to the eye, and has a radius of 2 to the saw. A stone's radius is at most 100.
 - The piece that's appraised is whichever is clean, even if it's the smaller. If neither is, the
-  stone is worth nothing. A cut that misses the stone, or takes off less than 1, can't be made.
+  stone is worth nothing. A cut can be made only if each piece has a corner more than 1 from it.
+- A mark has found a flaw if it's within 4 of it.
+- Weights are rounded down to a hundredth of a carat. The share of the best is then rounded to a whole
+  percent before it's compared with 97%, so that star begins at 96.5%.
 
 ## The rules, and how they're kept
 

@@ -4,6 +4,8 @@ import ./plane { Point, distance }
 import ./puzzle { Puzzle }
 import ./saw { Cut, Piece, best_piece, clean_piece }
 
+// The claims in this file spell out README.md's numbers, so that a slip in a constant is caught.
+
 // A mark that's this near a flaw has found it. Flaws are too far apart for one mark to find two.
 const mark_tolerance = 4.0
 
@@ -41,7 +43,9 @@ pub type Appraisal {
   claim @weight <= @best_weight
 
 pub fn appraise(puzzle: Puzzle, cut: Cut, marks: [Point], looks: Int) -> Appraisal {
-  claim identical(result.puzzle, puzzle) and identical(result.cut, cut)
+  claim identical(result.puzzle, puzzle) and identical(result.cut, cut) and result.looks == looks
+  claim result.flaws_found == puzzle.flaws.count(flaw => is_found(flaw, marks))
+  claim result.best_weight == max(result.weight, weigh(best_piece(puzzle.stone, puzzle.flaws)))
 
   kept = clean_piece(puzzle.stone, cut, puzzle.flaws)
   searched = best_piece(puzzle.stone, puzzle.flaws)
@@ -66,6 +70,8 @@ fn weigh(piece: Piece?) -> Weight {
 }
 
 pub fn is_found(flaw: Point, marks: [Point]) -> Bool {
+  claim result == any mark in marks { distance(mark, flaw) <= 4.0 }
+
   marks.any(mark => distance(mark, flaw) <= mark_tolerance)
 }
 
@@ -75,9 +81,17 @@ pub fn Appraisal.price(self) -> Int {
   price_of(@weight)
 }
 
-// The weight as a percentage of the best, to the nearest whole one.
+pub proof fn a_heavier_piece_is_never_paid_less(lighter: Appraisal, heavier: Appraisal) {
+  require lighter.weight <= heavier.weight
+  claim 0 <= lighter.price() <= heavier.price()
+}
+
+// The weight as a percentage of the best, to the nearest whole one. A half goes up.
 pub fn Appraisal.percent(self) -> Int {
   claim 0 <= result <= 100
+  claim if @best_weight > 0 {
+    (2 * result - 1) * @best_weight <= 200 * @weight < (2 * result + 1) * @best_weight
+  }
 
   if @best_weight == 0 { return 0 }
   (200 * @weight + @best_weight) / (2 * @best_weight)
@@ -89,6 +103,17 @@ pub type Merit = fine_cut | all_found | few_looks
 pub fn Appraisal.has(self, merit: Merit) -> Bool {
   claim if result { @kept is not none }
 
+  // The share is rounded before it's compared with 97%, so the star begins at 96.5%.
+  claim if merit == :fine_cut {
+    result == (@weight > 0 and 1000 * @weight >= 965 * @best_weight)
+  }
+
+  claim if merit != :fine_cut and @kept is not none {
+    result
+      == (@flaws_found == @puzzle.flaws.size
+        and (merit == :all_found or @looks <= @puzzle.design.par))
+  }
+
   found_all = @flaws_found == @puzzle.flaws.size
   @kept is not none and match merit {
     :fine_cut => @percent() >= fine_percent
@@ -99,6 +124,7 @@ pub fn Appraisal.has(self, merit: Merit) -> Bool {
 
 pub fn Appraisal.stars(self) -> Int {
   claim if @kept is none { result == 0 }
+  claim result == [Merit.fine_cut, :all_found, :few_looks].count(merit => @has(merit))
 
   Merit.all.count(merit => @has(merit))
 }

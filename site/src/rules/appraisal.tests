@@ -19,6 +19,22 @@ test "the star for the cut begins at 97%" {
   expect merits(appraise(square_puzzle(), upright_cut(15.6), [], 3)) == [:fine_cut]
 }
 
+test "the share is rounded first, so 96.7% earns the star and 96.3% doesn't" {
+  (under, over) = (upright_cut(15.4), upright_cut(15.6))
+  for (cut, weight, percent) in [(under, 261, 96), (over, 262, 97)] {
+    appraisal = appraise(square_puzzle(), cut, [], 3)
+    expect (appraisal.weight, appraisal.best_weight, appraisal.percent()) == (weight, 271, percent)
+    expect appraisal.has(:fine_cut) == (percent == 97)
+  }
+}
+
+test "a mark finds a flaw from 4 away, and no farther" {
+  flaw = point(20.0, 30.0)
+  expect is_found(flaw, [point(24.0, 30.0)]) and is_found(flaw, [point(20.0, 26.0)])
+  expect is_found(flaw, [point(22.8, 32.8)]) and not is_found(flaw, [point(22.9, 32.9)])
+  expect not is_found(flaw, [point(24.001, 30.0)]) and not is_found(flaw, [])
+}
+
 test "a cut that beats the search is the best" {
   appraisal = appraise(square_puzzle(), upright_cut(18.0), good_marks, 3)
   expect (appraisal.weight, appraisal.best_weight, appraisal.stars()) == (272, 272, 3)

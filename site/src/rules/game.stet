@@ -1,6 +1,6 @@
 // One stone, from the first look to the cut. The puzzle is private, so nothing outside this file
 // can learn where the flaws are until the appraisal hands them over.
-import ./appraisal { Appraisal, appraise }
+import ./appraisal { Appraisal, appraise, is_found }
 import ./compass { Compass }
 import ./design { Design }
 import ./outline { Outline }
@@ -23,7 +23,20 @@ pub type Game {
   // There are never more marks than flaws, and they're all on the stone.
   claim @marks.size <= @puzzle.flaws.size
   claim every mark in @marks { @puzzle.stone.holds(mark) }
-  claim if @appraisal is some(it) { identical(it.puzzle, @puzzle) }
+  // What's appraised is this stone, with the looks that were taken and the marks that were made.
+  claim if @appraisal is some(it) {
+    identical(it.puzzle, @puzzle)
+      and it.looks == @looks.size
+      and it.flaws_found == @puzzle.flaws.count(flaw => is_found(flaw, @marks))
+  }
+  // No move, even one that's added later, changes the stone, takes back a look or follows the cut.
+  claim every method { identical(@puzzle, old @puzzle) }
+  claim every method {
+    every view in old @looks { @looks.has(view) }
+  }
+  claim every method {
+    if old @is_cut() { identical(self, old self) }
+  }
 
 pub fn Game.new(puzzle: Puzzle) -> Game { Game { puzzle } }
 
@@ -68,7 +81,8 @@ pub fn Game.look(edit self, view: Compass) {
 
 // Returns false if there's no mark left, or nowhere to put it.
 pub fn Game.add_mark(edit self, place: Point) -> Bool {
-  claim if old @is_cut() { not result }
+  claim result
+    == (not old @is_cut() and old @marks.size < @puzzle.flaws.size and @puzzle.stone.holds(place))
   claim if result {
     identical(self, Game { ..old self, marks: old @marks + [place] })
   } else {
@@ -98,6 +112,10 @@ pub fn Game.remove_mark(edit self, index: Size) {
 
 // Whether a cut would make two pieces. One that misses the stone doesn't use up the player's turn.
 pub fn Game.is_split_by(self, cut: Cut) -> Bool {
+  // Each piece has a corner that's more than 1 from the saw.
+  spec heights = @puzzle.stone.corners().map(corner => corner.dot(cut.normal) - cut.offset)
+  claim result == (heights.any(height => height > 1.0) and heights.any(height => height < -1.0))
+
   corners = @puzzle.stone.corners()
   corners.any(it => cut.height_of(it) > 1.0) and corners.any(it => cut.height_of(it) < -1.0)
 }

@@ -35,3 +35,9 @@ test "a cut that misses can be tried again, but a real one is final" {
   appraisal = game.appraisal else panic("it has been cut")
   expect (appraisal.weight, appraisal.flaws_found, appraisal.looks) == (200, 1, 1)
 }
+
+test "a cut has to take off more than 1, on either side" {
+  game = Game(square_puzzle())
+  expect game.is_split_by(upright_cut(48.99)) and game.is_split_by(upright_cut(-48.99))
+  expect not game.is_split_by(upright_cut(49.0)) and not game.is_split_by(upright_cut(-49.0))
+}

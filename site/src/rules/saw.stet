@@ -35,13 +35,15 @@ fn Cut.clears(self, flaws: [Point]) -> Bool { flaws.all(flaw => @height_of(flaw)
 pub fn clean_piece(stone: Outline, cut: Cut, flaws: [Point]) -> Piece? {
   claim if result is some(piece) {
     (identical(piece.cut, cut) or identical(piece.cut, cut.reversed()))
+      and identical(some(piece.outline), stone.part_beyond(piece.cut.normal, piece.cut.offset))
       and every flaw in flaws { flaw.dot(piece.cut.normal) - piece.cut.offset <= -2.0 }
   }
 
   // A clean piece is never thrown away, whichever side it's on.
   claim if result is none {
     every side in [cut, cut.reversed()] {
-      not side.clears(flaws) or piece_beyond(stone, side) is none
+      not (every flaw in flaws { flaw.dot(side.normal) - side.offset <= -2.0 })
+        or stone.part_beyond(side.normal, side.offset) is none
     }
   }
 
