@@ -1,5 +1,6 @@
 // A stone with its hidden flaws, and all that can be seen of them. The claims on Puzzle are the
-// game's promises to the player.
+// game's promises to the player. They spell out their own limits, so that a slip in one of the
+// code's constants can't move a promise with it.
 import ./compass { Compass }
 import ./design { Design }
 import ./images { exactly, images_of }
@@ -22,30 +23,36 @@ pub type Puzzle {
 }
   // There are exactly as many flaws as the design states, all inside the stone and well apart.
   claim @flaws.size == @design.flaw_count
-  claim every flaw in @flaws { @stone.holds(flaw, margin: edge_margin) }
-  claim every i in 0..@flaws.size {
-    every j in 0..i { distance(@flaws[i], @flaws[j]) >= flaw_spacing }
-  }
+  claim are_well_placed(@flaws, @stone)
   // Every speck is the image of a real flaw, along a line that's traced from an allowed view.
   claim every speck in @specks { is_true_image(speck, @stone, @views, @flaws) }
   // Two of the allowed views show each flaw, along lines that cross there at 30° or more.
-  claim every flaw in @flaws {
-    any a in @specks {
-      any b in @specks { a.view != b.view and cross_clearly_at(flaw, a, b) }
-    }
+  claim every flaw in @flaws { is_seen_twice(flaw, @specks) }
+
+spec fn are_well_placed(flaws: [Point], stone: Outline) -> Bool {
+  every i, flaw in flaws {
+    (every facet in stone.facets { facet.depth_of(flaw) >= 12.0 })
+      and every j in 0..i { distance(flaw, flaws[j]) >= 20.0 }
   }
+}
+
+pub spec fn is_seen_twice(flaw: Point, specks: [SightLine]) -> Bool {
+  any a in specks {
+    any b in specks { a.view != b.view and cross_clearly_at(flaw, a, b) }
+  }
+}
 
 spec fn is_true_image(speck: SightLine, stone: Outline, views: [Compass], flaws: [Point]) -> Bool {
-  views.has(speck.view)
-    and speck.is_traced_in(stone)
-    and any flaw in flaws { speck.passes(flaw, exactly) }
+  views.has(speck.view) and speck.is_traced_in(stone) and any flaw in flaws {
+    any leg in speck.legs { leg.path.distance_to(flaw) <= 1e-6 }
+  }
 }
 
 spec fn cross_clearly_at(flaw: Point, a: SightLine, b: SightLine) -> Bool {
   any one in a.legs {
     any other in b.legs {
-      one.path.distance_to(flaw) <= exactly
-        and other.path.distance_to(flaw) <= exactly
+      one.path.distance_to(flaw) <= 1e-6
+        and other.path.distance_to(flaw) <= 1e-6
         and one.heading.cross(other.heading).abs() >= 0.5
     }
   }
@@ -53,6 +60,16 @@ spec fn cross_clearly_at(flaw: Point, a: SightLine, b: SightLine) -> Bool {
 
 // This is the only way to make a Puzzle. It's none unless the flaws are fairly placed.
 pub fn Puzzle.of(design: Design, stone: Outline, views: [Compass], flaws: [Point]) -> Puzzle? {
+  claim if result is some(puzzle) {
+    puzzle.design == design and identical(puzzle.stone, stone) and identical(puzzle.flaws, flaws)
+  }
+
+  // A fair puzzle is never refused.
+  claim if flaws.size == design.flaw_count and are_well_placed(flaws, stone) {
+    (result is not none)
+      == every flaw in flaws { is_seen_twice(flaw, specks_of(flaws, stone, views)) }
+  }
+
   if flaws.size != design.flaw_count { return none }
   for i, flaw in flaws {
     if not has_room_for(flaw, stone, flaws[..i]) { return none }
@@ -82,6 +99,8 @@ pub fn specks_of(flaws: [Point], stone: Outline, views: [Compass]) -> List<Sight
 
 // Whether these specks are enough to fix where a flaw is.
 pub fn is_revealed(flaw: Point, specks: [SightLine]) -> Bool {
+  claim result == is_seen_twice(flaw, specks)
+
   specks.any(a => specks.any(b => a.view != b.view and meet_squarely(flaw, a, b)))
 }
 

@@ -41,3 +41,17 @@ test "the flaws have to be as many as stated, well inside, and well apart" {
   expect not is_accepted(:shield, views, [point(0.0, 0.0), point(10.0, 10.0)])
   expect is_accepted(:shield, views, [point(0.0, 0.0), point(30.0, 30.0)])
 }
+
+test "a flaw may be 12 from the edge and 20 from another, and no nearer" {
+  views: List<Compass> = [:north, :east]
+  expect is_accepted(:lozenge, views, [point(38.0, 0.0)])
+  expect not is_accepted(:lozenge, views, [point(38.001, 0.0)])
+  expect is_accepted(:shield, views, [point(0.0, 0.0), point(12.0, 16.0)])
+  expect not is_accepted(:shield, views, [point(0.0, 0.0), point(12.0, 15.999)])
+}
+
+test "a line reveals a flaw only from within a millionth" {
+  specks = specks_of([point(10.0, 10.0)], square(), [:north, :east])
+  expect is_revealed(point(10.0 + 0.9e-6, 10.0), specks)
+  expect not is_revealed(point(10.0 + 1.1e-6, 10.0), specks)
+}
