@@ -4,7 +4,7 @@ import ./compass { Compass }
 import ./design { Design }
 import ./outline { Outline }
 import ./plane { Point, point }
-import ./puzzle { Puzzle, has_room_for, is_revealed, specks_of }
+import ./puzzle { Puzzle, has_room_for, is_revealed, is_seen_twice, specks_of }
 import ./saw { best_piece }
 import ./sight_line { SightLine }
 
@@ -17,6 +17,7 @@ const first_seed = 8
 // A design and a lot number always give the same stone, on any device.
 pub fn deal(design: Design, lot: Int) -> Puzzle {
   claim result.design == design
+  claim can_be_seen_within_par(result)
 
   var rng = random.stream(i128(lot) + first_seed, Int(design))
   for _ in 0..1000 {
@@ -28,6 +29,20 @@ pub fn deal(design: Design, lot: Int) -> Puzzle {
   }
 
   panic("no fair stone was found")
+}
+
+// Par allows two looks, and some two of the allowed loupes show every flaw clearly between them.
+spec fn can_be_seen_within_par(puzzle: Puzzle) -> Bool {
+  puzzle.design.par >= 2 and any first in puzzle.views {
+    any second in puzzle.views {
+      every flaw in puzzle.flaws {
+        is_seen_twice(
+          flaw,
+          puzzle.specks.filter(speck => speck.view == first or speck.view == second),
+        )
+      }
+    }
+  }
 }
 
 // This may come back with too few, if the first ones leave no room.

@@ -81,3 +81,54 @@ test "par can be made: some two loupes are enough to lead to the flaws" {
     })
   }
 }
+
+// What a player can be sure of from these loupes. A crossing can fit the specks by chance, but if
+// it's the only one that fits some speck, it has to be a flaw.
+fn deduce(puzzle: Puzzle, views: [Compass]) -> List<Point> {
+  specks = puzzle.specks.filter(speck => views.has(speck.view))
+  fitting = solve(puzzle.stone, views, specks)
+  fitting.filter(place => {
+    specks.any(
+      speck => speck.passes(place, 1e-4) and fitting.count(it => speck.passes(it, 1e-4)) == 1
+    )
+  })
+}
+
+fn settles_the_flaws(puzzle: Puzzle, views: [Compass]) -> Bool {
+  sure = deduce(puzzle, views)
+  sure.size == puzzle.flaws.size
+    and puzzle.flaws.all(flaw => sure.any(place => distance(place, flaw) < 1e-3))
+}
+
+fn needs_no_guess_within_par(puzzle: Puzzle) -> Bool {
+  puzzle.views.any(first => {
+    puzzle.views.any(
+      second => Int(first) < Int(second) and settles_the_flaws(puzzle, [first, second])
+    )
+  })
+}
+
+test "on any lot, the specks settle the flaws, and so do those of some two loupes" (
+  design: Design,
+  lot: u32,
+) {
+  set_time_limit(120s)
+  puzzle = deal(design, lot)
+  expect settles_the_flaws(puzzle, puzzle.views) and needs_no_guess_within_par(puzzle)
+}
+
+test "par can be made with no guess on the first 12 lots of every design" {
+  set_time_limit(120s)
+  for design in Design.all {
+    expect List
+      .filled_by(12, i => u32(i + 1))
+      .all(lot => needs_no_guess_within_par(deal(design, lot)))
+  }
+}
+
+test "a crossing that fits every view by chance is ruled out by the number of flaws" {
+  for puzzle in [deal(:emerald, 6), deal(:shield, 185)] {
+    expect solve(puzzle.stone, puzzle.views, puzzle.specks).size == puzzle.flaws.size + 1
+    expect settles_the_flaws(puzzle, puzzle.views)
+  }
+}
