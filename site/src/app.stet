@@ -17,7 +17,7 @@ view Page() {
       <button class="ghost" aria-label="Tray" on.click={@is_tray_open = true}>
         <Icon name={icons.gem}/>
         "Tray"
-        <span class="star-count">"★ {bench.ledger.value.stars()}"</span>
+        <span class="star-count">"★ {bench.ledger.stars()}"</span>
       </button>
       <button class="ghost" aria-label="How to play" on.click={@is_help_open = true}>
         <Icon name={icons.circle_question_mark}/><span class="wide-only">"How to play"</span>

@@ -1,4 +1,5 @@
-// The stone on the bench, and what the player has done to it.
+// The stone on the bench, and what the player has done to it. The game is replayed from the ledger,
+// so it shows every tab's moves.
 import storage
 import widgets/dialog
 import widgets/toasts
@@ -6,7 +7,7 @@ import ./advice { doubt_about_cut }
 import ./rules/compass { Compass }
 import ./rules/design { Design }
 import ./rules/evidence { SpeckId, missing_specks, specks_seen }
-import ./rules/ledger { Ledger, Notes, replay }
+import ./rules/ledger { Ledger, Lot, Move }
 import ./rules/plan { cut_at, expected_piece }
 import ./rules/plane { Point }
 import ./rules/saw { Cut }
@@ -14,13 +15,20 @@ import ./scene { Plan, Scene }
 
 const first_cut = cut_at(20.0, 0.0)
 
-pub live ledger = storage.slot("sapphire-ledger", Ledger {})
+live slot = storage.slot("sapphire-ledger", Ledger())
+pub live ledger = @slot.value
 
-pub var lot = last_notes().lot
-pub var game = replay(@ledger.value.current, last_notes())
-var traced = Set.of(last_notes().traced)
+// Tabs may be on different designs.
+var design = @ledger.current
 
-pub var is_planning = false
+live notes = @ledger.entry(@design).notes
+pub live lot_number = @notes.lot
+live lot = Lot(@design, @lot_number)
+pub live game = @lot.replay(@notes)
+
+// The saw is put away once its stone is cut or replaced, whichever tab does that.
+var lot_at_saw: u32? = none
+pub live is_planning = @lot_at_saw == @lot_number and not @game.is_cut()
 pub var cut = first_cut
 
 // The loupe, or the speck, that the pointer or the focus is on.
@@ -29,7 +37,7 @@ pub var singled_out: SpeckId? = none
 pub var aim: Point? = none
 
 pub live is_examining = not @is_planning and not @game.is_cut()
-pub live specks = specks_seen(@game, @traced)
+pub live specks = specks_seen(@game, Set.of(@notes.traced))
 pub live missing = missing_specks(@game)
 pub live expected = expected_piece(@game.stone(), @cut, @game.marks)
 
@@ -54,49 +62,35 @@ pub live scene = Scene {
   appraisal: @game.appraisal,
 }
 
-live notes = Notes {
-  lot: @lot,
-  looks: @game.looks,
-  traced: @specks.filter(speck => speck.is_traced).map(speck => speck.id),
-  marks: @game.marks,
-  cut: @game.appraisal?.cut,
-}
-
-fn last_notes() -> Notes { @ledger.value.entry(@ledger.value.current).notes }
-
-task keep_notes {
-  restart on @game, @notes
-
-  (latest_game, latest_notes) = (@game, @notes)
-  @ledger.change(it => it.record(latest_game, latest_notes))
-}
+fn play(lot: Lot, move: Move) { @slot.change(it => it.play(lot, move)) }
 
 pub fn take_from_tray(design: Design) {
-  waiting = @ledger.value.waiting(design)
-  @lot = waiting.lot
-  @game = replay(design, waiting)
-  @traced = Set.of(waiting.traced)
+  @slot.change(it => it.take_out(design))
+  @design = design
   @cut = first_cut
   set_planning(false)
+}
+
+// Notes that were written by hand may have a cut that can't be made, and no move can follow it.
+task pass_over_spoiled_lot {
+  run while @notes.cut is not none and not @game.is_cut()
+
+  take_from_tray(@design)
 }
 
 pub fn consider(view: Compass?) { @considered = view }
 
 pub fn look(view: Compass) {
-  @game.look(view)
+  play(@lot, :look(view))
   @considered = none
 }
 
 pub fn single_out(speck: SpeckId?) { @singled_out = speck }
 
-pub fn toggle_trace(speck: SpeckId) {
-  if @traced.has(speck) { _ = @traced.swap_remove(speck) } else { _ = @traced.add(speck) }
-}
+pub fn toggle_trace(speck: SpeckId) { play(@lot, :trace([speck], not @notes.traced.has(speck))) }
 
 pub fn trace_view(view: Compass, is_traced: Bool) {
-  for speck in @specks.filter(it => it.id.view == view and it.is_traced != is_traced) {
-    toggle_trace(speck.id)
-  }
+  play(@lot, :trace(@specks.map(speck => speck.id).filter(id => id.view == view), is_traced))
 }
 
 pub fn aim_at(place: Point?) { @aim = place }
@@ -106,15 +100,17 @@ pub fn add_mark(place: Point) -> Bool {
     toasts.show("There's one mark for each flaw. Drag a mark to move it, or click it to lift it.")
   }
 
-  @game.add_mark(place)
+  marks_before = @game.marks.size
+  play(@lot, :add_mark(place))
+  @game.marks.size > marks_before
 }
 
-pub fn move_mark(index: Size, place: Point) { @game.move_mark(index, place) }
+pub fn move_mark(index: Size, place: Point) { play(@lot, :move_mark(index, place)) }
 
-pub fn remove_mark(index: Size) { @game.remove_mark(index) }
+pub fn remove_mark(index: Size) { play(@lot, :remove_mark(index)) }
 
 pub fn set_planning(is_planning: Bool) {
-  @is_planning = is_planning
+  @lot_at_saw = if is_planning { @lot_number } else { none }
   @considered = none
   @singled_out = none
   @aim = none
@@ -129,7 +125,8 @@ pub fn set_cut(cut: Cut) { @cut = cut }
 pub action make_cut() {
   skip if running
 
-  planned = @cut
+  // Another tab may bring out the next stone while the question is open.
+  (stone, planned) = (@lot, @cut)
   if doubt_about_cut(@game, @specks, @missing.size, @expected) is some(doubt) {
     is_sure = await dialog.confirm(
       "Cut it anyway?",
@@ -141,6 +138,5 @@ pub action make_cut() {
     if not is_sure { return }
   }
 
-  @game.cut(planned)
-  set_planning(not @game.is_cut())
+  play(stone, :cut(planned))
 }

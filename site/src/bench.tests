@@ -1,15 +1,16 @@
-import test_tabs { BrowserTab, css, open_blank_tab }
-import ./player { counts }
+import test_tabs { BrowserTab, css, open_blank_tab, open_tab }
+import ./player {
+  click_at, counts, first_puzzle, ledger_key, look_and_trace, open_at_saw, open_tab_behind,
+  open_workshop, save_unheard, set_saw,
+}
 import ./rules/dealer { deal }
 
 with test_tabs
 
-const key = "sapphire-ledger"
-
 fn open_with(saved: Str) -> BrowserTab {
   tab = open_blank_tab()
   tab.set_reduced_motion(true)
-  tab.store(:local, key, saved)
+  tab.store(:local, ledger_key, saved)
   tab.visit("/")
   tab
 }
@@ -30,4 +31,104 @@ test "a saved game of each design opens on the stone that its marks were made on
     expect tab.count(css(".speck")) == puzzle.specks.size and tab.count(css(".missing")) == 0
     tab.close()
   }
+}
+
+// The price on the certificate, if there is one, and the stars in the tray.
+fn takings(tab: BrowserTab) -> List<Text> { tab.texts(css(".star-count, .price")) }
+
+fn ruin(tab: BrowserTab) {
+  set_saw(tab, "0", "-36")
+  tab.click("Make the cut")
+  tab.click("Cut it")
+}
+
+fn take_every_look(tab: BrowserTab) {
+  for direction in ["north-east", "east", "north-west"] { tab.click("Look from the {direction}") }
+}
+
+test "a cut in one tab takes the saw away in another" {
+  first = open_at_saw()
+  second = open_tab("/")
+  second.click("Plan the cut")
+  expect second.is_visible("Make the cut")
+  ruin(first)
+  expect takings(second) == ["★ 0", "$0"] and not second.is_visible("Make the cut")
+}
+
+test "a tab that hasn't heard of a ruined stone can't cut it again" {
+  first = open_at_saw()
+  second = open_tab_behind(first)
+  ruin(first)
+  save_unheard(first, second)
+  second.click("Plan the cut")
+  set_saw(second, "0", "-34")
+  second.click("Make the cut")
+  expect takings(second) == ["★ 0", "$0"]
+  second.reload()
+  expect takings(second) == ["★ 0", "$0"]
+}
+
+test "a cut that's being questioned doesn't land on the next stone" {
+  first = open_at_saw()
+  second = open_tab("/")
+  second.click("Plan the cut")
+  set_saw(second, "0", "-35")
+  second.click("Make the cut")
+  ruin(first)
+  first.click("Another Lozenge")
+  second.click("Cut it")
+  for tab in [first, second] {
+    expect tab.is_visible("Lot 2") and tab.is_visible("Plan the cut") and takings(tab) == ["★ 0"]
+  }
+}
+
+test "looks in one tab stay, after a look in another" {
+  first = open_workshop()
+  second = open_tab("/")
+  take_every_look(first)
+  second.click("Look from the east")
+  first.reload()
+  expect counts(first)[0] == "3 par 2" and counts(second)[0] == "3 par 2"
+}
+
+test "a tab that hasn't heard of some looks is still charged for them" {
+  first = open_at_saw()
+  second = open_tab_behind(first)
+  first.click("Keep looking")
+  take_every_look(first)
+  save_unheard(first, second)
+  second.click("Plan the cut")
+  expect counts(second)[0] == "1 par 2"
+  set_saw(second, "0", "-34")
+  second.click("Make the cut")
+  expect takings(second) == ["★ 2", "$24,553"] and second.count(css("li.earned")) == 2
+}
+
+test "two tabs can work on two designs" {
+  first = open_workshop()
+  second = open_tab("/")
+  second.click("Tray")
+  second.click(css(".stone", showing: "Pear"))
+  first.click("Look from the east")
+  second.click("Look from the north")
+  second.click("Look from the west")
+  expect first.is_visible("Lozenge") and counts(first)[0] == "1 par 2"
+  expect second.is_visible("Pear") and counts(second)[0] == "2 par 2"
+}
+
+test "a saved cut that can't be made uses up its lot, and the next can be played" {
+  tab = open_with(`{"entries":{"lozenge":{"notes":{"cut":{"normal":{"x":1,"y":0},"offset":99}}}}}`)
+  tab.click("Plan the cut")
+  expect tab.is_visible("Lot 2") and tab.is_visible("Make the cut") and takings(tab) == ["★ 0"]
+}
+
+test "a whole stone can be played though none of its moves can be saved" {
+  tab = open_workshop()
+  tab.set_storage_full(true)
+  look_and_trace(tab, "east")
+  click_at(tab, first_puzzle().flaws[0])
+  tab.click("Plan the cut")
+  set_saw(tab, "0", "-34")
+  tab.click("Make the cut")
+  expect takings(tab) == ["★ 3", "$24,553"] and tab.stored(:local, ledger_key) is none
 }

@@ -15,6 +15,21 @@ pub fn open_workshop() -> BrowserTab {
   tab
 }
 
+pub const ledger_key = "sapphire-ledger"
+
+// A tab that starts from what `other` has saved, and hears no more, as a frozen one wouldn't.
+pub fn open_tab_behind(other: BrowserTab) -> BrowserTab {
+  tab = open_blank_tab(browser: "behind")
+  tab.store(:local, ledger_key, other.stored(:local, ledger_key))
+  tab.visit("/")
+  tab
+}
+
+// Puts what one tab has saved in the storage of a tab that's behind, without telling its page.
+pub fn save_unheard(from: BrowserTab, to: BrowserTab) {
+  to.store(:local, ledger_key, from.stored(:local, ledger_key), is_heard: false)
+}
+
 pub fn pixel_of(tab: BrowserTab, place: Point) -> Point {
   (place + point(150.0, 150.0)) * (tab.bounding_box(css("canvas")).width / 300.0)
 }

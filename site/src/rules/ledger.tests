@@ -2,36 +2,79 @@ import ./plane { point }
 import ./shapes { upright_cut }
 
 // These earn three stars and $24,553 on the first stone.
-const masterly = Notes { looks: [:east], marks: [point(-36.0, -4.0)], cut: upright_cut(-34.0) }
+const masterly: List<Move> = [:look(:east), :add_mark(point(-36.0, -4.0)), :cut(upright_cut(-34.0))]
 
-fn ledger_after(games: [Notes]) -> Ledger {
-  var ledger = Ledger {}
-  for notes in games { ledger.record(replay(:lozenge, notes), notes) }
+// Makes the moves as a tab would that's showing this lot of the Lozenge.
+fn play_all(edit ledger: Ledger, number: u32, moves: [Move]) {
+  lot = Lot(:lozenge, number)
+  for move in moves { ledger.play(lot, move) }
+}
+
+fn ledger_after(moves: [Move]) -> Ledger {
+  var ledger = Ledger()
+  play_all(edit ledger, 1, moves)
   ledger
 }
 
+fn waiting(take ledger: Ledger, design: Design) -> Notes {
+  ledger.take_out(design)
+  ledger.entry(design).notes
+}
+
 test "the best result outlasts a worse one, and the next lot is waiting" {
-  ledger = ledger_after([masterly, Notes { lot: 2, cut: upright_cut(0.0) }])
+  var ledger = ledger_after(masterly)
+  ledger.take_out(:lozenge)
+  play_all(edit ledger, 2, [:cut(upright_cut(0.0))])
   expect (ledger.stars(), ledger.entry(:lozenge).price) == (3, 24_553)
-  expect ledger.waiting(:lozenge) == Notes { lot: 3 } and ledger.waiting(:pear) == Notes {}
+  expect waiting(ledger, :lozenge) == Notes { lot: 3 } and waiting(ledger, :pear) == Notes {}
 }
 
 test "an unfinished stone waits as it was left" {
-  unfinished = Notes { lot: 2, looks: [:north] }
-  expect ledger_after([masterly, unfinished]).waiting(:lozenge) == unfinished
+  expect waiting(ledger_after([:look(:east)]), :lozenge) == Notes { looks: [:east] }
 }
 
 test "a tab that's behind can't undo a cut, or go back a lot" {
-  expect ledger_after([masterly, Notes {}]).entry(:lozenge).notes == masterly
-  expect ledger_after([Notes { lot: 4 }, masterly]).waiting(:lozenge).lot == 4
+  var ledger = ledger_after(masterly)
+  play_all(edit ledger, 1, [:remove_mark(0), :look(:north_west)])
+  expect ledger == ledger_after(masterly)
+  ledger.take_out(:lozenge)
+  play_all(edit ledger, 1, masterly)
+  expect waiting(ledger, :lozenge) == Notes { lot: 2 }
+}
+
+test "a ruined stone can't be cut again for stars, even after the next has been taken out" {
+  var ledger = ledger_after(masterly[..2] + [Move.cut(upright_cut(-36.0))])
+  play_all(edit ledger, 1, masterly)
+  expect ledger.entry(:lozenge).notes.cut == upright_cut(-36.0)
+  ledger.take_out(:lozenge)
+  play_all(edit ledger, 1, masterly)
+  expect ledger.entry(:lozenge) == Entry { notes: Notes { lot: 2 } }
+}
+
+test "every tab's looks count against par" {
+  var ledger = ledger_after([:look(:north_east), :look(:north_west)])
+  play_all(edit ledger, 1, masterly)
+  expect ledger.entry(:lozenge).notes.looks == [:north_east, :north_west, :east]
+  expect ledger.stars() == 2
+}
+
+test "a move that the game refuses isn't written down" {
+  stretched = Cut { normal: point(9.0, 0.0), offset: 0.0 }
+  refused: List<Move> = [
+    :look(:south),
+    :add_mark(point(99.0, 99.0)),
+    :cut(upright_cut(99.0)),
+    :cut(stretched),
+  ]
+  expect ledger_after(refused).entry(:lozenge) == Entry {}
 }
 
 test "a ledger reads back as it was saved" {
-  ledger = ledger_after([masterly])
+  ledger = ledger_after(masterly)
   expect json.decode<Ledger>(json.encode(ledger)) == ledger
 }
 
 test "any notes at all can be replayed" (design: Design, notes: Notes) {
-  game = replay(design, notes)
+  game = Lot(design, notes.lot).replay(notes)
   expect game.marks.size <= design.flaw_count and game.looks.size <= design.loupes
 }

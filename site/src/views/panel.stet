@@ -11,7 +11,7 @@ pub view Panel() {
   <aside class="panel">
     <hgroup>
       <h2>{bench.game.design().title}</h2>
-      <p class="lot">"Lot {bench.lot}"</p>
+      <p class="lot">"Lot {bench.lot_number}"</p>
       <p class="flaw-count">"Exactly {bench.game.flaw_count().with_noun("flaw", "flaws")}"</p>
     </hgroup>
     if bench.game.appraisal is some(appraisal) {
@@ -31,7 +31,7 @@ pub view Panel() {
 view Examining() {
   <Counts/>
   <p class="advice" role="status">{advice(bench.game, bench.specks, bench.missing.size)}</p>
-  if bench.game.looks.is_empty() and bench.ledger.value.stars() == 0 { <Steps/> }
+  if bench.game.looks.is_empty() and bench.ledger.stars() == 0 { <Steps/> }
   <div class="choices">
     <button class.primary={bench.game.marks_left() == 0} on.click={bench.set_planning(true)}>
       <Icon name={icons.slice}/>"Plan the cut"

@@ -31,7 +31,7 @@ pub view Tray(on.close) {
 }
 
 view Stone(design: Design, on.choose) {
-  live entry = bench.ledger.value.entry(design)
+  live entry = bench.ledger.entry(design)
 
   <button class="plain stone" aria-current={design == bench.game.design()} on.click={on.choose()}>
     <Thumbnail design={design}/>

@@ -1,6 +1,7 @@
-import test_tabs { BrowserTab, css, open_tab, role }
+import test_tabs { BrowserTab, css, role }
 import ../player {
-  click_at, counts, drag, first_puzzle, look_and_trace, open_at_saw, open_workshop, set_saw,
+  click_at, counts, drag, first_puzzle, look_and_trace, open_at_saw, open_tab_behind, open_workshop,
+  save_unheard, set_saw,
 }
 import ../rules/dealer { deal }
 import ../rules/saw { best_piece }
@@ -60,9 +61,10 @@ test "an unfinished stone keeps its looks, lines and marks through the tray and 
 
 test "a second tab that's behind loses neither the stars nor the cut" {
   first = open_at_saw()
-  second = open_tab("/")
+  second = open_tab_behind(first)
   set_saw(first, "0", "-34")
   first.click("Make the cut")
+  save_unheard(first, second)
   second.click("Look from the north-west")
   second.reload()
   expect second.texts(css(".star-count")) == ["★ 3"] and second.texts(css(".price")) == ["$24,553"]
