@@ -7,6 +7,9 @@ import ./views/panel { Panel }
 import ./views/stage { Stage }
 import ./views/tray { Tray }
 
+// No handler saves anything except by the Ledger's two methods, whose claims keep looks and cuts.
+claim never uses Storage.set except [bench.play, bench.take_from_tray]
+
 view Page() {
   var is_tray_open = false
   var is_help_open = false

@@ -30,6 +30,17 @@ pub fn Lot.new(design: Design, number: u32) -> Lot {
 
 // The moves go through the game's own rules, so notes that were tampered with can't break those.
 pub fn Lot.replay(self, notes: Notes) -> Game {
+  // Every allowed look that was saved is counted, and no other. The only cut is the saved one.
+  claim every view: Compass {
+    result.looks.has(view) == (notes.looks.has(view) and @puzzle.views.has(view))
+  }
+
+  claim result.views() == @puzzle.views
+  claim result.is_cut() == (notes.cut is some(cut) and is_to_scale(cut) and result.is_split_by(cut))
+  claim if result.appraisal is some(it) {
+    identical(it.puzzle, @puzzle) and identical(some(it.cut), notes.cut)
+  }
+
   var game = Game(@puzzle)
   for view in notes.looks { game.look(view) }
   for mark in notes.marks { _ = game.add_mark(mark) }
@@ -52,7 +63,28 @@ pub data Entry { notes: Notes = Notes {}, stars: Int = 0, price: Int = 0 } where
 pub Entry is Json
 
 pub type Ledger { pub readonly current: Design = :lozenge, entries: Map<Text, Entry> = Map() }
+  // This holds for every change, from any tab, however far behind it is.
+  claim every method {
+    every design: Design { carries_on(old @entry(design), @entry(design)) }
+  }
+
 pub Ledger is Json
+
+// What must never happen to a player's saved work on one design.
+spec fn carries_on(was: Entry, now: Entry) -> Bool {
+  is_rewarded = now.stars != was.stars or now.price != was.price
+  is_same_stone = now.notes.lot == was.notes.lot
+
+  // A best result is never lost, and one is only gained as a stone that was whole is cut.
+  now.stars >= was.stars
+    and now.price >= was.price
+    and (not is_rewarded or (is_same_stone and was.notes.cut is none and now.notes.cut is not none))
+    // A look is never taken back, and nothing changes on a stone that has been cut.
+    and (not is_same_stone or every view in was.notes.looks { now.notes.looks.has(view) })
+    and (not is_same_stone or was.notes.cut is none or identical(now, was))
+    // A stone leaves the bench only once it's cut, and never comes back.
+    and (is_same_stone or (was.notes.cut is not none and now.notes.lot > was.notes.lot))
+}
 
 pub fn Ledger.new() -> Ledger { Ledger {} }
 
@@ -60,17 +92,47 @@ pub fn Ledger.entry(self, design: Design) -> Entry { @entries.get(design.name) e
 
 pub fn Ledger.stars(self) -> Int { Design.all.sum(design => @entry(design).stars) }
 
-// Makes a move on the stone that a tab is showing. The tab may be behind, so nothing happens if
-// that stone has been cut since.
+// Makes a move on the stone that a tab is showing.
 pub fn Ledger.play(edit self, lot: Lot, move: Move) {
-  @current = lot.design
-  edit entry = @entries.get_or_insert(lot.design.name, Entry {})
-  if entry.notes.lot != lot.number or entry.notes.cut is not none { return }
-  entry.notes.write(move, lot.replay(entry.notes))
-  if entry.notes.cut is not none and lot.replay(entry.notes).appraisal is some(appraisal) {
-    entry.stars = max(entry.stars, appraisal.stars())
-    entry.price = max(entry.price, appraisal.price())
+  claim identical(@entry(lot.design), (old @entry(lot.design)).after(lot, move))
+  claim every other: Design {
+    other == lot.design or identical(@entry(other), old @entry(other))
   }
+
+  @current = lot.design
+  @entries[lot.design.name] = @entry(lot.design).after(lot, move)
+}
+
+fn Entry.after(self, lot: Lot, move: Move) -> Entry {
+  // The tab may be behind, so nothing happens if its stone has been cut since.
+  spec is_in_play = @notes.lot == lot.number and @notes.cut is none
+  claim if not is_in_play { identical(result, self) }
+  claim carries_on(self, result)
+
+  // The tray gains just what the certificate for the saved notes shows.
+  claim if is_in_play and lot.replay(result.notes).appraisal is some(it) {
+    result.stars == max(@stars, it.stars()) and result.price == max(@price, it.price())
+  } else {
+    result.stars == @stars and result.price == @price
+  }
+
+  // An allowed look is saved, and so is a cut that makes two pieces.
+  claim if is_in_play and move is :look(view) and lot.puzzle.views.has(view) {
+    result.notes.looks.has(view)
+  }
+
+  claim if is_in_play
+      and move is :cut(cut)
+      and is_to_scale(cut)
+      and lot.replay(@notes).is_split_by(cut) {
+    identical(result.notes.cut, some(cut))
+  }
+
+  if @notes.lot != lot.number or @notes.cut is not none { return self }
+  var notes = @notes
+  notes.write(move, lot.replay(@notes))
+  appraisal = lot.replay(notes).appraisal else return Entry { ..self, notes }
+  Entry { notes, stars: max(@stars, appraisal.stars()), price: max(@price, appraisal.price()) }
 }
 
 // Writes down a move, if the game allows it.
@@ -92,6 +154,12 @@ fn Notes.write(edit self, move: Move, take game: Game) {
 
 // Takes the stone that's waiting in the tray: the unfinished one, or else the next lot.
 pub fn Ledger.take_out(edit self, design: Design) {
+  spec was = old @entry(design).notes
+  claim if was.cut is none { identical(@entry(design).notes, was) }
+  claim if was.cut is not none and was.lot < u32.max_value() {
+    identical(@entry(design).notes, Notes { lot: was.lot + 1 })
+  }
+
   @current = design
   edit entry = @entries.get_or_insert(design.name, Entry {})
   if entry.notes.cut is not none and entry.notes.lot.checked_add(1) is some(lot) {
