@@ -1,15 +1,10 @@
 // How light turns at one facet. A direction has a length of 1, so the cross product of two is the
 // sine of the angle between them, and the dot product is its cosine.
-import ./plane { Point, point }
+import ./plane { Point, is_direction, point }
 
 pub const refractive_index = 1.77
 
 const rounding = 1e-9
-
-// The limits on x and y follow from the length, but the prover has to be told them.
-spec fn is_direction(v: Point, tolerance: F64) -> Bool {
-  v.x.abs() <= 2.0 and v.y.abs() <= 2.0 and (v.length_squared() - 1.0).abs() <= tolerance
-}
 
 // The direction that a sight line takes once it has gone from the air into the sapphire.
 pub fn refract(heading: Point, outward: Point) -> Point {

@@ -1,9 +1,24 @@
 // The shape of a stone, or of a piece of one: a convex polygon whose sides are its facets.
 import ./compass { Compass }
-import ./plane { Point, Segment, point }
+import ./plane { Point, Segment, is_direction, is_on_bench, point }
 
-// `outward` has a length of 1, and is square to the edge.
-pub data Facet { edge: Segment, outward: Point }
+pub type Facet { pub readonly edge: Segment, pub readonly outward: Point }
+  claim is_on_bench(@edge.from) and is_on_bench(@edge.to)
+  // `outward` has a length of 1, is square to the edge, and is on its left as it's seen on the
+  // screen.
+  claim is_direction(@outward, 1e-14)
+  claim @outward.dot(@edge.to - @edge.from).abs() <= 1e-11
+  claim @outward.cross(@edge.to - @edge.from) > 0.0
+
+// It's none if the edge is too short to have a direction.
+fn Facet.along(edge: Segment) -> Facet? {
+  require is_on_bench(edge.from) and is_on_bench(edge.to)
+
+  span = edge.to - edge.from
+  length = span.length()
+  if length < 1e-9 { return none }
+  Facet { edge, outward: point(span.y / length, -span.x / length) }
+}
 
 // How far a place is inside this facet's line. It's negative outside.
 pub fn Facet.depth_of(self, place: Point) -> F64 { (@edge.from - place).dot(@outward) }
@@ -21,9 +36,7 @@ pub fn Outline.new(corners: [Point]) -> Outline {
   var facets = List<Facet>()
   for i, corner in corners {
     edge = Segment { from: corner, to: corners[(i + 1) % corners.size] }
-    if edge.length() < 1e-9 { continue }
-    along = edge.direction()
-    facets.push(Facet { edge, outward: point(along.y, -along.x) })
+    if Facet.along(edge) is some(facet) { facets.push(facet) }
   }
 
   Outline { facets }

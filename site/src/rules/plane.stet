@@ -8,6 +8,14 @@ pub fn point(x: F64, y: F64) -> Point { vec2(x, y) }
 
 pub fn distance(a: Point, b: Point) -> F64 { (a - b).length() }
 
+// The limits on x and y follow from the length, but the prover has to be told them.
+pub spec fn is_direction(v: Point, tolerance: F64) -> Bool {
+  v.x.abs() <= 2.0 and v.y.abs() <= 2.0 and (v.length_squared() - 1.0).abs() <= tolerance
+}
+
+// A proof about rounding needs a limit on size. This one is ten times that of any stone.
+pub fn is_on_bench(place: Point) -> Bool { place.x.abs() <= 1000.0 and place.y.abs() <= 1000.0 }
+
 // The direction of length 1 that's turned clockwise from east by this many degrees.
 pub fn direction_at(degrees: F64) -> Point {
   point(degrees.to_radians().cos(), degrees.to_radians().sin())
@@ -16,8 +24,6 @@ pub fn direction_at(degrees: F64) -> Point {
 pub data Segment { from: Point, to: Point }
 
 pub fn Segment.length(self) -> F64 { distance(@from, @to) }
-
-pub fn Segment.direction(self) -> Point { (@to - @from).normalize_or_zero() }
 
 // The point that's this share of the way along.
 pub fn Segment.at(self, share: F64) -> Point { @from + (@to - @from) * share }
