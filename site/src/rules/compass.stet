@@ -1,6 +1,6 @@
 // The eight places round the bench where a loupe can stand.
 import json { Json }
-import ./plane { Point, point }
+import ./plane { Point, is_direction, point }
 
 const diagonal = 0.7071067811865476
 
@@ -18,7 +18,11 @@ pub table Compass | letters: Str | label: Str   | x: F64    | y: F64 {
 pub Compass is Json
 
 // The direction in which someone who stands here is looking.
-pub fn Compass.gaze(self) -> Point { point(-@x, -@y) }
+pub fn Compass.gaze(self) -> Point {
+  claim is_direction(result, 1e-14)
+
+  point(-@x, -@y)
+}
 
 // The direction of their right hand.
 pub fn Compass.right(self) -> Point { point(@y, -@x) }

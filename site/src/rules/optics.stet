@@ -15,6 +15,11 @@ pub fn refract(heading: Point, outward: Point) -> Point {
       and result.dot(outward) < 0.0
   }
 
+  // Its length stays near enough to 1 for the reflections that follow.
+  claim if is_direction(heading, 1e-14) and is_direction(outward, 1e-14) {
+    is_direction(result, 1e-13)
+  }
+
   sine = outward.cross(heading) / refractive_index
   cosine = (1.0 - sine * sine).sqrt()
   point(-outward.y * sine - outward.x * cosine, outward.x * sine - outward.y * cosine)
@@ -31,6 +36,15 @@ pub fn reflect(heading: Point, outward: Point) -> Point {
   claim if is_direction(heading, 1e-12) and is_direction(outward, 1e-12) {
     (outward.cross(result) - outward.cross(heading)).abs() <= rounding
       and (outward.dot(result) + outward.dot(heading)).abs() <= rounding
+  }
+
+  claim if is_direction(heading, 1e-12) and is_direction(outward, 1e-14) {
+    (result.length_squared() - heading.length_squared()).abs() <= 3e-13
+      and is_direction(result, rounding)
+  } by {
+    prove heading.x.abs() <= 1.001 and heading.y.abs() <= 1.001
+    prove outward.x.abs() <= 1.001 and outward.y.abs() <= 1.001
+    prove heading.dot(outward).abs() <= 2.01
   }
 
   heading - outward * (2.0 * heading.dot(outward))

@@ -42,6 +42,10 @@ pub fn Outline.new(corners: [Point]) -> Outline {
   Outline { facets }
 }
 
+pub spec fn Outline.has_facet(self, facet: Facet) -> Bool {
+  any it in @facets { identical(it, facet) }
+}
+
 pub fn Outline.corners(self) -> List<Point> { @facets.map(facet => facet.edge.from) }
 
 pub fn Outline.area(self) -> F64 {
