@@ -33,6 +33,11 @@ pub type Outline { pub readonly facets: List<Facet> }
 
 // The corners go clockwise, as they're seen on the screen.
 pub fn Outline.new(corners: [Point]) -> Outline {
+  claim every facet in result.facets {
+    (any corner in corners { identical(facet.edge.from, corner) })
+      and (any corner in corners { identical(facet.edge.to, corner) })
+  }
+
   var facets = List<Facet>()
   for i, corner in corners {
     edge = Segment { from: corner, to: corners[(i + 1) % corners.size] }
@@ -71,14 +76,58 @@ pub fn Outline.holds(self, place: Point, margin: F64 = 0.0) -> Bool {
 
 // The part that lies more than `offset` from the origin in the direction `toward`, if there is one.
 pub fn Outline.part_beyond(self, toward: Point, offset: F64) -> Outline? {
+  // None of it is on the near side, but for rounding.
+  claim if result is some(part) and is_direction(toward, 1e-8) and offset.abs() <= 1000.0 {
+    every facet in part.facets {
+      facet.edge.from.dot(toward) - offset >= -1e-9 and facet.edge.to.dot(toward) - offset >= -1e-9
+    }
+  }
+
   var corners = List<Point>()
   for facet in @facets {
+    invariant if is_direction(toward, 1e-8) and offset.abs() <= 1000.0 {
+      every corner in corners { corner.dot(toward) - offset >= -1e-9 }
+    }
+
     start = facet.edge.from.dot(toward) - offset
     end = facet.edge.to.dot(toward) - offset
     if start >= 0.0 { corners.push(facet.edge.from) }
-    if start * end < 0.0 { corners.push(facet.edge.at(start / (start - end))) }
+    if start * end < 0.0 {
+      proof crossing_is_on_the_line(facet, toward, offset)
+      corners.push(facet.edge.at(start / (start - end)))
+    }
   }
 
   part = Outline(corners)
   if part.facets.size >= 3 { part } else { none }
+}
+
+proof fn crossing_is_on_the_line(facet: Facet, toward: Point, offset: F64) {
+  spec start = facet.edge.from.dot(toward) - offset
+  spec end = facet.edge.to.dot(toward) - offset
+  spec share = start / (start - end)
+  claim if start * end < 0.0 and is_direction(toward, 1e-8) and offset.abs() <= 1000.0 {
+    facet.edge.at(share).dot(toward) - offset >= -1e-9
+  } by {
+    share_is_a_fraction(start, end)
+    height_changes_evenly(facet, toward, offset, share)
+  }
+}
+
+proof fn share_is_a_fraction(start: F64, end: F64) {
+  require start.abs() <= 1e4, end.abs() <= 1e4, start * end < 0.0
+
+  spec share = start / (start - end)
+  claim 0.0 <= share <= 1.001
+  claim (start - share * (start - end)).abs() <= 1e-10
+
+  prove (start > 0.0 and end < 0.0) or (start < 0.0 and end > 0.0)
+}
+
+proof fn height_changes_evenly(facet: Facet, toward: Point, offset: F64, share: F64) {
+  require is_direction(toward, 1e-8), offset.abs() <= 1000.0, 0.0 <= share <= 1.001
+
+  spec start = facet.edge.from.dot(toward) - offset
+  spec end = facet.edge.to.dot(toward) - offset
+  claim (facet.edge.at(share).dot(toward) - offset - (start - share * (start - end))).abs() <= 1e-10
 }

@@ -6,7 +6,14 @@ pub type Point = Vec2<F64>
 
 pub fn point(x: F64, y: F64) -> Point { vec2(x, y) }
 
-pub fn distance(a: Point, b: Point) -> F64 { (a - b).length() }
+pub fn distance(a: Point, b: Point) -> F64 {
+  spec square = (a.x - b.x) * (a.x - b.x) + (a.y - b.y) * (a.y - b.y)
+  claim if is_on_bench(a) and is_on_bench(b) {
+    result >= 0.0 and (result * result - square).abs() <= 1e-8
+  }
+
+  (a - b).length()
+}
 
 // The limits on x and y follow from the length, but the prover has to be told them.
 pub spec fn is_direction(v: Point, tolerance: F64) -> Bool {
@@ -34,7 +41,16 @@ pub fn Segment.nearest_to(self, place: Point) -> Point {
   @at(((place - @from).dot(span) / span.length_squared()).clamp(0.0, 1.0))
 }
 
-pub fn Segment.distance_to(self, place: Point) -> F64 { distance(@nearest_to(place), place) }
+pub fn Segment.distance_to(self, place: Point) -> F64 {
+  // It's measured to a point of the segment, so it's never too short.
+  claim if result <= 1000.0 {
+    result == distance(@from, place) or any share: F64 {
+      0.0 <= share <= 1.0 and result == distance(@from + (@to - @from) * share, place)
+    }
+  }
+
+  distance(@nearest_to(place), place)
+}
 
 // Where two segments cross. Parallel ones never do, even if they overlap.
 pub fn Segment.crossing(self, other: Segment) -> Point? {
