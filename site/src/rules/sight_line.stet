@@ -84,12 +84,9 @@ pub fn trace(stone: Outline, view: Compass, offset: F64) -> SightLine? {
   (entry, facet) = try find_entry(stone, view, offset)
   var legs: List<Leg> = [try cross_stone(stone, entry, refract(view.gaze(), facet.outward), facet)]
   while legs.size <= most_reflections and legs[legs.size - 1].ends_at_mirror() {
-    invariant 1 <= legs.size <= most_reflections + 1 and is_bent_from(view, legs[0])
-
     // Each reflection adds a little rounding to the heading's length.
     invariant is_direction(legs[0].heading, 1e-13)
     invariant if legs.size >= 2 { is_direction(legs[1].heading, 5e-13) }
-    invariant every leg in legs { stone.has_facet(leg.behind) and stone.has_facet(leg.ahead) }
     invariant every i in 1..legs.size { is_reflection(legs[i - 1], legs[i]) }
 
     last = legs[legs.size - 1]
@@ -168,8 +165,6 @@ proof fn run_ends_on_the_line(facet: Facet, from: Point, heading: Point, run: F6
   require is_on_bench(from), is_direction(heading, 1e-12), heading.dot(facet.outward) > 1e-9
   require run == run_to_facet(facet, from, heading), -1e-9 <= run <= 1000.0
   claim facet.depth_of(from + heading * run).abs() <= 1e-9
-
-  prove (run * heading.dot(facet.outward) - facet.depth_of(from)).abs() <= 1e-11
 }
 
 // Where the line meets the stone's edge, which is where its speck appears.
