@@ -34,36 +34,71 @@ It's written in Stet, whose pages are experimental. It has only been tried in Ch
 - A mark has found a flaw if it's within 4 of it.
 - Weights are rounded down to a hundredth of a carat. The share of the best is then rounded to a whole
   percent before it's compared with 97%, so that star begins at 96.5%.
+- A browser has one game of each design, which its tabs share. A look, a mark or a cut in one tab shows
+  in any other that's on that design, and so does taking out the next lot.
 
 ## The rules, and how they're kept
 
+The claims spell out the numbers below, so changing a constant in the code can't move a rule. A proof
+says nothing of a call that panics, and figures hold to within a billionth or so, for rounding.
+
 **Every speck is the image of a real flaw, along a correctly bent or reflected path.**
-It's proved that each speck's sight line is traced from an allowed view and passes within a millionth
-of a flaw. It's proved that a line is refracted where it enters, and that it then turns only by
-reflection, at a facet that traps it. For directions of length 1, it's proved that refraction follows
-Snell's law and that reflection keeps the angle, to within a billionth. It's only tested that those
-directions do have length 1, that the trapping angle is right, that each leg runs along its direction
-from one facet to the next, that distances are measured correctly, and that no image is missed.
+
+- Proved: each speck's sight line is traced from an allowed view, and passes within a millionth of a
+  flaw. It enters by Snell's law. It then turns only by reflection, at the angle at which it arrived,
+  and does so wherever it meets a facet past the critical angle, up to twice. Every direction has a
+  length of 1. Each leg runs along its direction, from the line of one of the stone's facets to that
+  of the next, and a facet's normal is square to it. A distance to a leg is never measured too short.
+- Checked on every call: corners and legs stay within 1,000 of the middle each way, and no leg runs
+  backward. A bad corner would panic, and a bad leg would lose its line.
+- Only tested: stones are convex, so that a leg ends on the facet itself, and on the first that it
+  meets. A line enters where its place in the eyepiece says. No image is missed.
 
 **The number of flaws is stated exactly.**
-It's proved that the number which the game gives out is the number of flaws, and that those are inside
-the stone and well apart. That the page prints it is tested.
+
+- Proved: the number which the game gives out is the number of flaws. Each is at least 12 inside every
+  facet, and 20 from any other.
+- Only tested: the page prints that number.
 
 **Two allowed views reveal each flaw from clearly different directions.**
-This is checked whenever a stone is made, and it's proved that there's no way to make one that fails
-the check. That the dealer always finds such a stone is only tested. So is that the specks alone lead
-to the flaws and nowhere else, and that par can be made.
 
-**There's one cut, and only a clean piece is paid for.**
-It's proved that no look, mark or second cut changes a game once it's cut, that specks are given out
-only for loupes that were used, and that there are never more marks than flaws. It's proved that every
-flaw is wholly on the other side of the cut from the piece that's appraised, that a stone with no such
-piece gets no money and no star, and that a heavier piece is never priced lower. The piece's shape
-and area, and the search for the best cut, are only tested.
+- Checked whenever a stone is made: lines from two views cross at each flaw at 30° or more. It's proved
+  that there's no way to make a stone that fails this, and that a fair one isn't refused.
+- Checked on every deal: some one pair of loupes does that for all of the flaws. It's proved that no
+  lot is dealt without such a pair, and that par is at least two.
+- Only tested, on the first lots and on random ones: the dealer always finds a stone. The specks settle
+  the flaws with no guess, and so do those of some two loupes, so par can be made. A crossing can fit
+  every view by chance, as on Emerald lot 6, and then it takes the number of flaws to rule it out.
+
+**There's one cut, and looks are final.**
+
+- Proved of a game: no move takes back a look, or changes anything once the stone is cut. Specks are
+  given out only for loupes that were used, and there are never more marks than flaws.
+- Proved of the saved ledger, for moves from any tab, however far behind: a look stays for as long as
+  its stone does. Nothing changes on a stone that has been cut. A stone is replaced only once it's cut,
+  and never comes back. An allowed look or cut is written down, and every saved look counts against par.
+- Checked by the compiler: only two functions of the page save anything.
+- Only tested: those two hand each move to the newest ledger, and every tab shows the result.
+- Not kept: a browser has no lock on its storage, so if two tabs move within a few milliseconds, one
+  move may be lost. If storage is full, the game goes on, but a reload undoes what wasn't saved. Nothing
+  stops a player from clearing or editing what's saved.
+
+**Only a clean piece is paid for.**
+
+- Proved: every flaw is at least 2 to one side of the cut, and all of the appraised piece is on the
+  other. A stone with no such piece gets no money and no star, and a heavier piece is never priced lower.
+  A cut is allowed, a mark finds a flaw, and each star is given, exactly as the sections above say.
+- Checked on every cut: its direction has a length of 1, which those distances rest on, and it crosses
+  the stone.
+- Only tested: the piece is the whole of its side, its area and price are right, and the search finds
+  the best cut.
 
 **Results aren't lost.**
-It's proved that updating a design's saved entry never lowers its stars or its best price, goes back a
-lot, or undoes a cut. Saving and loading that entry are only tested.
+
+- Proved: a design's stars and best price never fall. They rise only as a whole stone is cut, and then
+  to just what the certificate for the saved moves shows.
+- Only tested: saving and loading, and that marks and traced lines are kept. So is that a lot stays the
+  stone that it was, for 24 lots of each design, and that a browser deals the same one, for one of each.
 
 Everything on the screen is only tested: the drawing, the figures, the advice, the red crosses,
 snapping, and the gestures, including interrupted ones.
@@ -75,14 +110,14 @@ All of it is in site/src.
 | Where | What |
 |-|-|
 | rules/ | The optics, the puzzle, the saw and the appraisal, with no vars or views. Start at puzzle.stet |
-| bench.stet | The state of the page, and the Scene that the canvas is painted from |
+| bench.stet | The state of the page, replayed from the saved ledger, and the Scene that the canvas is painted from |
 | gestures.stet, keys.stet | What the pointer and the keys do on the canvas |
 | advice.stet | What the player is told |
 | paint/ | The canvas |
 | views/ | The markup and its styles |
 
 A saved game is a lot number and the player's moves, so a change to the dealer or to a design changes
-the stones in saved games.
+the stones in saved games. rules/lots.tests fails if that happens.
 
 The page uses Stet's look, dialogs, toasts and icons. It leaves these parts:
 

@@ -74,7 +74,8 @@ pub proof fn leaves_a_mirror_as_it_arrived(line: SightLine, i: Int) {
 
 fn Leg.ends_at_mirror(self) -> Bool { is_trapped(@heading, @ahead.outward) }
 
-// Follows a sight line through the stone. It's none if the line goes past.
+// Follows a sight line through the stone. It's none if the line goes past, or if a leg fails the
+// check in `cross_stone`.
 pub fn trace(stone: Outline, view: Compass, offset: F64) -> SightLine? {
   claim if result is some(line) { line.view == view and identical(line.offset, offset) }
   claim if result is some(line) {
