@@ -1,19 +1,11 @@
-import test_tabs { BrowserTab, css, open_blank_tab, open_tab }
+import test_tabs { BrowserTab, css, open_tab }
 import ./player {
   click_at, counts, first_puzzle, ledger_key, look_and_trace, open_at_saw, open_tab_behind,
-  open_workshop, save_unheard, set_saw,
+  open_with, open_workshop, save_unheard, set_saw,
 }
 import ./rules/dealer { deal }
 
 with test_tabs
-
-fn open_with(saved: Str) -> BrowserTab {
-  tab = open_blank_tab()
-  tab.set_reduced_motion(true)
-  tab.store(:local, ledger_key, saved)
-  tab.visit("/")
-  tab
-}
 
 // The other tests deal natively, and a browser has its own sines and its own integers.
 test "a saved game of each design opens on the stone that its marks were made on" {

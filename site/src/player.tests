@@ -17,6 +17,14 @@ pub fn open_workshop() -> BrowserTab {
 
 pub const ledger_key = "sapphire-ledger"
 
+pub fn open_with(saved: Str) -> BrowserTab {
+  tab = open_blank_tab()
+  tab.set_reduced_motion(true)
+  tab.store(:local, ledger_key, saved)
+  tab.visit("/")
+  tab
+}
+
 // A tab that starts from what `other` has saved, and hears no more, as a frozen one wouldn't.
 pub fn open_tab_behind(other: BrowserTab) -> BrowserTab {
   tab = open_blank_tab(browser: "behind")

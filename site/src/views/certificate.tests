@@ -2,8 +2,10 @@
 // were worked out apart from the page, from the corners of that stone.
 import test_tabs { BrowserTab, css, role }
 import ../player {
-  click_at, color_at, drag, first_puzzle, is_drawn_on, open_at_saw, open_workshop, set_saw,
+  advice_on, click_at, color_at, counts, drag, first_puzzle, is_drawn_on, look_and_trace,
+  open_at_saw, open_with, open_workshop, set_saw,
 }
+import ../rules/dealer { deal }
 import ../rules/plane { point }
 
 with test_tabs
@@ -58,6 +60,39 @@ test "a blind cut is questioned, and is paid for the piece that's really clean" 
   tab.click("Cut it")
   expect report(tab) == ["Clean, but small", "$414", "0.72 ct", "5.57 ct", "13%", "0 of 1", "0"]
   expect color_at(tab, first_puzzle().flaws[0] + point(6.0, 0.0)).g == 0x5a
+}
+
+test "a cut that rests on a mark just beside its flaw is questioned, until the mark is put right" {
+  tab = open_workshop()
+  flaw = first_puzzle().flaws[0]
+  tab.click("Look from the east")
+  tab.click("Speck E 3")
+  click_at(tab, flaw + point(-0.4, 0.1))
+  expect counts(tab) == ["1 par 2", "1 of 1", "0"]
+  tab.click("Plan the cut")
+  drag(tab, point(-33.0, -90.0), point(-33.0, 90.0))
+  tab.click("Make the cut")
+  expect report(tab).is_empty() and tab.is_visible("Cut it anyway?")
+
+  tab.click("Not yet")
+  tab.click("Keep looking")
+  tab.click("Trace all from the east")
+  drag(tab, flaw, flaw + point(2.0, 0.0))
+  tab.click("Plan the cut")
+  drag(tab, point(-34.0, 30.0), point(-32.0, 30.0))
+  tab.click("Make the cut")
+  expect stars(tab) == 3
+}
+
+test "a mark on one line that's seen from both of its ends is called a guess" {
+  tab = open_with(`{"current":"emerald","entries":{"emerald":{"notes":{"lot":5}}}}`)
+  flaws = deal(:emerald, 5).flaws
+  look_and_trace(tab, "east")
+  look_and_trace(tab, "west")
+  click_at(tab, flaws[0])
+  click_at(tab, flaws[1] + point(-5.95, 0.73))
+  expect counts(tab) == ["2 par 2", "2 of 2", "0"] and tab.count(css(".missing")) == 0
+  expect advice_on(tab).contains("only a guess")
 }
 
 test "a cut through the flaw ruins the stone" {
