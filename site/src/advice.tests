@@ -2,10 +2,13 @@
 // from the south they're on the same one.
 import ./rules/appraisal { appraise }
 import ./rules/compass { Compass }
+import ./rules/dealer { deal }
+import ./rules/design { Design }
 import ./rules/evidence { missing_specks, specks_seen }
 import ./rules/plan { expected_piece }
-import ./rules/plane { Point, point }
-import ./rules/saw { Cut }
+import ./rules/plane { Point, Segment, direction_at, distance, point }
+import ./rules/puzzle { Puzzle, is_revealed }
+import ./rules/saw { Cut, best_piece }
 import ./rules/shapes { square_puzzle, upright_cut }
 
 const upper = point(20.0, -30.0)
@@ -44,6 +47,78 @@ test "a mark that another view rules out is called wrong" {
 test "a flaw that's left is followed up by its specks, or else by another look" {
   expect words_after([:east], [upper]).0.starts_with("That leaves 1 flaw to mark.")
   expect words_after([:south], [upper]).0.contains("1 flaw still to mark. Try another loupe.")
+}
+
+// Every choice of one loupe or two, where the specks have least to say.
+fn few_looks(puzzle: Puzzle) -> List<List<Compass>> {
+  var choices = List<List<Compass>>()
+  for i, view in puzzle.views {
+    choices.push([view])
+    for earlier in puzzle.views[..i] { choices.push([earlier, view]) }
+  }
+
+  choices
+}
+
+// Whether the page would say to plan the cut, and whether it would make one with no question.
+fn trust_in(puzzle: Puzzle, looks: [Compass], marks: [Point], piece: Piece?) -> (Bool, Bool) {
+  var game = Game(puzzle)
+  for view in looks { game.look(view) }
+  for mark in marks { _ = game.add_mark(mark) }
+  specks = specks_seen(game, Set())
+
+  // Red crosses are slow to find, and can't matter while a speck is unexplained.
+  missing = if specks.all(it => it.is_explained()) { missing_specks(game).size } else { 0 }
+  (
+    advice(game, specks, missing).contains("Plan the cut"),
+    doubt_about_cut(game, specks, missing, piece) is none,
+  )
+}
+
+// Where a mark might go in place of a flaw: just beside it, along one of its lines, or where
+// another line crosses that one nearby. The saw rests 0.1 clear of a mark, so each is too far off.
+fn near_misses(flaw: Point, paths: [Segment]) -> List<Point> {
+  var places: List<Point> = [flaw + direction_at(flaw.x * 100.0) * 0.11]
+  for path in paths.filter(it => it.distance_to(flaw) < 1e-6) {
+    along = (path.to - path.from) / path.length()
+    places.extend([flaw + along * 0.3, flaw - along * 5.0])
+    crossings = paths.filter_map(other => path.crossing(other))
+    places.extend(crossings.filter(it => 0.1 < distance(it, flaw) < 8.0))
+  }
+
+  places
+}
+
+test "no mark is trusted that's off its flaw by more than the saw leaves to spare" {
+  set_time_limit(120s)
+  puzzle = deal(each(Design.all), each(4, 5, 6))
+  piece = best_piece(puzzle.stone, puzzle.flaws)
+  for looks in few_looks(puzzle) {
+    lines = puzzle.specks.filter(line => looks.has(line.view))
+    paths = lines.flat_map(line => line.legs.map(leg => leg.path))
+    for i, flaw in puzzle.flaws {
+      for place in near_misses(flaw, paths) {
+        var marks = copy puzzle.flaws
+        marks[i] = place
+        expect trust_in(puzzle, looks, marks, piece) == (false, false)
+      }
+    }
+  }
+}
+
+test "marks on the flaws are trusted, once two loupes show each of them clearly" (
+  design: Design,
+  lot: u32,
+) {
+  set_time_limit(120s)
+  puzzle = deal(design, lot)
+  piece = best_piece(puzzle.stone, puzzle.flaws)
+  for looks in few_looks(puzzle) + [puzzle.views] {
+    lines = puzzle.specks.filter(line => looks.has(line.view))
+    if puzzle.flaws.all(flaw => is_revealed(flaw, lines)) {
+      expect trust_in(puzzle, looks, puzzle.flaws, piece) == (true, true)
+    }
+  }
 }
 
 test "the review says how a cut went" {
