@@ -31,7 +31,9 @@ It's written in Stet, whose pages are experimental. It has only been tried in Ch
 - A flaw is a point to the eye, and has a radius of 2 to the saw. A stone's radius is at most 100.
 - The piece that's appraised is whichever is clean, even if it's the smaller. If neither is, the
   stone is worth nothing. A cut can be made only if each piece has a corner more than 1 from it.
-- A mark has found a flaw if it's within 4 of it.
+- A mark has found a flaw if it's within 4 of it, and fills in a speck if it's within 0.6 of its line.
+  But the saw comes to rest only 0.1 clear of a mark. So the page calls a mark a guess, and asks before
+  cutting, unless it's exactly where two lines of its own cross. Marks snap there once those are traced.
 - Weights are rounded down to a hundredth of a carat. The share of the best is then rounded to a whole
   percent before it's compared with 97%, so that star begins at 96.5%.
 - A browser has one game of each design, which its tabs share. A look, a mark or a cut in one tab shows

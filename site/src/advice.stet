@@ -1,6 +1,6 @@
 // The sentence that tells the player where they stand, and what to try next.
 import ./rules/appraisal { Appraisal }
-import ./rules/evidence { Speck, has_loose_mark }
+import ./rules/evidence { Speck, are_marks_fixed }
 import ./rules/game { Game }
 import ./rules/saw { Piece, flaw_radius }
 import ./scene { Plan }
@@ -27,7 +27,7 @@ fn progress(game: Game, specks: [Speck]) -> Text {
   unexplained = specks.count(speck => not speck.is_explained())
   flaws_left = game.marks_left().with_noun("flaw", "flaws")
   match (game.marks_left() == 0, unexplained == 0) {
-    (true, true) if has_loose_mark(game.marks, specks) => "Every speck is explained, but a mark that isn't where two lines meet is only a guess. Another loupe may settle it."
+    (true, true) if not are_marks_fixed(game) => "Every speck is explained, but a mark is only a guess until it's just where two of its own lines cross. Trace them and drag it there, or try another loupe."
     (true, true) => "Your marks explain every speck that you've seen. Plan the cut."
     (true, false) =>
       "Every mark is placed, but a hollow speck is still unexplained. One mark must be wrong."
@@ -61,11 +61,8 @@ pub fn doubt_about_cut(game: Game, specks: [Speck], missing: Int, expected: Piec
     return "Your marks don't explain every speck."
   }
 
-  if has_loose_mark(game.marks, specks) {
-    "One of your marks isn't where two lines meet."
-  } else {
-    none
-  }
+  if are_marks_fixed(game) { return none }
+  "One of your marks isn't just where two of its own lines cross."
 }
 
 // Says what went wrong, if anything did, and how to read the picture.

@@ -31,7 +31,8 @@ test "marks that fit two views are trusted" {
 
 test "a mark that could be anywhere along one line is called a guess" {
   (said, doubt) = words_after([:east], [upper, point(40.0, 30.0)])
-  expect said.contains("only a guess") and doubt == "One of your marks isn't where two lines meet."
+  expect said.contains("only a guess")
+    and doubt == "One of your marks isn't just where two of its own lines cross."
 }
 
 test "two marks on one flaw leave a speck unexplained" {

@@ -14,6 +14,9 @@ pub SpeckId is Json
 // A mark explains a speck if it's this near the speck's sight line.
 const mark_tolerance = 0.6
 
+// Lines count as parallel if the sine of the angle between them is no more than this.
+const least_sine = 1e-3
+
 // `mark_at` is how far along the line the first mark is, if it passes one.
 pub data Speck { id: SpeckId, line: SightLine, is_traced: Bool, mark_at: F64? }
 
@@ -55,9 +58,37 @@ pub fn missing_specks(game: Game) -> List<SightLine> {
   missing
 }
 
-// Whether some mark is on fewer than two sight lines, so that the specks don't fix its place.
-pub fn has_loose_mark(marks: [Point], specks: [Speck]) -> Bool {
-  marks.any(mark => specks.count(speck => speck.line.passes(mark, mark_tolerance)) < 2)
+// Whether each mark is just where two lines of its own cross. Being near enough to explain their
+// specks won't do, since the saw comes to rest far closer to a mark than that.
+pub fn are_marks_fixed(game: Game) -> Bool {
+  lines = game.looks.flat_map(view => game.seen_from(view))
+  game.looks.all(view => marks_match_view(game, view))
+    and game.marks.all(mark => lines.any(a => lines.any(b => cross_at(mark, a, b))))
+}
+
+// Whether flaws at the marks would show these very specks, one for one. So a mark can't lean on a
+// line that belongs to another.
+fn marks_match_view(game: Game, view: Compass) -> Bool {
+  images = game.marks.flat_map(mark => images_of(mark, game.stone(), view))
+  seen = game.seen_from(view)
+  if images.size != seen.size { return false }
+  for i, image in images.sorted_by(it => it.offset) {
+    if not image.offset.is_near(seen[i].offset, exactly) { return false }
+  }
+
+  true
+}
+
+// Two loupes can see one path from its two ends, and that's no crossing.
+fn cross_at(place: Point, a: SightLine, b: SightLine) -> Bool {
+  (ones, others) = (headings_at(place, a), headings_at(place, b))
+  not ones.is_empty()
+    and not others.is_empty()
+    and ones.all(one => others.all(other => one.cross(other).abs() > least_sine))
+}
+
+fn headings_at(place: Point, line: SightLine) -> List<Point> {
+  line.legs.filter(leg => leg.path.distance_to(place) <= exactly).map(leg => leg.heading)
 }
 
 // Where a mark that's put at `place` comes to rest. That's the busiest crossing of the traced lines
