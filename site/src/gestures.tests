@@ -1,4 +1,4 @@
-import test_tabs { BrowserTab, css, role }
+import test_tabs { BrowserTab, css, role, wait }
 import ./player {
   advice_on, click_at, color_at, counts, drag, first_puzzle, look_and_trace, open_workshop,
   pixel_of, point_to,
@@ -90,4 +90,28 @@ test "a mark isn't left behind by a touch that's interrupted" {
   expect counts(tab)[1] == "1 of 1"
   tab.cancel_touch()
   expect counts(tab)[1] == "0 of 1"
+}
+
+test "a double click on a stone in the tray puts no mark on it" {
+  tab = open_workshop()
+  tab.click("Tray")
+  tab.double_click(css(".stone", showing: "Shield"))
+  expect tab.is_visible("Shield") and counts(tab) == ["0 par 3", "0 of 2", "0"]
+}
+
+test "a double tap in the tray doesn't lift the mark that's under it, but a later tap does" {
+  tab = traced_stone()
+  click_at(tab, flaw())
+  (pixel, canvas) = (pixel_of(tab, flaw()), tab.bounding_box(css("canvas")))
+  tab.click("Tray")
+  card = css(".stone", showing: "Lozenge")
+  box = tab.bounding_box(card)
+  tab.finger_down(card, canvas.x + pixel.x - box.x, canvas.y + pixel.y - box.y)
+  tab.finger_up()
+  for (pause, marks) in [(150ms, "1 of 1"), (500ms, "0 of 1")] {
+    wait(pause)
+    tab.finger_down(css("canvas"), pixel.x, pixel.y)
+    tab.finger_up()
+    expect counts(tab)[1] == marks
+  }
 }
