@@ -1,8 +1,9 @@
-import test_tabs { BrowserTab, css, role, wait }
+import test_tabs { BrowserTab, css, open_blank_tab, role, wait }
 import ./player {
-  advice_on, click_at, color_at, counts, drag, first_puzzle, look_and_trace, open_workshop,
-  pixel_of, point_to,
+  advice_on, click_at, color_at, counts, drag, first_puzzle, ledger_key, look_and_trace,
+  open_workshop, pixel_of, point_to,
 }
+import ./rules/design { Design }
 import ./rules/images { images_of }
 
 with test_tabs
@@ -114,4 +115,32 @@ test "a double tap in the tray doesn't lift the mark that's under it, but a late
     tab.finger_up()
     expect counts(tab)[1] == marks
   }
+}
+
+// What's saved after each step of a walk through every dialog and screen.
+fn saves_along_a_walk(width: Int, is_doubled: Bool) -> List<Text?> {
+  tab = open_blank_tab(browser: "{width} {is_doubled}")
+  tab.resize(width, 700)
+  tab.set_reduced_motion(true)
+  tab.visit("/")
+  var steps: List<Text> = ["How to play", "Close", "Tray", "Close"]
+  for design in Design.all { steps.extend(["Tray", css(".stone", showing: design.title)]) }
+  steps.extend(["Plan the cut", "Keep looking", "Plan the cut", "Make the cut", "Not yet"])
+  steps.extend(["Make the cut", "Cut it", "Another Rough"])
+
+  var saves = List<Text?>()
+  for step in steps {
+    if is_doubled { tab.double_click(step) } else { tab.click(step) }
+    wait(600ms)
+    saves.push(tab.stored(:local, ledger_key))
+  }
+
+  tab.close()
+  saves
+}
+
+test "on any button that changes the screen, a double click saves just what a click does" {
+  set_time_limit(120s)
+  width = each(390, 1366)
+  expect saves_along_a_walk(width, true) == saves_along_a_walk(width, false)
 }
