@@ -15,7 +15,11 @@ type Held =
 
 data Drag { pointer: Int, start: Point, held: Held, has_moved: Bool = false }
 
+// Its place is in the window's pixels.
+data Click { place: Point, time: MonotonicTime }
+
 var drag: Drag? = none
+var click_elsewhere: Click? = none
 pub var can_grab = false
 
 fn place_of(event: PointerEvent) -> Point {
@@ -28,8 +32,20 @@ fn reach_of(event: PointerEvent) -> F64 {
   (pixels * bench_size / event.width).clamp(4.0, 10.0)
 }
 
+pub fn note_click_elsewhere(place: Point) {
+  @click_elsewhere = Click { place, time: Clock.monotonic() }
+}
+
+// The first half of a double click can close a dialog, and leave the second to land on the stone.
+// Stet drops such a press on a button, but not on a canvas.
+fn is_rest_of_double_click(event: PointerEvent) -> Bool {
+  @click_elsewhere is some(click)
+    and Clock.monotonic() - click.time < 500ms
+    and distance(point(event.client_x, event.client_y), click.place) < 24.0
+}
+
 pub fn press(event: PointerEvent) {
-  if event.button != 0 or bench.game.is_cut() { return }
+  if event.button != 0 or bench.game.is_cut() or is_rest_of_double_click(event) { return }
 
   // A second finger is ignored. If the same pointer presses again, its release was never reported.
   if @drag is some(ongoing) and ongoing.pointer != event.id { return }

@@ -6,6 +6,7 @@ import ../keys
 import ../paint/motion { Motion }
 import ../paint/picture { paint }
 import ../rules/compass { Compass }
+import ../rules/plane { point }
 import ../scene { bench_size, color_of, loupe_radius }
 
 pub view Stage() {
@@ -28,6 +29,14 @@ view Canvas() {
     ResizeObserver(_ => {
       @pixels = (F64(element.client_width) * window.device_pixel_ratio).to_int_clamped(1, 4096)
     }).observe(element)
+  }
+
+  // This listens on the way down, since a click that closes the tray isn't heard on the way up.
+  fn watch_clicks(element: HTMLCanvasElement) {
+    window.on_click(click => {
+      if element.contains(click.target_element) { return }
+      gestures.note_click_elsewhere(point(click.client_x, click.client_y))
+    }, capture: true)
   }
 
   // The canvas is painted only while something is changing.
@@ -59,7 +68,10 @@ view Canvas() {
     class.over-speck={bench.singled_out is not none}
     class.finished={bench.game.is_cut()}
     class.can-grab={gestures.can_grab}
-    on.mount={watch_size(element)}
+    on.mount={
+      watch_size(element)
+      watch_clicks(element)
+    }
     on.keydown={keys.press(event)}
     on.blur={bench.aim_at(none)}
     on.pointerdown={gestures.press(event)}
