@@ -1,7 +1,7 @@
 import test_tabs { BrowserTab, css, open_tab }
 import ./player {
-  click_at, counts, first_puzzle, ledger_key, look_and_trace, open_at_saw, open_tab_behind,
-  open_with, open_workshop, save_unheard, set_saw,
+  click_at, counts, first_puzzle, ledger_key, look_and_trace, open_at_saw, open_marked,
+  open_tab_behind, open_with, open_workshop, save_unheard, set_saw,
 }
 import ./rules/dealer { deal }
 
@@ -12,12 +12,7 @@ test "a saved game of each design opens on the stone that its marks were made on
   set_time_limit(120s)
   for design in Design.all {
     puzzle = deal(design, 70_000)
-    looks = puzzle.views.map(view => "\"{view.name}\"").join(",")
-    marks = puzzle.flaws.map(flaw => "\{\"x\":{flaw.x},\"y\":{flaw.y}}").join(",")
-    moves = "\{\"lot\":70000,\"looks\":[{looks}],\"marks\":[{marks}]}"
-    tab = open_with(
-      "\{\"current\":\"{design.name}\",\"entries\":\{\"{design.name}\":\{\"notes\":{moves}}}}"
-    )
+    tab = open_marked(design, 70_000)
     flaws = design.flaw_count
     expect counts(tab) == ["{design.loupes} par {design.par}", "{flaws} of {flaws}", "0"]
     expect tab.count(css(".speck")) == puzzle.specks.size and tab.count(css(".missing")) == 0

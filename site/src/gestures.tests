@@ -1,7 +1,7 @@
 import test_tabs { BrowserTab, css, open_blank_tab, role, wait }
 import ./player {
   advice_on, click_at, color_at, counts, drag, first_puzzle, ledger_key, look_and_trace,
-  open_workshop, pixel_of, point_to,
+  open_marked, open_workshop, pixel_of, point_to, tap_at,
 }
 import ./rules/design { Design }
 import ./rules/images { images_of }
@@ -93,6 +93,15 @@ test "a mark isn't left behind by a touch that's interrupted" {
   expect counts(tab)[1] == "0 of 1"
 }
 
+test "on a phone, a tap on a speck traces it, and leaves the mark that's near it" {
+  tab = open_marked(:pear, 1)
+  tab.resize(390, 800)
+
+  // This speck is 14.4 from the mark at (-44.3, 56.7).
+  tap_at(tab, point(-56.3, 64.6))
+  expect counts(tab)[1] == "3 of 3" and tab.count(css(".speck[aria-pressed=true]")) == 1
+}
+
 test "a double click on a stone in the tray puts no mark on it" {
   tab = open_workshop()
   tab.click("Tray")
@@ -111,8 +120,7 @@ test "a double tap in the tray doesn't lift the mark that's under it, but a late
   tab.finger_up()
   for (pause, marks) in [(150ms, "1 of 1"), (500ms, "0 of 1")] {
     wait(pause)
-    tab.finger_down(css("canvas"), pixel.x, pixel.y)
-    tab.finger_up()
+    tap_at(tab, flaw())
     expect counts(tab)[1] == marks
   }
 }

@@ -1,6 +1,7 @@
 // Steps and questions for the page tests, in the bench's own units.
 import test_tabs { BrowserTab, TestColor, css, open_blank_tab, wait }
 import ./rules/dealer { deal }
+import ./rules/design { Design }
 import ./rules/plane { Point, point }
 import ./rules/puzzle { Puzzle }
 
@@ -23,6 +24,17 @@ pub fn open_with(saved: Str) -> BrowserTab {
   tab.store(:local, ledger_key, saved)
   tab.visit("/")
   tab
+}
+
+// A saved game in which every look has been taken, and every flaw marked.
+pub fn open_marked(design: Design, lot: u32) -> BrowserTab {
+  puzzle = deal(design, lot)
+  looks = puzzle.views.map(view => "\"{view.name}\"").join(",")
+  marks = puzzle.flaws.map(flaw => "\{\"x\":{flaw.x},\"y\":{flaw.y}}").join(",")
+  moves = "\{\"lot\":{lot},\"looks\":[{looks}],\"marks\":[{marks}]}"
+  open_with(
+    "\{\"current\":\"{design.name}\",\"entries\":\{\"{design.name}\":\{\"notes\":{moves}}}}"
+  )
 }
 
 // A tab that starts from what `other` has saved, and hears no more, as a frozen one wouldn't.
@@ -51,6 +63,12 @@ pub fn click_at(tab: BrowserTab, place: Point) {
   point_to(tab, place)
   tab.pointer_down()
   tab.pointer_up()
+}
+
+pub fn tap_at(tab: BrowserTab, place: Point) {
+  pixel = pixel_of(tab, place)
+  tab.finger_down(css("canvas"), pixel.x, pixel.y)
+  tab.finger_up()
 }
 
 pub fn drag(tab: BrowserTab, from: Point, to: Point) {
