@@ -3,6 +3,7 @@ import ./player {
   advice_on, click_at, color_at, counts, drag, first_puzzle, ledger_key, look_and_trace,
   open_marked, open_workshop, pixel_of, point_to, tap_at,
 }
+import ./rules/dealer { deal }
 import ./rules/design { Design }
 import ./rules/images { images_of }
 
@@ -100,6 +101,28 @@ test "on a phone, a tap on a speck traces it, and leaves the mark that's near it
   // This speck is 14.4 from the mark at (-44.3, 56.7).
   tap_at(tab, point(-56.3, 64.6))
   expect counts(tab)[1] == "3 of 3" and tab.count(css(".speck[aria-pressed=true]")) == 1
+}
+
+test "on the smallest screen, a tap on any speck or mark acts on that one alone" {
+  set_time_limit(120s)
+  (design, lot) = each((Design.shield, u32(8)), (Design.marquise, u32(1)))
+  puzzle = deal(design, lot)
+  tab = open_marked(design, lot)
+  tab.resize(320, 800)
+  for view in puzzle.views {
+    for i, line in puzzle.specks.filter(it => it.view == view) {
+      tap_at(tab, line.entry())
+      expect tab.attribute("Speck {view.letters} {i + 1}", "aria-pressed") == "true"
+    }
+  }
+
+  for i, place in puzzle.flaws {
+    expect counts(tab)[1] == "{puzzle.flaws.size - i} of {puzzle.flaws.size}"
+    tap_at(tab, place)
+    expect not is_marked(tab, place)
+  }
+
+  expect tab.count(css(".speck[aria-pressed=true]")) == puzzle.specks.size
 }
 
 test "a double click on a stone in the tray puts no mark on it" {
