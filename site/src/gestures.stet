@@ -1,6 +1,6 @@
 // What the pointer does on the canvas.
 import ./bench
-import ./rules/evidence { mark_near, snap, speck_near }
+import ./rules/evidence { snap, target_near }
 import ./rules/plan { chord_of, rest_against, tidied }
 import ./rules/plane { Point, distance, point }
 import ./rules/saw { Cut }
@@ -76,11 +76,14 @@ fn part_of_cut(place: Point, reach: F64) -> Held? {
 // A press on a speck traces it, and there's nothing to hold.
 fn take_mark(place: Point, reach: F64) -> Held? {
   marks = bench.game.marks
-  if mark_near(place, marks, reach * 1.5) is some(index) { return :mark(index, marks[index]) }
-  if speck_near(place, bench.specks, reach) is some(speck) {
-    bench.toggle_trace(speck)
-  } else if bench.game.stone().holds(place) and bench.add_mark(snap(place, bench.specks, reach)) {
-    return :new_mark(bench.game.marks.size - 1)
+  match target_near(place, marks, bench.specks, reach) {
+    some(:mark(index)) => return :mark(index, marks[index])
+    some(:speck(speck)) => bench.toggle_trace(speck)
+    none => {
+      if bench.game.stone().holds(place) and bench.add_mark(snap(place, bench.specks, reach)) {
+        return :new_mark(bench.game.marks.size - 1)
+      }
+    }
   }
 
   none
@@ -113,13 +116,10 @@ fn hover(place: Point, reach: F64) {
     return
   }
 
-  @can_grab = mark_near(place, bench.game.marks, reach * 1.5) is not none
-  speck = if @can_grab { none } else { speck_near(place, bench.specks, reach) }
-  bench.single_out(speck)
-  would_mark = not @can_grab
-    and speck is none
-    and bench.game.marks_left() > 0
-    and bench.game.stone().holds(place)
+  target = target_near(place, bench.game.marks, bench.specks, reach)
+  @can_grab = target is some(:mark(_))
+  bench.single_out(if target is some(:speck(speck)) { speck } else { none })
+  would_mark = target is none and bench.game.marks_left() > 0 and bench.game.stone().holds(place)
   bench.aim_at(if would_mark { snap(place, bench.specks, reach) } else { none })
 }
 

@@ -5,6 +5,7 @@ import ./compass { Compass }
 import ./game { Game }
 import ./images { exactly, images_of }
 import ./plane { Point, Segment, distance }
+import ./saw { flaw_radius }
 import ./sight_line { SightLine }
 
 // The specks of each view are numbered from 1, from left to right.
@@ -35,7 +36,7 @@ pub fn specks_seen(game: Game, traced: Set<SpeckId>) -> List<Speck> {
   specks
 }
 
-pub fn speck_near(place: Point, specks: [Speck], reach: F64) -> SpeckId? {
+fn speck_near(place: Point, specks: [Speck], reach: F64) -> SpeckId? {
   nearest = try specks.min_by(speck => distance(speck.line.entry(), place))
   if distance(nearest.line.entry(), place) <= reach { nearest.id } else { none }
 }
@@ -120,4 +121,16 @@ fn crossings_of(paths: [Segment]) -> List<Point> {
 pub fn mark_near(place: Point, marks: [Point], reach: F64) -> Size? {
   nearest = try marks.min_by(mark => distance(mark, place))
   if distance(nearest, place) <= reach { marks.find(nearest) } else { none }
+}
+
+pub type Target = mark(index: Size) | speck(SpeckId)
+
+// What a press is meant for. A mark can be taken from farther off, but not past a speck that's
+// nearer. It's measured from the edge of its dot, so one that covers a speck can still be taken.
+pub fn target_near(place: Point, marks: [Point], specks: [Speck], reach: F64) -> Target? {
+  index =
+    mark_near(place, marks, reach * 1.5) else return :speck(try speck_near(place, specks, reach))
+  to_mark = distance(marks[index], place) - flaw_radius
+  speck = speck_near(place, specks, min(reach, to_mark)) else return :mark(index)
+  :speck(speck)
 }

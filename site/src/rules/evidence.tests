@@ -19,6 +19,17 @@ test "specks are numbered within their view, and are found by their place on the
   expect speck_near(point(53.0, -25.0), specks, 5.0) is none
 }
 
+test "a press takes the nearer of a mark and a speck, and a mark that's on top of a speck" {
+  specks = specks_seen(game_after([:east]), Set())
+  speck = Target.speck(SpeckId { view: :east, number: 1 })
+  (near, on_top) = ([point(38.0, 30.0)], [point(50.0, 30.0)])
+  expect target_near(point(46.0, 30.0), near, specks, 10.0) == speck
+  expect target_near(point(44.0, 30.0), near, specks, 10.0) == Target.mark(0)
+  expect target_near(point(24.0, 30.0), near, specks, 10.0) == Target.mark(0)
+  expect target_near(point(22.0, 30.0), near, specks, 10.0) is none
+  expect target_near(point(55.0, 30.0), on_top, specks, 10.0) == Target.mark(0)
+}
+
 fn all_traced(game: Game) -> List<Speck> {
   specks_seen(game, Set()).map(speck => Speck { ..speck, is_traced: true })
 }
