@@ -59,6 +59,20 @@ test "an unfinished stone keeps its looks, lines and marks through the tray and 
     and tab.count(css(".speck[aria-pressed=true]")) == 5
 }
 
+test "a planned cut waits with its own stone, through the tray and a reload" {
+  tab = open_at_saw()
+  set_saw(tab, "12", "-33")
+  for (title, sliders) in [("Pear", ("20", "0")), ("Lozenge", ("12", "-33"))] {
+    choose(tab, title)
+    tab.click("Plan the cut")
+    expect (tab.value("Angle"), tab.value("Position")) == sliders
+  }
+
+  tab.reload()
+  tab.click("Plan the cut")
+  expect (tab.value("Angle"), tab.value("Position")) == ("12", "-33")
+}
+
 test "a second tab that's behind loses neither the stars nor the cut" {
   first = open_at_saw()
   second = open_tab_behind(first)
