@@ -6,6 +6,7 @@ import ../player {
 import ../rules/dealer { deal }
 import ../rules/saw { best_piece }
 import ../rules/plan { chord_of }
+import ../rules/plane { point }
 
 with test_tabs
 
@@ -71,6 +72,47 @@ test "a planned cut waits with its own stone, through the tray and a reload" {
   tab.reload()
   tab.click("Plan the cut")
   expect (tab.value("Angle"), tab.value("Position")) == ("12", "-33")
+}
+
+// All that the panel says of the stone, both at the loupes and at the saw.
+fn all_work(tab: BrowserTab) -> List<Text> {
+  if tab.is_visible("Keep looking") { tab.click("Keep looking") }
+  var shown = tab.texts(css(".panel")) + ["{tab.count(css(".speck[aria-pressed=true]"))} traced"]
+  tab.click("Plan the cut")
+  shown.extend(tab.texts(css(".panel")) + [tab.value("Angle"), tab.value("Position")])
+  tab.click("Keep looking")
+  shown
+}
+
+type Work = look | trace | mark | move_mark | lift_mark | draw_cut | slide_cut
+
+fn do_work(tab: BrowserTab, work: Work) {
+  if work is :draw_cut | :slide_cut { tab.click("Plan the cut") }
+  match work {
+    :look => tab.click("Look from the east")
+    :trace => tab.click("Trace all from the east")
+    :mark => click_at(tab, point(20.0, 10.0))
+    :move_mark => drag(tab, point(20.0, 10.0), first_puzzle().flaws[0])
+    :lift_mark => click_at(tab, first_puzzle().flaws[0])
+    :draw_cut => drag(tab, point(-70.0, -90.0), point(-50.0, 90.0))
+    :slide_cut => set_saw(tab, "-90", "12.25")
+  }
+}
+
+test "whatever a player does to a stone is still there after the tray, and after a reload" {
+  set_time_limit(120s)
+  tab = open_workshop()
+  for work in Work.all {
+    before = all_work(tab)
+    do_work(tab, work)
+    done = all_work(tab)
+    expect done != before
+    choose(tab, "Shield")
+    choose(tab, "Lozenge")
+    expect all_work(tab) == done
+    tab.reload()
+    expect all_work(tab) == done
+  }
 }
 
 test "a second tab that's behind loses neither the stars nor the cut" {
