@@ -36,8 +36,8 @@ It's written in Stet, whose pages are experimental. It has only been tried in Ch
   cutting, unless it's exactly where two lines of its own cross. Marks snap there once those are traced.
 - Weights are rounded down to a hundredth of a carat. The share of the best is then rounded to a whole
   percent before it's compared with 97%, so that star begins at 96.5%.
-- A browser has one game of each design, which its tabs share. A look, a mark or a cut in one tab shows
-  in any other that's on that design, and so does taking out the next lot.
+- A browser has one game of each design, which its tabs share. A look, a mark, a move of the saw or a
+  cut in one tab shows in any other that's on that design, and so does taking out the next lot.
 
 ## The rules, and how they're kept
 
@@ -99,8 +99,9 @@ says nothing of a call that panics, and figures hold to within a billionth or so
 
 - Proved: a design's stars and best price never fall. They rise only as a whole stone is cut, and then
   to just what the certificate for the saved moves shows.
-- Only tested: saving and loading, and that marks and traced lines are kept. So is that a lot stays the
-  stone that it was, for 24 lots of each design, and that a browser deals the same one, for one of each.
+- Only tested: saving and loading, and that marks, traced lines and the planned cut are kept. So is that
+  a lot stays the stone that it was, for 24 lots of each design, and that a browser deals the same one,
+  for one of each.
 
 Everything on the screen is only tested: the drawing, the figures, the advice, the red crosses,
 snapping, and the gestures, including interrupted ones.

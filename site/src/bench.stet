@@ -8,7 +8,7 @@ import ./rules/compass { Compass }
 import ./rules/design { Design }
 import ./rules/evidence { SpeckId, missing_specks, specks_seen }
 import ./rules/ledger { Ledger, Lot, Move }
-import ./rules/plan { cut_at, expected_piece }
+import ./rules/plan { cut_at, expected_piece, tidied }
 import ./rules/plane { Point }
 import ./rules/saw { Cut }
 import ./scene { Plan, Scene }
@@ -29,7 +29,9 @@ pub live game = @lot.replay(@notes)
 // The saw is put away once its stone is cut or replaced, whichever tab does that.
 var lot_at_saw: u32? = none
 pub live is_planning = @lot_at_saw == @lot_number and not @game.is_cut()
-pub var cut = first_cut
+
+// A plan that was saved by hand may not be to scale until it's tidied.
+pub live cut = tidied(@notes.plan else first_cut)
 
 // The loupe, or the speck, that the pointer or the focus is on.
 var considered: Compass? = none
@@ -67,7 +69,6 @@ fn play(lot: Lot, move: Move) { @slot.change(it => it.play(lot, move)) }
 pub fn take_from_tray(design: Design) {
   @slot.change(it => it.take_out(design))
   @design = design
-  @cut = first_cut
   set_planning(false)
 }
 
@@ -119,7 +120,7 @@ pub fn set_planning(is_planning: Bool) {
   if @is_examining { Window.focus("stone") }
 }
 
-pub fn set_cut(cut: Cut) { @cut = cut }
+pub fn set_cut(cut: Cut) { play(@lot, :plan(cut)) }
 
 // The cut can't be undone, so this asks first if the marks give reason for doubt.
 pub action make_cut() {

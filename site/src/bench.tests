@@ -45,10 +45,10 @@ test "a cut in one tab takes the saw away in another" {
 test "a tab that hasn't heard of a ruined stone can't cut it again" {
   first = open_at_saw()
   second = open_tab_behind(first)
-  ruin(first)
-  save_unheard(first, second)
   second.click("Plan the cut")
   set_saw(second, "0", "-34")
+  ruin(first)
+  save_unheard(first, second)
   second.click("Make the cut")
   expect takings(second) == ["★ 0", "$0"]
   second.reload()
@@ -83,10 +83,10 @@ test "a tab that hasn't heard of some looks is still charged for them" {
   second = open_tab_behind(first)
   first.click("Keep looking")
   take_every_look(first)
-  save_unheard(first, second)
   second.click("Plan the cut")
-  expect counts(second)[0] == "1 par 2"
   set_saw(second, "0", "-34")
+  save_unheard(first, second)
+  expect counts(second)[0] == "1 par 2"
   second.click("Make the cut")
   expect takings(second) == ["★ 2", "$24,553"] and second.count(css("li.earned")) == 2
 }
@@ -107,6 +107,16 @@ test "a saved cut that can't be made uses up its lot, and the next can be played
   tab = open_with(`{"entries":{"lozenge":{"notes":{"cut":{"normal":{"x":1,"y":0},"offset":99}}}}}`)
   tab.click("Plan the cut")
   expect tab.is_visible("Lot 2") and tab.is_visible("Make the cut") and takings(tab) == ["★ 0"]
+}
+
+test "a saved plan that isn't to scale is put right, and can be cut" {
+  tab = open_with(
+    `{"entries":{"lozenge":{"notes":{"plan":{"normal":{"x":1e308,"y":0},"offset":20}}}}}`
+  )
+  tab.click("Plan the cut")
+  tab.click("Make the cut")
+  tab.click("Cut it")
+  expect takings(tab) == ["★ 0", "$5,788"]
 }
 
 test "a whole stone can be played though none of its moves can be saved" {

@@ -16,6 +16,7 @@ pub data Notes {
   looks: List<Compass> = [],
   traced: List<SpeckId> = [],
   marks: List<Point> = [],
+  plan: Cut? = none,
   cut: Cut? = none,
 }
 
@@ -57,6 +58,7 @@ pub type Move =
   | add_mark(Point)
   | move_mark(index: Size, place: Point)
   | remove_mark(index: Size)
+  | plan(Cut)
   | cut(Cut)
 
 pub data Entry { notes: Notes = Notes {}, stars: Int = 0, price: Int = 0 } where 0 <= stars <= 3
@@ -146,6 +148,7 @@ fn Notes.write(edit self, move: Move, take game: Game) {
     :add_mark(place) => _ = game.add_mark(place)
     :move_mark(index, place) => game.move_mark(index, place)
     :remove_mark(index) => game.remove_mark(index)
+    :plan(cut) => if is_to_scale(cut) and cut.offset.is_finite() { @plan = cut }
     :cut(cut) => if is_to_scale(cut) and game.is_split_by(cut) { @cut = cut }
   }
 

@@ -65,6 +65,8 @@ test "a move that the game refuses isn't written down" {
     :add_mark(point(99.0, 99.0)),
     :cut(upright_cut(99.0)),
     :cut(stretched),
+    :plan(stretched),
+    :plan(upright_cut(F64.infinity())),
   ]
   expect ledger_after(refused).entry(:lozenge) == Entry {}
 }
