@@ -27,7 +27,7 @@ fn progress(game: Game, specks: [Speck]) -> Text {
   unexplained = specks.count(speck => not speck.is_explained())
   flaws_left = game.marks_left().with_noun("flaw", "flaws")
   match (game.marks_left() == 0, unexplained == 0) {
-    (true, true) if not are_marks_fixed(game) => "Every speck is explained, but a mark is only a guess until it's just where two of its own lines cross. Trace them and drag it there, or try another loupe."
+    (true, true) if not are_marks_fixed(game) => "A mark is only a guess until it's just where two of its own lines cross. Trace them and drag it there, or try another loupe."
     (true, true) => "Your marks explain every speck that you've seen. Plan the cut."
     (true, false) =>
       "Every mark is placed, but a hollow speck is still unexplained. One mark must be wrong."
