@@ -21,6 +21,15 @@ played with a mouse, a finger or the keyboard.
 
 It's written in Stet, whose pages are experimental. It has only been tried in Chromium.
 
+## Questions for the owner
+
+- Should any two loupes be enough for par? Some two always are, but about one pair in 20 leaves a flaw
+  to be guessed (one in 8 on Rough), and a player can't tell which beforehand. So that star takes a
+  little luck. A stricter dealer would change the stones in saved games, and a par of 3 wouldn't.
+- Is one saved record for all designs safe enough? If any part of it can't be read, as after an edit by
+  hand, every design starts afresh and the player isn't told. A record for each would limit that loss,
+  and stop tabs on different designs from losing each other's moves, but saves would have to be moved.
+
 ## What the brief left open
 
 - A view is a bundle of parallel sight lines from one of eight points of the compass. Each stone
@@ -82,8 +91,8 @@ says nothing of a call that panics, and figures hold to within a billionth or so
 - Checked by the compiler: only two functions of the page save anything.
 - Only tested: those two hand each move to the newest ledger, and every tab shows the result.
 - Not kept: a browser has no lock on its storage, so if two tabs move within a few milliseconds, one
-  move may be lost. If storage is full, the game goes on, but a reload undoes what wasn't saved. Nothing
-  stops a player from clearing or editing what's saved.
+  move may be lost. If storage is full, the page says so and the game goes on, but a reload undoes what
+  wasn't saved, even a cut. Nothing stops a player from clearing or editing what's saved.
 
 **Only a clean piece is paid for.**
 
@@ -92,19 +101,19 @@ says nothing of a call that panics, and figures hold to within a billionth or so
   A cut is allowed, a mark finds a flaw, and each star is given, exactly as the sections above say.
 - Checked on every cut: its direction has a length of 1, which those distances rest on, and it crosses
   the stone.
-- Only tested: the piece is the whole of its side, its area and price are right, and the search finds
-  the best cut.
+- Only tested: the piece is the whole of its side, its weight and price are right, and the search finds
+  the best cut, which the star for 97% is measured against.
 
 **Results aren't lost.**
 
-- Proved: a design's stars and best price never fall. They rise only as a whole stone is cut, and then
-  to just what the certificate for the saved moves shows.
+- Proved: no move lowers a design's stars or best price. They rise only as a whole stone is cut, and
+  then to just what the certificate for the saved moves shows.
 - Only tested: saving and loading, and that marks, traced lines and the planned cut are kept. So is that
   a lot stays the stone that it was, for 24 lots of each design, and that a browser deals the same one,
   for one of each.
 
 Everything on the screen is only tested: the drawing, the figures, the advice, the red crosses,
-snapping, and the gestures, including interrupted ones.
+snapping, the question before a cut, and the gestures, including interrupted and doubled ones.
 
 ## The code
 
