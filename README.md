@@ -6,7 +6,8 @@ view, so that one flaw can appear in five places. You see only specks along the 
 1. **Look** through the loupes round the stone. Pointing at one shows where its light will go.
 2. **Trace** a speck by clicking it. Its flaw is somewhere on that line, perhaps after a bounce.
 3. **Mark** each flaw where the lines really meet. A mark fills in the specks that it explains, and
-   a red × shows where a wrong mark would have been seen.
+   a red × shows where a wrong mark would have been seen. A mark that's wrong, or only a guess,
+   says so.
 4. **Cut** once, in a straight line. The clean piece is weighed, priced and compared with the best.
 
 The tray has eight designs, with one to five flaws, and there's always another lot of each. A clean
@@ -21,14 +22,46 @@ played with a mouse, a finger or the keyboard.
 
 It's written in Stet, whose pages are experimental. It has only been tried in Chromium.
 
-## Questions for the owner
+## Seasons
 
-- Should any two loupes be enough for par? Some two always are, but about one pair in 20 leaves a flaw
-  to be guessed (one in 8 on Rough), and a player can't tell which beforehand. So that star takes a
-  little luck. A stricter dealer would change the stones in saved games, and a par of 3 wouldn't.
-- Is one saved record for all designs safe enough? If any part of it can't be read, as after an edit by
-  hand, every design starts afresh and the player isn't told. A record for each would limit that loss,
-  and stop tabs on different designs from losing each other's moves, but saves would have to be moved.
+The tray's stones are free. It also offers seasons, in which you trade from a purse and can lose.
+
+- A season is eight stones, one of each design, in the tray's order. Season N's are lot 1,000,000 + N.
+  Each season begins with $30,000, and has to be finished before the next. Seasons give no stars.
+- A stone's asking price is what all of it would fetch if it were clean, divided by two more than its
+  number of flaws, and rounded down.
+- On each stone the first look costs $300, the second $600, and so on. Tracing, marking and planning
+  are free.
+- A check costs $250, and needs a look and a mark. It gives the red ×s, and says which marks are wrong
+  or guesses. Without one, nothing judges a mark beyond the specks that it fills in. It lasts until the
+  marks change or there's another look, and can't be bought again meanwhile.
+- Making the cut buys the stone, and then sells the clean piece, so the sale can't pay for the stone.
+  Or you may pass, for free, and see its flaws and its best cut. Fees are never refunded.
+- Every price is shown before it's paid. What the purse can't cover is refused, with the reason. If a
+  tab that's behind showed too low a price, its move is dropped.
+- After the eighth stone there's a statement, and the tray shows the best final purse.
+- A browser has one season, which its tabs share. It waits through reloads and visits to the tray's
+  stones, and never changes those or their results.
+
+These must always hold:
+
+- The purse is $30,000 plus sales, less fees and stones bought, and is never below zero. Each counts
+  exactly once, despite reloads, double clicks and tabs that are behind.
+- Until a season's stone is cut or passed, all that the page tells of its flaws comes from their number
+  and the looks and checks paid for.
+- A stone that's cut or passed never comes back, and no move lowers the best final purse.
+
+## Limits
+
+- Par takes a little luck. Some two loupes are always enough, but about one pair in 20 leaves a flaw to
+  be guessed (one in 8 on Rough), and a player can't tell which beforehand.
+- A false crossing can fit every view by chance, as on Emerald lot 6, and then only the number of flaws
+  rules it out.
+- All of the tray's designs share one saved record. If any part of it can't be read, as after an edit by
+  hand, every design starts afresh and the player isn't told.
+- A browser has no lock on its storage, so if two tabs move within a few milliseconds, one move may be
+  lost. If storage is full, the page says so and the game goes on, but a reload undoes what wasn't
+  saved, even a cut. Nothing stops a player from clearing or editing what's saved.
 
 ## What the brief left open
 
@@ -37,6 +70,7 @@ It's written in Stet, whose pages are experimental. It has only been tried in Ch
 - Sapphire's refractive index is taken as 1.77. Only total internal reflection makes an image, and
   only up to two reflections. Flaws don't hide one another.
 - "Clearly different directions" means lines from two views that cross at the flaw at 30° or more.
+- A speck that would overlap one that's already showing is drawn a little way along its own sight line.
 - A flaw is a point to the eye, and has a radius of 2 to the saw. A stone's radius is at most 100.
 - The piece that's appraised is whichever is clean, even if it's the smaller. If neither is, the
   stone is worth nothing. A cut can be made only if each piece has a corner more than 1 from it.
@@ -78,8 +112,7 @@ says nothing of a call that panics, and figures hold to within a billionth or so
 - Checked on every deal: some one pair of loupes does that for all of the flaws. It's proved that no
   lot is dealt without such a pair, and that par is at least two.
 - Only tested, on the first lots and on random ones: the dealer always finds a stone. The specks settle
-  the flaws with no guess, and so do those of some two loupes, so par can be made. A crossing can fit
-  every view by chance, as on Emerald lot 6, and then it takes the number of flaws to rule it out.
+  the flaws with no guess, and so do those of some two loupes, so par can be made.
 
 **There's one cut, and looks are final.**
 
@@ -90,9 +123,6 @@ says nothing of a call that panics, and figures hold to within a billionth or so
   and never comes back. An allowed look or cut is written down, and every saved look counts against par.
 - Checked by the compiler: only two functions of the page save anything.
 - Only tested: those two hand each move to the newest ledger, and every tab shows the result.
-- Not kept: a browser has no lock on its storage, so if two tabs move within a few milliseconds, one
-  move may be lost. If storage is full, the page says so and the game goes on, but a reload undoes what
-  wasn't saved, even a cut. Nothing stops a player from clearing or editing what's saved.
 
 **Only a clean piece is paid for.**
 
