@@ -14,3 +14,14 @@
   font-size: 1.1rem;
   font-variant-numeric: tabular-nums;
 }
+
+.caption {
+  display: flex;
+  justify-content: space-between;
+}
+
+.figure {
+  color: var(--brass);
+  font-variant-numeric: tabular-nums;
+  font-weight: 600;
+}

@@ -20,9 +20,10 @@ pub view Sawing() {
     }
   </p>
   <label>
-    "Angle"
+    <span class="caption">"Angle" <span class="figure">"{figure(@degrees)}°"</span></span>
     <input
       type="range"
+      aria-label="Angle"
       min="-90"
       max="90"
       step="0.5"
@@ -32,9 +33,10 @@ pub view Sawing() {
     />
   </label>
   <label>
-    "Position"
+    <span class="caption">"Position" <span class="figure">{figure(bench.cut.offset)}</span></span>
     <input
       type="range"
+      aria-label="Position"
       min={-farthest_offset}
       max={farthest_offset}
       step="0.25"
@@ -55,3 +57,6 @@ pub view Sawing() {
     </button>
   </div>
 }
+
+// A dragged cut can lie between a slider's steps. Adding zero drops the sign of -0.
+fn figure(number: F64) -> Text { "{number.round_to(2) + 0.0}" }

@@ -64,3 +64,29 @@ test "the plan is kept while the player goes back for another look" {
   tab.click("Plan the cut")
   expect sliders(tab) == ("30", "20") and counts(tab)[0] == "2 par 2"
 }
+
+fn figures(tab: BrowserTab) -> List<Text> { tab.texts(css("label .figure")) }
+
+test "each slider shows its figure, whether it's set or the cut is dragged" {
+  tab = open_at_saw()
+  set_saw(tab, "-87", "-12.75")
+  expect figures(tab) == ["-87°", "-12.75"]
+  set_saw(tab, "33.5", "0")
+  expect figures(tab) == ["33.5°", "0"]
+
+  // This comes to rest 2.1 from the mark, which is between two steps of the slider.
+  drag(tab, point(-33.0, 90.0), point(-33.0, -90.0))
+  expect figures(tab) == ["0°", "-34.1"]
+}
+
+test "on a small phone, each figure is just above its slider" {
+  tab = open_at_saw()
+  tab.resize(320, 568)
+  set_saw(tab, "0", "-34")
+  expect figures(tab) == ["0°", "-34"]
+  for i, name in ["Angle", "Position"] {
+    (figure, slider) = (tab.bounding_boxes(css("label .figure"))[i], tab.bounding_box(name))
+    expect 0.0 <= slider.y - (figure.y + figure.height) < 16.0
+    expect figure.x + figure.width <= 320.0
+  }
+}
