@@ -103,6 +103,13 @@ pub fn set_saw(tab: BrowserTab, angle: Str, position: Str) {
   tab.type("Position", position)
 }
 
+// No stone reaches farther than 100 from the middle, and its pieces move 6 more.
+pub fn is_stone_in_view(tab: BrowserTab, window_height: Int) -> Bool {
+  top = tab.bounding_box(css("canvas")).y
+  top + pixel_of(tab, point(0.0, -106.0)).y >= 0.0
+    and top + pixel_of(tab, point(0.0, 106.0)).y <= F64(window_height)
+}
+
 pub fn color_at(tab: BrowserTab, place: Point) -> TestColor {
   wait(50ms)
   pixel = pixel_of(tab, place)

@@ -1,6 +1,7 @@
 .stage {
   position: relative;
-  align-self: start;
+  place-self: start center;
+  width: min(100%, 100dvh);
   aspect-ratio: 1;
   user-select: none;
 }

@@ -10,6 +10,13 @@ import ../rules/plane { point }
 import ../scene { bench_size, color_of, loupe_radius }
 
 pub view Stage() {
+  // On a small phone the saw's button is a long way below the stone, and so is the certificate.
+  task show_the_parting {
+    run while bench.game.is_cut()
+
+    Window.scroll_into_view("stone")
+  }
+
   <div class="stage">
     <Canvas/>
     if bench.is_examining {

@@ -1,6 +1,7 @@
-import test_tabs { css }
+import test_tabs { css, wait }
 import ../player {
-  click_at, color_at, first_puzzle, is_drawn_on, look_and_trace, open_workshop, pixel_of,
+  click_at, color_at, first_puzzle, is_drawn_on, is_stone_in_view, look_and_trace, open_at_saw,
+  open_workshop, pixel_of, set_saw,
 }
 import ../rules/images { images_of }
 import ../rules/plane { distance, point }
@@ -46,4 +47,24 @@ test "an eyepiece has a band for each facet in view, and only its own missing sp
     crosses = tab.count(css("[aria-label='From the {view.label}'] .missing"))
     expect crosses == images_of(wrong, first_puzzle().stone, view).size
   }
+}
+
+test "on a small phone, the whole stone is in view as it parts, even after a question" {
+  (width, height) = each((320, 568), (568, 320))
+  position = each("-34", "-36")
+  tab = open_at_saw()
+  tab.resize(width, height)
+  tab.set_reduced_motion(false)
+  tab.set_frame_rate(5)
+  set_saw(tab, "0", position)
+  tab.scroll_by(css(".panel"), 0.0, 999.0)
+  expect not is_stone_in_view(tab, height)
+  tab.click("Make the cut")
+  if position == "-36" { tab.click("Cut it") }
+  for _ in 0..3 {
+    expect is_stone_in_view(tab, height)
+    wait(700ms)
+  }
+
+  expect tab.is_focused(css(".certificate h3"))
 }
