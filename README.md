@@ -70,7 +70,7 @@ These must always hold:
 - Sapphire's refractive index is taken as 1.77. Only total internal reflection makes an image, and
   only up to two reflections. Flaws don't hide one another.
 - "Clearly different directions" means lines from two views that cross at the flaw at 30° or more.
-- A speck that would overlap one that's already showing is drawn a little way along its own sight line.
+- A speck that would overlap one that's already showing stands off from the edge, on a stalk.
 - A flaw is a point to the eye, and has a radius of 2 to the saw. A stone's radius is at most 100.
 - The piece that's appraised is whichever is clean, even if it's the smaller. If neither is, the
   stone is worth nothing. A cut can be made only if each piece has a corner more than 1 from it.

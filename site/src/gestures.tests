@@ -1,10 +1,12 @@
 import test_tabs { BrowserTab, css, open_blank_tab, role, wait }
 import ./player {
   advice_on, click_at, color_at, counts, drag, first_puzzle, ledger_key, look_and_trace,
-  open_marked, open_workshop, pixel_of, point_to, tap_at,
+  open_marked, open_with, open_workshop, pixel_of, point_to, tap_at,
 }
 import ./rules/dealer { deal }
 import ./rules/design { Design }
+import ./rules/evidence { specks_seen }
+import ./rules/game { Game }
 import ./rules/images { images_of }
 
 with test_tabs
@@ -109,11 +111,12 @@ test "on the smallest screen, a tap on any speck or mark acts on that one alone"
   puzzle = deal(design, lot)
   tab = open_marked(design, lot)
   tab.resize(320, 800)
-  for view in puzzle.views {
-    for i, line in puzzle.specks.filter(it => it.view == view) {
-      tap_at(tab, line.entry())
-      expect tab.attribute("Speck {view.letters} {i + 1}", "aria-pressed") == "true"
-    }
+  var game = Game(puzzle)
+  for view in puzzle.views { game.look(view) }
+  for speck in specks_seen(game, Set()) {
+    tap_at(tab, speck.place)
+    name = "Speck {speck.id.view.letters} {speck.id.number}"
+    expect tab.attribute(name, "aria-pressed") == "true"
   }
 
   for i, place in puzzle.flaws {
@@ -123,6 +126,25 @@ test "on the smallest screen, a tap on any speck or mark acts on that one alone"
   }
 
   expect tab.count(css(".speck[aria-pressed=true]")) == puzzle.specks.size
+}
+
+test "two loupes' specks at one place on the edge can each be seen and pressed" {
+  tab = open_with(`{"current":"rough"}`)
+  tab.resize(each(320, 1366), 800)
+  look_and_trace(tab, "north-east")
+  look_and_trace(tab, "east")
+
+  // Both lines enter within 0.1 of the first place, and the later speck stands 6 to the east.
+  for (name, place, green) in [
+    ("Speck NE 5", point(76.8, -48.4), 0xe3),
+    ("Speck E 6", point(82.7, -48.5), 0x92),
+  ] {
+    expect (color_at(tab, place + point(0.0, 2.1)).g - green).abs() < 48
+    tap_at(tab, place)
+    expect tab.attribute(name, "aria-pressed") == "false"
+  }
+
+  expect tab.count(css(".speck[aria-pressed=false]")) == 2
 }
 
 test "a double click on a stone in the tray puts no mark on it" {

@@ -53,12 +53,17 @@ fn paint_legs(pen: Pen, line: SightLine, length: F64, width: F64) {
   stroke(pen, color_of(line.view), width)
 }
 
+// This points to the speck's loupe, and ties a speck that has made room to its place on the edge.
+pub fn paint_stalk(pen: Pen, speck: Speck) {
+  entry = speck.line.entry()
+  path_through(pen, [entry - speck.id.view.gaze() * 8.0, entry, speck.place])
+  stroke(pen, color_of(speck.id.view), 0.6)
+}
+
 // A speck is filled in once it's explained. Nothing shows whether it's direct or a reflection.
 pub fn paint_speck(pen: Pen, speck: Speck, radius: F64) {
-  (entry, color) = (speck.line.entry(), color_of(speck.id.view))
-  path_through(pen, [entry - speck.id.view.gaze() * 8.0, entry])
-  stroke(pen, color, 0.6)
-  circle(pen, entry, radius)
+  color = color_of(speck.id.view)
+  circle(pen, speck.place, radius)
   fill(pen, if speck.is_explained() { color } else { "#05081a" })
   stroke(pen, color, 1.0)
 }

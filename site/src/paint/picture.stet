@@ -5,7 +5,7 @@ import ../rules/plane { direction_at, point }
 import ../scene { Scene, bench_size, brass, dial_radius }
 import ./blade { paint_blade, paint_expected_piece, paint_shade }
 import ./gem { paint_gem }
-import ./light { paint_beam, paint_sight_line, paint_speck }
+import ./light { paint_beam, paint_sight_line, paint_speck, paint_stalk }
 import ./marks { paint_aim, paint_mark, paint_missing }
 import ./motion { Motion }
 import ./pieces { paint_pieces }
@@ -56,6 +56,7 @@ fn paint_specks(pen: Pen, scene: Scene, motion: Motion) {
     }
   }
 
+  for speck in scene.specks { paint_stalk(pen, speck) }
   for speck in scene.specks {
     paint_speck(pen, speck, if scene.singled_out == speck.id { 3.0 } else { 2.1 })
   }

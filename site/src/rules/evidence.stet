@@ -4,7 +4,7 @@ import json { Json }
 import ./compass { Compass }
 import ./game { Game }
 import ./images { exactly, images_of }
-import ./plane { Point, Segment, distance }
+import ./plane { Point, Segment, direction_at, distance }
 import ./saw { flaw_radius }
 import ./sight_line { SightLine }
 
@@ -18,8 +18,15 @@ const mark_tolerance = 0.6
 // Lines count as parallel if the sine of the angle between them is no more than this.
 const least_sine = 1e-3
 
-// `mark_at` is how far along the line the first mark is, if it passes one.
-pub data Speck { id: SpeckId, line: SightLine, is_traced: Bool, mark_at: F64? }
+// Two specks whose middles are this far apart don't touch.
+const speck_room = 5.5
+
+// Farther from the middle than this, a speck could be under a loupe on a small screen.
+const farthest_speck = 108.0
+
+// `place` is where the speck is drawn and pressed. `mark_at` is how far along the line the first
+// mark is, if it passes one.
+pub data Speck { id: SpeckId, line: SightLine, place: Point, is_traced: Bool, mark_at: F64? }
 
 pub fn Speck.is_explained(self) -> Bool { @mark_at is not none }
 
@@ -29,16 +36,34 @@ pub fn specks_seen(game: Game, traced: Set<SpeckId>) -> List<Speck> {
     for i, line in game.seen_from(view) {
       id = SpeckId { view, number: i + 1 }
       mark_at = game.marks.filter_map(mark => line.run_to(mark, mark_tolerance)).min()
-      specks.push(Speck { id, line, is_traced: traced.has(id), mark_at })
+      place = place_among(specks, line)
+      specks.push(Speck { id, line, place, is_traced: traced.has(id), mark_at })
     }
   }
 
   specks
 }
 
+// A speck is on the edge, unless an earlier one is in the way. Then it stands off at the nearest
+// clear spot, toward its loupe if it can. It never goes inside, where it could keep a mark away.
+fn place_among(earlier: [Speck], line: SightLine) -> Point {
+  outward = line.legs[0].behind.outward
+  slants = [70.0, -70.0].map(degrees => outward.rotate(direction_at(degrees)))
+  headings = [-line.view.gaze(), outward, slants[0], slants[1]]
+  for run in 0..60 by 3 {
+    for heading in headings {
+      place = line.entry() + heading * F64(run)
+      is_clear = earlier.all(speck => distance(speck.place, place) >= speck_room)
+      if is_clear and place.length() <= farthest_speck { return place }
+    }
+  }
+
+  line.entry()
+}
+
 fn speck_near(place: Point, specks: [Speck], reach: F64) -> SpeckId? {
-  nearest = try specks.min_by(speck => distance(speck.line.entry(), place))
-  if distance(nearest.line.entry(), place) <= reach { nearest.id } else { none }
+  nearest = try specks.min_by(speck => distance(speck.place, place))
+  if distance(nearest.place, place) <= reach { nearest.id } else { none }
 }
 
 // The specks that would have been seen if the marks were flaws, but that aren't there. Each of

@@ -65,3 +65,25 @@ test "a mark snaps only to lines that are traced and within reach" {
   expect is_at(snap(point(0.0, 25.0), all_traced(game), 4.0), 0.0, 25.0)
   expect is_at(snap(point(22.0, 28.0), specks_seen(game, Set()), 4.0), 22.0, 28.0)
 }
+
+test "no speck touches another, or goes inside the stone, or moves for a later look" (
+  design: Design,
+  lot: u32,
+  is_backward: Bool,
+) {
+  puzzle = deal(design, lot)
+  var game = Game(puzzle), before = List<Speck>()
+  for view in if is_backward { puzzle.views.reversed() } else { puzzle.views } {
+    game.look(view)
+    specks = specks_seen(game, Set())
+    expect specks[..before.size] == before
+    before = specks
+  }
+
+  // A speck is drawn 5.2 across.
+  for i, speck in before {
+    expect before[..i].all(other => distance(other.place, speck.place) > 5.2)
+    expect not puzzle.stone.holds(speck.place, margin: 0.001)
+    expect target_near(speck.place, puzzle.flaws, before, 10.0) == Target.speck(speck.id)
+  }
+}
