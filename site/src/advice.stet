@@ -1,21 +1,21 @@
 // The sentence that tells the player where they stand, and what to try next.
 import ./rules/appraisal { Appraisal }
-import ./rules/evidence { Speck, are_marks_fixed }
+import ./rules/evidence { Check, Speck }
 import ./rules/game { Game }
 import ./rules/saw { Piece, flaw_radius }
 import ./scene { Plan }
 
-pub fn advice(game: Game, specks: [Speck], missing: Int) -> Text {
+pub fn advice(game: Game, specks: [Speck], check: Check) -> Text {
   if game.looks.is_empty() {
     return "This sapphire is flawed, and its facets bend and mirror whatever you see in it. Click one of the glowing loupes round the stone to look inside."
   }
 
-  if missing > 0 {
+  if check.verdicts.has(:wrong) {
     return "A mark is wrong. A flaw there would also show at each red ×, and no speck is there. Drag it to where lines meet."
   }
 
   if specks.is_empty() { return "Nothing shows from there. Try another loupe." }
-  if not game.marks.is_empty() { return progress(game, specks) }
+  if not game.marks.is_empty() { return progress(game, specks, check) }
   if not specks.any(speck => speck.is_traced) {
     return "Each speck on the edge is a flaw, or a reflection of one. Click a speck to trace its sight line into the stone."
   }
@@ -23,11 +23,11 @@ pub fn advice(game: Game, specks: [Speck], missing: Int) -> Text {
   "A flaw lies somewhere on every line. Two lines can cross by chance, so trace more, and click where many meet to mark it."
 }
 
-fn progress(game: Game, specks: [Speck]) -> Text {
+fn progress(game: Game, specks: [Speck], check: Check) -> Text {
   unexplained = specks.count(speck => not speck.is_explained())
   flaws_left = game.marks_left().with_noun("flaw", "flaws")
   match (game.marks_left() == 0, unexplained == 0) {
-    (true, true) if not are_marks_fixed(game) => "A mark is only a guess until it's just where two of its own lines cross. Trace them and drag it there, or try another loupe."
+    (true, true) if check.verdicts.has(:guess) => "A mark is only a guess until it's just where two of its own lines cross. Trace them and drag it there, or try another loupe."
     (true, true) => "Your marks explain every speck that you've seen. Plan the cut."
     (true, false) =>
       "Every mark is placed, but a hollow speck is still unexplained. One mark must be wrong."
@@ -50,18 +50,18 @@ pub fn advice_for_cut(game: Game, plan: Plan) -> Str {
 }
 
 // A reason to think again before cutting, if the player's own evidence gives one.
-pub fn doubt_about_cut(game: Game, specks: [Speck], missing: Int, expected: Piece?) -> Text? {
+pub fn doubt_about_cut(game: Game, specks: [Speck], check: Check, expected: Piece?) -> Text? {
   if expected is none { return "By your own marks, neither piece will be clean." }
   if game.marks_left() > 0 {
     return "You still have {game.marks_left().with_noun("flaw", "flaws")} to mark."
   }
 
-  if missing > 0 { return "A red × shows that one of your marks is wrong." }
+  if check.verdicts.has(:wrong) { return "A red × shows that one of your marks is wrong." }
   if not specks.all(speck => speck.is_explained()) {
     return "Your marks don't explain every speck."
   }
 
-  if are_marks_fixed(game) { return none }
+  if not check.verdicts.has(:guess) { return none }
   "One of your marks isn't just where two of its own lines cross."
 }
 

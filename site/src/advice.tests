@@ -4,7 +4,7 @@ import ./rules/appraisal { appraise }
 import ./rules/compass { Compass }
 import ./rules/dealer { deal }
 import ./rules/design { Design }
-import ./rules/evidence { missing_specks, specks_seen }
+import ./rules/evidence { check_marks, specks_seen }
 import ./rules/plan { expected_piece }
 import ./rules/plane { Point, Segment, direction_at, distance, point }
 import ./rules/puzzle { Puzzle, is_revealed }
@@ -19,9 +19,9 @@ fn words_after(looks: [Compass], marks: [Point]) -> (Text, Text?) {
   var game = Game(square_puzzle())
   for view in looks { game.look(view) }
   for mark in marks { _ = game.add_mark(mark) }
-  (specks, missing) = (specks_seen(game, Set()), missing_specks(game).size)
+  (specks, check) = (specks_seen(game, Set()), check_marks(game))
   expected = expected_piece(game.stone(), upright_cut(0.0), marks)
-  (advice(game, specks, missing), doubt_about_cut(game, specks, missing, expected))
+  (advice(game, specks, check), doubt_about_cut(game, specks, check, expected))
 }
 
 test "marks that fit two views are trusted" {
@@ -68,11 +68,16 @@ fn trust_in(puzzle: Puzzle, looks: [Compass], marks: [Point], piece: Piece?) -> 
   for mark in marks { _ = game.add_mark(mark) }
   specks = specks_seen(game, Set())
 
-  // Red crosses are slow to find, and can't matter while a speck is unexplained.
-  missing = if specks.all(it => it.is_explained()) { missing_specks(game).size } else { 0 }
+  // A check is slow, and even one that finds no fault can't matter while a speck is unexplained.
+  check = if specks.all(it => it.is_explained()) {
+    check_marks(game)
+  } else {
+    Check { missing: [], verdicts: marks.map(_ => :sound) }
+  }
+
   (
-    advice(game, specks, missing).contains("Plan the cut"),
-    doubt_about_cut(game, specks, missing, piece) is none,
+    advice(game, specks, check).contains("Plan the cut"),
+    doubt_about_cut(game, specks, check, piece) is none,
   )
 }
 

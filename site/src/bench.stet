@@ -6,7 +6,7 @@ import widgets/toasts
 import ./advice { doubt_about_cut }
 import ./rules/compass { Compass }
 import ./rules/design { Design }
-import ./rules/evidence { SpeckId, missing_specks, specks_seen }
+import ./rules/evidence { SpeckId, check_marks, specks_seen }
 import ./rules/ledger { Ledger, Lot, Move }
 import ./rules/plan { cut_at, expected_piece, tidied }
 import ./rules/plane { Point }
@@ -40,7 +40,7 @@ pub var aim: Point? = none
 
 pub live is_examining = not @is_planning and not @game.is_cut()
 pub live specks = specks_seen(@game, Set.of(@notes.traced))
-pub live missing = missing_specks(@game)
+pub live check = check_marks(@game)
 pub live expected = expected_piece(@game.stone(), @cut, @game.marks)
 
 // Until the first look, one loupe's light shows what a stone does to it.
@@ -58,7 +58,7 @@ pub live scene = Scene {
   specks: @specks,
   singled_out: @singled_out,
   marks: @game.marks,
-  missing: @missing,
+  check: @check,
   aim: @aim,
   plan: if @is_planning { Plan { cut: @cut, piece: @expected } } else { none },
   appraisal: @game.appraisal,
@@ -128,7 +128,7 @@ pub action make_cut() {
 
   // Another tab may bring out the next stone while the question is open.
   (stone, planned) = (@lot, @cut)
-  if doubt_about_cut(@game, @specks, @missing.size, @expected) is some(doubt) {
+  if doubt_about_cut(@game, @specks, @check, @expected) is some(doubt) {
     is_sure = await dialog.confirm(
       "Cut it anyway?",
       detail: doubt,

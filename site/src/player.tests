@@ -82,6 +82,9 @@ pub fn drag(tab: BrowserTab, from: Point, to: Point) {
 // The looks, the marks and the specks that are unexplained.
 pub fn counts(tab: BrowserTab) -> List<Text> { tab.texts(css(".counts dd")) }
 
+// The tags on the marks that are wrong or guesses.
+pub fn tags(tab: BrowserTab) -> List<Text> { tab.texts(css(".tag")) }
+
 pub fn advice_on(tab: BrowserTab) -> Text { tab.texts(css(".advice")).join("") }
 
 pub fn look_and_trace(tab: BrowserTab, direction: Str) {

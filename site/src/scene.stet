@@ -1,11 +1,10 @@
 // All that the canvas shows, as plain values.
 import ./rules/appraisal { Appraisal }
 import ./rules/compass { Compass }
-import ./rules/evidence { Speck, SpeckId }
+import ./rules/evidence { Check, Speck, SpeckId, Verdict }
 import ./rules/outline { Outline }
 import ./rules/plane { Point }
 import ./rules/saw { Cut, Piece }
-import ./rules/sight_line { SightLine }
 
 // The canvas is this many of the bench's units across, with the origin in its middle.
 pub const bench_size = 300.0
@@ -25,7 +24,7 @@ pub data Scene {
   // This speck and its line stand out from the rest.
   singled_out: SpeckId?,
   marks: List<Point>,
-  missing: List<SightLine>,
+  check: Check,
   // This is where a mark would go.
   aim: Point?,
   plan: Plan?,
@@ -34,6 +33,17 @@ pub data Scene {
 
 pub const brass = "#d9bb76"
 pub const warning_color = "#ff5a5f"
+
+pub table color_of_mark(verdict: Verdict) -> Literal {
+  :sound => "white"
+  :guess => "#ffb52e"
+  :wrong => "#ff5a5f"
+}
+
+// If several marks are wrong, each shares a number with its red crosses.
+pub fn number_of_wrong(mark: Size, check: Check) -> Int? {
+  if check.verdicts.count(it => it == :wrong) > 1 { mark + 1 } else { none }
+}
 
 // Each loupe has a color, which its specks and lines share. Neighbors are far apart in hue.
 pub table color_of(view: Compass) -> Literal {

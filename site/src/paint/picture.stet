@@ -2,7 +2,7 @@
 import browser
 import ../rules/compass { Compass }
 import ../rules/plane { direction_at, point }
-import ../scene { Scene, bench_size, brass, dial_radius }
+import ../scene { Scene, bench_size, brass, color_of_mark, dial_radius, number_of_wrong }
 import ./blade { paint_blade, paint_expected_piece, paint_shade }
 import ./gem { paint_gem }
 import ./light { paint_beam, paint_sight_line, paint_speck, paint_stalk }
@@ -37,8 +37,11 @@ fn paint_whole_stone(pen: Pen, scene: Scene, motion: Motion) {
   layer(pen, motion.evidence, () => paint_specks(pen, scene, motion))
   layer(pen, 1.0 - motion.evidence, () => paint_shade(pen, scene.stone))
   if scene.plan?.piece is some(piece) { paint_expected_piece(pen, scene.stone, piece.outline) }
-  for line in scene.missing { paint_missing(pen, line.entry()) }
-  for mark in scene.marks { paint_mark(pen, mark) }
+  for missing in scene.check.missing {
+    paint_missing(pen, missing.line.entry(), number_of_wrong(missing.mark, scene.check))
+  }
+
+  for i, mark in scene.marks { paint_mark(pen, mark, color_of_mark(scene.check.verdicts[i])) }
   if scene.aim is some(aim) { paint_aim(pen, aim) }
   if scene.plan is some(plan) { paint_blade(pen, plan) }
 }

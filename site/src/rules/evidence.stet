@@ -66,43 +66,49 @@ fn speck_near(place: Point, specks: [Speck], reach: F64) -> SpeckId? {
   if distance(nearest.place, place) <= reach { nearest.id } else { none }
 }
 
-// The specks that would have been seen if the marks were flaws, but that aren't there. Each of
-// these shows that a mark is wrong.
-pub fn missing_specks(game: Game) -> List<SightLine> {
-  var missing = List<SightLine>()
-  for view in game.looks {
-    seen = game.seen_from(view)
-    for mark in game.marks {
-      for image in images_of(mark, game.stone(), view) {
-        if not seen.any(line => line.offset.is_near(image.offset, mark_tolerance)) {
-          missing.push(image)
-        }
-      }
+// A wrong mark would have shown a speck that isn't there. A sound one is just where two lines of
+// its own cross. Being near enough to explain their specks is only a guess, since the saw comes to
+// rest far closer to a mark than that.
+pub type Verdict = sound | guess | wrong
+
+// A speck that would have been seen if the mark at this index were a flaw.
+pub data MissingSpeck { line: SightLine, mark: Size }
+
+// All that the specks say about whether the marks are right. There's a verdict for each mark.
+pub data Check { missing: List<MissingSpeck>, verdicts: List<Verdict> }
+
+pub fn check_marks(game: Game) -> Check {
+  seen = game.looks.flat_map(view => game.seen_from(view))
+  var missing = List<MissingSpeck>(), verdicts = List<Verdict>(), claims = List<List<SightLine>>()
+  for index, mark in game.marks {
+    images = game.looks.flat_map(view => images_of(mark, game.stone(), view))
+    lacking = images.filter(image => count_near(image, seen, mark_tolerance) == 0)
+    is_fixed = images.all(image => count_near(image, seen, exactly) > 0)
+      and seen.any(a => seen.any(b => cross_at(mark, a, b)))
+    missing.extend(lacking.map(line => MissingSpeck { line, mark: index }))
+    verdicts.push(if not lacking.is_empty() { :wrong } else if is_fixed { :sound } else { :guess })
+    claims.push(if is_fixed { images } else { [] })
+  }
+
+  // A mark can't lean on a line that belongs to another.
+  claimed = claims.flat_map(lines => lines)
+  for index, lines in claims {
+    if lines.any(line => count_near(line, claimed, exactly) > count_near(line, seen, exactly)) {
+      verdicts[index] = :guess
     }
   }
 
-  missing
-}
-
-// Whether each mark is just where two lines of its own cross. Being near enough to explain their
-// specks won't do, since the saw comes to rest far closer to a mark than that.
-pub fn are_marks_fixed(game: Game) -> Bool {
-  lines = game.looks.flat_map(view => game.seen_from(view))
-  game.looks.all(view => marks_match_view(game, view))
-    and game.marks.all(mark => lines.any(a => lines.any(b => cross_at(mark, a, b))))
-}
-
-// Whether flaws at the marks would show these very specks, one for one. So a mark can't lean on a
-// line that belongs to another.
-fn marks_match_view(game: Game, view: Compass) -> Bool {
-  images = game.marks.flat_map(mark => images_of(mark, game.stone(), view))
-  seen = game.seen_from(view)
-  if images.size != seen.size { return false }
-  for i, image in images.sorted_by(it => it.offset) {
-    if not image.offset.is_near(seen[i].offset, exactly) { return false }
+  // If every flaw seems found and a speck is left over, any of the marks may be a false crossing.
+  if game.marks_left() == 0 and verdicts.all(it => it == :sound) and claimed.size != seen.size {
+    verdicts.fill(:guess)
   }
 
-  true
+  Check { missing, verdicts }
+}
+
+// How many of the lines are at this one's place in its eyepiece.
+fn count_near(line: SightLine, lines: [SightLine], tolerance: F64) -> Int {
+  lines.count(other => other.view == line.view and other.offset.is_near(line.offset, tolerance))
 }
 
 // Two loupes can see one path from its two ends, and that's no crossing.

@@ -41,8 +41,8 @@ test "a mark explains the specks whose lines it's on, and is shown up by those t
   expect game.add_mark(point(-10.0, 30.0))
   from_east = all_traced(game).filter(speck => speck.id.view == :east)
   expect from_east.map(speck => speck.mark_at?.round()) == [some(60.0), none]
-  missing = missing_specks(game)
-  expect missing.size == 1 and is_at(missing[0].entry(), -10.0, 50.0)
+  missing = check_marks(game).missing
+  expect missing.size == 1 and is_at(missing[0].line.entry(), -10.0, 50.0)
 }
 
 test "marks on the flaws explain every speck, and lack none" (design: Design, lot: u16) {
@@ -55,7 +55,29 @@ test "marks on the flaws explain every speck, and lack none" (design: Design, lo
     expect distance(place, flaw) < 1e-4 and game.add_mark(place)
   }
 
-  expect all_traced(game).all(speck => speck.is_explained()) and missing_specks(game).is_empty()
+  expect all_traced(game).all(speck => speck.is_explained())
+  expect check_marks(game) == Check { missing: [], verdicts: puzzle.flaws.map(_ => :sound) }
+}
+
+fn check_of(looks: [Compass], marks: [Point]) -> Check {
+  var game = game_after(looks)
+  for mark in marks { _ = game.add_mark(mark) }
+  check_marks(game)
+}
+
+test "each mark has its own verdict, and a missing speck names its mark" {
+  (flaw, on_its_line) = (point(20.0, 30.0), point(-10.0, 30.0))
+  check = check_of([:east, :south], [flaw, on_its_line])
+  expect check.verdicts == [:sound, :wrong] and check.missing.map(it => it.mark) == [1]
+  expect check_of([:east, :south], [point(20.3, -30.0), flaw]).verdicts == [:guess, :sound]
+  expect check_of([:east, :south], [flaw]).verdicts == [:sound]
+  expect check_of([:east], [flaw]).verdicts == [:guess]
+  expect check_of([], [flaw]).verdicts == [:guess]
+}
+
+test "two marks that lean on one line are both guesses" {
+  flaw = point(20.0, 30.0)
+  expect check_of([:east, :south], [flaw, flaw]).verdicts == [:guess, :guess]
 }
 
 test "a mark snaps only to lines that are traced and within reach" {

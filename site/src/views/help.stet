@@ -17,7 +17,8 @@ pub view Help(on.close) {
     </p>
     <Steps/>
     <p>
-      "A mark fills in the specks that it explains, and a red × means that it's wrong. "
+      "A mark fills in the specks that it explains. It's tagged as wrong if it would have shown a speck where there's only a red ×, "
+      "and as a guess until it's just where two of its own lines cross. "
       "Drag a mark to move it, or click it to lift it."
     </p>
     <p>

@@ -70,3 +70,5 @@
   text-shadow: 0 0 3px black;
   pointer-events: none;
 }
+
+.missing sub { position: absolute; top: 55%; font-size: 0.7rem; line-height: 1; }

@@ -3,7 +3,7 @@ import ../bench
 import ../rules/compass { Compass }
 import ../rules/evidence { Speck }
 import ../rules/outline { Facet }
-import ../scene { color_of }
+import ../scene { color_of, number_of_wrong }
 
 pub view Looks() {
   <div class="looks">
@@ -35,14 +35,15 @@ view Look(view: Compass) {
         if facet.faces(view) { <Band facet={facet} view={view}/> }
       }
       for speck in @specks key speck.id.number { <SpeckButton speck={speck}/> }
-      for i, line in bench.missing.filter(it => it.view == view) key i {
+      for i, missing in bench.check.missing.filter(it => it.line.view == view) key i {
         <span
           class="missing"
           role="img"
           aria-label="A missing speck"
-          style.left="{across(line.offset)}%"
+          style.left="{across(missing.line.offset)}%"
         >
           "×"
+          if number_of_wrong(missing.mark, bench.check) is some(number) { <sub>{number}</sub> }
         </span>
       }
     </div>

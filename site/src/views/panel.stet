@@ -30,7 +30,7 @@ pub view Panel() {
 
 view Examining() {
   <Counts/>
-  <p class="advice" role="status">{advice(bench.game, bench.specks, bench.missing.size)}</p>
+  <p class="advice" role="status">{advice(bench.game, bench.specks, bench.check)}</p>
   if bench.game.looks.is_empty() and bench.ledger.stars() == 0 { <Steps/> }
   <div class="choices">
     <button class.primary={bench.game.marks_left() == 0} on.click={bench.set_planning(true)}>

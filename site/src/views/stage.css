@@ -25,6 +25,19 @@ canvas.over-speck { cursor: pointer; }
 canvas.can-grab { cursor: grab; }
 canvas.finished { cursor: auto; touch-action: auto; }
 
+.tag {
+  position: absolute;
+  translate: -50% 0;
+  padding-inline: 0.25em;
+  border-radius: 0.3em;
+  background: rgb(5 8 26 / 0.6);
+  font-size: 0.72rem;
+  font-weight: 700;
+  line-height: 1.25;
+  white-space: nowrap;
+  pointer-events: none;
+}
+
 .loupe {
   position: absolute;
   display: grid;

@@ -6,8 +6,9 @@ import ../keys
 import ../paint/motion { Motion }
 import ../paint/picture { paint }
 import ../rules/compass { Compass }
-import ../rules/plane { point }
-import ../scene { bench_size, color_of, loupe_radius }
+import ../rules/evidence { Verdict }
+import ../rules/plane { Point, point }
+import ../scene { bench_size, color_of, color_of_mark, loupe_radius, number_of_wrong }
 
 pub view Stage() {
   // On a small phone the saw's button is a long way below the stone, and so is the certificate.
@@ -19,6 +20,13 @@ pub view Stage() {
 
   <div class="stage">
     <Canvas/>
+    if not bench.game.is_cut() {
+      for i, verdict in bench.check.verdicts key i {
+        if verdict != :sound {
+          <Tag index={i} place={bench.game.marks[i]} verdict={verdict}/>
+        }
+      }
+    }
     if bench.is_examining {
       for view in bench.game.views() key view.name { <Loupe view={view}/> }
     }
@@ -94,6 +102,21 @@ view Canvas() {
 fn seconds_between(last_frame: F64, now: F64) -> F64 {
   if Window.matches_media("(prefers-reduced-motion: reduce)") { return 60.0 }
   (now - last_frame).clamp(1.0, 50.0) / 1000.0
+}
+
+// This is markup, and not paint, so that it can be read on a phone and by a screen reader.
+view Tag(index: Size, place: Point, verdict: Verdict) {
+  <span
+    class="tag"
+    role="img"
+    aria-label="Mark {index + 1} is {if verdict == :wrong { "wrong" } else { "a guess" }}"
+    style.color={color_of_mark(verdict)}
+    style.left="{50.0 + 100.0 * place.x / bench_size}%"
+    style.top="{50.0 + 100.0 * (place.y + 7.0) / bench_size}%"
+  >
+    if verdict == :wrong and number_of_wrong(index, bench.check) is some(number) { "#{number} " }
+    {verdict.name}
+  </span>
 }
 
 view Loupe(view: Compass) {

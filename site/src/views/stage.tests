@@ -1,7 +1,7 @@
-import test_tabs { css, wait }
+import test_tabs { css, role, wait }
 import ../player {
   click_at, color_at, first_puzzle, is_drawn_on, is_stone_in_view, look_and_trace, open_at_saw,
-  open_workshop, pixel_of, set_saw,
+  open_with, open_workshop, pixel_of, set_saw, tags,
 }
 import ../rules/images { images_of }
 import ../rules/plane { distance, point }
@@ -47,6 +47,39 @@ test "an eyepiece has a band for each facet in view, and only its own missing sp
     crosses = tab.count(css("[aria-label='From the {view.label}'] .missing"))
     expect crosses == images_of(wrong, first_puzzle().stone, view).size
   }
+}
+
+test "of three marks, just the wrong one is shown as wrong, and several are told apart" {
+  tab = open_with(`{"current":"rough"}`)
+  look_and_trace(tab, "north-east")
+  look_and_trace(tab, "east")
+  (right, wrong) = (point(27.23, -3.58), point(3.0, 3.0))
+  for place in [right, point(-0.89, -49.69), wrong] { click_at(tab, place) }
+  expect tags(tab) == ["wrong"] and tab.count(css(".missing sub")) == 0
+  (tag, canvas) = (tab.bounding_box(role(:img, "Mark 3 is wrong")), tab.bounding_box(css("canvas")))
+  top = point(tag.x + tag.width / 2.0 - canvas.x, tag.y - canvas.y)
+  expect distance(top, pixel_of(tab, wrong + point(0.0, 7.0))) < 12.0
+  expect color_at(tab, right + point(6.0, 0.0)).g > 200
+
+  crosses = tab.count(css(".missing"))
+  click_at(tab, point(-50.0, 20.0))
+  expect tags(tab) == ["#3 wrong", "#4 wrong"]
+  expect tab.count(css(".missing sub", text: "3")) == crosses
+  expect tab.count(css(".missing sub", text: "4")) == tab.count(css(".missing")) - crosses
+}
+
+test "a mark that's placed by eye is shown as a guess, until the stone is cut" {
+  tab = open_workshop()
+  tab.click("Look from the east")
+  click_at(tab, point(-36.0, -3.5))
+  expect tags(tab) == ["guess"] and tab.is_visible(role(:img, "Mark 1 is a guess"))
+  ring = color_at(tab, point(-30.0, -3.5))
+  expect ring.r > 2 * ring.b
+  tab.click("Plan the cut")
+  expect tags(tab) == ["guess"]
+  tab.click("Make the cut")
+  tab.click("Cut it")
+  expect tags(tab).is_empty()
 }
 
 test "on a small phone, the whole stone is in view as it parts, even after a question" {
