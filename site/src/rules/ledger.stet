@@ -138,7 +138,7 @@ fn Entry.after(self, lot: Lot, move: Move) -> Entry {
 }
 
 // Writes down a move, if the game allows it.
-fn Notes.write(edit self, move: Move, take game: Game) {
+pub fn Notes.write(edit self, move: Move, take game: Game) {
   match move {
     :look(view) => if game.views().has(view) and not @looks.has(view) { @looks.push(view) }
     :trace(specks, is_traced) => {

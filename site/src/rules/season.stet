@@ -1,0 +1,127 @@
+// A season: eight stones that are traded from one purse. Every tab makes its moves on this one
+// record. The purse isn't kept, but is added up from what was done, so nothing can count twice.
+import json { Json }
+import ./appraisal { price_of, weight_of }
+import ./design { Design }
+import ./game { Game }
+import ./ledger { Lot, Move, Notes }
+
+// The claims in this file spell out README.md's numbers, so that a slip in a constant is caught.
+
+pub const opening_purse = 30_000
+
+// Each look at a stone costs this much more than the last.
+pub const first_look_fee = 300
+
+// Season N's stones are this lot plus N.
+const lot_before_seasons = 1_000_000
+
+// In dollars. It's found from the Game's public side, so it can't give a flaw away.
+pub fn asking_price(game: Game) -> Int {
+  spec whole = price_of(weight_of(game.stone()))
+  claim result * (game.flaw_count() + 2) <= whole < (result + 1) * (game.flaw_count() + 2)
+
+  price_of(weight_of(game.stone())) / (game.flaw_count() + 2)
+}
+
+// The work on one stone, and its money. The cost and the sale are written down as it's cut, so
+// that the purse can be added up without dealing the stone again.
+pub data Trade { notes: Notes, cost: u32 = 0, sale: u32 = 0 }
+pub Trade is Json
+
+pub fn Trade.is_settled(self) -> Bool { @notes.cut is not none }
+
+pub fn Trade.next_look_fee(self) -> Int {
+  claim result == 300 * (@notes.looks.size + 1)
+
+  first_look_fee * (@notes.looks.size + 1)
+}
+
+pub fn Trade.fees(self) -> Int {
+  claim result == fees_for(self)
+
+  looks = @notes.looks.size
+  first_look_fee / 2 * looks * (looks + 1)
+}
+
+// A loss is negative.
+pub fn Trade.gain(self) -> Int { Int(@sale) - @cost - @fees() }
+
+pub fn Trade.game(self, lot: Lot) -> Game { lot.replay(@notes) }
+
+// What a move would make of this trade, if the purse allowed it.
+fn Trade.after(self, lot: Lot, move: Move) -> Trade {
+  var trade = self
+  trade.notes.write(move, lot.replay(@notes))
+  game = lot.replay(trade.notes)
+  appraisal = game.appraisal else return trade
+  Trade { ..trade, cost: u32(asking_price(game)), sale: u32(appraisal.price()) }
+}
+
+// `dearer` is for a tab that's behind, and showed less than the price.
+pub type Refusal = dearer(price: Int) | too_poor(price: Int, purse: Int)
+
+// `trade` is the stone on the bench, which stays there once it's settled until the player moves on.
+pub type Season {
+  pub readonly earlier: List<Trade> = [],
+  pub readonly trade: Trade = Trade { notes: Notes { lot: lot_before_seasons + 1 } },
+}
+  claim @earlier.size < 8 and @trade.notes.lot > 1_000_000
+  claim purse_after(@earlier, @trade) >= 0
+
+pub Season is Json
+
+// The purse is $30,000 plus sales, less fees and stones bought.
+spec fn purse_after(earlier: [Trade], trade: Trade) -> Int {
+  30_000
+    + earlier.sum(it => it.sale - it.cost - fees_for(it))
+    + trade.sale
+    - trade.cost
+    - fees_for(trade)
+}
+
+// The looks come to $300 + $600 + $900 and so on.
+spec fn fees_for(trade: Trade) -> Int {
+  150 * trade.notes.looks.size * (trade.notes.looks.size + 1)
+}
+
+pub fn Season.new() -> Season { Season {} }
+
+pub fn Season.lot(self) -> u32 { @trade.notes.lot }
+
+pub fn Season.number(self) -> Int { Int(@lot()) - lot_before_seasons }
+
+pub fn Season.design(self) -> Design { Design.all[@earlier.size] }
+
+pub fn Season.purse(self) -> Int {
+  claim result == purse_after(@earlier, @trade) and result >= 0
+
+  opening_purse + @earlier.sum(trade => trade.gain()) + @trade.gain()
+}
+
+pub fn Season.is_finished(self) -> Bool {
+  @earlier.size + 1 == Design.all.size and @trade.is_settled()
+}
+
+// Makes a move on the stone that a tab is showing, where its price was given as `shown`.
+pub fn Season.play(edit self, lot: Lot, move: Move, shown: Int) -> Refusal? {
+  if lot.design != @design() or lot.number != @lot() or @trade.is_settled() { return none }
+  trade = @trade.after(lot, move)
+  price = trade.fees() - @trade.fees() + trade.cost - @trade.cost
+  if price > shown { return :dearer(price) }
+  if price > @purse() { return :too_poor(price, @purse()) }
+  @trade = trade
+  none
+}
+
+// Goes on from the stone that a tab is showing, if that's settled. After the eighth comes the next
+// season.
+pub fn Season.move_on(edit self, design: Design, lot: u32) {
+  if design != @design() or lot != @lot() or not @trade.is_settled() { return }
+  if not @is_finished() {
+    @earlier.push(replace(edit @trade, Trade { notes: Notes { lot } }))
+  } else if lot.checked_add(1) is some(next) {
+    @earlier = []
+    @trade = Trade { notes: Notes { lot: next } }
+  }
+}

@@ -1,0 +1,100 @@
+// The figures here are those of the ticket that asked for seasons.
+import ./compass { Compass }
+import ./plan { cut_at }
+import ./plane { point }
+
+fn lot_of(season: Season) -> Lot { Lot(season.design(), season.lot()) }
+
+// Makes moves from a tab that never shows too low a price.
+fn play_all(edit season: Season, moves: [Move]) {
+  lot = lot_of(season)
+  for move in moves { expect season.play(lot, move, 99_999) is none }
+}
+
+fn go_on(edit season: Season) { season.move_on(season.design(), season.lot()) }
+
+const ruinous = Move.cut(cut_at(33.5, 32.0))
+
+test "each look costs $300 more than the last, and the rest of the work is free" {
+  var season = Season()
+  for (view, purse) in [(Compass.north, 29_700), (:north_east, 29_100), (:north, 29_100)] {
+    play_all(edit season, [:look(view)])
+    expect season.purse() == purse
+  }
+
+  // This stone has no loupe in the south, and the saw would miss it.
+  play_all(edit season, [:look(:south), :cut(cut_at(0.0, 100.0)), :add_mark(point(1.0, 2.0))])
+  expect season.purse() == 29_100 and not season.trade.is_settled()
+  play_all(edit season, [:look(:north_west)])
+  expect season.purse() == 28_200
+}
+
+test "a season of one look at each stone ends on $76,172, and the next begins afresh" {
+  var season = Season()
+  for (asking, angle, position, sale, purse) in [
+    (14_960, 33.5, 30.5, 27_378, 42_118),
+    (14_586, -87.0, -12.75, 24_376, 51_608),
+    (16_164, 74.0, 10.25, 22_302, 57_446),
+    (11_587, -37.0, 10.0, 16_854, 62_413),
+    (9_535, 5.0, -17.75, 15_417, 67_995),
+    (6_147, -5.0, -11.25, 6_316, 67_864),
+    (13_094, -19.0, -1.0, 19_129, 73_599),
+    (9_799, -38.0, 9.25, 12_672, 76_172),
+  ] {
+    game = season.trade.game(lot_of(season))
+    expect asking_price(game) == asking and season.lot() == 1_000_001
+    play_all(edit season, [:look(game.views()[0]), :cut(cut_at(angle, position))])
+    expect (Int(season.trade.cost), Int(season.trade.sale), season.purse()) == (asking, sale, purse)
+    expect season.is_finished() == (game.design() == :rough)
+    go_on(edit season)
+  }
+
+  expect (season.number(), season.design(), season.purse()) == (2, Design.lozenge, 30_000)
+  expect season.lot() == 1_000_002
+}
+
+test "a stone has to be paid for before its piece is sold" {
+  var season = Season()
+  play_all(edit season, [ruinous])
+  expect season.purse() == 15_040
+  go_on(edit season)
+  play_all(edit season, [:look(:north), :look(:east)])
+  before = copy season
+  refusal = season.play(lot_of(season), :cut(cut_at(-87.0, -12.75)), 14_586)
+  expect refusal == Refusal.too_poor(14_586, 14_140) and season == before
+}
+
+test "a look is dropped if its price was shown too low, and never costs more than its price" {
+  var season = Season()
+  lot = lot_of(season)
+  expect season.play(lot, :look(:north), 900) is none
+  expect season.play(lot, :look(:north), 300) is none
+  expect season.play(lot, :look(:north_east), 300) == Refusal.dearer(600)
+  expect season.purse() == 29_700 and season.trade.notes.looks == [:north]
+}
+
+test "a tab that's behind can't cut a stone twice, or skip the next" {
+  var season = Season()
+  lozenge = lot_of(season)
+  go_on(edit season)
+  expect season == Season()
+  play_all(edit season, [ruinous])
+  for _ in 0..2 {
+    expect season.play(lozenge, :cut(cut_at(33.5, 30.5)), 14_960) is none
+    expect season.purse() == 15_040
+    season.move_on(:lozenge, lozenge.number)
+  }
+
+  play_all(edit season, [:cut(cut_at(0.0, 0.0))])
+  season.move_on(:lozenge, lozenge.number)
+  expect season.design() == :shield
+}
+
+test "a season reads back as it was saved, unless its purse would be below zero" {
+  var season = Season()
+  play_all(edit season, [:look(:north), ruinous])
+  go_on(edit season)
+  saved = json.encode(season)
+  expect json.decode<Season>(saved) == season
+  expect json.try_decode<Season>(saved.replace("14960", "29701")) is none
+}
