@@ -7,8 +7,14 @@ import ./views/panel { Panel }
 import ./views/stage { Stage }
 import ./views/tray { Tray }
 
-// No handler saves anything except by the Ledger's two methods, whose claims keep looks and cuts.
-claim never uses Storage.set except [bench.play, bench.take_from_tray]
+// No handler saves anything except by the methods of the Ledger and the Season, whose claims keep
+// looks, cuts and money.
+claim never uses Storage.set except [
+  bench.play,
+  bench.take_from_tray,
+  bench.turn_to_season,
+  bench.move_on,
+]
 
 view Page() {
   var is_tray_open = false

@@ -1,9 +1,10 @@
-// The stone on the bench, and what the player has done to it. The game is replayed from the ledger,
-// so it shows every tab's moves.
+// The stone on the bench, and what the player has done to it. The game is replayed from the ledger
+// or the season, so it shows every tab's moves.
 import storage
 import widgets/dialog
 import widgets/toasts
 import ./advice { doubt_about_cut }
+import ./money { reason_for }
 import ./rules/compass { Compass }
 import ./rules/design { Design }
 import ./rules/evidence { SpeckId, check_marks, specks_seen }
@@ -11,6 +12,7 @@ import ./rules/ledger { Ledger, Lot, Move }
 import ./rules/plan { cut_at, expected_piece, tidied }
 import ./rules/plane { Point }
 import ./rules/saw { Cut }
+import ./rules/season { Season, asking_price }
 import ./scene { Plan, Scene }
 
 const first_cut = cut_at(20.0, 0.0)
@@ -18,17 +20,31 @@ const first_cut = cut_at(20.0, 0.0)
 live slot = storage.slot("sapphire-ledger", Ledger())
 pub live ledger = @slot.value
 
-// Tabs may be on different designs.
-var design = @ledger.current
+// The season has a record of its own, since a tab that still has the page from before there were
+// seasons would drop it from the ledger.
+live season_slot = storage.slot("sapphire-season", Season())
+pub live saved_season = @season_slot.value
 
-live notes = @ledger.entry(@design).notes
+// Tabs may be on different designs, or on the season.
+var tray_design = @ledger.current
+var is_trading = @ledger.is_trading
+
+// This is none while one of the tray's stones is on the bench.
+pub live season: Season? = if @is_trading { @saved_season } else { none }
+
+live design = @season?.design() else @tray_design
+live notes = @season?.trade.notes else @ledger.entry(@design).notes
 pub live lot_number = @notes.lot
 live lot = Lot(@design, @lot_number)
 pub live game = @lot.replay(@notes)
 
+// The prices that are shown. The tray's stones have none.
+pub live asking = @season.map(_ => asking_price(@game))
+pub live look_fee = @season?.trade.next_look_fee()
+
 // The saw is put away once its stone is cut or replaced, whichever tab does that.
-var lot_at_saw: u32? = none
-pub live is_planning = @lot_at_saw == @lot_number and not @game.is_cut()
+var stone_at_saw: (Design, u32)? = none
+pub live is_planning = @stone_at_saw == some((@design, @lot_number)) and not @game.is_cut()
 
 // A plan that was saved by hand may not be to scale until it's tidied.
 pub live cut = tidied(@notes.plan else first_cut)
@@ -64,17 +80,41 @@ pub live scene = Scene {
   appraisal: @game.appraisal,
 }
 
-fn play(lot: Lot, move: Move) { @slot.change(it => it.play(lot, move)) }
+// A season charges no more for a move than the price that was shown for it.
+fn play(lot: Lot, move: Move, shown: Int? = none) {
+  if not @is_trading { return @slot.change(it => it.play(lot, move)) }
+  turn_to_season()
+  refusal = @season_slot.change(it => it.play(lot, move, shown else 0)) else return
+  toasts.show(reason_for(refusal), kind: :warning)
+}
 
 pub fn take_from_tray(design: Design) {
   @slot.change(it => it.take_out(design))
-  @design = design
+  @tray_design = design
+  @is_trading = false
   set_planning(false)
+}
+
+fn turn_to_season() {
+  if not @ledger.is_trading { @slot.change(it => it.turn_to_season()) }
+  @is_trading = true
+}
+
+pub fn take_up_season() {
+  turn_to_season()
+  set_planning(false)
+}
+
+// Goes on to the season's next stone, or to the next season.
+pub fn move_on() {
+  (shown, number) = (@saved_season.design(), @saved_season.lot())
+  @season_slot.change(it => it.move_on(shown, number))
+  take_up_season()
 }
 
 // Notes that were written by hand may have a cut that can't be made, and no move can follow it.
 task pass_over_spoiled_lot {
-  run while @notes.cut is not none and not @game.is_cut()
+  run while not @is_trading and @notes.cut is not none and not @game.is_cut()
 
   take_from_tray(@design)
 }
@@ -82,7 +122,7 @@ task pass_over_spoiled_lot {
 pub fn consider(view: Compass?) { @considered = view }
 
 pub fn look(view: Compass) {
-  play(@lot, :look(view))
+  play(@lot, :look(view), shown: @look_fee)
   @considered = none
 }
 
@@ -111,7 +151,7 @@ pub fn move_mark(index: Size, place: Point) { play(@lot, :move_mark(index, place
 pub fn remove_mark(index: Size) { play(@lot, :remove_mark(index)) }
 
 pub fn set_planning(is_planning: Bool) {
-  @lot_at_saw = if is_planning { @lot_number } else { none }
+  @stone_at_saw = if is_planning { (@design, @lot_number) } else { none }
   @considered = none
   @singled_out = none
   @aim = none
@@ -127,7 +167,7 @@ pub action make_cut() {
   skip if running
 
   // Another tab may bring out the next stone while the question is open.
-  (stone, planned) = (@lot, @cut)
+  (stone, planned, price) = (@lot, @cut, @asking)
   if doubt_about_cut(@game, @specks, @check, @expected) is some(doubt) {
     is_sure = await dialog.confirm(
       "Cut it anyway?",
@@ -139,5 +179,5 @@ pub action make_cut() {
     if not is_sure { return }
   }
 
-  play(stone, :cut(planned))
+  play(stone, :cut(planned), shown: price)
 }

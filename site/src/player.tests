@@ -17,6 +17,23 @@ pub fn open_workshop() -> BrowserTab {
 }
 
 pub const ledger_key = "sapphire-ledger"
+pub const season_key = "sapphire-season"
+
+pub fn from_tray(tab: BrowserTab, choice: Str) {
+  tab.click("Tray")
+  tab.click(choice)
+}
+
+pub fn open_season() -> BrowserTab {
+  tab = open_workshop()
+  from_tray(tab, "Start season 1")
+  tab
+}
+
+// Which stone this is, its asking price and the purse.
+pub fn standing(tab: BrowserTab) -> List<Text> { tab.texts(css(".purse dd")) }
+
+pub fn purse(tab: BrowserTab) -> Text { standing(tab)[2] }
 
 pub fn open_with(saved: Str) -> BrowserTab {
   tab = open_blank_tab()
@@ -40,14 +57,16 @@ pub fn open_marked(design: Design, lot: u32) -> BrowserTab {
 // A tab that starts from what `other` has saved, and hears no more, as a frozen one wouldn't.
 pub fn open_tab_behind(other: BrowserTab) -> BrowserTab {
   tab = open_blank_tab(browser: "behind")
-  tab.store(:local, ledger_key, other.stored(:local, ledger_key))
+  for key in [ledger_key, season_key] { tab.store(:local, key, other.stored(:local, key)) }
   tab.visit("/")
   tab
 }
 
 // Puts what one tab has saved in the storage of a tab that's behind, without telling its page.
 pub fn save_unheard(from: BrowserTab, to: BrowserTab) {
-  to.store(:local, ledger_key, from.stored(:local, ledger_key), is_heard: false)
+  for key in [ledger_key, season_key] {
+    to.store(:local, key, from.stored(:local, key), is_heard: false)
+  }
 }
 
 pub fn pixel_of(tab: BrowserTab, place: Point) -> Point {

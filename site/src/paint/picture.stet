@@ -41,7 +41,10 @@ fn paint_whole_stone(pen: Pen, scene: Scene, motion: Motion) {
     paint_missing(pen, missing.line.entry(), number_of_wrong(missing.mark, scene.check))
   }
 
-  for i, mark in scene.marks { paint_mark(pen, mark, color_of_mark(scene.check.verdicts[i])) }
+  for i, mark in scene.marks {
+    paint_mark(pen, mark, color_of_mark(scene.check.verdicts[i]))
+  }
+
   if scene.aim is some(aim) { paint_aim(pen, aim) }
   if scene.plan is some(plan) { paint_blade(pen, plan) }
 }

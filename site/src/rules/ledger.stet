@@ -64,7 +64,12 @@ pub type Move =
 pub data Entry { notes: Notes = Notes {}, stars: Int = 0, price: Int = 0 } where 0 <= stars <= 3
 pub Entry is Json
 
-pub type Ledger { pub readonly current: Design = :lozenge, entries: Map<Text, Entry> = Map() }
+// The page opens on the `current` design, or on the season if that was played more lately.
+pub type Ledger {
+  pub readonly current: Design = :lozenge,
+  pub readonly is_trading: Bool = false,
+  entries: Map<Text, Entry> = Map(),
+}
   // This holds for every change, from any tab, however far behind it is.
   claim every method {
     every design: Design { carries_on(old @entry(design), @entry(design)) }
@@ -102,6 +107,7 @@ pub fn Ledger.play(edit self, lot: Lot, move: Move) {
   }
 
   @current = lot.design
+  @is_trading = false
   @entries[lot.design.name] = @entry(lot.design).after(lot, move)
 }
 
@@ -164,8 +170,16 @@ pub fn Ledger.take_out(edit self, design: Design) {
   }
 
   @current = design
+  @is_trading = false
   edit entry = @entries.get_or_insert(design.name, Entry {})
   if entry.notes.cut is not none and entry.notes.lot.checked_add(1) is some(lot) {
     entry.notes = Notes { lot }
   }
+}
+
+// This is all that a season writes here.
+pub fn Ledger.turn_to_season(edit self) {
+  claim every design: Design { identical(@entry(design), old @entry(design)) }
+
+  @is_trading = true
 }

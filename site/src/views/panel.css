@@ -25,7 +25,7 @@ h2 {
   font-weight: 600;
 }
 
-.counts {
+.counts, .purse {
   display: grid;
   grid-template-columns: repeat(3, 1fr);
   margin: 0;
@@ -33,25 +33,28 @@ h2 {
   border-block: 1px solid var(--hairline);
 }
 
-.counts div {
+:is(.counts, .purse) div {
   display: flex;
   flex-direction: column;
 }
 
-.counts dt {
+:is(.counts, .purse) dt {
   color: var(--muted-foreground);
   font-size: 0.7rem;
   letter-spacing: 0.08em;
   text-transform: uppercase;
 }
 
-.counts dd {
+:is(.counts, .purse) dd {
   margin: 0;
   font-size: 1.35rem;
   font-variant-numeric: tabular-nums;
 }
 
-.counts small { font-size: 0.85rem; }
+dd small { font-size: 0.85rem; }
+
+.purse { margin-bottom: -1rem; border-bottom: none; }
+.purse div dd { color: var(--brass); font-size: 1.15rem; }
 
 /* This keeps room for three lines, so that what's below it stays still as the advice changes. */
 .advice {

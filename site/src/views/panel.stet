@@ -2,6 +2,9 @@
 import icons { Icon }
 import ../advice { advice, advice_for_cut, review }
 import ../bench
+import ../money { dollars }
+import ../rules/design { Design }
+import ../rules/season { Season, asking_price }
 import ./certificate { Certificate }
 import ./help { Steps }
 import ./looks { Looks }
@@ -11,9 +14,10 @@ pub view Panel() {
   <aside class="panel">
     <hgroup>
       <h2>{bench.game.design().title}</h2>
-      <p class="lot">"Lot {bench.lot_number}"</p>
+      if bench.season is none { <p class="lot">"Lot {bench.lot_number}"</p> }
       <p class="flaw-count">"Exactly {bench.game.flaw_count().with_noun("flaw", "flaws")}"</p>
     </hgroup>
+    if bench.season is some(season) { <Purse season={season}/> }
     if bench.game.appraisal is some(appraisal) {
       <Certificate appraisal={appraisal}/>
       <p class="review">{review(appraisal)}</p>
@@ -28,10 +32,21 @@ pub view Panel() {
   </aside>
 }
 
+view Purse(season: Season) {
+  <dl class="purse">
+    <div>
+      <dt>"Season {season.number()}"</dt>
+      <dd>"Stone {season.earlier.size + 1} " <small>"of {Design.all.size}"</small></dd>
+    </div>
+    <div><dt>"Asking"</dt><dd>{dollars(asking_price(bench.game))}</dd></div>
+    <div><dt>"Purse"</dt><dd aria-live="polite">{dollars(season.purse())}</dd></div>
+  </dl>
+}
+
 view Examining() {
   <Counts/>
   <p class="advice" role="status">{advice(bench.game, bench.specks, bench.check)}</p>
-  if bench.game.looks.is_empty() and bench.ledger.stars() == 0 { <Steps/> }
+  if bench.season is none and bench.game.looks.is_empty() and bench.ledger.stars() == 0 { <Steps/> }
   <div class="choices">
     <button class.primary={bench.game.marks_left() == 0} on.click={bench.set_planning(true)}>
       <Icon name={icons.slice}/>"Plan the cut"
@@ -57,7 +72,16 @@ view Counts() {
   <dl class="counts">
     <div>
       <dt>"Looks"</dt>
-      <dd>"{bench.game.looks.size} " <small>"par {bench.game.design().par}"</small></dd>
+      <dd>
+        "{bench.game.looks.size} "
+        if bench.look_fee is some(fee) {
+          if bench.game.looks.size < bench.game.views().size {
+            <small>"next {dollars(fee)}"</small>
+          }
+        } else {
+          <small>"par {bench.game.design().par}"</small>
+        }
+      </dd>
     </div>
     <div>
       <dt>"Marks"</dt>

@@ -41,7 +41,8 @@ canvas.finished { cursor: auto; touch-action: auto; }
 .loupe {
   position: absolute;
   display: grid;
-  place-items: center;
+  place-content: center;
+  justify-items: center;
   width: max(2.6rem, 7.5%);
   aspect-ratio: 1;
   padding: 0;
@@ -52,9 +53,12 @@ canvas.finished { cursor: auto; touch-action: auto; }
   box-shadow: 0 0 1.2rem -0.3rem;
   font-size: 0.85rem;
   font-weight: 700;
+  line-height: 1.1;
   cursor: pointer;
   transition: scale 0.15s, opacity 0.3s;
 }
+
+.fee { color: white; font-size: 0.65rem; font-weight: 500; }
 
 .loupe:hover { scale: 1.1; }
 

@@ -3,6 +3,7 @@ import browser
 import ../bench
 import ../gestures
 import ../keys
+import ../money { dollars }
 import ../paint/motion { Motion }
 import ../paint/picture { paint }
 import ../rules/compass { Compass }
@@ -121,11 +122,13 @@ view Tag(index: Size, place: Point, verdict: Verdict) {
 
 view Loupe(view: Compass) {
   live is_used = bench.game.looks.has(view)
+  live price = if @is_used { none } else { bench.look_fee.map(fee => dollars(fee)) }
 
   <button
     class="plain loupe"
     class.inviting={bench.game.looks.is_empty()}
     aria-label="Look from the {view.label}"
+    aria-description={@price}
     aria-pressed={@is_used}
     style.color={color_of(view)}
     style.left="{50.0 + 100.0 * view.x * loupe_radius / bench_size}%"
@@ -137,5 +140,6 @@ view Loupe(view: Compass) {
     on.click={bench.look(view)}
   >
     <span>{view.letters}</span>
+    if @price is some(price) { <span class="fee">{price}</span> }
   </button>
 }

@@ -1,5 +1,20 @@
 .tray { width: 46rem; }
 
+.offer {
+  display: flex;
+  flex-wrap: wrap;
+  align-items: center;
+  gap: 0.6rem;
+  padding: 0.9rem 1rem;
+  border: 1px solid var(--hairline);
+  border-radius: 0.6rem;
+  background: var(--velvet);
+}
+
+.offer > div { flex: 1 1 14rem; }
+.offer h3 { margin: 0; font: 500 1.15rem var(--font-heading); }
+.offer p { margin: 0.15rem 0 0; color: var(--muted-foreground); }
+
 .stones {
   display: grid;
   grid-template-columns: repeat(auto-fill, minmax(8.5rem, 1fr));

@@ -3,7 +3,9 @@ import icons { Icon }
 import random
 import widgets/dialog
 import ../bench
+import ../money { dollars }
 import ../rules/design { Design }
+import ../rules/season { Season, opening_purse }
 
 pub view Tray(on.close) {
   <dialog.Dialog class="tray" aria-label="The tray" on.close={on.close()}>
@@ -16,6 +18,7 @@ pub view Tray(on.close) {
         <Icon name={icons.x}/>
       </button>
     </header>
+    <Offer season={bench.saved_season} on.choose={on.close()}/>
     <div class="stones">
       for design in Design.all key design.name {
         <Stone
@@ -30,10 +33,40 @@ pub view Tray(on.close) {
   </dialog.Dialog>
 }
 
+view Offer(season: Season, on.choose) {
+  is_begun = not season.earlier.is_empty() or season.trade.gain() != 0 or season.trade.is_settled()
+
+  <section class="offer" aria-label="Seasons">
+    <div>
+      <h3>"Trade for a season"</h3>
+      <p>
+        if is_begun {
+          "Stone {season.earlier.size + 1} of {Design.all.size}, with {dollars(season.purse())} in the purse."
+        } else {
+          "Eight stones, a purse of {dollars(opening_purse)}, and a price on every look."
+        }
+      </p>
+    </div>
+    <button
+      class="primary"
+      on.click={
+        bench.take_up_season()
+        on.choose()
+      }
+    >
+      "{if is_begun { "Back to" } else { "Start" }} season {season.number()}"
+    </button>
+  </section>
+}
+
 view Stone(design: Design, on.choose) {
   live entry = bench.ledger.entry(design)
 
-  <button class="plain stone" aria-current={design == bench.game.design()} on.click={on.choose()}>
+  <button
+    class="plain stone"
+    aria-current={bench.season is none and design == bench.game.design()}
+    on.click={on.choose()}
+  >
     <Thumbnail design={design}/>
     <strong>{design.title}</strong>
     <small>

@@ -1,0 +1,87 @@
+// Seasons, as they're played on the page. The figures are those of the ticket that asked for them.
+import test_tabs { BrowserTab, css, open_tab }
+import ./player {
+  click_at, counts, from_tray, ledger_key, open_season, open_tab_behind, open_with, purse,
+  save_unheard, standing,
+}
+import ./rules/plane { point }
+
+with test_tabs
+
+fn fees_on_loupes(tab: BrowserTab) -> List<Text> { tab.texts(css(".loupe .fee")) }
+
+test "each look's price is shown, and is paid once" {
+  tab = open_season()
+  expect standing(tab) == ["Stone 1 of 8", "$14,960", "$30,000"] and tab.is_visible("Season 1")
+  expect fees_on_loupes(tab) == ["$300", "$300", "$300"] and counts(tab)[0] == "0 next $300"
+  tab.double_click("Look from the north")
+  expect purse(tab) == "$29,700" and fees_on_loupes(tab) == ["$600", "$600"]
+  tab.click("Look from the north-east")
+  tab.click("Look from the north")
+  tab.reload()
+  expect purse(tab) == "$29,100" and counts(tab)[0] == "2 next $900"
+  expect tab.attribute("Look from the north-west", "aria-description") == "$900"
+  tab.click("Look from the north-west")
+  expect purse(tab) == "$28,200" and counts(tab)[0] == "3"
+}
+
+test "a tab that's behind pays neither twice, nor more than it showed" {
+  first = open_season()
+  second = open_tab_behind(first)
+  first.click("Look from the north")
+  save_unheard(first, second)
+  expect fees_on_loupes(second) == ["$300", "$300", "$300"]
+  direction = each("north", "north-east")
+  second.click("Look from the {direction}")
+  expect purse(second) == "$29,700" and counts(second)[0] == "1 next $600"
+  told = "That costs $600 now, after a move in another tab. Nothing was paid."
+  expect second.is_visible(told) == (direction == "north-east")
+}
+
+// The page saved this before it had seasons.
+const old_save = `{"current":"rough","entries":{"lozenge":{"notes":{"lot":1,"looks":["east"],"traced":[],"marks":[{"x":-36.2,"y":-3.6}],"plan":{"normal":{"x":1,"y":0},"offset":-34},"cut":{"normal":{"x":1,"y":0},"offset":-34}},"stars":3,"price":24553},"rough":{"notes":{"lot":1,"looks":["east"],"traced":[{"view":"east","number":2}],"marks":[{"x":27.23,"y":-3.58},{"x":-0.89,"y":-49.69}]},"stars":0,"price":0}}}`
+
+test "an old save loads, and the season and the tray's stones each wait for the other" {
+  set_time_limit(120s)
+  tab = open_with(old_save)
+  rough = tab.texts(css(".panel"))
+  expect counts(tab)[..2] == ["1 par 2", "2 of 5"] and tab.texts(css(".star-count")) == ["★ 3"]
+  from_tray(tab, "Start season 1")
+  tab.click("Look from the north")
+  tab.click("Speck N 1")
+  season = tab.texts(css(".panel"))
+
+  tab.click("Tray")
+  expect tab.texts(css(".stone small"))[0] == "1 flaw · $24,553"
+  expect tab.count(css(".stone[aria-current=true]")) == 0
+  tab.click(css(".stone", showing: "Rough"))
+  tab.reload()
+  expect tab.texts(css(".panel")) == rough and fees_on_loupes(tab).is_empty()
+  tab.click("Look from the north-east")
+  click_at(tab, point(3.0, 3.0))
+  expect counts(tab)[0] == "2 par 2" and tab.count(css(".missing")) > 0
+
+  from_tray(tab, "Back to season 1")
+  expect tab.texts(css(".panel")) == season and purse(tab) == "$29,700"
+  expect tab.attribute("Speck N 1", "aria-pressed") == "true"
+}
+
+test "a tab that still has the older page can't erase the season" {
+  tab = open_season()
+  tab.click("Look from the north")
+  tab.store(:local, ledger_key, old_save)
+  tab.reload()
+  from_tray(tab, "Back to season 1")
+  expect purse(tab) == "$29,700"
+}
+
+test "one tab can trade while another works on the tray's stone of the same design" {
+  first = open_season()
+  second = open_tab("/")
+  from_tray(second, css(".stone", showing: "Lozenge"))
+  first.click("Look from the north-east")
+  second.click("Look from the north-west")
+  second.click("Look from the east")
+  expect purse(first) == "$29,700" and counts(first)[0] == "1 next $600"
+  expect standing(second).is_empty() and counts(second)[0] == "2 par 2"
+}
