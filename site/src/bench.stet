@@ -4,7 +4,7 @@ import storage
 import widgets/dialog
 import widgets/toasts
 import ./advice { doubt_about_cut }
-import ./money { reason_for }
+import ./money { dollars, reason_for }
 import ./rules/compass { Compass }
 import ./rules/design { Design }
 import ./rules/evidence { SpeckId, check_marks, specks_seen }
@@ -41,6 +41,9 @@ pub live game = @lot.replay(@notes)
 // The prices that are shown. The tray's stones have none.
 pub live asking = @season.map(_ => asking_price(@game))
 pub live look_fee = @season?.trade.next_look_fee()
+
+// Why the purse can't buy the stone on the bench, if it can't.
+pub live shortfall = @season?.shortfall(asking_price(@game))
 
 // The saw is put away once its stone is cut or replaced, whichever tab does that.
 var stone_at_saw: (Design, u32)? = none
@@ -171,7 +174,11 @@ pub action make_cut() {
   if doubt_about_cut(@game, @specks, @check, @expected) is some(doubt) {
     is_sure = await dialog.confirm(
       "Cut it anyway?",
-      detail: doubt,
+      detail: if price is some(it) {
+        "{doubt} Cutting buys the stone for {dollars(it)}."
+      } else {
+        doubt
+      },
       accept: "Cut it",
       decline: "Not yet",
       is_destructive: true,

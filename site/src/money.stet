@@ -7,11 +7,11 @@ pub fn gain_or_loss(gain: Int) -> Text {
   if gain < 0 { "Loss of {dollars(-gain)}" } else { "Gain of {dollars(gain)}" }
 }
 
-pub fn reason_for(refusal: Refusal) -> Text {
+pub fn reason_for(refusal: Refusal, thing: Str = "That") -> Text {
   match refusal {
     :dearer(price) =>
-      "That costs {dollars(price)} now, after a move in another tab. Nothing was paid."
+      "{thing} costs {dollars(price)} now, after a move in another tab. Nothing was paid."
     :too_poor(price, purse) =>
-      "That costs {dollars(price)}, and your purse has only {dollars(purse)}."
+      "{thing} costs {dollars(price)}, and your purse has only {dollars(purse)}."
   }
 }

@@ -1,8 +1,8 @@
 // Seasons, as they're played on the page. The figures are those of the ticket that asked for them.
 import test_tabs { BrowserTab, css, open_tab }
 import ./player {
-  click_at, counts, from_tray, ledger_key, open_season, open_tab_behind, open_with, purse,
-  save_unheard, standing,
+  click_at, counts, from_tray, ledger_key, season_key, open_season, open_tab_behind, open_with,
+  purse, save_unheard, set_saw, standing,
 }
 import ./rules/plane { point }
 
@@ -23,6 +23,89 @@ test "each look's price is shown, and is paid once" {
   expect tab.attribute("Look from the north-west", "aria-description") == "$900"
   tab.click("Look from the north-west")
   expect purse(tab) == "$28,200" and counts(tab)[0] == "3"
+}
+
+fn forecast(tab: BrowserTab) -> List<Text> { tab.texts(css(".forecast :is(strong, small, b)")) }
+
+fn report(tab: BrowserTab) -> List<Text> { tab.texts(css(".certificate :is(.price, dd, .gain)")) }
+
+const buy_and_cut = css("button", showing: "Buy and cut")
+
+fn cut_anyway(tab: BrowserTab, angle: Str, position: Str) {
+  tab.click("Plan the cut")
+  set_saw(tab, angle, position)
+  tab.click(buy_and_cut)
+  tab.click("Cut it")
+}
+
+test "a cut gains what the forecast said, and leaves the tray as it was" {
+  tab = open_season()
+  tab.click("Look from the north")
+  tab.click("Look from the north-east")
+  click_at(tab, point(28.31, 16.5))
+  tab.click("Plan the cut")
+  set_saw(tab, "33.5", "32")
+  costs = "Less $14,960 for the stone, and $900 in fees"
+  expect forecast(tab) == ["No clean piece", costs, "Loss of $15,860"]
+  set_saw(tab, "33.5", "30.5")
+  expect forecast(tab) == ["5.85 ct · $27,378", costs, "Gain of $11,518"]
+  tab.click("Buy and cut, $14,960")
+  expect tab.has_text(css("dialog"), "Cutting buys the stone for $14,960.")
+  tab.double_click("Cut it")
+  tab.reload()
+  expect report(tab)[..2] == ["$27,378", "5.85 ct"]
+  expect report(tab)[6..] == ["$14,960", "$900", "Gain of $11,518"] and purse(tab) == "$41,518"
+  expect tab.count(css(".certificate li")) == 0 and tab.texts(css(".star-count")) == ["★ 0"]
+
+  tab.click("Tray")
+  expect tab.texts(css(".stone small"))[0] == "1 flaw"
+  tab.click(css(".stone", showing: "Lozenge"))
+  expect tab.is_visible("Lot 1") and counts(tab) == ["0 par 2", "0 of 1", "0"]
+}
+
+// The Lozenge is ruined, and two looks at the Shield leave too little to buy it.
+fn open_short_of_money() -> BrowserTab {
+  tab = open_season()
+  cut_anyway(tab, "33.5", "32")
+  expect report(tab).last() == "Loss of $14,960" and purse(tab) == "$15,040"
+  tab.click("Next: Shield")
+  tab.click("Look from the north")
+  expect tab.count(css(".shortfall")) == 0
+  tab.click("Look from the east")
+  tab
+}
+
+test "a stone that the purse can't cover is refused, with the reason" {
+  tab = open_short_of_money()
+  expect standing(tab) == ["Stone 2 of 8", "$14,586", "$14,140"]
+  tab.click("Plan the cut")
+  set_saw(tab, "-87", "-12.75")
+  expect tab.is_disabled(buy_and_cut)
+  expect tab.is_visible("The stone costs $14,586, and your purse has only $14,140.")
+}
+
+test "a look that the purse can't cover is refused, with the reason" {
+  tab = open_season()
+  spent = `{"notes":{"lot":1000001,"cut":{"normal":{"x":1,"y":0},"offset":0}},"cost":29700}`
+  tab.store(:local, season_key, "\{\"earlier\":[{spent}]}")
+  tab.click("Look from the north")
+  tab.click("Look from the east")
+  expect purse(tab) == "$0" and counts(tab)[0] == "1 next $600"
+  expect tab.is_visible("That costs $600, and your purse has only $0.")
+}
+
+test "the saw is put away in every tab when the season moves on" {
+  first = open_season()
+  second = open_tab("/")
+  second.click("Plan the cut")
+  second.click(buy_and_cut)
+  cut_anyway(first, "33.5", "30.5")
+  first.click("Next: Shield")
+
+  // This question was about the Lozenge.
+  second.click("Cut it")
+  expect standing(second) == ["Stone 2 of 8", "$14,586", "$42,418"]
+  expect second.is_visible("Plan the cut")
 }
 
 test "a tab that's behind pays neither twice, nor more than it showed" {

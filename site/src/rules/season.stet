@@ -103,13 +103,17 @@ pub fn Season.is_finished(self) -> Bool {
   @earlier.size + 1 == Design.all.size and @trade.is_settled()
 }
 
+pub fn Season.shortfall(self, price: Int) -> Refusal? {
+  if price > @purse() { :too_poor(price, @purse()) } else { none }
+}
+
 // Makes a move on the stone that a tab is showing, where its price was given as `shown`.
 pub fn Season.play(edit self, lot: Lot, move: Move, shown: Int) -> Refusal? {
   if lot.design != @design() or lot.number != @lot() or @trade.is_settled() { return none }
   trade = @trade.after(lot, move)
   price = trade.fees() - @trade.fees() + trade.cost - @trade.cost
   if price > shown { return :dearer(price) }
-  if price > @purse() { return :too_poor(price, @purse()) }
+  if @shortfall(price) is some(refusal) { return refusal }
   @trade = trade
   none
 }

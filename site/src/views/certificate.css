@@ -49,6 +49,9 @@ dl div {
 dt { color: #555670; }
 dd { font-weight: 600; }
 
+.gain { color: #17603a; font: 600 1.3rem var(--font-heading); }
+.gain.loss { color: #a31f26; }
+
 ul {
   margin: 0;
   padding: 0;

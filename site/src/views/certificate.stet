@@ -1,8 +1,11 @@
 // The appraiser's report on the cut.
 import icons { Icon }
+import ../money { dollars, gain_or_loss }
 import ../rules/appraisal { Appraisal, Merit, carats, fine_percent }
+import ../rules/season { Trade }
 
-pub view Certificate(appraisal: Appraisal) {
+// A season's stone has a `trade`, and shows its money in place of stars.
+pub view Certificate(appraisal: Appraisal, trade: Trade?) {
   puzzle = appraisal.puzzle
 
   <section class="certificate light" aria-label="Appraisal">
@@ -18,18 +21,30 @@ pub view Certificate(appraisal: Appraisal) {
       <Entry name="Flaws marked">"{appraisal.flaws_found} of {puzzle.flaws.size}"</Entry>
       <Entry name="Looks taken">"{appraisal.looks}"</Entry>
     </dl>
-    <ul>
-      for merit in Merit.all key merit.name {
-        is_earned = appraisal.has(merit)
-        <li class.earned={is_earned}>
-          <span role="img" aria-label={if is_earned { "Earned" } else { "Not earned" }}>
-            <Icon name={icons.star}/>
-          </span>
-          {condition_of(merit, puzzle.design.par)}
-        </li>
-      }
-    </ul>
+    if trade is some(it) { <Balance trade={it}/> } else { <Merits appraisal={appraisal}/> }
   </section>
+}
+
+view Merits(appraisal: Appraisal) {
+  <ul>
+    for merit in Merit.all key merit.name {
+      is_earned = appraisal.has(merit)
+      <li class.earned={is_earned}>
+        <span role="img" aria-label={if is_earned { "Earned" } else { "Not earned" }}>
+          <Icon name={icons.star}/>
+        </span>
+        {condition_of(merit, appraisal.puzzle.design.par)}
+      </li>
+    }
+  </ul>
+}
+
+view Balance(trade: Trade) {
+  <dl>
+    <Entry name="Paid for the stone">{dollars(trade.cost)}</Entry>
+    <Entry name="Fees">{dollars(trade.fees())}</Entry>
+  </dl>
+  <p class="gain" class.loss={trade.gain() < 0}>{gain_or_loss(trade.gain())}</p>
 }
 
 view Entry(name: Str, children: view()) {

@@ -64,6 +64,11 @@ dd small { font-size: 0.85rem; }
   line-height: 1.45;
 }
 
+.shortfall {
+  margin: 0;
+  color: #ffb52e;
+}
+
 .review {
   margin: 0;
   color: var(--muted-foreground);

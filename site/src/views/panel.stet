@@ -2,7 +2,7 @@
 import icons { Icon }
 import ../advice { advice, advice_for_cut, review }
 import ../bench
-import ../money { dollars }
+import ../money { dollars, reason_for }
 import ../rules/design { Design }
 import ../rules/season { Season, asking_price }
 import ./certificate { Certificate }
@@ -19,13 +19,18 @@ pub view Panel() {
     </hgroup>
     if bench.season is some(season) { <Purse season={season}/> }
     if bench.game.appraisal is some(appraisal) {
-      <Certificate appraisal={appraisal}/>
+      <Certificate appraisal={appraisal} trade={bench.season?.trade}/>
       <p class="review">{review(appraisal)}</p>
-      <WhatNext is_clean={appraisal.kept is not none}/>
+      if bench.season is some(season) {
+        <MoveOn season={season}/>
+      } else {
+        <WhatNext is_clean={appraisal.kept is not none}/>
+      }
     } else if bench.scene.plan is some(plan) {
       <div class="wide-only"><Counts/></div>
       <p class="advice" role="status">{advice_for_cut(bench.game, plan)}</p>
       <Sawing/>
+      <Shortfall/>
     } else {
       <Examining/>
     }
@@ -52,7 +57,26 @@ view Examining() {
       <Icon name={icons.slice}/>"Plan the cut"
     </button>
   </div>
+  <Shortfall/>
   <Looks/>
+}
+
+view Shortfall() {
+  if bench.shortfall is some(refusal) {
+    <p class="shortfall" role="status">{reason_for(refusal, thing: "The stone")}</p>
+  }
+}
+
+view MoveOn(season: Season) {
+  <div class="choices">
+    <button class="primary" on.click={bench.move_on()}>
+      if season.is_finished() {
+        "Start season {season.number() + 1}"
+      } else {
+        "Next: {season.design().next().title}"<Icon name={icons.arrow_right}/>
+      }
+    </button>
+  </div>
 }
 
 view WhatNext(is_clean: Bool) {

@@ -1,7 +1,8 @@
 .forecast {
-  display: flex;
+  display: grid;
+  grid-template-columns: 1fr auto;
   align-items: baseline;
-  justify-content: space-between;
+  gap: 0.4rem 0.5rem;
   margin: 0;
   padding: 0.7rem 0.9rem;
   border: 1px solid var(--hairline);
@@ -10,7 +11,8 @@
 
 .forecast span { color: var(--muted-foreground); }
 
-.forecast strong {
+.forecast :is(strong, b) {
+  text-align: right;
   font-size: 1.1rem;
   font-variant-numeric: tabular-nums;
 }

@@ -1,6 +1,7 @@
 // The controls for planning the cut. The sliders do all that dragging does.
 import icons { Icon }
 import ../bench
+import ../money { dollars, gain_or_loss }
 import ../rules/appraisal { carats, price_of, weight_of }
 import ../rules/plan { cut_at, degrees_of, farthest_offset }
 
@@ -17,6 +18,12 @@ pub view Sawing() {
     } else {
       <span>"If your marks are right"</span>
       <strong class="danger">"No clean piece"</strong>
+    }
+    if bench.season is some(season) and bench.asking is some(asking) {
+      sale = bench.expected.map(piece => price_of(weight_of(piece.outline))) else 0
+      fees = season.trade.fees()
+      <small>"Less {dollars(asking)} for the stone, and {dollars(fees)} in fees"</small>
+      <b class.danger={sale < asking + fees}>{gain_or_loss(sale - asking - fees)}</b>
     }
   </p>
   <label>
@@ -50,10 +57,14 @@ pub view Sawing() {
     </button>
     <button
       class="primary"
-      disabled={not bench.game.is_split_by(bench.cut)}
+      disabled={not bench.game.is_split_by(bench.cut) or bench.shortfall is not none}
       on.click={bench.make_cut()}
     >
-      <Icon name={icons.slice}/>"Make the cut"
+      if bench.asking is some(asking) {
+        "Buy and cut, {dollars(asking)}"
+      } else {
+        <Icon name={icons.slice}/>"Make the cut"
+      }
     </button>
   </div>
 }
