@@ -1,16 +1,17 @@
 // The sentence that tells the player where they stand, and what to try next.
 import ./rules/appraisal { Appraisal }
-import ./rules/evidence { Check, Speck }
+import ./rules/evidence { Check, Speck, Verdict }
 import ./rules/game { Game }
 import ./rules/saw { Piece, flaw_radius }
 import ./scene { Plan }
 
-pub fn advice(game: Game, specks: [Speck], check: Check) -> Text {
+// With no check, this goes by the specks alone.
+pub fn advice(game: Game, specks: [Speck], check: Check?) -> Text {
   if game.looks.is_empty() {
     return "This sapphire is flawed, and its facets bend and mirror whatever you see in it. Click one of the glowing loupes round the stone to look inside."
   }
 
-  if check.verdicts.has(:wrong) {
+  if has_found(check, :wrong) {
     return "A mark is wrong. A flaw there would also show at each red ×, and no speck is there. Drag it to where lines meet."
   }
 
@@ -23,11 +24,19 @@ pub fn advice(game: Game, specks: [Speck], check: Check) -> Text {
   "A flaw lies somewhere on every line. Two lines can cross by chance, so trace more, and click where many meet to mark it."
 }
 
-fn progress(game: Game, specks: [Speck], check: Check) -> Text {
+fn has_found(check: Check?, verdict: Verdict) -> Bool {
+  check is some(it) and it.verdicts.has(verdict)
+}
+
+fn progress(game: Game, specks: [Speck], check: Check?) -> Text {
   unexplained = specks.count(speck => not speck.is_explained())
   flaws_left = game.marks_left().with_noun("flaw", "flaws")
   match (game.marks_left() == 0, unexplained == 0) {
-    (true, true) if check.verdicts.has(:guess) => "A mark is only a guess until it's just where two of its own lines cross. Trace them and drag it there, or try another loupe."
+    (true, true) if check is none =>
+      "Your marks fill in every speck that you've seen, but they haven't been checked."
+    (true, false) if check is none =>
+      "Every mark is placed, and a hollow speck is still unexplained."
+    (true, true) if has_found(check, :guess) => "A mark is only a guess until it's just where two of its own lines cross. Trace them and drag it there, or try another loupe."
     (true, true) => "Your marks explain every speck that you've seen. Plan the cut."
     (true, false) =>
       "Every mark is placed, but a hollow speck is still unexplained. One mark must be wrong."
@@ -35,6 +44,12 @@ fn progress(game: Game, specks: [Speck], check: Check) -> Text {
       "Every speck so far is explained, with {flaws_left} still to mark. Try another loupe."
     (false, false) => "That leaves {flaws_left} to mark. Follow the lines from the hollow specks."
   }
+}
+
+pub fn findings(check: Check) -> Text {
+  wrong = check.verdicts.count(it => it == :wrong).with_noun("wrong mark", "wrong marks")
+  guesses = check.verdicts.count(it => it == :guess).with_noun("guess", "guesses")
+  "The check found {wrong} and {guesses}."
 }
 
 pub fn advice_for_cut(game: Game, plan: Plan) -> Str {
@@ -50,18 +65,19 @@ pub fn advice_for_cut(game: Game, plan: Plan) -> Str {
 }
 
 // A reason to think again before cutting, if the player's own evidence gives one.
-pub fn doubt_about_cut(game: Game, specks: [Speck], check: Check, expected: Piece?) -> Text? {
+pub fn doubt_about_cut(game: Game, specks: [Speck], check: Check?, expected: Piece?) -> Text? {
   if expected is none { return "By your own marks, neither piece will be clean." }
   if game.marks_left() > 0 {
     return "You still have {game.marks_left().with_noun("flaw", "flaws")} to mark."
   }
 
-  if check.verdicts.has(:wrong) { return "A red × shows that one of your marks is wrong." }
+  if has_found(check, :wrong) { return "A red × shows that one of your marks is wrong." }
   if not specks.all(speck => speck.is_explained()) {
     return "Your marks don't explain every speck."
   }
 
-  if not check.verdicts.has(:guess) { return none }
+  if check is none { return "Your marks haven't been checked." }
+  if not has_found(check, :guess) { return none }
   "One of your marks isn't just where two of its own lines cross."
 }
 

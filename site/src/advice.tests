@@ -15,11 +15,12 @@ const upper = point(20.0, -30.0)
 const lower = point(20.0, 30.0)
 
 // The advice, and the doubt about a cut at x = 0.
-fn words_after(looks: [Compass], marks: [Point]) -> (Text, Text?) {
+fn words_after(looks: [Compass], marks: [Point], is_checked: Bool = true) -> (Text, Text?) {
   var game = Game(square_puzzle())
   for view in looks { game.look(view) }
   for mark in marks { _ = game.add_mark(mark) }
-  (specks, check) = (specks_seen(game, Set()), check_marks(game))
+  specks = specks_seen(game, Set())
+  check = if is_checked { check_marks(game) } else { none }
   expected = expected_piece(game.stone(), upright_cut(0.0), marks)
   (advice(game, specks, check), doubt_about_cut(game, specks, check, expected))
 }
@@ -48,6 +49,23 @@ test "a mark that another view rules out is called wrong" {
 test "a flaw that's left is followed up by its specks, or else by another look" {
   expect words_after([:east], [upper]).0.starts_with("That leaves 1 flaw to mark.")
   expect words_after([:south], [upper]).0.contains("1 flaw still to mark. Try another loupe.")
+}
+
+test "with no check, marks that fill in the same specks get the same words, right or wrong" {
+  pairs: List<(List<Compass>, List<Point>, List<Point>)> = [
+    // The second is a guess, 0.3 off its flaw.
+    ([:east, :south], [upper, lower], [upper, point(20.3, 30.0)]),
+    // The second is ruled out by the south.
+    ([:east, :south], [upper, lower], [upper, point(40.0, 30.0)]),
+    // Both leave a speck unexplained, and only the second is ruled out.
+    ([:east], [upper, point(40.0, -30.0)], [upper, point(20.0, 0.0)]),
+  ]
+  for (looks, marks, twins) in pairs {
+    (said, doubt) = words_after(looks, marks, is_checked: false)
+    expect words_after(looks, twins, is_checked: false) == (said, doubt)
+    expect words_after(looks, twins) != words_after(looks, marks)
+    expect not said.contains("wrong") and not said.contains("guess") and doubt is not none
+  }
 }
 
 // Every choice of one loupe or two, where the specks have least to say.

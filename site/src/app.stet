@@ -11,6 +11,7 @@ import ./views/tray { Tray }
 // looks, cuts and money.
 claim never uses Storage.set except [
   bench.play,
+  bench.trade,
   bench.take_from_tray,
   bench.turn_to_season,
   bench.move_on,

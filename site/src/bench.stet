@@ -7,12 +7,13 @@ import ./advice { doubt_about_cut }
 import ./money { dollars, reason_for }
 import ./rules/compass { Compass }
 import ./rules/design { Design }
-import ./rules/evidence { SpeckId, check_marks, specks_seen }
+import ./rules/evidence { Check, SpeckId, check_marks, specks_seen }
+import ./rules/images { exactly }
 import ./rules/ledger { Ledger, Lot, Move }
 import ./rules/plan { cut_at, expected_piece, tidied }
-import ./rules/plane { Point }
+import ./rules/plane { Point, distance }
 import ./rules/saw { Cut }
-import ./rules/season { Season, asking_price }
+import ./rules/season { Season, Step, asking_price, check_fee }
 import ./scene { Plan, Scene }
 
 const first_cut = cut_at(20.0, 0.0)
@@ -59,7 +60,14 @@ pub var aim: Point? = none
 
 pub live is_examining = not @is_planning and not @game.is_cut()
 pub live specks = specks_seen(@game, Set.of(@notes.traced))
-pub live check = check_marks(@game)
+
+// A check is free on the tray's stones. Nothing else on the page judges a mark.
+pub live check: Check? = if @season is some(season) {
+  season.trade.check(@game)
+} else {
+  check_marks(@game)
+}
+
 pub live expected = expected_piece(@game.stone(), @cut, @game.marks)
 
 // Until the first look, one loupe's light shows what a stone does to it.
@@ -77,17 +85,21 @@ pub live scene = Scene {
   specks: @specks,
   singled_out: @singled_out,
   marks: @game.marks,
-  check: @check,
+  check: @check else Check { missing: [], verdicts: [] },
   aim: @aim,
   plan: if @is_planning { Plan { cut: @cut, piece: @expected } } else { none },
   appraisal: @game.appraisal,
 }
 
-// A season charges no more for a move than the price that was shown for it.
 fn play(lot: Lot, move: Move, shown: Int? = none) {
-  if not @is_trading { return @slot.change(it => it.play(lot, move)) }
+  if @is_trading { return trade(lot, :move(move), shown else 0) }
+  @slot.change(it => it.play(lot, move))
+}
+
+// A season charges no more for a step than the price that was shown for it.
+fn trade(lot: Lot, step: Step, shown: Int) {
   turn_to_season()
-  refusal = @season_slot.change(it => it.play(lot, move, shown else 0)) else return
+  refusal = @season_slot.change(it => it.play(lot, step, shown)) else return
   toasts.show(reason_for(refusal), kind: :warning)
 }
 
@@ -149,9 +161,20 @@ pub fn add_mark(place: Point) -> Bool {
   @game.marks.size > marks_before
 }
 
-pub fn move_mark(index: Size, place: Point) { play(@lot, :move_mark(index, place)) }
+// A mark that snaps back to its crossing may differ by rounding, which mustn't end a check.
+pub fn move_mark(index: Size, place: Point) {
+  if @game.marks.get(index) is some(mark) and distance(mark, place) <= exactly { return }
+  play(@lot, :move_mark(index, place))
+}
 
 pub fn remove_mark(index: Size) { play(@lot, :remove_mark(index)) }
+
+pub fn buy_check() {
+  trade(@lot, :check, check_fee)
+
+  // The button is about to be disabled, and what was paid for is on the stone.
+  Window.focus("stone")
+}
 
 pub fn set_planning(is_planning: Bool) {
   @stone_at_saw = if is_planning { (@design, @lot_number) } else { none }

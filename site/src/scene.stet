@@ -24,6 +24,7 @@ pub data Scene {
   // This speck and its line stand out from the rest.
   singled_out: SpeckId?,
   marks: List<Point>,
+  // This is empty if the marks haven't been checked.
   check: Check,
   // This is where a mark would go.
   aim: Point?,
@@ -34,10 +35,10 @@ pub data Scene {
 pub const brass = "#d9bb76"
 pub const warning_color = "#ff5a5f"
 
-pub table color_of_mark(verdict: Verdict) -> Literal {
-  :sound => "white"
-  :guess => "#ffb52e"
-  :wrong => "#ff5a5f"
+pub table color_of_mark(verdict: Verdict?) -> Literal {
+  some(:guess) => "#ffb52e"
+  some(:wrong) => "#ff5a5f"
+  else         => "white"
 }
 
 // If several marks are wrong, each shares a number with its red crosses.

@@ -1,9 +1,11 @@
 // Seasons, as they're played on the page. The figures are those of the ticket that asked for them.
 import test_tabs { BrowserTab, css, open_tab }
 import ./player {
-  click_at, counts, from_tray, ledger_key, season_key, open_season, open_tab_behind, open_with,
-  purse, save_unheard, set_saw, standing,
+  advice_on, click_at, color_at, drag, look_and_trace, tags, counts, from_tray, ledger_key,
+  season_key, open_season, open_tab_behind, open_with, purse, save_unheard, set_saw, standing,
 }
+import ./rules/dealer { deal }
+import ./rules/images { images_of }
 import ./rules/plane { point }
 
 with test_tabs
@@ -61,6 +63,73 @@ test "a cut gains what the forecast said, and leaves the tray as it was" {
   expect tab.texts(css(".stone small"))[0] == "1 flaw"
   tab.click(css(".stone", showing: "Lozenge"))
   expect tab.is_visible("Lot 1") and counts(tab) == ["0 par 2", "0 of 1", "0"]
+}
+
+const check = "Check, $250"
+
+fn crosses(tab: BrowserTab) -> Int { tab.count(css(".missing")) }
+
+test "a wrong mark is judged only by a check, which lasts through a reload until it's moved" {
+  set_time_limit(120s)
+  tab = open_season()
+  tab.click("Look from the north")
+  expect tab.is_disabled(check) and tab.is_visible("A check needs a look and a mark.")
+  mark = point(0.0, 0.0)
+  click_at(tab, mark)
+  expect crosses(tab) == 0 and tags(tab).is_empty() and not advice_on(tab).contains("wrong")
+  images = images_of(mark, deal(:lozenge, 1_000_001).stone, :north)
+  expect not images.any(image => color_at(tab, image.entry()).g == 0x5a)
+  expect color_at(tab, mark + point(6.0, 0.0)).b > 200
+
+  tab.double_click(check)
+  for _ in 0..2 {
+    expect purse(tab) == "$29,450" and crosses(tab) == 3 and tags(tab) == ["wrong"]
+    expect images.all(image => color_at(tab, image.entry()).g == 0x5a)
+    expect advice_on(tab).starts_with("A mark is wrong")
+    expect tab.is_visible("The check found 1 wrong mark and 0 guesses.")
+    expect tab.is_disabled("Checked") and not tab.is_visible(check)
+    tab.reload()
+  }
+
+  drag(tab, mark, point(-20.0, 10.0))
+  expect crosses(tab) == 0 and tags(tab).is_empty()
+  tab.click(check)
+  expect purse(tab) == "$29,200" and crosses(tab) == 4
+}
+
+test "a right mark is vouched for only by a check, which a nudge that snaps back doesn't end" {
+  set_time_limit(120s)
+  tab = open_season()
+  look_and_trace(tab, "north")
+  flaw = point(28.31, 16.5)
+  click_at(tab, flaw)
+  expect advice_on(tab).ends_with("but they haven't been checked.")
+  tab.click("Plan the cut")
+  set_saw(tab, "33.5", "30.5")
+  tab.click(buy_and_cut)
+  expect tab.has_text(css("dialog"), "Your marks haven't been checked.")
+  tab.click("Not yet")
+  tab.click("Keep looking")
+  tab.click(check)
+  for nudge in [point(2.5, 0.0), point(0.0, -2.5), point(-2.0, 2.0)] {
+    drag(tab, flaw, flaw + nudge)
+  }
+
+  expect advice_on(tab).ends_with("Plan the cut.") and tab.is_visible("Checked")
+  tab.click("Plan the cut")
+  tab.click(buy_and_cut)
+  expect report(tab)[7..] == ["$550", "Gain of $11,868"] and purse(tab) == "$41,868"
+}
+
+test "a check that another tab has bought isn't paid for again" {
+  first = open_season()
+  first.click("Look from the north")
+  click_at(first, point(0.0, 0.0))
+  second = open_tab_behind(first)
+  first.click(check)
+  save_unheard(first, second)
+  second.click(check)
+  expect purse(second) == "$29,450" and crosses(second) == 3
 }
 
 // The Lozenge is ruined, and two looks at the Shield leave too little to buy it.

@@ -42,7 +42,7 @@ fn paint_whole_stone(pen: Pen, scene: Scene, motion: Motion) {
   }
 
   for i, mark in scene.marks {
-    paint_mark(pen, mark, color_of_mark(scene.check.verdicts[i]))
+    paint_mark(pen, mark, color_of_mark(scene.check.verdicts.get(i)))
   }
 
   if scene.aim is some(aim) { paint_aim(pen, aim) }

@@ -3,6 +3,7 @@
 import json { Json }
 import ./appraisal { price_of, weight_of }
 import ./design { Design }
+import ./evidence { Check, check_marks }
 import ./game { Game }
 import ./ledger { Lot, Move, Notes }
 
@@ -12,6 +13,8 @@ pub const opening_purse = 30_000
 
 // Each look at a stone costs this much more than the last.
 pub const first_look_fee = 300
+
+pub const check_fee = 250
 
 // Season N's stones are this lot plus N.
 const lot_before_seasons = 1_000_000
@@ -26,7 +29,15 @@ pub fn asking_price(game: Game) -> Int {
 
 // The work on one stone, and its money. The cost and the sale are written down as it's cut, so
 // that the purse can be added up without dealing the stone again.
-pub data Trade { notes: Notes, cost: u32 = 0, sale: u32 = 0 }
+pub data Trade {
+  notes: Notes,
+  checks: u32 = 0,
+  // Whether the last check still stands.
+  is_checked: Bool = false,
+  cost: u32 = 0,
+  sale: u32 = 0,
+}
+
 pub Trade is Json
 
 pub fn Trade.is_settled(self) -> Bool { @notes.cut is not none }
@@ -41,7 +52,7 @@ pub fn Trade.fees(self) -> Int {
   claim result == fees_for(self)
 
   looks = @notes.looks.size
-  first_look_fee / 2 * looks * (looks + 1)
+  first_look_fee / 2 * looks * (looks + 1) + check_fee * Int(@checks)
 }
 
 // A loss is negative.
@@ -49,10 +60,38 @@ pub fn Trade.gain(self) -> Int { Int(@sale) - @cost - @fees() }
 
 pub fn Trade.game(self, lot: Lot) -> Game { lot.replay(@notes) }
 
-// What a move would make of this trade, if the purse allowed it.
-fn Trade.after(self, lot: Lot, move: Move) -> Trade {
+pub fn Trade.can_check(self) -> Bool {
+  not @is_checked and not @notes.looks.is_empty() and not @notes.marks.is_empty()
+}
+
+// The marks are judged only while a check stands.
+pub fn Trade.check(self, game: Game) -> Check? {
+  claim (result is not none) == @is_checked
+
+  if @is_checked { check_marks(game) } else { none }
+}
+
+pub type Step = move(Move) | check
+
+// What a step would make of this trade, if the purse allowed it.
+fn Trade.after(self, lot: Lot, step: Step) -> Trade {
+  match step {
+    :move(move) => @after_move(lot, move)
+    :check => if @can_check() {
+      Trade { ..self, checks: @checks + 1, is_checked: true }
+    } else {
+      self
+    }
+  }
+}
+
+fn Trade.after_move(self, lot: Lot, move: Move) -> Trade {
   var trade = self
   trade.notes.write(move, lot.replay(@notes))
+  if trade.notes.looks != @notes.looks or trade.notes.marks != @notes.marks {
+    trade.is_checked = false
+  }
+
   game = lot.replay(trade.notes)
   appraisal = game.appraisal else return trade
   Trade { ..trade, cost: u32(asking_price(game)), sale: u32(appraisal.price()) }
@@ -80,9 +119,9 @@ spec fn purse_after(earlier: [Trade], trade: Trade) -> Int {
     - fees_for(trade)
 }
 
-// The looks come to $300 + $600 + $900 and so on.
+// The looks come to $300 + $600 + $900 and so on, and each check is $250.
 spec fn fees_for(trade: Trade) -> Int {
-  150 * trade.notes.looks.size * (trade.notes.looks.size + 1)
+  150 * trade.notes.looks.size * (trade.notes.looks.size + 1) + 250 * trade.checks
 }
 
 pub fn Season.new() -> Season { Season {} }
@@ -107,10 +146,10 @@ pub fn Season.shortfall(self, price: Int) -> Refusal? {
   if price > @purse() { :too_poor(price, @purse()) } else { none }
 }
 
-// Makes a move on the stone that a tab is showing, where its price was given as `shown`.
-pub fn Season.play(edit self, lot: Lot, move: Move, shown: Int) -> Refusal? {
+// Takes a step on the stone that a tab is showing, where its price was given as `shown`.
+pub fn Season.play(edit self, lot: Lot, step: Step, shown: Int) -> Refusal? {
   if lot.design != @design() or lot.number != @lot() or @trade.is_settled() { return none }
-  trade = @trade.after(lot, move)
+  trade = @trade.after(lot, step)
   price = trade.fees() - @trade.fees() + trade.cost - @trade.cost
   if price > shown { return :dearer(price) }
   if @shortfall(price) is some(refusal) { return refusal }

@@ -1,5 +1,6 @@
 // The figures here are those of the ticket that asked for seasons.
 import ./compass { Compass }
+import ./evidence { SpeckId }
 import ./plan { cut_at }
 import ./plane { point }
 
@@ -8,7 +9,7 @@ fn lot_of(season: Season) -> Lot { Lot(season.design(), season.lot()) }
 // Makes moves from a tab that never shows too low a price.
 fn play_all(edit season: Season, moves: [Move]) {
   lot = lot_of(season)
-  for move in moves { expect season.play(lot, move, 99_999) is none }
+  for move in moves { expect season.play(lot, :move(move), 99_999) is none }
 }
 
 fn go_on(edit season: Season) { season.move_on(season.design(), season.lot()) }
@@ -60,17 +61,58 @@ test "a stone has to be paid for before its piece is sold" {
   go_on(edit season)
   play_all(edit season, [:look(:north), :look(:east)])
   before = copy season
-  refusal = season.play(lot_of(season), :cut(cut_at(-87.0, -12.75)), 14_586)
+  refusal = season.play(lot_of(season), :move(:cut(cut_at(-87.0, -12.75))), 14_586)
   expect refusal == Refusal.too_poor(14_586, 14_140) and season == before
 }
 
 test "a look is dropped if its price was shown too low, and never costs more than its price" {
   var season = Season()
   lot = lot_of(season)
-  expect season.play(lot, :look(:north), 900) is none
-  expect season.play(lot, :look(:north), 300) is none
-  expect season.play(lot, :look(:north_east), 300) == Refusal.dearer(600)
+  expect season.play(lot, :move(:look(:north)), 900) is none
+  expect season.play(lot, :move(:look(:north)), 300) is none
+  expect season.play(lot, :move(:look(:north_east)), 300) == Refusal.dearer(600)
   expect season.purse() == 29_700 and season.trade.notes.looks == [:north]
+}
+
+fn check(edit season: Season) { expect season.play(lot_of(season), :check, 250) is none }
+
+test "a check needs a look and a mark, and can't be bought while it stands" {
+  var season = Season()
+  (first, second) = each(
+    (Move.look(:north), Move.add_mark(point(0.0, 0.0))),
+    (Move.add_mark(point(0.0, 0.0)), Move.look(:north)),
+  )
+  play_all(edit season, [first])
+  check(edit season)
+  expect season.trade.checks == 0
+  play_all(edit season, [second])
+  for _ in 0..2 {
+    check(edit season)
+    expect season.purse() == 29_450 and season.trade.is_checked
+  }
+}
+
+test "a check lasts until the marks change, or there's another look" {
+  mark = point(0.0, 0.0)
+  for (move, lasts) in [
+    (Move.look(:north), true),
+    (Move.look(:south), true),
+    (Move.plan(cut_at(5.0, 5.0)), true),
+    (Move.trace([SpeckId { view: :north, number: 1 }], true), true),
+    (Move.add_mark(point(9.0, 9.0)), true),
+    (Move.move_mark(0, mark), true),
+    (Move.look(:north_east), false),
+    (Move.move_mark(0, point(0.0, 0.01)), false),
+    (Move.remove_mark(0), false),
+  ] {
+    var season = Season()
+    play_all(edit season, [:look(:north), :add_mark(mark)])
+    check(edit season)
+    play_all(edit season, [move])
+    expect season.trade.is_checked == lasts
+    play_all(edit season, [:move_mark(0, mark), :add_mark(mark)])
+    expect season.trade.is_checked == lasts
+  }
 }
 
 test "a tab that's behind can't cut a stone twice, or skip the next" {
@@ -80,7 +122,7 @@ test "a tab that's behind can't cut a stone twice, or skip the next" {
   expect season == Season()
   play_all(edit season, [ruinous])
   for _ in 0..2 {
-    expect season.play(lozenge, :cut(cut_at(33.5, 30.5)), 14_960) is none
+    expect season.play(lozenge, :move(:cut(cut_at(33.5, 30.5))), 14_960) is none
     expect season.purse() == 15_040
     season.move_on(:lozenge, lozenge.number)
   }

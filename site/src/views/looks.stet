@@ -35,7 +35,7 @@ view Look(view: Compass) {
         if facet.faces(view) { <Band facet={facet} view={view}/> }
       }
       for speck in @specks key speck.id.number { <SpeckButton speck={speck}/> }
-      for i, missing in bench.check.missing.filter(it => it.line.view == view) key i {
+      for i, missing in bench.scene.check.missing.filter(it => it.line.view == view) key i {
         <span
           class="missing"
           role="img"
@@ -43,7 +43,9 @@ view Look(view: Compass) {
           style.left="{across(missing.line.offset)}%"
         >
           "×"
-          if number_of_wrong(missing.mark, bench.check) is some(number) { <sub>{number}</sub> }
+          if number_of_wrong(missing.mark, bench.scene.check) is some(number) {
+            <sub>{number}</sub>
+          }
         </span>
       }
     </div>

@@ -69,7 +69,7 @@ dd small { font-size: 0.85rem; }
   color: #ffb52e;
 }
 
-.review {
+.review, .findings {
   margin: 0;
   color: var(--muted-foreground);
 }

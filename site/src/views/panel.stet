@@ -1,10 +1,10 @@
 // The notes beside the stone.
 import icons { Icon }
-import ../advice { advice, advice_for_cut, review }
+import ../advice { advice, advice_for_cut, findings, review }
 import ../bench
 import ../money { dollars, reason_for }
 import ../rules/design { Design }
-import ../rules/season { Season, asking_price }
+import ../rules/season { Season, asking_price, check_fee }
 import ./certificate { Certificate }
 import ./help { Steps }
 import ./looks { Looks }
@@ -53,10 +53,26 @@ view Examining() {
   <p class="advice" role="status">{advice(bench.game, bench.specks, bench.check)}</p>
   if bench.season is none and bench.game.looks.is_empty() and bench.ledger.stars() == 0 { <Steps/> }
   <div class="choices">
+    if bench.season is some(season) {
+      <button disabled={not season.trade.can_check()} on.click={bench.buy_check()}>
+        if season.trade.is_checked { "Checked" } else { "Check, {dollars(check_fee)}" }
+      </button>
+    }
     <button class.primary={bench.game.marks_left() == 0} on.click={bench.set_planning(true)}>
       <Icon name={icons.slice}/>"Plan the cut"
     </button>
   </div>
+  if bench.season is some(season) {
+    <p class="findings" role="status">
+      if bench.check is some(check) {
+        {findings(check)}
+      } else if season.trade.can_check() {
+        "A check shows wrong marks and guesses."
+      } else {
+        "A check needs a look and a mark."
+      }
+    </p>
+  }
   <Shortfall/>
   <Looks/>
 }

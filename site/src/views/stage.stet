@@ -22,7 +22,7 @@ pub view Stage() {
   <div class="stage">
     <Canvas/>
     if not bench.game.is_cut() {
-      for i, verdict in bench.check.verdicts key i {
+      for i, verdict in bench.scene.check.verdicts key i {
         if verdict != :sound {
           <Tag index={i} place={bench.game.marks[i]} verdict={verdict}/>
         }
@@ -115,7 +115,9 @@ view Tag(index: Size, place: Point, verdict: Verdict) {
     style.left="{50.0 + 100.0 * place.x / bench_size}%"
     style.top="{50.0 + 100.0 * (place.y + 7.0) / bench_size}%"
   >
-    if verdict == :wrong and number_of_wrong(index, bench.check) is some(number) { "#{number} " }
+    if verdict == :wrong and number_of_wrong(index, bench.scene.check) is some(number) {
+      "#{number} "
+    }
     {verdict.name}
   </span>
 }
