@@ -37,7 +37,7 @@ live design = @season?.design() else @tray_design
 live notes = @season?.trade.notes else @ledger.entry(@design).notes
 pub live lot_number = @notes.lot
 live lot = Lot(@design, @lot_number)
-pub live game = @lot.replay(@notes)
+pub live game = if @season is some(season) { season.trade.game(@lot) } else { @lot.replay(@notes) }
 
 // The prices that are shown. The tray's stones have none.
 pub live asking = @season.map(_ => asking_price(@game))
@@ -46,9 +46,9 @@ pub live look_fee = @season?.trade.next_look_fee()
 // Why the purse can't buy the stone on the bench, if it can't.
 pub live shortfall = @season?.shortfall(asking_price(@game))
 
-// The saw is put away once its stone is cut or replaced, whichever tab does that.
+// The saw is put away once its stone is cut, passed or replaced, whichever tab does that.
 var stone_at_saw: (Design, u32)? = none
-pub live is_planning = @stone_at_saw == some((@design, @lot_number)) and not @game.is_cut()
+pub live is_planning = @stone_at_saw == some((@design, @lot_number)) and not @game.is_over()
 
 // A plan that was saved by hand may not be to scale until it's tidied.
 pub live cut = tidied(@notes.plan else first_cut)
@@ -58,7 +58,7 @@ var considered: Compass? = none
 pub var singled_out: SpeckId? = none
 pub var aim: Point? = none
 
-pub live is_examining = not @is_planning and not @game.is_cut()
+pub live is_examining = not @is_planning and not @game.is_over()
 pub live specks = specks_seen(@game, Set.of(@notes.traced))
 
 // A check is free on the tray's stones. Nothing else on the page judges a mark.
@@ -89,6 +89,7 @@ pub live scene = Scene {
   aim: @aim,
   plan: if @is_planning { Plan { cut: @cut, piece: @expected } } else { none },
   appraisal: @game.appraisal,
+  forgone: @game.forgone,
 }
 
 fn play(lot: Lot, move: Move, shown: Int? = none) {
@@ -210,4 +211,19 @@ pub action make_cut() {
   }
 
   play(stone, :cut(planned), shown: price)
+}
+
+pub action pass_stone() {
+  skip if running
+
+  // Another tab may bring out the next stone while the question is open.
+  stone = @lot
+  is_sure = await dialog.confirm(
+    "Pass on this {stone.design.title}?",
+    detail: "Passing is free, but fees aren't refunded, and the stone won't come back.",
+    accept: "Pass on it",
+    decline: "Not yet",
+    is_destructive: true,
+  )
+  if is_sure { trade(stone, :pass, 0) }
 }

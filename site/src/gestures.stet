@@ -45,7 +45,7 @@ fn is_rest_of_double_click(event: PointerEvent) -> Bool {
 }
 
 pub fn press(event: PointerEvent) {
-  if event.button != 0 or bench.game.is_cut() or is_rest_of_double_click(event) { return }
+  if event.button != 0 or bench.game.is_over() or is_rest_of_double_click(event) { return }
 
   // A second finger is ignored. If the same pointer presses again, its release was never reported.
   if @drag is some(ongoing) and ongoing.pointer != event.id { return }

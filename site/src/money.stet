@@ -4,6 +4,7 @@ import ./rules/season { Refusal }
 pub fn dollars(sum: Int) -> Text { "${sum.with_commas()}" }
 
 pub fn gain_or_loss(gain: Int) -> Text {
+  if gain == 0 { return "No gain or loss" }
   if gain < 0 { "Loss of {dollars(-gain)}" } else { "Gain of {dollars(gain)}" }
 }
 

@@ -1,5 +1,5 @@
 // All that the canvas shows, as plain values.
-import ./rules/appraisal { Appraisal }
+import ./rules/appraisal { Appraisal, Forgone }
 import ./rules/compass { Compass }
 import ./rules/evidence { Check, Speck, SpeckId, Verdict }
 import ./rules/outline { Outline }
@@ -30,6 +30,7 @@ pub data Scene {
   aim: Point?,
   plan: Plan?,
   appraisal: Appraisal?,
+  forgone: Forgone?,
 }
 
 pub const brass = "#d9bb76"

@@ -144,13 +144,35 @@ fn open_short_of_money() -> BrowserTab {
   tab
 }
 
-test "a stone that the purse can't cover is refused, with the reason" {
+fn pass(tab: BrowserTab) {
+  tab.click("Pass")
+  tab.click("Pass on it")
+}
+
+test "a stone that the purse can't cover is refused, and passing shows what it was" {
+  set_time_limit(120s)
   tab = open_short_of_money()
   expect standing(tab) == ["Stone 2 of 8", "$14,586", "$14,140"]
   tab.click("Plan the cut")
   set_saw(tab, "-87", "-12.75")
   expect tab.is_disabled(buy_and_cut)
-  expect tab.is_visible("The stone costs $14,586, and your purse has only $14,140.")
+  expect tab.is_visible(
+    "The stone costs $14,586, and your purse has only $14,140. You can only pass."
+  )
+  tab.click("Pass")
+  tab.click("Not yet")
+  flaws = [point(58.01, 18.11), point(-50.46, 12.34)]
+  expect report(tab).is_empty() and not flaws.any(flaw => color_at(tab, flaw).r == 0xff)
+
+  pass(tab)
+  tab.reload()
+  expect report(tab) == ["2", "5.53 ct", "$24,464", "$0", "$900", "Loss of $900"]
+  expect flaws.all(flaw => color_at(tab, flaw).r == 0xff) and purse(tab) == "$14,140"
+
+  // The best piece is above the flaws, and is lit.
+  expect color_at(tab, point(30.0, -30.0)).b > 2 * color_at(tab, point(0.0, 50.0)).b
+  click_at(tab, point(0.0, 0.0))
+  expect tab.count(css(".loupe, .toast")) == 0
 }
 
 test "a look that the purse can't cover is refused, with the reason" {
@@ -188,6 +210,28 @@ test "a tab that's behind pays neither twice, nor more than it showed" {
   expect purse(second) == "$29,700" and counts(second)[0] == "1 next $600"
   told = "That costs $600 now, after a move in another tab. Nothing was paid."
   expect second.is_visible(told) == (direction == "north-east")
+}
+
+test "a tab that still shows a stone that was passed can't cut it, or pass the next" {
+  set_time_limit(120s)
+  first = open_season()
+  first.click("Look from the north")
+  second = open_tab_behind(first)
+  is_cutting = each(true, false)
+  if is_cutting { second.click("Plan the cut") }
+  pass(first)
+  first.click("Next: Shield")
+  save_unheard(first, second)
+  expect second.is_visible("Lozenge")
+  if is_cutting {
+    second.click(buy_and_cut)
+    second.click("Cut it")
+  } else {
+    pass(second)
+  }
+
+  expect standing(second) == ["Stone 2 of 8", "$14,586", "$29,700"]
+  expect second.is_visible("Plan the cut")
 }
 
 // The page saved this before it had seasons.

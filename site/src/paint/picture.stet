@@ -8,7 +8,7 @@ import ./gem { paint_gem }
 import ./light { paint_beam, paint_sight_line, paint_speck, paint_stalk }
 import ./marks { paint_aim, paint_mark, paint_missing }
 import ./motion { Motion }
-import ./pieces { paint_pieces }
+import ./pieces { paint_forgone, paint_pieces }
 import ./drawing { Pen, circle, layer, path_through, stroke }
 
 pub fn paint(pen: Pen, scene: Scene, motion: Motion) {
@@ -23,6 +23,8 @@ pub fn paint(pen: Pen, scene: Scene, motion: Motion) {
   layer(pen, 0.4, () => paint_dial(pen))
   if scene.appraisal is some(appraisal) {
     paint_pieces(pen, appraisal, scene.marks, motion.cutting)
+  } else if scene.forgone is some(forgone) {
+    paint_forgone(pen, forgone, scene.marks)
   } else {
     paint_whole_stone(pen, scene, motion)
   }

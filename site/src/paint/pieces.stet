@@ -1,13 +1,14 @@
-// The stone after the cut: the two pieces drawn apart, and the truth about its flaws.
+// The stone after the cut: the two pieces drawn apart, and the truth about its flaws. One that's
+// passed shows that too, but stays whole.
 import browser
 import math { pi }
-import ../rules/appraisal { Appraisal, carats, is_found }
+import ../rules/appraisal { Appraisal, Forgone, carats, is_found }
 import ../rules/outline { Outline }
 import ../rules/plan { chord_of }
 import ../rules/plane { Point, direction_at }
 import ../rules/saw { Piece, flaw_radius, piece_beyond }
 import ../scene { brass, dial_radius, warning_color }
-import ./blade { paint_shade }
+import ./blade { paint_expected_piece, paint_shade }
 import ./drawing { Pen, circle, fill, label, layer, path_through, polygon, stroke }
 import ./gem { paint_gem }
 
@@ -74,26 +75,42 @@ fn paint_glint(pen: Pen, center: Point, size: F64) {
 
 // A mark goes whole with the piece that it's on. A flaw that was sawn through is on both.
 fn paint_truth(pen: Pen, appraisal: Appraisal, marks: [Point], piece: Piece) {
-  for mark in marks.filter(it => piece.cut.height_of(it) >= 0.0) {
-    circle(pen, mark, 5.0)
-    stroke(pen, "white", 0.6)
-  }
-
+  for mark in marks.filter(it => piece.cut.height_of(it) >= 0.0) { paint_ring(pen, mark) }
   polygon(pen, piece.outline.corners())
   pen.clip()
-  if appraisal.best is some(best) and appraisal.percent() < 100 {
-    chord = chord_of(best.cut, dial_radius)
-    path_through(pen, [chord.from, chord.to])
-    stroke(pen, brass, 0.7, dashes: [2.5, 2.5])
-  }
-
+  if appraisal.best is some(best) and appraisal.percent() < 100 { paint_best_cut(pen, best) }
   for flaw in appraisal.puzzle.flaws.filter(it => piece.cut.height_of(it) > -flaw_radius) {
-    paint_flaw(pen, flaw, if is_found(flaw, marks) { brass } else { warning_color })
+    paint_flaw(pen, flaw, marks)
   }
 }
 
+pub fn paint_forgone(pen: Pen, forgone: Forgone, marks: [Point]) {
+  stone = forgone.puzzle.stone
+  paint_gem(pen, stone, 0.2)
+  paint_shade(pen, stone)
+  if forgone.best is some(best) {
+    paint_expected_piece(pen, stone, best.outline)
+    paint_best_cut(pen, best)
+  }
+
+  for mark in marks { paint_ring(pen, mark) }
+  for flaw in forgone.puzzle.flaws { paint_flaw(pen, flaw, marks) }
+}
+
+fn paint_ring(pen: Pen, mark: Point) {
+  circle(pen, mark, 5.0)
+  stroke(pen, "white", 0.6)
+}
+
+fn paint_best_cut(pen: Pen, best: Piece) {
+  chord = chord_of(best.cut, dial_radius)
+  path_through(pen, [chord.from, chord.to])
+  stroke(pen, brass, 0.7, dashes: [2.5, 2.5])
+}
+
 // A speck with a few cracks running out of it.
-fn paint_flaw(pen: Pen, flaw: Point, color: Str) {
+fn paint_flaw(pen: Pen, flaw: Point, marks: [Point]) {
+  color = if is_found(flaw, marks) { brass } else { warning_color }
   for crack in 0..7 {
     toward = direction_at(flaw.x + F64(crack) * 137.5)
     path_through(pen, [flaw, flaw + toward * (2.8 + F64(crack % 3) * 0.6)])

@@ -65,6 +65,17 @@ pub fn appraise(puzzle: Puzzle, cut: Cut, marks: [Point], looks: Int) -> Apprais
   }
 }
 
+// What a stone that was passed could have given.
+pub type Forgone { pub readonly puzzle: Puzzle, pub readonly best: Piece? }
+
+pub fn forgo(puzzle: Puzzle) -> Forgone {
+  claim identical(result.puzzle, puzzle)
+
+  Forgone { puzzle, best: best_piece(puzzle.stone, puzzle.flaws) }
+}
+
+pub fn Forgone.weight(self) -> Weight { weigh(@best) }
+
 fn weigh(piece: Piece?) -> Weight {
   if piece is some(it) { weight_of(it.outline) } else { 0 }
 }

@@ -1,6 +1,6 @@
 // One stone, from the first look to the cut. The puzzle is private, so nothing outside this file
-// can learn where the flaws are until the appraisal hands them over.
-import ./appraisal { Appraisal, appraise, is_found }
+// can learn where the flaws are until it's cut or passed.
+import ./appraisal { Appraisal, Forgone, appraise, forgo, is_found }
 import ./compass { Compass }
 import ./design { Design }
 import ./outline { Outline }
@@ -14,6 +14,7 @@ pub type Game {
   pub readonly looks: List<Compass> = [],
   pub readonly marks: List<Point> = [],
   pub readonly appraisal: Appraisal? = none,
+  pub readonly forgone: Forgone? = none,
 }
   // Only the allowed views are looked through, and none is counted twice.
   claim every view in @looks { @puzzle.views.has(view) }
@@ -29,13 +30,16 @@ pub type Game {
       and it.looks == @looks.size
       and it.flaws_found == @puzzle.flaws.count(flaw => is_found(flaw, @marks))
   }
-  // No move, even one that's added later, changes the stone, takes back a look or follows the cut.
+  // What's shown after a pass is this stone too, and one that's passed isn't cut.
+  claim if @forgone is some(it) { identical(it.puzzle, @puzzle) and @appraisal is none }
+  // No move, even one that's added later, changes the stone, takes back a look, or follows the cut
+  // or a pass.
   claim every method { identical(@puzzle, old @puzzle) }
   claim every method {
     every view in old @looks { @looks.has(view) }
   }
   claim every method {
-    if old @is_cut() { identical(self, old self) }
+    if old @is_over() { identical(self, old self) }
   }
 
 pub fn Game.new(puzzle: Puzzle) -> Game { Game { puzzle } }
@@ -47,6 +51,8 @@ pub fn Game.stone(self) -> read Outline { @puzzle.stone }
 pub fn Game.views(self) -> [Compass] { @puzzle.views }
 
 pub fn Game.is_cut(self) -> Bool { @appraisal is not none }
+
+pub fn Game.is_over(self) -> Bool { @is_cut() or @forgone is not none }
 
 // This is the number that the player is told.
 pub fn Game.flaw_count(self) -> Int {
@@ -71,42 +77,42 @@ pub fn Game.seen_from(self, view: Compass) -> List<SightLine> {
 }
 
 pub fn Game.look(edit self, view: Compass) {
-  claim if old @is_cut() { identical(self, old self) }
-  claim if not old @is_cut() and @puzzle.views.has(view) { @looks.has(view) }
+  claim if old @is_over() { identical(self, old self) }
+  claim if not old @is_over() and @puzzle.views.has(view) { @looks.has(view) }
   claim identical(self, Game { ..old self, looks: @looks })
 
-  if @is_cut() or not @puzzle.views.has(view) or @looks.has(view) { return }
+  if @is_over() or not @puzzle.views.has(view) or @looks.has(view) { return }
   @looks.push(view)
 }
 
 // Returns false if there's no mark left, or nowhere to put it.
 pub fn Game.add_mark(edit self, place: Point) -> Bool {
   claim result
-    == (not old @is_cut() and old @marks.size < @puzzle.flaws.size and @puzzle.stone.holds(place))
+    == (not old @is_over() and old @marks.size < @puzzle.flaws.size and @puzzle.stone.holds(place))
   claim if result {
     identical(self, Game { ..old self, marks: old @marks + [place] })
   } else {
     identical(self, old self)
   }
 
-  if @is_cut() or @marks_left() == 0 or not @puzzle.stone.holds(place) { return false }
+  if @is_over() or @marks_left() == 0 or not @puzzle.stone.holds(place) { return false }
   @marks.push(place)
   true
 }
 
 pub fn Game.move_mark(edit self, index: Size, place: Point) {
-  claim if old @is_cut() { identical(self, old self) }
+  claim if old @is_over() { identical(self, old self) }
   claim identical(self, Game { ..old self, marks: @marks })
 
-  if @is_cut() or index >= @marks.size or not @puzzle.stone.holds(place) { return }
+  if @is_over() or index >= @marks.size or not @puzzle.stone.holds(place) { return }
   @marks[index] = place
 }
 
 pub fn Game.remove_mark(edit self, index: Size) {
-  claim if old @is_cut() { identical(self, old self) }
+  claim if old @is_over() { identical(self, old self) }
   claim identical(self, Game { ..old self, marks: @marks })
 
-  if @is_cut() or index >= @marks.size { return }
+  if @is_over() or index >= @marks.size { return }
   _ = @marks.remove(index)
 }
 
@@ -122,7 +128,7 @@ pub fn Game.is_split_by(self, cut: Cut) -> Bool {
 
 // There's only one cut, and nothing can change after it.
 pub fn Game.cut(edit self, cut: Cut) {
-  claim if old @is_cut() or not old @is_split_by(cut) {
+  claim if old @is_over() or not old @is_split_by(cut) {
     identical(self, old self)
   } else {
     @appraisal is some(it) and identical(it.cut, cut)
@@ -130,6 +136,14 @@ pub fn Game.cut(edit self, cut: Cut) {
 
   claim identical(self, Game { ..old self, appraisal: @appraisal })
 
-  if @is_cut() or not @is_split_by(cut) { return }
+  if @is_over() or not @is_split_by(cut) { return }
   @appraisal = appraise(@puzzle, cut, @marks, @looks.size)
+}
+
+// Gives the stone up whole, for a sight of its flaws.
+pub fn Game.pass(edit self) {
+  claim @is_over()
+  claim identical(self, Game { ..old self, forgone: @forgone })
+
+  if not @is_over() { @forgone = forgo(@puzzle) }
 }

@@ -41,3 +41,14 @@ test "a cut has to take off more than 1, on either side" {
   expect game.is_split_by(upright_cut(48.99)) and game.is_split_by(upright_cut(-48.99))
   expect not game.is_split_by(upright_cut(49.0)) and not game.is_split_by(upright_cut(-49.0))
 }
+
+test "a pass shows the flaws and the best piece, and nothing can follow it" {
+  var game = Game(square_puzzle())
+  game.pass()
+  forgone = game.forgone else panic("it has been passed")
+  expect forgone.puzzle.flaws.size == 2 and forgone.best?.outline.area().round() == 6800.0
+  before = copy game
+  game.look(:east)
+  game.cut(upright_cut(0.0))
+  expect not game.add_mark(point(1.0, 0.0)) and game == before
+}

@@ -37,6 +37,7 @@ pub fn Lot.replay(self, notes: Notes) -> Game {
   }
 
   claim result.views() == @puzzle.views
+  claim result.forgone is none
   claim result.is_cut() == (notes.cut is some(cut) and is_to_scale(cut) and result.is_split_by(cut))
   claim if result.appraisal is some(it) {
     identical(it.puzzle, @puzzle) and identical(some(it.cut), notes.cut)

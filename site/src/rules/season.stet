@@ -2,6 +2,7 @@
 // record. The purse isn't kept, but is added up from what was done, so nothing can count twice.
 import json { Json }
 import ./appraisal { price_of, weight_of }
+import ./compass { Compass }
 import ./design { Design }
 import ./evidence { Check, check_marks }
 import ./game { Game }
@@ -34,13 +35,14 @@ pub data Trade {
   checks: u32 = 0,
   // Whether the last check still stands.
   is_checked: Bool = false,
+  is_passed: Bool = false,
   cost: u32 = 0,
   sale: u32 = 0,
 }
 
 pub Trade is Json
 
-pub fn Trade.is_settled(self) -> Bool { @notes.cut is not none }
+pub fn Trade.is_settled(self) -> Bool { @is_passed or @notes.cut is not none }
 
 pub fn Trade.next_look_fee(self) -> Int {
   claim result == 300 * (@notes.looks.size + 1)
@@ -58,7 +60,16 @@ pub fn Trade.fees(self) -> Int {
 // A loss is negative.
 pub fn Trade.gain(self) -> Int { Int(@sale) - @cost - @fees() }
 
-pub fn Trade.game(self, lot: Lot) -> Game { lot.replay(@notes) }
+// A saved cut that can't be made, as after an edit by hand, is shown as a pass.
+pub fn Trade.game(self, lot: Lot) -> Game {
+  // The flaws are given out only once the stone is cut or passed, and specks only for paid looks.
+  claim result.is_over() == @is_settled()
+  claim every view: Compass { not result.looks.has(view) or @notes.looks.has(view) }
+
+  var game = lot.replay(@notes)
+  if @is_settled() { game.pass() }
+  game
+}
 
 pub fn Trade.can_check(self) -> Bool {
   not @is_checked and not @notes.looks.is_empty() and not @notes.marks.is_empty()
@@ -71,12 +82,13 @@ pub fn Trade.check(self, game: Game) -> Check? {
   if @is_checked { check_marks(game) } else { none }
 }
 
-pub type Step = move(Move) | check
+pub type Step = move(Move) | check | pass
 
 // What a step would make of this trade, if the purse allowed it.
 fn Trade.after(self, lot: Lot, step: Step) -> Trade {
   match step {
     :move(move) => @after_move(lot, move)
+    :pass => Trade { ..self, is_passed: true }
     :check => if @can_check() {
       Trade { ..self, checks: @checks + 1, is_checked: true }
     } else {

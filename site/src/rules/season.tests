@@ -132,6 +132,22 @@ test "a tab that's behind can't cut a stone twice, or skip the next" {
   expect season.design() == :shield
 }
 
+test "a pass is free, refunds nothing, and is final" {
+  var season = Season()
+  play_all(edit season, [:look(:north)])
+  expect season.play(lot_of(season), :pass, 0) is none
+  before = copy season
+  play_all(edit season, [:look(:north_east), :cut(cut_at(33.5, 30.5))])
+  expect season == before and season.purse() == 29_700
+  go_on(edit season)
+  expect season.design() == :shield and season.purse() == 29_700
+}
+
+test "a saved cut that can't be made is shown as a pass" {
+  trade = Trade { notes: Notes { cut: cut_at(0.0, 100.0) } }
+  expect trade.game(lot_of(Season())).forgone is not none
+}
+
 test "a season reads back as it was saved, unless its purse would be below zero" {
   var season = Season()
   play_all(edit season, [:look(:north), ruinous])

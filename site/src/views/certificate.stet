@@ -1,7 +1,7 @@
 // The appraiser's report on the cut.
 import icons { Icon }
 import ../money { dollars, gain_or_loss }
-import ../rules/appraisal { Appraisal, Merit, carats, fine_percent }
+import ../rules/appraisal { Appraisal, Forgone, Merit, carats, fine_percent, price_of }
 import ../rules/season { Trade }
 
 // A season's stone has a `trade`, and shows its money in place of stars.
@@ -22,6 +22,19 @@ pub view Certificate(appraisal: Appraisal, trade: Trade?) {
       <Entry name="Looks taken">"{appraisal.looks}"</Entry>
     </dl>
     if trade is some(it) { <Balance trade={it}/> } else { <Merits appraisal={appraisal}/> }
+  </section>
+}
+
+pub view Passed(forgone: Forgone, trade: Trade) {
+  <section class="certificate light" aria-label="Appraisal">
+    <p class="heading">"Returned to the dealer"</p>
+    <h3 tabindex="-1" autofocus>"Passed"</h3>
+    <dl>
+      <Entry name="Flaws">"{forgone.puzzle.flaws.size}"</Entry>
+      <Entry name="Best possible">{carats(forgone.weight())}</Entry>
+      <Entry name="It would have fetched">{dollars(price_of(forgone.weight()))}</Entry>
+    </dl>
+    <Balance trade={trade}/>
   </section>
 }
 

@@ -64,6 +64,12 @@ dd small { font-size: 0.85rem; }
   line-height: 1.45;
 }
 
+/* Three buttons fit a small phone only if each takes the room that it needs. */
+.choices:has(> :nth-child(3)) > button {
+  flex: auto;
+  padding-inline: 0.4rem;
+}
+
 .shortfall {
   margin: 0;
   color: #ffb52e;

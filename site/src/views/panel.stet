@@ -5,7 +5,7 @@ import ../bench
 import ../money { dollars, reason_for }
 import ../rules/design { Design }
 import ../rules/season { Season, asking_price, check_fee }
-import ./certificate { Certificate }
+import ./certificate { Certificate, Passed }
 import ./help { Steps }
 import ./looks { Looks }
 import ./sawing { Sawing }
@@ -26,11 +26,16 @@ pub view Panel() {
       } else {
         <WhatNext is_clean={appraisal.kept is not none}/>
       }
+    } else if bench.game.forgone is some(forgone) and bench.season is some(season) {
+      <Passed forgone={forgone} trade={season.trade}/>
+      <p class="review">"Any flaw that you missed is red. The dashed line was the best cut."</p>
+      <MoveOn season={season}/>
     } else if bench.scene.plan is some(plan) {
       <div class="wide-only"><Counts/></div>
       <p class="advice" role="status">{advice_for_cut(bench.game, plan)}</p>
       <Sawing/>
       <Shortfall/>
+      if bench.shortfall is not none { <div class="choices"><Pass/></div> }
     } else {
       <Examining/>
     }
@@ -61,6 +66,7 @@ view Examining() {
     <button class.primary={bench.game.marks_left() == 0} on.click={bench.set_planning(true)}>
       <Icon name={icons.slice}/>"Plan the cut"
     </button>
+    if bench.season is not none { <Pass/> }
   </div>
   if bench.season is some(season) {
     <p class="findings" role="status">
@@ -77,9 +83,15 @@ view Examining() {
   <Looks/>
 }
 
+view Pass() {
+  <button on.click={bench.pass_stone()}>"Pass"</button>
+}
+
 view Shortfall() {
   if bench.shortfall is some(refusal) {
-    <p class="shortfall" role="status">{reason_for(refusal, thing: "The stone")}</p>
+    <p class="shortfall" role="status">
+      "{reason_for(refusal, thing: "The stone")} You can only pass."
+    </p>
   }
 }
 

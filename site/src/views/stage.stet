@@ -13,15 +13,15 @@ import ../scene { bench_size, color_of, color_of_mark, loupe_radius, number_of_w
 
 pub view Stage() {
   // On a small phone the saw's button is a long way below the stone, and so is the certificate.
-  task show_the_parting {
-    run while bench.game.is_cut()
+  task show_the_outcome {
+    run while bench.game.is_over()
 
     Window.scroll_into_view("stone")
   }
 
   <div class="stage">
     <Canvas/>
-    if not bench.game.is_cut() {
+    if not bench.game.is_over() {
       for i, verdict in bench.scene.check.verdicts key i {
         if verdict != :sound {
           <Tag index={i} place={bench.game.marks[i]} verdict={verdict}/>
@@ -82,7 +82,7 @@ view Canvas() {
     aria-label="The stone"
     aria-description="The arrow keys aim, and Enter places or lifts a mark."
     class.over-speck={bench.singled_out is not none}
-    class.finished={bench.game.is_cut()}
+    class.finished={bench.game.is_over()}
     class.can-grab={gestures.can_grab}
     on.mount={
       watch_size(element)
