@@ -116,6 +116,7 @@ pub type Refusal = dearer(price: Int) | too_poor(price: Int, purse: Int)
 pub type Season {
   pub readonly earlier: List<Trade> = [],
   pub readonly trade: Trade = Trade { notes: Notes { lot: lot_before_seasons + 1 } },
+  earlier_best: Int? = none,
 }
   claim @earlier.size < 8 and @trade.notes.lot > 1_000_000
   claim purse_after(@earlier, @trade) >= 0
@@ -154,6 +155,12 @@ pub fn Season.is_finished(self) -> Bool {
   @earlier.size + 1 == Design.all.size and @trade.is_settled()
 }
 
+// The best final purse, of this season or an earlier one.
+pub fn Season.best(self) -> Int? {
+  if not @is_finished() { return @earlier_best }
+  max(@purse(), @earlier_best else 0)
+}
+
 pub fn Season.shortfall(self, price: Int) -> Refusal? {
   if price > @purse() { :too_poor(price, @purse()) } else { none }
 }
@@ -176,6 +183,7 @@ pub fn Season.move_on(edit self, design: Design, lot: u32) {
   if not @is_finished() {
     @earlier.push(replace(edit @trade, Trade { notes: Notes { lot } }))
   } else if lot.checked_add(1) is some(next) {
+    @earlier_best = @best()
     @earlier = []
     @trade = Trade { notes: Notes { lot: next } }
   }

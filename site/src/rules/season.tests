@@ -47,11 +47,12 @@ test "a season of one look at each stone ends on $76,172, and the next begins af
     play_all(edit season, [:look(game.views()[0]), :cut(cut_at(angle, position))])
     expect (Int(season.trade.cost), Int(season.trade.sale), season.purse()) == (asking, sale, purse)
     expect season.is_finished() == (game.design() == :rough)
+    expect season.best() == if season.is_finished() { purse } else { none }
     go_on(edit season)
   }
 
   expect (season.number(), season.design(), season.purse()) == (2, Design.lozenge, 30_000)
-  expect season.lot() == 1_000_002
+  expect season.lot() == 1_000_002 and season.best() == 76_172
 }
 
 test "a stone has to be paid for before its piece is sold" {

@@ -53,6 +53,7 @@ h2 {
 
 dd small { font-size: 0.85rem; }
 
+.panel:has(.purse) :is(.counts, .purse) { grid-template-columns: 1.25fr 0.95fr 1fr; }
 .purse { margin-bottom: -1rem; border-bottom: none; }
 .purse div dd { color: var(--brass); font-size: 1.15rem; }
 

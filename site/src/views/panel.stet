@@ -9,6 +9,7 @@ import ./certificate { Certificate, Passed }
 import ./help { Steps }
 import ./looks { Looks }
 import ./sawing { Sawing }
+import ./statement { Statement }
 
 pub view Panel() {
   <aside class="panel">
@@ -96,6 +97,7 @@ view Shortfall() {
 }
 
 view MoveOn(season: Season) {
+  if season.is_finished() { <Statement season={season}/> }
   <div class="choices">
     <button class="primary" on.click={bench.move_on()}>
       if season.is_finished() {

@@ -14,6 +14,7 @@
 .offer > div { flex: 1 1 14rem; }
 .offer h3 { margin: 0; font: 500 1.15rem var(--font-heading); }
 .offer p { margin: 0.15rem 0 0; color: var(--muted-foreground); }
+.offer .best { color: var(--brass); }
 
 .stones {
   display: grid;

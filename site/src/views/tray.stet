@@ -40,15 +40,18 @@ view Offer(season: Season, on.choose) {
     <div>
       <h3>"Trade for a season"</h3>
       <p>
-        if is_begun {
+        if season.is_finished() {
+          "Season {season.number()} ended on {dollars(season.purse())}."
+        } else if is_begun {
           "Stone {season.earlier.size + 1} of {Design.all.size}, with {dollars(season.purse())} in the purse."
         } else {
           "Eight stones, a purse of {dollars(opening_purse)}, and a price on every look."
         }
       </p>
+      if season.best() is some(best) { <p class="best">"Best final purse: {dollars(best)}"</p> }
     </div>
     <button
-      class="primary"
+      class.primary={not season.is_finished()}
       on.click={
         bench.take_up_season()
         on.choose()
@@ -56,6 +59,17 @@ view Offer(season: Season, on.choose) {
     >
       "{if is_begun { "Back to" } else { "Start" }} season {season.number()}"
     </button>
+    if season.is_finished() {
+      <button
+        class="primary"
+        on.click={
+          bench.move_on()
+          on.choose()
+        }
+      >
+        "Start season {season.number() + 1}"
+      </button>
+    }
   </section>
 }
 

@@ -1,0 +1,75 @@
+// The figures here are those of the ticket that asked for seasons.
+import test_tabs { BrowserTab, css }
+import ../player { from_tray, open_season, purse, set_saw, standing }
+
+with test_tabs
+
+fn best_in_tray(tab: BrowserTab) -> List<Text> {
+  tab.click("Tray")
+  best = tab.texts(css(".offer .best"))
+  tab.click("Close")
+  best
+}
+
+const next = css("button", showing: "Next: ")
+
+test "a season ends with a statement, and its purse stays the best after a worse one" {
+  set_time_limit(5m)
+  tab = open_season()
+  expect best_in_tray(tab).is_empty()
+  for i, (view, asking, angle, position, after) in [
+    ("north", "$14,960", "33.5", "30.5", "$42,118"),
+    ("north", "$14,586", "-87", "-12.75", "$51,608"),
+    ("north", "$16,164", "74", "10.25", "$57,446"),
+    ("north", "$11,587", "-37", "10", "$62,413"),
+    ("north", "$9,535", "5", "-17.75", "$67,995"),
+    ("east", "$6,147", "-5", "-11.25", "$67,864"),
+    ("north", "$13,094", "-19", "-1", "$73,599"),
+    ("north", "$9,799", "-38", "9.25", "$76,172"),
+  ] {
+    if i > 0 { tab.click(next) }
+    tab.click("Look from the {view}")
+    tab.click("Plan the cut")
+    set_saw(tab, angle, position)
+    tab.click("Buy and cut, {asking}")
+    expect tab.count(css(".statement")) == 0
+    tab.click("Cut it")
+    expect standing(tab) == ["Stone {i + 1} of 8", asking, after]
+  }
+
+  tab.reload()
+  expect tab.texts(css(".statement :is(tbody tr, p)")) == [
+    "Lozenge $300 $14,960 $27,378 +$12,118",
+    "Shield $300 $14,586 $24,376 +$9,490",
+    "Emerald $300 $16,164 $22,302 +$5,838",
+    "Trillion $300 $11,587 $16,854 +$4,967",
+    "Pear $300 $9,535 $15,417 +$5,582",
+    "Marquise $300 $6,147 $6,316 −$131",
+    "Cushion $300 $13,094 $19,129 +$5,735",
+    "Rough $300 $9,799 $12,672 +$2,573",
+    "Final purse $76,172",
+  ]
+  expect best_in_tray(tab) == ["Best final purse: $76,172"]
+  tab.resize(320, 568)
+  expect tab.bounding_box(css(".statement table")).width <= 288.0
+
+  // The statement waits through a visit to the tray.
+  from_tray(tab, css(".stone", showing: "Pear"))
+  from_tray(tab, "Back to season 1")
+  tab.double_click("Start season 2")
+  expect standing(tab)[0] == "Stone 1 of 8"
+    and purse(tab) == "$30,000"
+    and tab.is_visible("Season 2")
+  for i in 0..8 {
+    if i > 0 { tab.click(next) }
+    tab.click("Pass")
+    tab.click("Pass on it")
+  }
+
+  lines = tab.texts(css(".statement :is(tbody tr, p)"))
+  expect lines[7..] == ["Rough $0 Passed $0 $0", "Final purse $30,000"]
+  expect best_in_tray(tab) == ["Best final purse: $76,172"]
+  tab.click("Tray")
+  tab.click(css(".offer button", text: "Start season 3"))
+  expect tab.is_visible("Season 3") and purse(tab) == "$30,000"
+}
