@@ -75,6 +75,10 @@ test "the help opens and closes" {
   tab = open_workshop()
   tab.click("How to play")
   expect tab.has_text(css("dialog"), "97% of the best possible")
+  for words in ["a purse of $30,000", "$300, then $600, then $900", "A check costs $250"] {
+    expect tab.has_text(css("dialog"), words)
+  }
+
   tab.press("escape")
   expect tab.count(css("dialog")) == 0
 }

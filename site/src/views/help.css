@@ -4,7 +4,9 @@
   line-height: 1.5;
 }
 
-ol {
+h3 { font: 500 1.25rem var(--font-heading); }
+
+ol, ul {
   display: grid;
   gap: 0.5rem;
   padding-left: 1.3rem;

@@ -1,7 +1,9 @@
 // How to play.
 import icons { Icon }
 import widgets/dialog
+import ../money { dollars }
 import ../rules/appraisal { fine_percent }
+import ../rules/season { check_fee, first_look_fee, opening_purse }
 
 pub view Help(on.close) {
   <dialog.Dialog class="help" aria-label="How to play" on.close={on.close()}>
@@ -25,10 +27,39 @@ pub view Help(on.close) {
       "A clean piece can earn three stars: for being {fine_percent}% of the best possible, for having every flaw marked, "
       "and for marking them all with no more looks than par."
     </p>
+    <Seasons/>
     <p class="muted">
       "With a keyboard, tab to the stone and aim with the arrow keys. Shift goes faster, and Enter places or lifts a mark."
     </p>
   </dialog.Dialog>
+}
+
+view Seasons() {
+  <h3>"Seasons"</h3>
+  <p>
+    "The tray's stones are free. In a season, which you start from the tray, you trade eight stones from a purse of {dollars(opening_purse)}. "
+    "There are no stars: the aim is the best final purse."
+  </p>
+  <ul>
+    <li>
+      <strong>"Looks "</strong>
+      "at each stone cost {dollars(first_look_fee)}, then {dollars(2 * first_look_fee)}, then {dollars(3 * first_look_fee)}, and so on. "
+      "Tracing, marking and planning are free."
+    </li>
+    <li>
+      <strong>"A check "</strong>
+      "costs {dollars(check_fee)}. Only that gives the red ×s, and says which marks are wrong or guesses. "
+      "It lasts until you change a mark or look again."
+    </li>
+    <li>
+      <strong>"The cut "</strong>
+      "buys the stone at its asking price, which your purse has to cover, and then sells the clean piece."
+    </li>
+    <li>
+      <strong>"A pass "</strong>
+      "is free, and shows the flaws, but fees aren't refunded and the stone never comes back."
+    </li>
+  </ul>
 }
 
 pub view Steps() {
