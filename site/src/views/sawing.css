@@ -27,3 +27,8 @@
   font-variant-numeric: tabular-nums;
   font-weight: 600;
 }
+
+/* Each has a row, so that the sliders stay still as the figures change. */
+.forecast :is(small, b) { grid-column: 1 / -1; }
+
+.choices > button { padding-inline: 0.4rem; }

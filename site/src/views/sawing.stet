@@ -22,7 +22,7 @@ pub view Sawing() {
     if bench.season is some(season) and bench.asking is some(asking) {
       sale = bench.expected.map(piece => price_of(weight_of(piece.outline))) else 0
       fees = season.trade.fees()
-      <small>"Less {dollars(asking)} for the stone, and {dollars(fees)} in fees"</small>
+      <small>"Less {dollars(asking)} to buy, and {dollars(fees)} in fees"</small>
       <b class.danger={sale < asking + fees}>{gain_or_loss(sale - asking - fees)}</b>
     }
   </p>

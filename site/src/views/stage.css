@@ -3,6 +3,7 @@
   place-self: start center;
   width: min(100%, 100dvh);
   aspect-ratio: 1;
+  overflow-x: clip;
   user-select: none;
 }
 
@@ -43,6 +44,7 @@ canvas.finished { cursor: auto; touch-action: auto; }
   display: grid;
   place-content: center;
   justify-items: center;
+  gap: 0;
   width: max(2.6rem, 7.5%);
   aspect-ratio: 1;
   padding: 0;
