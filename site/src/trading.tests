@@ -213,6 +213,18 @@ test "a tab that's behind pays neither twice, nor more than it showed" {
   expect second.is_visible(told) == (direction == "north-east")
 }
 
+test "the second half of a double click doesn't pay a price that the first half brought up" {
+  first = open_season()
+  second = open_tab_behind(first)
+  first.click("Look from the north")
+  save_unheard(first, second)
+  second.double_click("Look from the north-east")
+  expect purse(second) == "$29,700"
+  wait(600ms)
+  second.press_in("Look from the north-east", "enter")
+  expect purse(second) == "$29,100"
+}
+
 test "a tab that still shows a stone that was passed can't cut it, or pass the next" {
   set_time_limit(120s)
   first = open_season()

@@ -122,6 +122,7 @@ view Tag(index: Size, place: Point, verdict: Verdict) {
   </span>
 }
 
+// Only the first click of several counts. In a tab that's behind, it can bring up a higher price.
 view Loupe(view: Compass) {
   live is_used = bench.game.looks.has(view)
   live price = if @is_used { none } else { bench.look_fee.map(fee => dollars(fee)) }
@@ -139,7 +140,7 @@ view Loupe(view: Compass) {
     on.pointerleave={bench.consider(none)}
     on.focus={bench.consider(view)}
     on.blur={bench.consider(none)}
-    on.click={bench.look(view)}
+    on.click={if event.click_count < 2 { bench.look(view) }}
   >
     <span>{view.letters}</span>
     if @price is some(price) { <span class="fee">{price}</span> }
