@@ -37,6 +37,7 @@ pub fn Lot.replay(self, notes: Notes) -> Game {
   }
 
   claim result.views() == @puzzle.views
+  claim identical(result.stone(), @puzzle.stone) and result.design() == @puzzle.design
   claim result.forgone is none
   claim result.is_cut() == (notes.cut is some(cut) and is_to_scale(cut) and result.is_split_by(cut))
   claim if result.appraisal is some(it) {
@@ -51,7 +52,7 @@ pub fn Lot.replay(self, notes: Notes) -> Game {
 }
 
 // With a normal of any other length, a flaw's distance from the saw would be measured wrongly.
-fn is_to_scale(cut: Cut) -> Bool { cut.normal.length().is_near(1.0, 1e-9) }
+pub fn is_to_scale(cut: Cut) -> Bool { cut.normal.length().is_near(1.0, 1e-9) }
 
 pub type Move =
   | look(Compass)

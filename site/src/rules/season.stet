@@ -6,7 +6,7 @@ import ./compass { Compass }
 import ./design { Design }
 import ./evidence { Check, check_marks }
 import ./game { Game }
-import ./ledger { Lot, Move, Notes }
+import ./ledger { Lot, Move, Notes, is_to_scale }
 
 // The claims in this file spell out README.md's numbers, so that a slip in a constant is caught.
 
@@ -84,8 +84,56 @@ pub fn Trade.check(self, game: Game) -> Check? {
 
 pub type Step = move(Move) | check | pass
 
+// What a step costs. One that the game doesn't allow does nothing, and so is free.
+spec fn price_for(step: Step, trade: Trade, lot: Lot) -> Int {
+  (notes, game) = (trade.notes, lot.replay(trade.notes))
+  match step {
+    :move(:look(view)) if game.views().has(view) and not notes.looks.has(view) =>
+      300 * (notes.looks.size + 1)
+    :move(:cut(cut)) if is_to_scale(cut) and game.is_split_by(cut) => asking_price(game)
+    :check if notes.looks.size > 0 and notes.marks.size > 0 and not trade.is_checked => 250
+    else => 0
+  }
+}
+
+// The player gets what the step is for, if it's allowed.
+spec fn delivers(step: Step, was: Trade, now: Trade, lot: Lot) -> Bool {
+  game = lot.replay(was.notes)
+  match step {
+    :move(:look(view)) => not game.views().has(view) or now.notes.looks.has(view)
+    :move(:cut(cut)) =>
+      not (is_to_scale(cut) and game.is_split_by(cut)) or identical(now.notes.cut, some(cut))
+    :move(_) => not now.is_settled()
+    :check =>
+      now.is_checked == (was.is_checked or (was.notes.looks.size > 0 and was.notes.marks.size > 0))
+    :pass => now.is_passed and now.notes.cut is none
+  }
+}
+
+// What must never happen to the work on one stone. No look or fee is taken back, and a check stands
+// only for the very looks and marks that it was bought for.
+spec fn follows(was: Trade, now: Trade) -> Bool {
+  is_same_evidence = now.notes.looks == was.notes.looks
+    and (now.notes.marks == was.notes.marks or identical(now.notes.marks, was.notes.marks))
+  now.notes.lot == was.notes.lot
+    and (every view in was.notes.looks { now.notes.looks.has(view) })
+    and fees_for(now) >= fees_for(was)
+    and (not now.is_checked
+      or now.checks == was.checks + 1
+      or (was.is_checked and is_same_evidence))
+}
+
 // What a step would make of this trade, if the purse allowed it.
 fn Trade.after(self, lot: Lot, step: Step) -> Trade {
+  proved require not @is_settled() and @cost == 0 and @sale == 0
+  claim fees_for(result) + result.cost == fees_for(self) + price_for(step, self, lot)
+  claim result.notes.cut is not none or (result.cost == 0 and result.sale == 0)
+  claim delivers(step, self, result, lot)
+  claim follows(self, result)
+  claim if result.notes.cut is not none {
+    lot.replay(result.notes).appraisal is some(it) and result.sale == it.price()
+  }
+
   match step {
     :move(move) => @after_move(lot, move)
     :pass => Trade { ..self, is_passed: true }
@@ -98,6 +146,9 @@ fn Trade.after(self, lot: Lot, step: Step) -> Trade {
 }
 
 fn Trade.after_move(self, lot: Lot, move: Move) -> Trade {
+  proved require not @is_settled() and @cost == 0 and @sale == 0
+  claim fees_for(result) + result.cost == fees_for(self) + price_for(:move(move), self, lot)
+
   var trade = self
   trade.notes.write(move, lot.replay(@notes))
   if trade.notes.looks != @notes.looks or trade.notes.marks != @notes.marks {
@@ -119,9 +170,36 @@ pub type Season {
   earlier_best: Int? = none,
 }
   claim @earlier.size < 8 and @trade.notes.lot > 1_000_000
+  claim @trade.notes.cut is not none or (@trade.cost == 0 and @trade.sale == 0)
   claim purse_after(@earlier, @trade) >= 0
+  // These hold for every change, from any tab, however far behind it is.
+  claim every method { carries_on(old self, self) }
+  claim every method {
+    if old @best() is some(was) { @best() is some(now) and now >= was }
+  }
+  claim every method {
+    @best() == old @best() or (@is_finished() and @best() == @purse())
+  }
 
 pub Season is Json
+
+// Nothing changes on a stone that's cut or passed. It leaves the bench only then, for a fresh one,
+// and never comes back. Its money stays in the purse until the season is over.
+spec fn carries_on(was: Season, now: Season) -> Bool {
+  if now.lot() == was.lot() and now.earlier.size == was.earlier.size {
+    return identical(now.earlier, was.earlier)
+      and (identical(now.trade, was.trade)
+        or (not was.trade.is_settled() and follows(was.trade, now.trade)))
+  }
+
+  was.trade.is_settled()
+    and identical(now.trade, Trade { notes: Notes { lot: now.lot() } })
+    and if was.earlier.size < 7 {
+      now.lot() == was.lot() and identical(now.earlier, was.earlier + [was.trade])
+    } else {
+      now.lot() == was.lot() + 1 and now.earlier.is_empty()
+    }
+}
 
 // The purse is $30,000 plus sales, less fees and stones bought.
 spec fn purse_after(earlier: [Trade], trade: Trade) -> Int {
@@ -157,6 +235,8 @@ pub fn Season.is_finished(self) -> Bool {
 
 // The best final purse, of this season or an earlier one.
 pub fn Season.best(self) -> Int? {
+  claim if @is_finished() { result is some(best) and best >= @purse() }
+
   if not @is_finished() { return @earlier_best }
   max(@purse(), @earlier_best else 0)
 }
@@ -167,6 +247,27 @@ pub fn Season.shortfall(self, price: Int) -> Refusal? {
 
 // Takes a step on the stone that a tab is showing, where its price was given as `shown`.
 pub fn Season.play(edit self, lot: Lot, step: Step, shown: Int) -> Refusal? {
+  spec was = old self
+
+  // The tab may be behind, so nothing happens if its stone has been cut or passed since.
+  spec is_in_play =
+    lot.design == was.design() and lot.number == was.lot() and not was.trade.is_settled()
+  spec due = price_for(step, was.trade, lot)
+  claim (result is not none) == (is_in_play and (due > shown or due > was.purse()))
+  claim if is_in_play and result is none {
+    @purse() == was.purse() - due + @trade.sale and delivers(step, was.trade, @trade, lot)
+  } else {
+    identical(self, was)
+  }
+
+  // The sale is just what the certificate shows.
+  claim if is_in_play and @trade.notes.cut is not none {
+    lot.replay(@trade.notes).appraisal is some(it) and @trade.sale == it.price()
+  }
+
+  // The player is never charged more than they were told.
+  claim was.purse() - @purse() <= max(shown, 0)
+
   if lot.design != @design() or lot.number != @lot() or @trade.is_settled() { return none }
   trade = @trade.after(lot, step)
   price = trade.fees() - @trade.fees() + trade.cost - @trade.cost
@@ -179,6 +280,16 @@ pub fn Season.play(edit self, lot: Lot, step: Step, shown: Int) -> Refusal? {
 // Goes on from the stone that a tab is showing, if that's settled. After the eighth comes the next
 // season.
 pub fn Season.move_on(edit self, design: Design, lot: u32) {
+  spec was = old self
+  claim if design == was.design() and lot == was.lot() and was.trade.is_settled() {
+    lot == u32.max_value() or not @trade.is_settled()
+  } else {
+    identical(self, was)
+  }
+
+  claim @purse() == if @lot() == was.lot() { was.purse() } else { 30_000 }
+  claim @best() == was.best()
+
   if design != @design() or lot != @lot() or not @trade.is_settled() { return }
   if not @is_finished() {
     @earlier.push(replace(edit @trade, Trade { notes: Notes { lot } }))
