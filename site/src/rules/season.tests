@@ -157,3 +157,130 @@ test "a season reads back as it was saved, unless its purse would be below zero"
   expect json.decode<Season>(saved) == season
   expect json.try_decode<Season>(saved.replace("14960", "29701")) is none
 }
+
+type Tab = first | second | third
+type Deed = catch_up | look(u8) | mark | lift | check | cut(position: i8) | pass | go_on
+
+// A season as README.md tells it, with a purse that's kept and not added up. Stones are counted
+// from 0, through every season.
+data Model {
+  stone: Int = 0,
+  purse: Int = 30_000,
+  best: Int? = none,
+  looks: List<Compass> = [],
+  marks: Int = 0,
+  is_checked: Bool = false,
+  is_over: Bool = false,
+}
+
+fn Model.pay(edit self, price: Int, shown: Int) -> Bool {
+  if price > shown or price > @purse { return false }
+  @purse -= price
+  true
+}
+
+fn Model.end_stone(edit self) {
+  @is_over = true
+  if @stone % 8 == 7 { @best = max(@best else 0, @purse) }
+}
+
+// Does a deed both to the season and to its model, from a tab that last saw `seen`.
+fn do_both(edit season: Season, edit model: Model, seen: Model, deed: Deed) {
+  (design, number) = (Design.all[seen.stone % 8], u32(1_000_001 + seen.stone / 8))
+  lot = Lot(design, number)
+  fresh = lot.replay(Notes {})
+  is_in_play = seen.stone == model.stone and not model.is_over
+  match deed {
+    :catch_up => {}
+    :look(choice) => {
+      (view, shown) = (fresh.views()[Int(choice) % design.loupes], 300 + 300 * seen.looks.size)
+      _ = season.play(lot, :move(:look(view)), shown)
+      if is_in_play
+          and not model.looks.has(view)
+          and model.pay(300 + 300 * model.looks.size, shown) {
+        model.looks.push(view)
+        model.is_checked = false
+      }
+    }
+    :mark | :lift => {
+      is_marking = deed == :mark
+      _ = season.play(
+        lot,
+        :move(if is_marking { :add_mark(point(1.0, 1.0)) } else { :remove_mark(0) }),
+        0,
+      )
+      marks = model.marks + if is_marking { 1 } else { -1 }
+      if is_in_play and 0 <= marks <= design.flaw_count {
+        model = Model { ..model, marks, is_checked: false }
+      }
+    }
+    :check => {
+      _ = season.play(lot, :check, 250)
+      if is_in_play and not model.is_checked and model.marks > 0 and model.looks.size > 0 {
+        model.is_checked = model.pay(250, 250)
+      }
+    }
+    :cut(position) => {
+      cut = cut_at(0.0, F64(position))
+      points = (fresh.stone().area() / 25.0).floor().to_int_clamped(0, 9999)
+      asking = points * points * 8 / 100 / (design.flaw_count + 2)
+      _ = season.play(lot, :move(:cut(cut)), asking)
+      appraisal = lot.replay(Notes { cut }).appraisal else return
+      if is_in_play and model.pay(asking, asking) {
+        model.purse += appraisal.price()
+        model.end_stone()
+      }
+    }
+    :pass => {
+      _ = season.play(lot, :pass, 0)
+      if is_in_play { model.end_stone() }
+    }
+    :go_on => {
+      season.move_on(design, number)
+      if seen.stone == model.stone and model.is_over {
+        purse = if model.stone % 8 == 7 { 30_000 } else { model.purse }
+        model = Model { stone: model.stone + 1, purse, best: model.best }
+      }
+    }
+  }
+}
+
+type Deeds = List<(Tab, Deed)> where it.size <= 40
+
+test "three tabs, each as far behind as it likes, agree with a plain purse" (
+  passes: u8,
+  deeds: Deeds,
+) {
+  set_time_limit(120s)
+  var season = Season(), model = Model {}
+
+  // Passing some stones first lets the deeds reach the end of a season.
+  for _ in 0..Int(passes) % 8 {
+    for deed in [Deed.pass, :go_on] { do_both(edit season, edit model, copy model, deed) }
+  }
+
+  var seen = List.filled(3, model)
+  for (tab, deed) in deeds {
+    do_both(edit season, edit model, seen[Int(tab)], deed)
+    seen[Int(tab)] = model
+    season = json.decode<Season>(json.encode(season))
+    expect (season.purse(), season.best()) == (model.purse, model.best)
+    expect (season.number() - 1) * 8 + Int(season.design()) == model.stone
+    expect (season.trade.is_checked, season.trade.is_settled()) == (model.is_checked, model.is_over)
+  }
+}
+
+test "the best final purse rises with a better season, and outlasts a worse one" {
+  var season = Season()
+  for (looks, best) in [(2, 29_100), (1, 29_700), (3, 29_700)] {
+    views = season.trade.game(lot_of(season)).views()[..looks].map(view => Move.look(view))
+    play_all(edit season, views)
+    for _ in 0..8 {
+      expect season.play(lot_of(season), :pass, 0) is none
+      if season.is_finished() { expect season.best() == best }
+      go_on(edit season)
+    }
+
+    expect season.best() == best and season.purse() == 30_000
+  }
+}
