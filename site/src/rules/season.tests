@@ -185,9 +185,8 @@ fn Model.end_stone(edit self) {
 }
 
 // Does a deed both to the season and to its model, from a tab that last saw `seen`.
-fn do_both(edit season: Season, edit model: Model, seen: Model, deed: Deed) {
-  (design, number) = (Design.all[seen.stone % 8], u32(1_000_001 + seen.stone / 8))
-  lot = Lot(design, number)
+fn do_both(edit season: Season, edit model: Model, seen: Model, lot: Lot, deed: Deed) {
+  (design, number) = (lot.design, lot.number)
   fresh = lot.replay(Notes {})
   is_in_play = seen.stone == model.stone and not model.is_over
   match deed {
@@ -245,6 +244,8 @@ fn do_both(edit season: Season, edit model: Model, seen: Model, deed: Deed) {
   }
 }
 
+fn lot_at(stone: Int) -> Lot { Lot(Design.all[stone % 8], u32(1_000_001 + stone / 8)) }
+
 type Deeds = List<(Tab, Deed)> where it.size <= 40
 
 test "three tabs, each as far behind as it likes, agree with a plain purse" (
@@ -252,16 +253,21 @@ test "three tabs, each as far behind as it likes, agree with a plain purse" (
   deeds: Deeds,
 ) {
   set_time_limit(120s)
-  var season = Season(), model = Model {}
+  var season = Season(), model = Model {}, lots: List<Lot> = [lot_at(0)]
 
   // Passing some stones first lets the deeds reach the end of a season.
   for _ in 0..Int(passes) % 8 {
-    for deed in [Deed.pass, :go_on] { do_both(edit season, edit model, copy model, deed) }
+    for deed in [Deed.pass, :go_on] {
+      do_both(edit season, edit model, copy model, lots[model.stone], deed)
+    }
+
+    lots.push(lot_at(model.stone))
   }
 
   var seen = List.filled(3, model)
   for (tab, deed) in deeds {
-    do_both(edit season, edit model, seen[Int(tab)], deed)
+    do_both(edit season, edit model, seen[Int(tab)], lots[seen[Int(tab)].stone], deed)
+    if model.stone == lots.size { lots.push(lot_at(model.stone)) }
     seen[Int(tab)] = model
     season = json.decode<Season>(json.encode(season))
     expect (season.purse(), season.best()) == (model.purse, model.best)
