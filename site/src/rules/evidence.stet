@@ -83,8 +83,9 @@ pub fn check_marks(game: Game) -> Check {
   for index, mark in game.marks {
     images = game.looks.flat_map(view => images_of(mark, game.stone(), view))
     lacking = images.filter(image => count_near(image, seen, mark_tolerance) == 0)
+    lines = seen.filter(line => line.passes(mark, exactly))
     is_fixed = images.all(image => count_near(image, seen, exactly) > 0)
-      and seen.any(a => seen.any(b => cross_at(mark, a, b)))
+      and lines.any(a => lines.any(b => cross_at(mark, a, b)))
     missing.extend(lacking.map(line => MissingSpeck { line, mark: index }))
     verdicts.push(if not lacking.is_empty() { :wrong } else if is_fixed { :sound } else { :guess })
     claims.push(if is_fixed { images } else { [] })

@@ -109,3 +109,13 @@ test "no speck touches another, or goes inside the stone, or moves for a later l
     expect target_near(speck.place, puzzle.flaws, before, 10.0) == Target.speck(speck.id)
   }
 }
+
+test "a false crossing that fits every view is never called sound once every mark is placed" {
+  puzzle = deal(:emerald, 6)
+  for flaw in puzzle.flaws {
+    var game = Game(puzzle)
+    for view in puzzle.views { game.look(view) }
+    expect game.add_mark(point(81.44934822447267, 38.51735717727924)) and game.add_mark(flaw)
+    expect check_marks(game) == Check { missing: [], verdicts: [:guess, :guess] }
+  }
+}
