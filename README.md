@@ -58,7 +58,9 @@ These must always hold:
 - A false crossing can fit every view by chance, as on Emerald lot 6, and then only the number of flaws
   rules it out.
 - All of the tray's designs share one saved record. If any part of it can't be read, as after an edit by
-  hand, every design starts afresh and the player isn't told.
+  hand, every design starts afresh and the player isn't told. The same goes for the season and the best
+  final purse. They're saved beside that record, so that a tab which still has the page from before
+  there were seasons can't erase them.
 - A browser has no lock on its storage, so if two tabs move within a few milliseconds, one move may be
   lost. If storage is full, the page says so and the game goes on, but a reload undoes what wasn't
   saved, even a cut. Nothing stops a player from clearing or editing what's saved.
@@ -81,6 +83,11 @@ These must always hold:
   percent before it's compared with 97%, so that star begins at 96.5%.
 - A browser has one game of each design, which its tabs share. A look, a mark, a move of the saw or a
   cut in one tab shows in any other that's on that design, and so does taking out the next lot.
+- If several marks are wrong, each shares a number with its red ×s. If every mark is placed and fits,
+  but a speck is left over, they're all called guesses, since any may be a false crossing.
+- In a season, the page asks before any cut whose marks haven't been checked. A check ends as soon as a
+  mark moves, even if it's then put back. A stone that's cut or passed stays on the bench until the
+  player moves on, and the statement stays until they start the next season.
 
 ## The rules, and how they're kept
 
@@ -116,13 +123,13 @@ says nothing of a call that panics, and figures hold to within a billionth or so
 
 **There's one cut, and looks are final.**
 
-- Proved of a game: no move takes back a look, or changes anything once the stone is cut. Specks are
-  given out only for loupes that were used, and there are never more marks than flaws.
+- Proved of a game: no move takes back a look, or changes anything once the stone is cut or passed.
+  Specks are given out only for loupes that were used, and there are never more marks than flaws.
 - Proved of the saved ledger, for moves from any tab, however far behind: a look stays for as long as
   its stone does. Nothing changes on a stone that has been cut. A stone is replaced only once it's cut,
   and never comes back. An allowed look or cut is written down, and every saved look counts against par.
-- Checked by the compiler: only two functions of the page save anything.
-- Only tested: those two hand each move to the newest ledger, and every tab shows the result.
+- Checked by the compiler: only five functions of the page, all in bench.stet, save anything.
+- Only tested: those hand each move to the newest ledger or season, and every tab shows the result.
 
 **Only a clean piece is paid for.**
 
@@ -142,8 +149,36 @@ says nothing of a call that panics, and figures hold to within a billionth or so
   a lot stays the stone that it was, for 24 lots of each design, and that a browser deals the same one,
   for one of each.
 
-Everything on the screen is only tested: the drawing, the figures, the advice, the red crosses,
-snapping, the question before a cut, and the gestures, including interrupted and doubled ones.
+**A season's purse adds up, and is never below zero.**
+
+- Proved, for steps from any tab, however far behind: the purse is $30,000 plus sales, less fees and
+  stones bought, and is never negative. A new look, a check or a cut takes exactly its price, and any
+  other step is free, including a repeat. A step is refused just if its price is more than the purse
+  holds, or than the price that it came with, and then nothing changes. Otherwise the player gets the
+  look, the check, the cut or the pass. A sale is the certificate's price, and the asking price is
+  worked out as above from the stone's weight and price, which are only tested.
+- Only tested: the price that a step comes with is the one on the screen, and a double click pays once.
+
+**A season's stone gives away only what's paid for.**
+
+- Proved of the game that a season hands to the page: it has no look that wasn't charged for, and it has
+  an appraisal, or the flaws of a passed stone, just when the stone is cut or passed. A season gives
+  verdicts on marks just while a check stands, and one stands only for the looks and marks that it was
+  bought for.
+- Only tested: the page judges marks in no other way, the verdicts are right, and nothing else ends a
+  check.
+
+**A season's stone never comes back, and the best final purse never falls.**
+
+- Proved: nothing changes on a stone that's cut or passed. It leaves the bench only then, for a fresh
+  one, and the next season begins only after the eighth. No move lowers the best final purse. It changes
+  only as a season ends, to that season's purse, and is never less than that. Turning to the season
+  changes none of the tray's stones or results.
+- Only tested: which lots and designs are dealt, and that a season's other moves stay off the ledger.
+
+Everything on the screen is only tested: the drawing, the figures, the advice, the red crosses, the tags
+on marks, keeping specks apart, snapping, the questions before a cut or a pass, the statement, and the
+gestures, including interrupted and doubled ones.
 
 ## The code
 
@@ -151,19 +186,20 @@ All of it is in site/src.
 
 | Where | What |
 |-|-|
-| rules/ | The optics, the puzzle, the saw and the appraisal, with no vars or views. Start at puzzle.stet |
-| bench.stet | The state of the page, replayed from the saved ledger, and the Scene that the canvas is painted from |
+| rules/ | The optics, the puzzle, the saw, the appraisal and the season, with no vars or views. Start at puzzle.stet |
+| bench.stet | The state of the page, replayed from the saved ledger or season, and the Scene that the canvas is painted from |
 | gestures.stet, keys.stet | What the pointer and the keys do on the canvas |
-| advice.stet | What the player is told |
+| advice.stet, money.stet | What the player is told |
 | paint/ | The canvas |
 | views/ | The markup and its styles |
 
 A saved game is a lot number and the player's moves, so a change to the dealer or to a design changes
 the stones in saved games. rules/lots.tests fails if that happens.
 
-The page uses Stet's look, dialogs, toasts and icons. It leaves these parts:
+The page uses Stet's look, dialogs, toasts and icons, and its data table for the statement. It leaves these parts:
 
 - extra/zoomable, because a drag on the stone moves a mark or the saw, and marks snap without zooming.
 - widgets/shortcuts, because the only keys are those that aim while the canvas has the focus.
-- extra/data_table, because the certificate is five labeled figures, and not rows to sort.
+- extra/data_table for the certificate, which is a few labeled figures, and not rows.
+- widgets/tooltips, because a price or a mark's tag has to show without a pointer resting on it.
 - extra/undo, because a mark is undone by a click, and looks and the cut are meant to be final.
