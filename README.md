@@ -153,11 +153,12 @@ says nothing of a call that panics, and figures hold to within a billionth or so
 
 - Proved, for steps from any tab, however far behind: the purse is $30,000 plus sales, less fees and
   stones bought, and is never negative. A new look, a check or a cut takes exactly its price, and any
-  other step is free, including a repeat. A step is refused just if its price is more than the purse
-  holds, or than the price that it came with, and then nothing changes. Otherwise the player gets the
-  look, the check, the cut or the pass. A sale is the certificate's price, and the asking price is
-  worked out as above from the stone's weight and price, which are only tested.
-- Only tested: the price that a step comes with is the one on the screen, and a double click pays once.
+  other step is free, including a repeat. Nothing changes if a step is for a stone that's no longer in
+  play, or costs more than the purse holds, or more than the price that it came with. Otherwise the
+  player gets the look, the check, the cut or the pass, if the game allows it. A sale is the
+  certificate's price, and the asking price is the stated share of the whole stone's.
+- Only tested: that whole stone's weight and price, that the price which a step comes with is the one on
+  the screen, and that a double click pays once.
 
 **A season's stone gives away only what's paid for.**
 
