@@ -197,7 +197,8 @@ All of it is in site/src.
 A saved game is a lot number and the player's moves, so a change to the dealer or to a design changes
 the stones in saved games. rules/lots.tests fails if that happens.
 
-The page uses Stet's look, dialogs, toasts and icons, and its data table for the statement. It leaves these parts:
+The page uses Stet's look, dialogs, toasts and icons, and its data table for the statement. It leaves
+these parts:
 
 - extra/zoomable, because a drag on the stone moves a mark or the saw, and marks snap without zooming.
 - widgets/shortcuts, because the only keys are those that aim while the canvas has the focus.

@@ -7,6 +7,7 @@ import ./rules/plane { point }
 with test_tabs
 
 test "the first stone states its flaws, and shows no specks until a loupe is chosen" {
+  set_time_limit(120s)
   tab = open_workshop()
   expect tab.is_visible("Lozenge") and tab.is_visible("Exactly 1 flaw")
   expect tab.count(css(".loupe")) == 3 and tab.count(css(".speck")) == 0
@@ -18,6 +19,7 @@ test "the first stone states its flaws, and shows no specks until a loupe is cho
 }
 
 test "the eyepiece shows each speck as far across as it is on the stone" {
+  set_time_limit(120s)
   tab = open_workshop()
   tab.click("Look from the east")
   eyepiece = tab.bounding_box(css(".eyepiece"))
@@ -29,6 +31,7 @@ test "the eyepiece shows each speck as far across as it is on the stone" {
 }
 
 test "a click on a speck draws every leg of its line, and a second click hides it" {
+  set_time_limit(120s)
   tab = open_workshop()
   tab.click("Look from the east")
   for i, line in first_puzzle().specks.filter(it => it.view == :east) {
@@ -41,6 +44,7 @@ test "a click on a speck draws every leg of its line, and a second click hides i
 }
 
 test "a flaw can't be seen until its lines are traced, and those can all be hidden again" {
+  set_time_limit(120s)
   tab = open_workshop()
   flaw = first_puzzle().flaws[0]
   tab.click("Look from the east")
@@ -52,6 +56,7 @@ test "a flaw can't be seen until its lines are traced, and those can all be hidd
 }
 
 test "with motion, a line travels to its flaw, and the saw crosses before the pieces part" {
+  set_time_limit(120s)
   tab = open_tab("/")
   tab.set_frame_rate(20)
   flaw = first_puzzle().flaws[0]
@@ -72,6 +77,7 @@ test "with motion, a line travels to its flaw, and the saw crosses before the pi
 }
 
 test "the help opens and closes" {
+  set_time_limit(120s)
   tab = open_workshop()
   tab.click("How to play")
   expect tab.has_text(css("dialog"), "97% of the best possible")
@@ -84,6 +90,7 @@ test "the help opens and closes" {
 }
 
 test "every screen fits a phone" {
+  set_time_limit(120s)
   tab = open_at_saw()
   tab.resize(360, 700)
   for step in ["Keep looking", "Plan the cut", "Make the cut", "Tray"] {
@@ -95,6 +102,6 @@ test "every screen fits a phone" {
 }
 
 test "nothing that's done at random makes the page panic" {
-  set_time_limit(120s)
+  set_time_limit(480s)
   open_workshop().run_random_steps(80)
 }

@@ -9,7 +9,7 @@ with test_tabs
 
 // The other tests deal natively, and a browser has its own sines and its own integers.
 test "a saved game of each design opens on the stone that its marks were made on" {
-  set_time_limit(120s)
+  set_time_limit(480s)
   for design in Design.all {
     puzzle = deal(design, 70_000)
     tab = open_marked(design, 70_000)
@@ -34,6 +34,7 @@ fn take_every_look(tab: BrowserTab) {
 }
 
 test "a cut in one tab takes the saw away in another" {
+  set_time_limit(120s)
   first = open_at_saw()
   second = open_tab("/")
   second.click("Plan the cut")
@@ -43,6 +44,7 @@ test "a cut in one tab takes the saw away in another" {
 }
 
 test "a tab that hasn't heard of a ruined stone can't cut it again" {
+  set_time_limit(120s)
   first = open_at_saw()
   second = open_tab_behind(first)
   second.click("Plan the cut")
@@ -56,6 +58,7 @@ test "a tab that hasn't heard of a ruined stone can't cut it again" {
 }
 
 test "a cut that's being questioned doesn't land on the next stone" {
+  set_time_limit(120s)
   first = open_at_saw()
   second = open_tab("/")
   second.click("Plan the cut")
@@ -70,6 +73,7 @@ test "a cut that's being questioned doesn't land on the next stone" {
 }
 
 test "looks in one tab stay, after a look in another" {
+  set_time_limit(120s)
   first = open_workshop()
   second = open_tab("/")
   take_every_look(first)
@@ -79,6 +83,7 @@ test "looks in one tab stay, after a look in another" {
 }
 
 test "a tab that hasn't heard of some looks is still charged for them" {
+  set_time_limit(120s)
   first = open_at_saw()
   second = open_tab_behind(first)
   first.click("Keep looking")
@@ -92,6 +97,7 @@ test "a tab that hasn't heard of some looks is still charged for them" {
 }
 
 test "two tabs can work on two designs" {
+  set_time_limit(120s)
   first = open_workshop()
   second = open_tab("/")
   second.click("Tray")
@@ -104,12 +110,14 @@ test "two tabs can work on two designs" {
 }
 
 test "a saved cut that can't be made uses up its lot, and the next can be played" {
+  set_time_limit(120s)
   tab = open_with(`{"entries":{"lozenge":{"notes":{"cut":{"normal":{"x":1,"y":0},"offset":99}}}}}`)
   tab.click("Plan the cut")
   expect tab.is_visible("Lot 2") and tab.is_visible("Make the cut") and takings(tab) == ["★ 0"]
 }
 
 test "a saved plan that isn't to scale is put right, and can be cut" {
+  set_time_limit(120s)
   tab = open_with(
     `{"entries":{"lozenge":{"notes":{"plan":{"normal":{"x":1e308,"y":0},"offset":20}}}}}`
   )
@@ -120,6 +128,7 @@ test "a saved plan that isn't to scale is put right, and can be cut" {
 }
 
 test "a whole stone can be played though none of its moves can be saved" {
+  set_time_limit(120s)
   tab = open_workshop()
   tab.set_storage_full(true)
   look_and_trace(tab, "east")

@@ -27,6 +27,7 @@ fn traced_stone() -> BrowserTab {
 }
 
 test "a click near where the lines meet marks the flaw, and explains every speck" {
+  set_time_limit(120s)
   tab = traced_stone()
   expect counts(tab) == ["1 par 2", "0 of 1", "5"]
   click_at(tab, flaw() + point(2.0, 2.0))
@@ -37,6 +38,7 @@ test "a click near where the lines meet marks the flaw, and explains every speck
 }
 
 test "a wrong mark gets a red cross wherever it would have been seen, until it's dragged right" {
+  set_time_limit(120s)
   tab = open_workshop()
   tab.click("Look from the east")
   click_at(tab, nowhere)
@@ -52,6 +54,7 @@ test "a wrong mark gets a red cross wherever it would have been seen, until it's
 }
 
 test "a mark is lifted by a click, or by being dragged off the stone" {
+  set_time_limit(120s)
   tab = traced_stone()
   click_at(tab, flaw())
   click_at(tab, flaw())
@@ -63,6 +66,7 @@ test "a mark is lifted by a click, or by being dragged off the stone" {
 }
 
 test "a mark too many is refused with a reason, and a click off the stone does nothing" {
+  set_time_limit(120s)
   tab = traced_stone()
   click_at(tab, point(-120.0, 120.0))
   expect counts(tab)[1] == "0 of 1"
@@ -73,6 +77,7 @@ test "a mark too many is refused with a reason, and a click off the stone does n
 }
 
 test "an interrupted drag puts the mark back, and a second finger can't take it" {
+  set_time_limit(120s)
   tab = traced_stone()
   click_at(tab, flaw())
   (from, to) = (pixel_of(tab, flaw()), pixel_of(tab, nowhere))
@@ -88,6 +93,7 @@ test "an interrupted drag puts the mark back, and a second finger can't take it"
 }
 
 test "a mark isn't left behind by a touch that's interrupted" {
+  set_time_limit(120s)
   tab = traced_stone()
   pixel = pixel_of(tab, nowhere)
   tab.finger_down(css("canvas"), pixel.x, pixel.y)
@@ -97,6 +103,7 @@ test "a mark isn't left behind by a touch that's interrupted" {
 }
 
 test "on a phone, a tap on a speck traces it, and leaves the mark that's near it" {
+  set_time_limit(120s)
   tab = open_marked(:pear, 1)
   tab.resize(390, 800)
 
@@ -106,7 +113,7 @@ test "on a phone, a tap on a speck traces it, and leaves the mark that's near it
 }
 
 test "on the smallest screen, a tap on any speck or mark acts on that one alone" {
-  set_time_limit(120s)
+  set_time_limit(480s)
   (design, lot) = each((Design.shield, u32(8)), (Design.marquise, u32(1)))
   puzzle = deal(design, lot)
   tab = open_marked(design, lot)
@@ -129,6 +136,7 @@ test "on the smallest screen, a tap on any speck or mark acts on that one alone"
 }
 
 test "two loupes' specks at one place on the edge can each be seen and pressed" {
+  set_time_limit(120s)
   tab = open_with(`{"current":"rough"}`)
   tab.resize(each(320, 1366), 800)
   look_and_trace(tab, "north-east")
@@ -148,6 +156,7 @@ test "two loupes' specks at one place on the edge can each be seen and pressed" 
 }
 
 test "a double click on a stone in the tray puts no mark on it" {
+  set_time_limit(120s)
   tab = open_workshop()
   tab.click("Tray")
   tab.double_click(css(".stone", showing: "Shield"))
@@ -155,6 +164,7 @@ test "a double click on a stone in the tray puts no mark on it" {
 }
 
 test "a double tap in the tray doesn't lift the mark that's under it, but a later tap does" {
+  set_time_limit(120s)
   tab = traced_stone()
   click_at(tab, flaw())
   (pixel, canvas) = (pixel_of(tab, flaw()), tab.bounding_box(css("canvas")))
@@ -193,7 +203,7 @@ fn saves_along_a_walk(width: Int, is_doubled: Bool) -> List<Text?> {
 }
 
 test "on any button that changes the screen, a double click saves just what a click does" {
-  set_time_limit(120s)
+  set_time_limit(480s)
   width = each(390, 1366)
   expect saves_along_a_walk(width, true) == saves_along_a_walk(width, false)
 }

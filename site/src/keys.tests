@@ -4,6 +4,7 @@ import ./player { counts, open_workshop }
 with test_tabs
 
 test "a flaw is marked, and the mark lifted, with the keyboard alone" {
+  set_time_limit(120s)
   tab = open_workshop()
   tab.press_in("Look from the east", "enter")
   tab.press_in("Trace all from the east", "enter")
@@ -17,6 +18,7 @@ test "a flaw is marked, and the mark lifted, with the keyboard alone" {
 }
 
 test "the aim stays on the stone, and the keys do nothing at the saw" {
+  set_time_limit(120s)
   tab = open_workshop()
   tab.focus("The stone")
   for _ in 0..9 { tab.press("shift+down") }

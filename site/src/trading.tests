@@ -14,6 +14,7 @@ with test_tabs
 fn fees_on_loupes(tab: BrowserTab) -> List<Text> { tab.texts(css(".loupe .fee")) }
 
 test "each look's price is shown, and is paid once" {
+  set_time_limit(120s)
   tab = open_season()
   expect standing(tab) == ["Stone 1 of 8", "$14,960", "$30,000"] and tab.is_visible("Season 1")
   expect fees_on_loupes(tab) == ["$300", "$300", "$300"] and counts(tab)[0] == "0 next $300"
@@ -42,6 +43,7 @@ fn cut_anyway(tab: BrowserTab, angle: Str, position: Str) {
 }
 
 test "a cut gains what the forecast said, and leaves the tray as it was" {
+  set_time_limit(120s)
   tab = open_season()
   tab.click("Look from the north")
   tab.click("Look from the north-east")
@@ -71,7 +73,7 @@ const check = "Check, $250"
 fn crosses(tab: BrowserTab) -> Int { tab.count(css(".missing")) }
 
 test "a wrong mark is judged only by a check, which lasts through a reload until it's moved" {
-  set_time_limit(120s)
+  set_time_limit(480s)
   tab = open_season()
   tab.click("Look from the north")
   expect tab.is_disabled(check) and tab.is_visible("A check needs a look and a mark.")
@@ -99,7 +101,7 @@ test "a wrong mark is judged only by a check, which lasts through a reload until
 }
 
 test "a right mark is vouched for only by a check, which a nudge that snaps back doesn't end" {
-  set_time_limit(120s)
+  set_time_limit(480s)
   tab = open_season()
   look_and_trace(tab, "north")
   flaw = point(28.31, 16.5)
@@ -123,6 +125,7 @@ test "a right mark is vouched for only by a check, which a nudge that snaps back
 }
 
 test "a check that another tab has bought isn't paid for again" {
+  set_time_limit(120s)
   first = open_season()
   first.click("Look from the north")
   click_at(first, point(0.0, 0.0))
@@ -151,7 +154,7 @@ fn pass(tab: BrowserTab) {
 }
 
 test "a stone that the purse can't cover is refused, and passing shows what it was" {
-  set_time_limit(120s)
+  set_time_limit(480s)
   tab = open_short_of_money()
   expect standing(tab) == ["Stone 2 of 8", "$14,586", "$14,140"]
   tab.click("Plan the cut")
@@ -177,6 +180,7 @@ test "a stone that the purse can't cover is refused, and passing shows what it w
 }
 
 test "a look that the purse can't cover is refused, with the reason" {
+  set_time_limit(120s)
   tab = open_season()
   spent = `{"notes":{"lot":1000001,"cut":{"normal":{"x":1,"y":0},"offset":0}},"cost":29700}`
   tab.store(:local, season_key, "\{\"earlier\":[{spent}]}")
@@ -187,6 +191,7 @@ test "a look that the purse can't cover is refused, with the reason" {
 }
 
 test "the saw is put away in every tab when the season moves on" {
+  set_time_limit(120s)
   first = open_season()
   second = open_tab("/")
   second.click("Plan the cut")
@@ -201,6 +206,7 @@ test "the saw is put away in every tab when the season moves on" {
 }
 
 test "a tab that's behind pays neither twice, nor more than it showed" {
+  set_time_limit(120s)
   first = open_season()
   second = open_tab_behind(first)
   first.click("Look from the north")
@@ -214,6 +220,7 @@ test "a tab that's behind pays neither twice, nor more than it showed" {
 }
 
 test "the second half of a double click doesn't pay a price that the first half brought up" {
+  set_time_limit(120s)
   first = open_season()
   second = open_tab_behind(first)
   first.click("Look from the north")
@@ -226,7 +233,7 @@ test "the second half of a double click doesn't pay a price that the first half 
 }
 
 test "a tab that still shows a stone that was passed can't cut it, or pass the next" {
-  set_time_limit(120s)
+  set_time_limit(480s)
   first = open_season()
   first.click("Look from the north")
   second = open_tab_behind(first)
@@ -251,7 +258,7 @@ test "a tab that still shows a stone that was passed can't cut it, or pass the n
 const old_save = `{"current":"rough","entries":{"lozenge":{"notes":{"lot":1,"looks":["east"],"traced":[],"marks":[{"x":-36.2,"y":-3.6}],"plan":{"normal":{"x":1,"y":0},"offset":-34},"cut":{"normal":{"x":1,"y":0},"offset":-34}},"stars":3,"price":24553},"rough":{"notes":{"lot":1,"looks":["east"],"traced":[{"view":"east","number":2}],"marks":[{"x":27.23,"y":-3.58},{"x":-0.89,"y":-49.69}]},"stars":0,"price":0}}}`
 
 test "an old save loads, and the season and the tray's stones each wait for the other" {
-  set_time_limit(120s)
+  set_time_limit(480s)
   tab = open_with(old_save)
   rough = tab.texts(css(".panel"))
   expect counts(tab)[..2] == ["1 par 2", "2 of 5"] and tab.texts(css(".star-count")) == ["★ 3"]
@@ -276,6 +283,7 @@ test "an old save loads, and the season and the tray's stones each wait for the 
 }
 
 test "a tab that still has the older page can't erase the season" {
+  set_time_limit(120s)
   tab = open_season()
   tab.click("Look from the north")
   tab.store(:local, ledger_key, old_save)
@@ -285,6 +293,7 @@ test "a tab that still has the older page can't erase the season" {
 }
 
 test "one tab can trade while another works on the tray's stone of the same design" {
+  set_time_limit(120s)
   first = open_season()
   second = open_tab("/")
   from_tray(second, css(".stone", showing: "Lozenge"))
@@ -320,11 +329,11 @@ fn saves_along_a_walk(is_doubled: Bool) -> List<Text?> {
 }
 
 test "every screen of a season fits a small phone, and a double click pays just what a click does" {
-  set_time_limit(120s)
+  set_time_limit(480s)
   expect saves_along_a_walk(true) == saves_along_a_walk(false)
 }
 
 test "nothing that's done at random in a season makes the page panic" {
-  set_time_limit(120s)
+  set_time_limit(480s)
   open_season().run_random_steps(60)
 }

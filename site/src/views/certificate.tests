@@ -15,6 +15,7 @@ fn report(tab: BrowserTab) -> List<Text> { tab.texts(css(".certificate :is(h3, .
 fn stars(tab: BrowserTab) -> Int { tab.count(role(:img, "Earned")) }
 
 test "a close cut, on a flaw that was found in one look, earns every star" {
+  set_time_limit(120s)
   tab = open_at_saw()
   set_saw(tab, "0", "-34")
   tab.double_click("Make the cut")
@@ -32,6 +33,7 @@ test "a close cut, on a flaw that was found in one look, earns every star" {
 }
 
 test "a timid cut after every look earns only the star for the marks" {
+  set_time_limit(120s)
   tab = open_at_saw()
   tab.click("Keep looking")
   tab.click("Look from the north-east")
@@ -49,6 +51,7 @@ test "a timid cut after every look earns only the star for the marks" {
 }
 
 test "a blind cut is questioned, and is paid for the piece that's really clean" {
+  set_time_limit(120s)
   tab = open_workshop()
   tab.click("Plan the cut")
   set_saw(tab, "0", "-60")
@@ -63,6 +66,7 @@ test "a blind cut is questioned, and is paid for the piece that's really clean" 
 }
 
 test "a cut that rests on a mark just beside its flaw is questioned, until the mark is put right" {
+  set_time_limit(120s)
   tab = open_workshop()
   flaw = first_puzzle().flaws[0]
   tab.click("Look from the east")
@@ -85,6 +89,7 @@ test "a cut that rests on a mark just beside its flaw is questioned, until the m
 }
 
 test "a mark on one line that's seen from both of its ends is called a guess" {
+  set_time_limit(120s)
   tab = open_with(`{"current":"emerald","entries":{"emerald":{"notes":{"lot":5}}}}`)
   flaws = deal(:emerald, 5).flaws
   look_and_trace(tab, "east")
@@ -96,6 +101,7 @@ test "a mark on one line that's seen from both of its ends is called a guess" {
 }
 
 test "a cut through the flaw ruins the stone" {
+  set_time_limit(120s)
   tab = open_at_saw()
   set_saw(tab, "0", "-35")
   tab.click("Make the cut")
@@ -106,12 +112,14 @@ test "a cut through the flaw ruins the stone" {
 }
 
 test "a cut that misses the stone can't be made" {
+  set_time_limit(120s)
   tab = open_at_saw()
   set_saw(tab, "90", "90")
   expect tab.is_disabled("Make the cut") and tab.has_text(css(".advice"), "would miss the stone")
 }
 
 test "nothing on the canvas changes the appraisal" {
+  set_time_limit(120s)
   tab = open_at_saw()
   set_saw(tab, "0", "20")
   tab.click("Make the cut")

@@ -14,6 +14,7 @@ fn forecast(tab: BrowserTab) -> Text { tab.texts(css(".forecast strong")).join("
 fn sliders(tab: BrowserTab) -> (Text, Text) { (tab.value("Angle"), tab.value("Position")) }
 
 test "the forecast is for the side that has no mark, and that side is lit" {
+  set_time_limit(120s)
   tab = open_at_saw()
   set_saw(tab, "0", "20")
   expect forecast(tab) == "2.69 ct · $5,788"
@@ -26,6 +27,7 @@ test "the forecast is for the side that has no mark, and that side is lit" {
 }
 
 test "with no marks, the forecast is for the larger side, and says that it's a guess" {
+  set_time_limit(120s)
   tab = open_workshop()
   tab.click("Plan the cut")
   set_saw(tab, "0", "20")
@@ -33,6 +35,7 @@ test "with no marks, the forecast is for the larger side, and says that it's a g
 }
 
 test "a cut is drawn, slid to rest against a mark, and turned by an end" {
+  set_time_limit(120s)
   tab = open_at_saw()
   drag(tab, point(-60.0, -90.0), point(-60.0, 90.0))
   expect sliders(tab) == ("0", "-60") and forecast(tab) == "0.72 ct · $414"
@@ -45,6 +48,7 @@ test "a cut is drawn, slid to rest against a mark, and turned by an end" {
 }
 
 test "a click, or a drag that's interrupted, leaves the cut and the marks as they were" {
+  set_time_limit(120s)
   tab = open_at_saw()
   set_saw(tab, "0", "20")
   click_at(tab, point(-36.0, -4.0))
@@ -57,6 +61,7 @@ test "a click, or a drag that's interrupted, leaves the cut and the marks as the
 }
 
 test "the plan is kept while the player goes back for another look" {
+  set_time_limit(120s)
   tab = open_at_saw()
   set_saw(tab, "30", "20")
   tab.click("Keep looking")
@@ -68,6 +73,7 @@ test "the plan is kept while the player goes back for another look" {
 fn figures(tab: BrowserTab) -> List<Text> { tab.texts(css("label .figure")) }
 
 test "each slider shows its figure, whether it's set or the cut is dragged" {
+  set_time_limit(120s)
   tab = open_at_saw()
   set_saw(tab, "-87", "-12.75")
   expect figures(tab) == ["-87°", "-12.75"]
@@ -80,6 +86,7 @@ test "each slider shows its figure, whether it's set or the cut is dragged" {
 }
 
 test "on a small phone, each figure is just above its slider" {
+  set_time_limit(120s)
   tab = open_at_saw()
   tab.resize(320, 568)
   set_saw(tab, "0", "-34")

@@ -9,6 +9,7 @@ import ../rules/plane { distance, point }
 with test_tabs
 
 test "each loupe stands at its point of the compass" {
+  set_time_limit(120s)
   tab = open_workshop()
   canvas = tab.bounding_box(css("canvas"))
   for (direction, place) in [("east", point(131.0, 0.0)), ("north-west", point(-92.6, -92.6))] {
@@ -19,6 +20,7 @@ test "each loupe stands at its point of the compass" {
 }
 
 test "a traced line comes in from its loupe's side, and a mark fills its speck and cuts it short" {
+  set_time_limit(120s)
   tab = open_workshop()
   look_and_trace(tab, "east")
   flaw = first_puzzle().flaws[0]
@@ -32,6 +34,7 @@ test "a traced line comes in from its loupe's side, and a mark fills its speck a
 }
 
 test "an eyepiece has a band for each facet in view, and only its own missing specks" {
+  set_time_limit(120s)
   tab = open_workshop()
   tab.click("Look from the east")
 
@@ -50,6 +53,7 @@ test "an eyepiece has a band for each facet in view, and only its own missing sp
 }
 
 test "of three marks, just the wrong one is shown as wrong, and several are told apart" {
+  set_time_limit(120s)
   tab = open_with(`{"current":"rough"}`)
   look_and_trace(tab, "north-east")
   look_and_trace(tab, "east")
@@ -69,6 +73,7 @@ test "of three marks, just the wrong one is shown as wrong, and several are told
 }
 
 test "a mark that's placed by eye is shown as a guess, until the stone is cut" {
+  set_time_limit(120s)
   tab = open_workshop()
   tab.click("Look from the east")
   click_at(tab, point(-36.0, -3.5))
@@ -83,6 +88,7 @@ test "a mark that's placed by eye is shown as a guess, until the stone is cut" {
 }
 
 test "on a small phone, the whole stone is in view as it parts, even after a question" {
+  set_time_limit(120s)
   (width, height) = each((320, 568), (568, 320))
   position = each("-34", "-36")
   tab = open_at_saw()

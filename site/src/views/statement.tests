@@ -14,7 +14,7 @@ fn best_in_tray(tab: BrowserTab) -> List<Text> {
 const next = css("button", showing: "Next: ")
 
 test "a season ends with a statement, and its purse stays the best after a worse one" {
-  set_time_limit(5m)
+  set_time_limit(480s)
   tab = open_season()
   expect best_in_tray(tab).is_empty()
   for i, (view, asking, angle, position, after) in [

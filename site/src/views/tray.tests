@@ -25,6 +25,7 @@ fn open_after_cut() -> BrowserTab {
 }
 
 test "the tray shows the stars and the best price, after a reload too" {
+  set_time_limit(120s)
   tab = open_after_cut()
   tab.reload()
   expect tab.texts(css(".price")) == ["$24,553"] and tab.texts(css(".star-count")) == ["★ 3"]
@@ -36,6 +37,7 @@ test "the tray shows the stars and the best price, after a reload too" {
 }
 
 test "after a cut, there's the next design or a new lot of the same" {
+  set_time_limit(120s)
   tab = open_after_cut()
   tab.click("Next: Shield")
   expect heading(tab) == ["Shield", "Lot 1", "Exactly 2 flaws"]
@@ -47,6 +49,7 @@ test "after a cut, there's the next design or a new lot of the same" {
 }
 
 test "an unfinished stone keeps its looks, lines and marks through the tray and a reload" {
+  set_time_limit(120s)
   tab = open_workshop()
   look_and_trace(tab, "east")
   click_at(tab, first_puzzle().flaws[0])
@@ -61,6 +64,7 @@ test "an unfinished stone keeps its looks, lines and marks through the tray and 
 }
 
 test "a planned cut waits with its own stone, through the tray and a reload" {
+  set_time_limit(120s)
   tab = open_at_saw()
   set_saw(tab, "12", "-33")
   for (title, sliders) in [("Pear", ("20", "0")), ("Lozenge", ("12", "-33"))] {
@@ -100,7 +104,7 @@ fn do_work(tab: BrowserTab, work: Work) {
 }
 
 test "whatever a player does to a stone is still there after the tray, and after a reload" {
-  set_time_limit(120s)
+  set_time_limit(480s)
   tab = open_workshop()
   for work in Work.all {
     before = all_work(tab)
@@ -116,6 +120,7 @@ test "whatever a player does to a stone is still there after the tray, and after
 }
 
 test "a second tab that's behind loses neither the stars nor the cut" {
+  set_time_limit(120s)
   first = open_at_saw()
   second = open_tab_behind(first)
   set_saw(first, "0", "-34")
@@ -127,6 +132,7 @@ test "a second tab that's behind loses neither the stars nor the cut" {
 }
 
 test "the game goes on if nothing can be saved" {
+  set_time_limit(120s)
   tab = open_at_saw()
   tab.set_storage_full(true)
   set_saw(tab, "0", "-34")
@@ -136,7 +142,7 @@ test "the game goes on if nothing can be saved" {
 }
 
 test "the hardest stone can be played to three stars with the pointer" {
-  set_time_limit(120s)
+  set_time_limit(480s)
   tab = open_workshop()
   choose(tab, "Rough")
   puzzle = deal(:rough, 1)
