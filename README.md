@@ -22,6 +22,34 @@ played with a mouse, a finger or the keyboard.
 
 It's written in Stet, whose pages are experimental. It has only been tried in Chromium.
 
+## A question for the owner
+
+Should a lot above 1,000,000 ever be typed? Any whole number from 1 was asked for, but those lots are the
+seasons' stones. In the tray, one would show its flaws for free before its season, or come back after
+it, and the rules of a season forbid both. So they're refused, with that reason.
+
+## Lot numbers
+
+A design's lot is the same stone for every player. Type its number in the tray and choose the design, and
+it's played like any other. The box is empty whenever the tray opens.
+
+- A lot number is a whole number from 1. It may have spaces round it, leading zeros, and commas between
+  thousands. The tray's lots end at 1,000,000, where the seasons' begin.
+- Lots may be taken in any order. Naming the one that's waiting brings it back as it was left.
+- A waiting stone that has had no look gives way, and loses its marks and planned cut. One that has had
+  a look must be cut first.
+- A lot that the player has cut isn't given again. In a game that was saved before lots could be typed,
+  that includes every lot before the design's latest.
+- After a cut, the design carries on with the next lot up that can be given. If there's none up to
+  1,000,000, it goes round to the lowest.
+- If what's typed can't be given, the tray stays open and says why, and nothing changes.
+
+These must always hold:
+
+- A design's lot is the same stone, whether it's typed or reached by cutting.
+- No stone earns twice and no look is taken back, whichever tab asks.
+- Old saves load, and no star or best price is lost.
+
 ## Seasons
 
 The tray's stones are free. It also offers seasons, in which you trade from a purse and can lose.
