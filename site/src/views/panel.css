@@ -81,6 +81,12 @@ dd small { font-size: 0.85rem; }
   color: var(--muted-foreground);
 }
 
+/* Beside the stone there's no room for both, so a statement goes above the last certificate. */
+@media not ((max-aspect-ratio: 1) or (max-width: 40rem)) {
+  .panel:has(:global(.statement)) > :global(:is(.certificate, .review)) { order: 1; }
+  .panel:has(:global(.statement)) > .purse { margin-bottom: -0.5rem; }
+}
+
 @media (max-aspect-ratio: 1) or (max-width: 40rem) {
   .panel { padding: 0.25rem 1rem 1.5rem; }
   h2 { font-size: 1.5rem; }

@@ -1,6 +1,6 @@
-// The figures here are those of the ticket that asked for seasons.
+// The figures here are those of the tickets that asked for seasons and for lot numbers.
 import test_tabs { BrowserTab, css }
-import ../player { from_tray, open_season, purse, set_saw, standing }
+import ../player { from_tray, is_stone_in_view, open_season, purse, set_saw, standing }
 
 with test_tabs
 
@@ -72,4 +72,46 @@ test "a season ends with a statement, and its purse stays the best after a worse
   tab.click("Tray")
   tab.click(css(".offer button", text: "Start season 3"))
   expect tab.is_visible("Season 3") and purse(tab) == "$30,000"
+}
+
+fn open_at_last_stone() -> BrowserTab {
+  tab = open_season()
+  for _ in 0..7 {
+    tab.click("Pass")
+    tab.click("Pass on it")
+    tab.click(next)
+  }
+
+  tab
+}
+
+// The window is 800 high, and the page's header shows that it hasn't scrolled.
+fn is_statement_in_view(tab: BrowserTab) -> Bool {
+  parts = [css("h1"), css(".statement table"), css(".statement p"), css(".choices button")]
+  is_stone_in_view(tab, 800) and parts.all(part => {
+    box = tab.bounding_box(part)
+    box.y >= 0.0 and box.y + box.height <= 800.0
+  })
+}
+
+test "the whole statement and its button fit a 1366 by 800 screen, after a reload too" {
+  set_time_limit(480s)
+  tab = open_at_last_stone()
+  tab.click("Plan the cut")
+  set_saw(tab, "-38", "9.25")
+  tab.click("Buy and cut, $9,799")
+  tab.click("Cut it")
+  lines = tab.texts(css(".statement :is(tbody tr, p)"))
+  expect lines[7..] == ["Rough $0 $9,799 $12,672 +$2,873", "Final purse $32,873"]
+  expect tab.texts(css(".choices button")) == ["Start season 2"] and is_statement_in_view(tab)
+  tab.reload()
+  expect is_statement_in_view(tab)
+}
+
+test "the statement fits that screen if the last stone is passed" {
+  set_time_limit(480s)
+  tab = open_at_last_stone()
+  tab.click("Pass")
+  tab.click("Pass on it")
+  expect is_statement_in_view(tab)
 }
