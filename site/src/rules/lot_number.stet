@@ -1,0 +1,21 @@
+// Reads the lot number that a player has typed.
+import unicode
+
+pub type Typed = blank | lot(Int) | unreadable
+
+// A number that's too long for an Int is read as 2^56, which is far past the tray's last lot too.
+pub fn read_lot(text: Str) -> Typed {
+  claim if result is :lot(number) { number >= 1 }
+
+  trimmed = unicode.trim(text)
+  if trimmed.is_empty() { return :blank }
+  number = trimmed.replace(",", "").bytes.parse_size_clamped() else return :unreadable
+  if number >= 1 and has_commas_between_thousands(trimmed) { :lot(number) } else { :unreadable }
+}
+
+// It may have none. Leading zeros don't count toward the three digits before the first.
+fn has_commas_between_thousands(text: Str) -> Bool {
+  (first, some(rest)) = text.cut(',') else return true
+  first.bytes.parse_digits(10) is some(0..=999)
+    and rest.split(',').list().all(group => group.size == 3)
+}
