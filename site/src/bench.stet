@@ -8,8 +8,10 @@ import ./money { dollars, reason_for }
 import ./rules/compass { Compass }
 import ./rules/design { Design }
 import ./rules/evidence { Check, SpeckId, check_marks, specks_seen }
+import ./rules/history { History, LotRefusal }
 import ./rules/images { exactly }
 import ./rules/ledger { Ledger, Lot, Move }
+import ./rules/lot_number { Typed }
 import ./rules/plan { cut_at, expected_piece, tidied }
 import ./rules/plane { Point, distance }
 import ./rules/saw { Cut }
@@ -25,6 +27,9 @@ pub live ledger = @slot.value
 // seasons would drop it from the ledger.
 live season_slot = storage.slot("sapphire-season", Season())
 pub live saved_season = @season_slot.value
+
+// So has each design's history, which a tab from before lots could be typed would drop.
+live history_slot = storage.slot("sapphire-history", Map<Text, History>())
 
 // Tabs may be on different designs, or on the season.
 var tray_design = @ledger.current
@@ -104,11 +109,23 @@ fn trade(lot: Lot, step: Step, shown: Int) {
   toasts.show(reason_for(refusal), kind: :warning)
 }
 
-pub fn take_from_tray(design: Design) {
-  @slot.change(it => it.take_out(design))
+fn history_of(design: Design) -> History { @history_slot.value.get(design.name) else History() }
+
+pub fn take_from_tray(design: Design, typed: Typed = :blank) -> ignorable LotRefusal? {
+  // This tab may not have heard of another's cuts.
+  @history_slot.read_again()
+  was = history_of(design)
+  (refusal, now) = @slot.change(it => {
+    var history = was
+    (it.take_out(design, typed, edit history), history)
+  })
+
+  if refusal is not none { return refusal }
+  if now != was { @history_slot.change(it => it[design.name] = copy now) }
   @tray_design = design
   @is_trading = false
   set_planning(false)
+  none
 }
 
 fn turn_to_season() {
@@ -128,9 +145,12 @@ pub fn move_on() {
   take_up_season()
 }
 
-// Notes that were written by hand may have a cut that can't be made, and no move can follow it.
+// Notes that were written by hand may have a cut that can't be made, and no move can follow it. A
+// tab from before lots could be typed may bring out one that has been cut already.
 task pass_over_spoiled_lot {
-  run while not @is_trading and @notes.cut is not none and not @game.is_cut()
+  run while not @is_trading
+    and history_of(@design).has_cut(@notes, @lot_number)
+    and not @game.is_cut()
 
   take_from_tray(@design)
 }

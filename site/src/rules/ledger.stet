@@ -6,6 +6,8 @@ import ./dealer { deal }
 import ./design { Design }
 import ./evidence { SpeckId }
 import ./game { Game }
+import ./history { History, LotRefusal }
+import ./lot_number { Typed }
 import ./plane { Point }
 import ./puzzle { Puzzle }
 import ./saw { Cut }
@@ -76,6 +78,10 @@ pub type Ledger {
   claim every method {
     every design: Design { carries_on(old @entry(design), @entry(design)) }
   }
+  // Only take_out replaces a stone, and its claims say that one which was cut never comes back.
+  claim every method except [take_out] {
+    every design: Design { @entry(design).notes.lot == old @entry(design).notes.lot }
+  }
 
 pub Ledger is Json
 
@@ -91,8 +97,10 @@ spec fn carries_on(was: Entry, now: Entry) -> Bool {
     // A look is never taken back, and nothing changes on a stone that has been cut.
     and (not is_same_stone or every view in was.notes.looks { now.notes.looks.has(view) })
     and (not is_same_stone or was.notes.cut is none or identical(now, was))
-    // A stone leaves the bench only once it's cut, and never comes back.
-    and (is_same_stone or (was.notes.cut is not none and now.notes.lot > was.notes.lot))
+    // A stone that has had a look leaves the bench only once it's cut.
+    and (is_same_stone or was.notes.looks.is_empty() or was.notes.cut is not none)
+    // What takes its place is never a season's stone.
+    and (is_same_stone or 1 <= now.notes.lot <= 1_000_000)
 }
 
 pub fn Ledger.new() -> Ledger { Ledger {} }
@@ -114,7 +122,7 @@ pub fn Ledger.play(edit self, lot: Lot, move: Move) {
 }
 
 fn Entry.after(self, lot: Lot, move: Move) -> Entry {
-  // The tab may be behind, so nothing happens if its stone has been cut since.
+  // The tab may be behind, so nothing happens if its stone has been cut or replaced since.
   spec is_in_play = @notes.lot == lot.number and @notes.cut is none
   claim if not is_in_play { identical(result, self) }
   claim carries_on(self, result)
@@ -163,20 +171,57 @@ pub fn Notes.write(edit self, move: Move, take game: Game) {
   @marks = game.marks
 }
 
-// Takes the stone that's waiting in the tray: the unfinished one, or else the next lot.
-pub fn Ledger.take_out(edit self, design: Design) {
+// Takes the lot that was typed. If none was, takes the unfinished stone, or else the next lot.
+pub fn Ledger.take_out(
+  edit self,
+  design: Design,
+  typed: Typed,
+  edit history: History,
+) -> LotRefusal? {
   spec was = old @entry(design).notes
-  claim if was.cut is none { identical(@entry(design).notes, was) }
-  claim if was.cut is not none and was.lot < u32.max_value() {
-    identical(@entry(design).notes, Notes { lot: was.lot + 1 })
+  spec past = old history
+
+  // A lot that was cut is never forgotten, and never comes back.
+  claim every lot: Int {
+    history.has_cut(@entry(design).notes, lot) == past.has_cut(was, lot)
+  }
+
+  claim if @entry(design).notes.lot == was.lot {
+    identical(@entry(design), old @entry(design))
+  } else {
+    identical(@entry(design).notes, Notes { lot: @entry(design).notes.lot })
+      and not past.has_cut(was, @entry(design).notes.lot)
+  }
+
+  // With nothing typed, an unfinished stone waits, and a cut one is followed by the next lot up.
+  claim if typed == :blank and not past.has_cut(was, was.lot) {
+    @entry(design).notes.lot == was.lot
+  }
+
+  claim if typed == :blank and was.cut is not none {
+    every lot in Int(was.lot) + 1..=1_000_000 {
+      past.has_cut(was, lot) or was.lot < @entry(design).notes.lot <= lot
+    }
+  }
+
+  latest = @entry(design).notes
+  lot = match typed {
+    :unreadable => return :unreadable
+    :blank => history.next_lot(latest)
+    :lot(number) => {
+      if history.refusal(latest, number) is some(refusal) { return refusal }
+      u32(number)
+    }
   }
 
   @current = design
   @is_trading = false
-  edit entry = @entries.get_or_insert(design.name, Entry {})
-  if entry.notes.cut is not none and entry.notes.lot.checked_add(1) is some(lot) {
-    entry.notes = Notes { lot }
+  if lot != latest.lot {
+    history.turn_to(latest, lot)
+    @entries.get_or_insert(design.name, Entry {}).notes = Notes { lot }
   }
+
+  none
 }
 
 // This is all that a season writes here.

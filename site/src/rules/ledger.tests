@@ -16,14 +16,20 @@ fn ledger_after(moves: [Move]) -> Ledger {
   ledger
 }
 
+// Lots that are taken in turn leave nothing in the history.
+fn take_next(edit ledger: Ledger, design: Design) {
+  var history = History()
+  expect ledger.take_out(design, :blank, edit history) is none and history == History()
+}
+
 fn waiting(take ledger: Ledger, design: Design) -> Notes {
-  ledger.take_out(design)
+  take_next(edit ledger, design)
   ledger.entry(design).notes
 }
 
 test "the best result outlasts a worse one, and the next lot is waiting" {
   var ledger = ledger_after(masterly)
-  ledger.take_out(:lozenge)
+  take_next(edit ledger, :lozenge)
   play_all(edit ledger, 2, [:cut(upright_cut(0.0))])
   expect (ledger.stars(), ledger.entry(:lozenge).price) == (3, 24_553)
   expect waiting(ledger, :lozenge) == Notes { lot: 3 } and waiting(ledger, :pear) == Notes {}
@@ -37,7 +43,7 @@ test "a tab that's behind can't undo a cut, or go back a lot" {
   var ledger = ledger_after(masterly)
   play_all(edit ledger, 1, [:remove_mark(0), :look(:north_west)])
   expect ledger == ledger_after(masterly)
-  ledger.take_out(:lozenge)
+  take_next(edit ledger, :lozenge)
   play_all(edit ledger, 1, masterly)
   expect waiting(ledger, :lozenge) == Notes { lot: 2 }
 }
@@ -46,7 +52,7 @@ test "a ruined stone can't be cut again for stars, even after the next has been 
   var ledger = ledger_after(masterly[..2] + [Move.cut(upright_cut(-36.0))])
   play_all(edit ledger, 1, masterly)
   expect ledger.entry(:lozenge).notes.cut == upright_cut(-36.0)
-  ledger.take_out(:lozenge)
+  take_next(edit ledger, :lozenge)
   play_all(edit ledger, 1, masterly)
   expect ledger.entry(:lozenge) == Entry { notes: Notes { lot: 2 } }
 }

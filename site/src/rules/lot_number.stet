@@ -1,12 +1,11 @@
 // Reads the lot number that a player has typed.
 import unicode
 
-pub type Typed = blank | lot(Int) | unreadable
+pub type LotNumber = Int where it >= 1
+pub type Typed = blank | lot(LotNumber) | unreadable
 
 // A number that's too long for an Int is read as 2^56, which is far past the tray's last lot too.
 pub fn read_lot(text: Str) -> Typed {
-  claim if result is :lot(number) { number >= 1 }
-
   trimmed = unicode.trim(text)
   if trimmed.is_empty() { return :blank }
   number = trimmed.replace(",", "").bytes.parse_size_clamped() else return :unreadable

@@ -18,7 +18,7 @@ pub const first_look_fee = 300
 pub const check_fee = 250
 
 // Season N's stones are this lot plus N.
-const lot_before_seasons = 1_000_000
+pub const lot_before_seasons = 1_000_000
 
 // In dollars. It's found from the Game's public side, so it can't give a flaw away.
 pub fn asking_price(game: Game) -> Int {
