@@ -81,7 +81,12 @@ test "the help opens and closes" {
   tab = open_workshop()
   tab.click("How to play")
   expect tab.has_text(css("dialog"), "97% of the best possible")
-  for words in ["a purse of $30,000", "$300, then $600, then $900", "A check costs $250"] {
+  for words in [
+    "a purse of $30,000",
+    "$300, then $600, then $900",
+    "A check costs $250",
+    "type its lot number in the tray",
+  ] {
     expect tab.has_text(css("dialog"), words)
   }
 

@@ -115,12 +115,12 @@ pub fn take_from_tray(design: Design, typed: Typed = :blank) -> ignorable LotRef
   // This tab may not have heard of another's cuts.
   @history_slot.read_again()
   was = history_of(design)
-  (refusal, now) = @slot.change(it => {
+  now = @slot.change(it => {
     var history = was
-    (it.take_out(design, typed, edit history), history)
-  })
+    if it.take_out(design, typed, edit history) is some(refusal) { fail refusal }
+    history
+  }) catch refusal { return refusal }
 
-  if refusal is not none { return refusal }
   if now != was { @history_slot.change(it => it[design.name] = copy now) }
   @tray_design = design
   @is_trading = false

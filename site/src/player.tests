@@ -18,6 +18,8 @@ pub fn open_workshop() -> BrowserTab {
 
 pub const ledger_key = "sapphire-ledger"
 pub const season_key = "sapphire-season"
+pub const history_key = "sapphire-history"
+pub const saved_keys = [ledger_key, season_key, history_key]
 
 pub fn from_tray(tab: BrowserTab, choice: Str) {
   tab.click("Tray")
@@ -57,14 +59,14 @@ pub fn open_marked(design: Design, lot: u32) -> BrowserTab {
 // A tab that starts from what `other` has saved, and hears no more, as a frozen one wouldn't.
 pub fn open_tab_behind(other: BrowserTab) -> BrowserTab {
   tab = open_blank_tab(browser: "behind")
-  for key in [ledger_key, season_key] { tab.store(:local, key, other.stored(:local, key)) }
+  for key in saved_keys { tab.store(:local, key, other.stored(:local, key)) }
   tab.visit("/")
   tab
 }
 
 // Puts what one tab has saved in the storage of a tab that's behind, without telling its page.
 pub fn save_unheard(from: BrowserTab, to: BrowserTab) {
-  for key in [ledger_key, season_key] {
+  for key in saved_keys {
     to.store(:local, key, from.stored(:local, key), is_heard: false)
   }
 }

@@ -27,6 +27,11 @@ pub view Help(on.close) {
       "A clean piece can earn three stars: for being {fine_percent}% of the best possible, for having every flaw marked, "
       "and for marking them all with no more looks than par."
     </p>
+    <p>
+      "A design's lot is the same stone for everyone. To take one out, type its lot number in the tray and choose the design. "
+      "A waiting stone gives way and loses its marks and planned cut, but one that has had a look must be cut first. "
+      "A lot that you've cut isn't given again."
+    </p>
     <Seasons/>
     <p class="muted">
       "With a keyboard, tab to the stone and aim with the arrow keys. Shift goes faster, and Enter places or lifts a mark."

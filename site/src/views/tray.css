@@ -16,6 +16,19 @@
 .offer p { margin: 0.15rem 0 0; color: var(--muted-foreground); }
 .offer .best { color: var(--brass); }
 
+.lot-box {
+  display: flex;
+  flex-wrap: wrap;
+  align-items: center;
+  gap: 0.4rem 1rem;
+}
+
+.lot-box label { display: flex; align-items: center; gap: 0.6rem; white-space: nowrap; }
+.lot-box input { width: 7.5rem; }
+.lot-box > div { flex: 1 1 14rem; }
+.lot-box p { margin: 0; }
+.refusal { color: #ffb52e; }
+
 .stones {
   display: grid;
   grid-template-columns: repeat(auto-fill, minmax(8.5rem, 1fr));

@@ -5,9 +5,23 @@ import widgets/dialog
 import ../bench
 import ../money { dollars }
 import ../rules/design { Design }
-import ../rules/season { Season, opening_purse }
+import ../rules/history { LotRefusal }
+import ../rules/lot_number { read_lot }
+import ../rules/season { Season, lot_before_seasons, opening_purse }
 
 pub view Tray(on.close) {
+  var typed = ""
+  var reason: Text? = none
+
+  fn choose(design: Design) {
+    refusal = bench.take_from_tray(design, typed: read_lot(@typed)) else return on.close()
+    @reason = reason_for(refusal, design)
+
+    // On a phone, the stone that was chosen may be a long way below the box.
+    Window.focus("lot-number")
+    Window.scroll_into_view("lot-box")
+  }
+
   <dialog.Dialog class="tray" aria-label="The tray" on.close={on.close()}>
     <header>
       <hgroup>
@@ -19,18 +33,42 @@ pub view Tray(on.close) {
       </button>
     </header>
     <Offer season={bench.saved_season} on.choose={on.close()}/>
+    <div id="lot-box" class="lot-box">
+      <label>
+        "Lot number"
+        <input
+          id="lot-number"
+          inputmode="numeric"
+          autocomplete="off"
+          aria-describedby="lot-advice"
+          aria-invalid={@reason is not none}
+          value={edit @typed}
+          on.input={@reason = none}
+        />
+      </label>
+      <div id="lot-advice">
+        if @reason is some(reason) {
+          <p class="refusal" role="alert">{reason}</p>
+        } else {
+          <p class="muted">"To try the same stone as a friend, type its lot and choose its design."</p>
+        }
+      </div>
+    </div>
     <div class="stones">
       for design in Design.all key design.name {
-        <Stone
-          design={design}
-          on.choose={
-            bench.take_from_tray(design)
-            on.close()
-          }
-        />
+        <Stone design={design} on.choose={choose(design)}/>
       }
     </div>
   </dialog.Dialog>
+}
+
+fn reason_for(refusal: LotRefusal, design: Design) -> Text {
+  match refusal {
+    :unreadable => "A lot number is a whole number from 1, such as 6 or 1,234."
+    :kept_for_seasons => "Lots above {lot_before_seasons.with_commas()} are kept for seasons."
+    :already_cut(lot) => "You've already cut {design.title} lot {lot}, so it can't be given again."
+    :must_cut_first(lot) => "{design.title} lot {lot} has had a look, so it must be cut first."
+  }
 }
 
 view Offer(season: Season, on.choose) {

@@ -1,0 +1,175 @@
+// The figures here are those of the ticket that asked for lot numbers.
+import test_tabs { BrowserTab, css }
+import ./player {
+  click_at, counts, from_tray, look_and_trace, open_with, open_workshop, saved_keys, set_saw,
+}
+import ./rules/plane { point }
+
+with test_tabs
+
+const not_a_number = "A lot number is a whole number from 1, such as 6 or 1,234."
+
+fn on_bench(tab: BrowserTab) -> Text { tab.texts(css(".panel h2, .panel .lot")).join(" ") }
+
+// The price on the certificate, if there is one, and the stars in the tray.
+fn takings(tab: BrowserTab) -> List<Text> { tab.texts(css(".star-count, .price")) }
+
+fn ask_for(tab: BrowserTab, title: Str, lot: Str) {
+  tab.click("Tray")
+  tab.type("Lot number", lot)
+  tab.click(css(".stone", showing: title))
+}
+
+fn take_out(tab: BrowserTab, title: Str, lot: Str) -> Text {
+  ask_for(tab, title, lot)
+  expect tab.count(css("dialog")) == 0
+  on_bench(tab)
+}
+
+// The reason that the tray gives. It has to stay open, and save nothing.
+fn refusal_of(tab: BrowserTab, title: Str, lot: Str) -> Text {
+  before = saved_keys.map(key => tab.stored(:local, key))
+  ask_for(tab, title, lot)
+  reason = tab.texts(css("dialog [role=alert]")).join("")
+  tab.click("Close")
+  expect saved_keys.map(key => tab.stored(:local, key)) == before
+  reason
+}
+
+fn as_cut(title: Str, lot: Int) -> Text {
+  "You've already cut {title} lot {lot}, so it can't be given again."
+}
+
+fn cut_unseen(tab: BrowserTab, angle: Str, position: Str) {
+  tab.click("Plan the cut")
+  set_saw(tab, angle, position)
+  tab.click("Make the cut")
+  tab.click("Cut it")
+}
+
+fn lozenge_in_tray(tab: BrowserTab) -> Text {
+  tab.click("Tray")
+  shown = tab.texts(css(".stone small"))[0]
+  tab.click("Close")
+  shown
+}
+
+test "a typed lot earns like any other, is followed by the next, and isn't given again" {
+  set_time_limit(240s)
+  tab = open_workshop()
+  expect take_out(tab, "Emerald", "6") == "Emerald Lot 6"
+  expect tab.texts(css(".loupe")) == ["N", "E", "S", "SW"]
+  for direction in ["north", "east"] { look_and_trace(tab, direction) }
+  expect tab.texts(css(".tally")) == ["5 specks", "4 specks"]
+  for place in [point(-2.23, 28.18), point(0.2, -54.6)] { click_at(tab, place) }
+  tab.click("Plan the cut")
+  set_saw(tab, "1.5", "1")
+  tab.click("Make the cut")
+  expect takings(tab) == ["★ 3", "$15,629"] and tab.texts(css(".certificate dd"))[0] == "4.42 ct"
+  expect refusal_of(tab, "Emerald", "6") == as_cut("Emerald", 6)
+  tab.click("Another Emerald")
+  expect on_bench(tab) == "Emerald Lot 7"
+    and refusal_of(tab, "Emerald", "6") == as_cut("Emerald", 6)
+  tab.reload()
+  expect refusal_of(tab, "Emerald", "6") == as_cut("Emerald", 6)
+  expect take_out(tab, "Emerald", "5") == "Emerald Lot 5"
+  expect take_out(tab, "Pear", "6") == "Pear Lot 6"
+}
+
+test "a typed lot waits like any other, and the box is empty whenever the tray opens" {
+  set_time_limit(240s)
+  tab = open_workshop()
+  expect take_out(tab, "Pear", " 1,234 ") == "Pear Lot 1234"
+  tab.click("Look from the north")
+  for is_reloaded in [false, true] {
+    if is_reloaded { tab.reload() }
+    tab.click("Tray")
+    expect tab.value("Lot number") == ""
+    tab.click(css(".stone", showing: "Pear"))
+    expect on_bench(tab) == "Pear Lot 1234" and tab.texts(css(".tally")) == ["7 specks"]
+  }
+
+  expect take_out(tab, "Pear", "01234") == "Pear Lot 1234"
+  expect tab.texts(css(".tally")) == ["7 specks"]
+}
+
+test "what isn't a lot number is refused, until it's put right" {
+  set_time_limit(240s)
+  tab = open_workshop()
+  for text in ["0", "-3", "2.5", "1,23", "six"] {
+    expect refusal_of(tab, "Pear", text) == not_a_number and on_bench(tab) == "Lozenge Lot 1"
+  }
+
+  ask_for(tab, "Pear", "six")
+  expect tab.is_visible(not_a_number) and tab.value("Lot number") == "six"
+  tab.type("Lot number", "6")
+  expect not tab.is_visible(not_a_number)
+  tab.click(css(".stone", showing: "Pear"))
+  expect on_bench(tab) == "Pear Lot 6"
+}
+
+test "lots can be taken in any order, and one with no look gives way" {
+  set_time_limit(240s)
+  tab = open_workshop()
+  click_at(tab, point(0.0, 0.0))
+  tab.click("Plan the cut")
+  set_saw(tab, "12", "-33")
+  expect take_out(tab, "Lozenge", "1") == "Lozenge Lot 1" and counts(tab)[1] == "1 of 1"
+  for (lot, angle, position, price) in [
+    ("3", "-36", "-36.5", "$27,565"), ("2", "77.5", "4", "$13,186"),
+  ] {
+    expect take_out(tab, "Lozenge", lot) == "Lozenge Lot {lot}"
+    cut_unseen(tab, angle, position)
+    expect takings(tab)[1] == price
+  }
+
+  tab.click("Another Lozenge")
+  expect on_bench(tab) == "Lozenge Lot 4" and lozenge_in_tray(tab) == "1 flaw · $27,565"
+  expect take_out(tab, "Lozenge", "1") == "Lozenge Lot 1" and counts(tab)[1] == "0 of 1"
+  tab.click("Plan the cut")
+  expect (tab.value("Angle"), tab.value("Position")) == ("20", "0")
+}
+
+// The page saved this before lots could be typed.
+const old_save = `{"current":"lozenge","is_trading":false,"entries":{"lozenge":{"notes":{"lot":4,"looks":[],"traced":[],"marks":[]},"stars":3,"price":24553}}}`
+
+test "in an old save, every lot before the latest has been cut" {
+  set_time_limit(240s)
+  tab = open_with(old_save)
+  for lot in 1..=3 {
+    expect refusal_of(tab, "Lozenge", "{lot}") == as_cut("Lozenge", lot)
+  }
+
+  for lot in ["250", "4"] { expect take_out(tab, "Lozenge", lot) == "Lozenge Lot {lot}" }
+  tab.reload()
+  expect refusal_of(tab, "Lozenge", "3") == as_cut("Lozenge", 3)
+  expect takings(tab) == ["★ 3"] and lozenge_in_tray(tab) == "1 flaw · $24,553"
+}
+
+test "a season's stone can't be had from the tray, by typing or by cutting up to it" {
+  set_time_limit(240s)
+  tab = open_workshop()
+  from_tray(tab, "Start season 1")
+  for lot in ["1,000,001", "1000002", "4294967297", "9".repeat(40)] {
+    expect refusal_of(tab, "Lozenge", lot) == "Lots above 1,000,000 are kept for seasons."
+    expect tab.is_visible("Season 1")
+  }
+
+  expect take_out(tab, "Lozenge", "1,000,000") == "Lozenge Lot 1000000"
+  cut_unseen(tab, "0", "0")
+  tab.click("Another Lozenge")
+  expect on_bench(tab) == "Lozenge Lot 1"
+}
+
+test "on a small phone, the reason comes into view and the longest lot fits" {
+  set_time_limit(240s)
+  tab = open_workshop()
+  tab.resize(320, 568)
+  ask_for(tab, "Rough", "six")
+  reason = tab.bounding_box(css(".refusal"))
+  expect reason.y >= 0.0 and reason.y + reason.height <= 568.0 and tab.is_focused("Lot number")
+  expect not tab.overflows_horizontally(css("dialog"))
+  tab.click("Close")
+  expect take_out(tab, "Marquise", "1000000") == "Marquise Lot 1000000"
+  expect not tab.overflows_horizontally(css("html"))
+}
