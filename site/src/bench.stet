@@ -55,6 +55,13 @@ pub live shortfall = @season?.shortfall(asking_price(@game))
 var stone_at_saw: (Design, u32)? = none
 pub live is_planning = @stone_at_saw == some((@design, @lot_number)) and not @game.is_over()
 
+// A lot that gave way may come back, and the saw mustn't come back with it.
+task put_saw_away {
+  run while @stone_at_saw is not none and not @is_planning
+
+  @stone_at_saw = none
+}
+
 // A plan that was saved by hand may not be to scale until it's tidied.
 pub live cut = tidied(@notes.plan else first_cut)
 
@@ -119,7 +126,9 @@ pub fn take_from_tray(design: Design, typed: Typed = :blank) -> ignorable LotRef
     var history = was
     if it.take_out(design, typed, edit history) is some(refusal) { fail refusal }
     history
-  }) catch refusal { return refusal }
+  }) catch refusal {
+    return refusal
+  }
 
   if now != was { @history_slot.change(it => it[design.name] = copy now) }
   @tray_design = design

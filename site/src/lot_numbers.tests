@@ -1,7 +1,8 @@
 // The figures here are those of the ticket that asked for lot numbers.
-import test_tabs { BrowserTab, css }
+import test_tabs { BrowserTab, css, open_tab }
 import ./player {
-  click_at, counts, from_tray, look_and_trace, open_with, open_workshop, saved_keys, set_saw,
+  click_at, counts, from_tray, ledger_key, look_and_trace, open_tab_behind, open_with,
+  open_workshop, save_unheard, saved_keys, set_saw,
 }
 import ./rules/plane { point }
 
@@ -172,4 +173,96 @@ test "on a small phone, the reason comes into view and the longest lot fits" {
   tab.click("Close")
   expect take_out(tab, "Marquise", "1000000") == "Marquise Lot 1000000"
   expect not tab.overflows_horizontally(css("html"))
+}
+
+test "a stone that has had a look must be cut first, even in a tab that hasn't heard of it" {
+  set_time_limit(240s)
+  first = open_workshop()
+  second = open_tab_behind(first)
+  first.click("Look from the east")
+  save_unheard(first, second)
+  for tab in [first, second] {
+    expect refusal_of(tab, "Lozenge", "250")
+      == "Lozenge lot 1 has had a look, so it must be cut first."
+    expect on_bench(tab) == "Lozenge Lot 1" and counts(tab)[0] == "1 par 2"
+    expect take_out(tab, "Emerald", "6") == "Emerald Lot 6"
+    expect take_out(tab, "Lozenge", "") == "Lozenge Lot 1" and counts(tab)[0] == "1 par 2"
+  }
+}
+
+test "a tab that hasn't heard that its stone gave way can't cut it" {
+  set_time_limit(240s)
+  first = open_workshop()
+  first.click("Plan the cut")
+  set_saw(first, "0", "-34")
+  second = open_tab_behind(first)
+  second.click("Plan the cut")
+  expect take_out(first, "Lozenge", "3") == "Lozenge Lot 3"
+  save_unheard(first, second)
+  expect on_bench(second) == "Lozenge Lot 1"
+  second.click("Make the cut")
+  second.click("Cut it")
+  for tab in [first, second] {
+    expect on_bench(tab) == "Lozenge Lot 3" and tab.is_visible("Plan the cut")
+    expect takings(tab) == ["★ 0"] and lozenge_in_tray(tab) == "1 flaw"
+  }
+}
+
+// This cuts lot 3, and then goes back to lot 2.
+fn cut_out_of_turn(tab: BrowserTab) {
+  expect take_out(tab, "Lozenge", "3") == "Lozenge Lot 3"
+  cut_unseen(tab, "-36", "-36.5")
+  expect take_out(tab, "Lozenge", "2") == "Lozenge Lot 2"
+}
+
+test "a tab that hasn't heard of a cut isn't given that lot, typed or not" {
+  set_time_limit(240s)
+  first = open_workshop()
+  second = open_tab_behind(first)
+  cut_out_of_turn(first)
+  save_unheard(first, second)
+  expect refusal_of(second, "Lozenge", "3") == as_cut("Lozenge", 3)
+  expect take_out(first, "Lozenge", "4") == "Lozenge Lot 4"
+  cut_unseen(first, "0", "0")
+  expect take_out(first, "Lozenge", "2") == "Lozenge Lot 2"
+  cut_unseen(first, "77.5", "4")
+  save_unheard(first, second)
+  expect take_out(second, "Lozenge", "") == "Lozenge Lot 5"
+}
+
+test "the saw doesn't come back with a lot that gave way in another tab" {
+  set_time_limit(240s)
+  first = open_workshop()
+  second = open_tab("/")
+  second.click("Plan the cut")
+  for lot in ["3", "1"] {
+    expect take_out(first, "Lozenge", lot) == "Lozenge Lot {lot}"
+    expect on_bench(second) == "Lozenge Lot {lot}" and second.is_visible("Plan the cut")
+  }
+}
+
+test "a tab that still has the older page can't erase a cut, or hand its lot back" {
+  set_time_limit(240s)
+  tab = open_workshop()
+  cut_out_of_turn(tab)
+
+  // That page cuts lot 2, and takes out lot 3.
+  tab.store(:local, ledger_key, old_save.replace(`"lot":4`, `"lot":3`))
+  expect on_bench(tab) == "Lozenge Lot 4"
+  tab.reload()
+  for lot in [2, 3] {
+    expect refusal_of(tab, "Lozenge", "{lot}") == as_cut("Lozenge", lot)
+  }
+
+  expect take_out(tab, "Lozenge", "1") == "Lozenge Lot 1"
+}
+
+test "cuts are remembered until a reload, though nothing can be saved" {
+  set_time_limit(240s)
+  tab = open_workshop()
+  tab.set_storage_full(true)
+  cut_out_of_turn(tab)
+  cut_unseen(tab, "77.5", "4")
+  tab.click("Another Lozenge")
+  expect on_bench(tab) == "Lozenge Lot 4" and take_out(tab, "Lozenge", "1") == "Lozenge Lot 1"
 }

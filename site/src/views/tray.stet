@@ -50,7 +50,9 @@ pub view Tray(on.close) {
         if @reason is some(reason) {
           <p class="refusal" role="alert">{reason}</p>
         } else {
-          <p class="muted">"To try the same stone as a friend, type its lot and choose its design."</p>
+          <p class="muted">
+            "To try the same stone as a friend, type its lot and choose its design."
+          </p>
         }
       </div>
     </div>
