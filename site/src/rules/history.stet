@@ -19,7 +19,16 @@ pub type LotRefusal =
   | already_cut(lot: Int)
   | must_cut_first(waiting: u32)
 
-pub fn History.new() -> History { History {} }
+pub fn History.new() -> History {
+  // In an old save, every lot before the latest has been cut, and none after it.
+  claim every latest: Notes {
+    every lot: Int {
+      lot < 1 or lot == latest.lot or result.has_cut(latest, lot) == (lot < latest.lot)
+    }
+  }
+
+  History {}
+}
 
 pub fn History.has_cut(self, latest: Notes, lot: Int) -> Bool {
   @earlier.any(run => run.from <= lot < run.until)

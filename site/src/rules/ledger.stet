@@ -116,6 +116,15 @@ pub fn Ledger.play(edit self, lot: Lot, move: Move) {
     other == lot.design or identical(@entry(other), old @entry(other))
   }
 
+  // A stone counts as cut from the move that cuts it, and no other lot's standing changes.
+  claim every history: History {
+    every number: Int {
+      history.has_cut(@entry(lot.design).notes, number)
+        == (history.has_cut(old @entry(lot.design).notes, number)
+          or (number == @entry(lot.design).notes.lot and @entry(lot.design).notes.cut is not none))
+    }
+  }
+
   @current = lot.design
   @is_trading = false
   @entries[lot.design.name] = @entry(lot.design).after(lot, move)
@@ -180,6 +189,21 @@ pub fn Ledger.take_out(
 ) -> LotRefusal? {
   spec was = old @entry(design).notes
   spec past = old history
+
+  // A lot is refused for just these reasons, and then nothing changes.
+  claim (result is not none) == match typed {
+    :blank => false
+    :unreadable => true
+    :lot(number) => number > 1_000_000
+      or past.has_cut(was, number)
+      or (number != was.lot and was.cut is none and was.looks.size > 0)
+  }
+
+  claim if result is not none { identical(self, old self) and identical(history, past) }
+  claim if result is none and typed is :lot(number) { @entry(design).notes.lot == number }
+  claim every other: Design {
+    other == design or identical(@entry(other), old @entry(other))
+  }
 
   // A lot that was cut is never forgotten, and never comes back.
   claim every lot: Int {
