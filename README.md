@@ -89,6 +89,10 @@ These must always hold:
   hand, every design starts afresh and the player isn't told. The same goes for the season and the best
   final purse. They're saved beside that record, so that a tab which still has the page from before
   there were seasons can't erase them.
+- The history of which lots were cut is saved beside it too, for the same reason. If that can't be read,
+  the game is taken for an old save. A tab that still has the page from before lots could be typed always
+  gives the next lot up, even one that was cut or is a season's. This page passes over a lot that comes
+  back that way, unless it has had a look there.
 - A browser has no lock on its storage, so if two tabs move within a few milliseconds, one move may be
   lost. If storage is full, the page says so and the game goes on, but a reload undoes what wasn't
   saved, even a cut. Nothing stops a player from clearing or editing what's saved.
@@ -110,12 +114,13 @@ These must always hold:
 - Weights are rounded down to a hundredth of a carat. The share of the best is then rounded to a whole
   percent before it's compared with 97%, so that star begins at 96.5%.
 - A browser has one game of each design, which its tabs share. A look, a mark, a move of the saw or a
-  cut in one tab shows in any other that's on that design, and so does taking out the next lot.
+  cut in one tab shows in any other that's on that design, and so does taking out another lot.
 - If several marks are wrong, each shares a number with its red ×s. If every mark is placed and fits,
   but a speck is left over, they're all called guesses, since any may be a false crossing.
 - In a season, the page asks before any cut whose marks haven't been checked. A check ends as soon as a
   mark moves, even if it's then put back. A stone that's cut or passed stays on the bench until the
-  player moves on, and the statement stays until they start the next season.
+  player moves on, and the statement stays until they start the next season. Where the panel is beside
+  the stone, the statement goes above the last certificate.
 
 ## The rules, and how they're kept
 
@@ -154,10 +159,22 @@ says nothing of a call that panics, and figures hold to within a billionth or so
 - Proved of a game: no move takes back a look, or changes anything once the stone is cut or passed.
   Specks are given out only for loupes that were used, and there are never more marks than flaws.
 - Proved of the saved ledger, for moves from any tab, however far behind: a look stays for as long as
-  its stone does. Nothing changes on a stone that has been cut. A stone is replaced only once it's cut,
-  and never comes back. An allowed look or cut is written down, and every saved look counts against par.
+  its stone does. Nothing changes on a stone that has been cut, and a move on one that has been replaced
+  does nothing to the new one. A stone that has had a look is replaced only once it's cut. An allowed
+  look or cut is written down, and every saved look counts against par.
 - Checked by the compiler: only five functions of the page, all in bench.stet, save anything.
 - Only tested: those hand each move to the newest ledger or season, and every tab shows the result.
+
+**Any lot can be taken out, but none that was cut comes back.**
+
+- Proved of the ledger and a design's history: a lot counts as cut from the move that cuts it, for good,
+  and no other does, except those before an old save's latest. A stone is replaced only by a fresh one
+  that doesn't count as cut, from lots 1 to 1,000,000, so never by a season's.
+- Proved: a lot number is refused just when it's above 1,000,000, or has been cut, or another lot with a
+  look is waiting, and then nothing changes. Otherwise the player gets that lot, and as it was left if it
+  was waiting. With nothing typed, a cut is followed by the next uncut lot up, if the tray has one.
+- Only tested: reading what's typed, going round after lot 1,000,000, and that the page pairs the ledger
+  with the newest history and saves both.
 
 **Only a clean piece is paid for.**
 
@@ -206,8 +223,8 @@ says nothing of a call that panics, and figures hold to within a billionth or so
 - Only tested: which lots and designs are dealt, and that a season's other moves stay off the ledger.
 
 Everything on the screen is only tested: the drawing, the figures, the advice, the red crosses, the tags
-on marks, keeping specks apart, snapping, the questions before a cut or a pass, the statement, and the
-gestures, including interrupted and doubled ones.
+on marks, keeping specks apart, snapping, the questions before a cut or a pass, the statement, the reasons
+for refusing a lot, and the gestures, including interrupted and doubled ones.
 
 ## The code
 
@@ -215,7 +232,7 @@ All of it is in site/src.
 
 | Where | What |
 |-|-|
-| rules/ | The optics, the puzzle, the saw, the appraisal and the season, with no vars or views. Start at puzzle.stet |
+| rules/ | The optics, the puzzle, the saw, the appraisal, the tray's lots and the season, with no vars or views. Start at puzzle.stet |
 | bench.stet | The state of the page, replayed from the saved ledger or season, and the Scene that the canvas is painted from |
 | gestures.stet, keys.stet | What the pointer and the keys do on the canvas |
 | advice.stet, money.stet | What the player is told |
@@ -231,5 +248,6 @@ these parts:
 - extra/zoomable, because a drag on the stone moves a mark or the saw, and marks snap without zooming.
 - widgets/shortcuts, because the only keys are those that aim while the canvas has the focus.
 - extra/data_table for the certificate, which is a few labeled figures, and not rows.
+- widgets/toasts for a refused lot, because the reason belongs beside the box until that's put right.
 - widgets/tooltips, because a price or a mark's tag has to show without a pointer resting on it.
 - extra/undo, because a mark is undone by a click, and looks and the cut are meant to be final.
