@@ -6,8 +6,8 @@ view, so that one flaw can appear in five places. You see only specks along the 
 1. **Look** through the loupes round the stone. Pointing at one shows where its light will go.
 2. **Trace** a speck by clicking it. Its flaw is somewhere on that line, perhaps after a bounce.
 3. **Mark** each flaw where the lines really meet. A mark fills in the specks that it explains, and
-   a red × shows where a wrong mark would have been seen. A mark that's wrong, or only a guess,
-   says so.
+   a red × shows where a wrong mark would have been seen. A mark is tagged if your looks show that
+   it's wrong, or if it isn't just where two of its lines cross.
 4. **Cut** once, in a straight line. The clean piece is weighed, priced and compared with the best.
 
 The tray has eight designs, with one to five flaws, and there's always another lot of each. A clean
@@ -84,15 +84,16 @@ These must always hold:
 - Par takes a little luck. Some two loupes are always enough, but about one pair in 20 leaves a flaw to
   be guessed (one in 8 on Rough), and a player can't tell which beforehand.
 - A false crossing can fit every view by chance, as on Emerald lot 6, and then only the number of flaws
-  rules it out.
+  rules it out. With only one or two looks, a whole set of marks can fit though some are false. Then no
+  mark is tagged, a season's check finds nothing, and the page doesn't ask before the cut.
 - All of the tray's designs share one saved record. If any part of it can't be read, as after an edit by
-  hand, every design starts afresh and the player isn't told. The same goes for the season and the best
-  final purse. They're saved beside that record, so that a tab which still has the page from before
-  there were seasons can't erase them.
+  hand, every design starts afresh, though lots that were cut may stay barred, and the player isn't
+  told. The same goes for the season and the best final purse. They're saved beside that record, so that
+  a tab which still has the page from before there were seasons can't erase them.
 - The history of which lots were cut is saved beside it too, for the same reason. If that can't be read,
   the game is taken for an old save. A tab that still has the page from before lots could be typed always
-  gives the next lot up, even one that was cut or is a season's. This page passes over a lot that comes
-  back that way, unless it has had a look there.
+  gives the next lot up, even one that was cut or is a season's. This page passes over a cut lot that
+  comes back that way, unless it has had a look there. It doesn't pass over a season's.
 - A browser has no lock on its storage, so if two tabs move within a few milliseconds, one move may be
   lost. If storage is full, the page says so and the game goes on, but a reload undoes what wasn't
   saved, even a cut. Nothing stops a player from clearing or editing what's saved.
@@ -124,25 +125,33 @@ These must always hold:
 
 ## The rules, and how they're kept
 
-The claims spell out the numbers below, so changing a constant in the code can't move a rule. A proof
-says nothing of a call that panics, and figures hold to within a billionth or so, for rounding.
+The proofs are about what a move does to the game, from any tab that has this page, however far behind
+that tab is. These gaps apply to all of them:
+
+- Saving and loading are only tested. So is that the page makes each move on the newest saved game, and
+  that every tab shows the result. The compiler checks that only five functions, all in bench.stet, save
+  anything.
+- No proof covers what Limits says of full or damaged storage, two moves at once, or an older page's tab.
+- A proof says nothing of a call that panics, and figures hold to within a billionth or so, for rounding.
+
+The claims spell out the numbers below, so changing a constant in the code can't move a rule. Distances
+are in units in which a stone's radius is at most 100.
 
 **Every speck is the image of a real flaw, along a correctly bent or reflected path.**
 
-- Proved: each speck's sight line is traced from an allowed view, and passes within a millionth of a
-  flaw. It enters by Snell's law. It then turns only by reflection, at the angle at which it arrived,
-  and does so wherever it meets a facet past the critical angle, up to twice. Every direction has a
-  length of 1. Each leg runs along its direction, from the line of one of the stone's facets to that
-  of the next, and a facet's normal is square to it. A distance to a leg is never measured too short.
-- Checked on every call: corners and legs stay within 1,000 of the middle each way, and no leg runs
-  backward. A bad corner would panic, and a bad leg would lose its line.
-- Only tested: stones are convex, so that a leg ends on the facet itself, and on the first that it
+- Proved: each speck's sight line comes from an allowed view, and passes within a millionth of a flaw.
+  It enters by Snell's law, and runs straight from the line of one facet to the line of another. It turns
+  only by reflection, at the angle at which it arrived, and does so wherever it meets a facet past the
+  critical angle, up to twice.
+- Checked on every call: corners and sight lines stay within 1,000 of the middle each way, and no line
+  runs backward. A bad corner would panic, and a bad line would be left out.
+- Only tested: stones are convex, so that a line turns on the facet itself, and on the first that it
   meets. A line enters where its place in the eyepiece says. No image is missed.
 
 **The number of flaws is stated exactly.**
 
-- Proved: the number which the game gives out is the number of flaws. Each is at least 12 inside every
-  facet, and 20 from any other.
+- Proved: the number which the game gives out is the number of flaws. Each flaw is at least 12 inside the
+  stone's edge, and 20 from any other flaw.
 - Only tested: the page prints that number.
 
 **Two allowed views reveal each flaw from clearly different directions.**
@@ -151,76 +160,73 @@ says nothing of a call that panics, and figures hold to within a billionth or so
   that there's no way to make a stone that fails this, and that a fair one isn't refused.
 - Checked on every deal: some one pair of loupes does that for all of the flaws. It's proved that no
   lot is dealt without such a pair, and that par is at least two.
-- Only tested, on the first lots and on random ones: the dealer always finds a stone. The specks settle
-  the flaws with no guess, and so do those of some two loupes, so par can be made.
+- Only tested, on the first lots and on random ones: a stone is always dealt. The specks of all its
+  loupes settle the flaws with no guess, and so do those of some two, so par can be made.
 
 **There's one cut, and looks are final.**
 
-- Proved of a game: no move takes back a look, or changes anything once the stone is cut or passed.
-  Specks are given out only for loupes that were used, and there are never more marks than flaws.
-- Proved of the saved ledger, for moves from any tab, however far behind: a look stays for as long as
-  its stone does. Nothing changes on a stone that has been cut, and a move on one that has been replaced
-  does nothing to the new one. A stone that has had a look is replaced only once it's cut. An allowed
-  look or cut is written down, and every saved look counts against par.
-- Checked by the compiler: only five functions of the page, all in bench.stet, save anything.
-- Only tested: those hand each move to the newest ledger or season, and every tab shows the result.
+- Proved: no move takes back a look, or changes anything once the stone is cut or passed. Specks are
+  given out only for loupes that were used, and there are never more marks than flaws.
+- Proved of the tray's stones: an allowed look or cut is recorded, and every look counts against par. A
+  stone that has had a look is replaced only once it's cut, and a move on one that has been replaced does
+  nothing to the new one.
 
 **Any lot can be taken out, but none that was cut comes back.**
 
-- Proved of the ledger and a design's history: a lot counts as cut from the move that cuts it, for good,
-  and no other does, except those before an old save's latest. A stone is replaced only by a fresh one
-  that doesn't count as cut, from lots 1 to 1,000,000, so never by a season's.
+- Proved: a lot counts as cut from the move that cuts it, for good. No other lot does, except those
+  before an old save's latest. A stone is replaced only by a fresh one that doesn't count as cut, from
+  lots 1 to 1,000,000, so never by a season's.
 - Proved: a lot number is refused just when it's above 1,000,000, or has been cut, or another lot with a
   look is waiting, and then nothing changes. Otherwise the player gets that lot, and as it was left if it
   was waiting. With nothing typed, a cut is followed by the next uncut lot up, if the tray has one.
-- Only tested: reading what's typed, going round after lot 1,000,000, and that the page pairs the ledger
-  with the newest history and saves both.
+- Only tested: reading what's typed, and going round after lot 1,000,000.
+- Not kept today if storage is full. The proofs need the game and the history of cut lots to be saved
+  together, and the page can save one without the other. After a reload, a cut lot can then earn again,
+  or lots that were never cut are refused for good. That's bug 1 in REVIEWS.md.
 
 **Only a clean piece is paid for.**
 
-- Proved: every flaw is at least 2 to one side of the cut, and all of the appraised piece is on the
+- Proved: all of the appraised piece is on one side of the cut, and every flaw is at least 2 to the
   other. A stone with no such piece gets no money and no star, and a heavier piece is never priced lower.
   A cut is allowed, a mark finds a flaw, and each star is given, exactly as the sections above say.
-- Checked on every cut: its direction has a length of 1, which those distances rest on, and it crosses
-  the stone.
+- Checked on every cut: it crosses the stone, and it's to scale, so that those distances are true.
 - Only tested: the piece is the whole of its side, its weight and price are right, and the search finds
   the best cut, which the star for 97% is measured against.
 
 **Results aren't lost.**
 
-- Proved: no move lowers a design's stars or best price. They rise only as a whole stone is cut, and
-  then to just what the certificate for the saved moves shows.
-- Only tested: saving and loading, and that marks, traced lines and the planned cut are kept. So is that
-  a lot stays the stone that it was, for 24 lots of each design, and that a browser deals the same one,
-  for one of each.
+- Proved: no move lowers a design's stars or best price. They rise only when a stone is cut, and then to
+  just what its certificate shows.
+- Only tested: marks, traced lines and the planned cut are kept. A lot stays the stone that it was, for
+  24 lots of each design, and a browser deals that same stone, for one lot of each.
 
 **A season's purse adds up, and is never below zero.**
 
-- Proved, for steps from any tab, however far behind: the purse is $30,000 plus sales, less fees and
-  stones bought, and is never negative. A new look, a check or a cut takes exactly its price, and any
-  other step is free, including a repeat. Nothing changes if a step is for a stone that's no longer in
-  play, or costs more than the purse holds, or more than the price that it came with. Otherwise the
-  player gets the look, the check, the cut or the pass, if the game allows it. A sale is the
-  certificate's price, and the asking price is the stated share of the whole stone's.
-- Only tested: that whole stone's weight and price, that the price which a step comes with is the one on
-  the screen, and that a double click pays once.
+- Proved: the purse is $30,000 plus sales, less fees and stones bought, and is never negative. A new
+  look, a check or a cut takes exactly its price, and any other move is free, including a repeat. A sale
+  is the certificate's price, and the asking price is the stated share of the whole stone's.
+- Proved: nothing changes if a move is for a stone that's no longer in play, or costs more than the purse
+  holds, or more than its tab quoted. Otherwise the player gets the look, the check, the cut or the pass,
+  if the game allows it.
+- Only tested: the whole stone's weight and price, that a tab quotes the price that's on its screen, and
+  that a double click pays once.
 
 **A season's stone gives away only what's paid for.**
 
-- Proved of the game that a season hands to the page: it has no look that wasn't charged for, and it has
-  an appraisal, or the flaws of a passed stone, just when the stone is cut or passed. A season gives
-  verdicts on marks just while a check stands, and one stands only for the looks and marks that it was
-  bought for.
-- Only tested: the page judges marks in no other way, the verdicts are right, and nothing else ends a
-  check.
+- Proved: a season gives out no look that wasn't charged for, and gives the appraisal, or a passed
+  stone's flaws, just when the stone is cut or passed. It judges marks just while a check stands, and a
+  check stands only for the looks and marks that it was bought for.
+- Only tested: the page shows flaws and judges marks in no other way, and nothing else ends a check.
+- Only tested: a check judges marks rightly by the specks that have been seen. It doesn't know where the
+  flaws are, so it can pass a false mark, as Limits says.
 
 **A season's stone never comes back, and the best final purse never falls.**
 
 - Proved: nothing changes on a stone that's cut or passed. It leaves the bench only then, for a fresh
-  one, and the next season begins only after the eighth. No move lowers the best final purse. It changes
-  only as a season ends, to that season's purse, and is never less than that. Turning to the season
-  changes none of the tray's stones or results.
-- Only tested: which lots and designs are dealt, and that a season's other moves stay off the ledger.
+  one, and the next season begins only after the eighth. No move lowers the best final purse. When a season
+  ends on a higher purse, that becomes the best, and nothing else changes it. Turning to the season changes
+  none of the tray's stones or results.
+- Only tested: which lots and designs are dealt, and that a season's other moves leave the tray alone.
 
 Everything on the screen is only tested: the drawing, the figures, the advice, the red crosses, the tags
 on marks, keeping specks apart, snapping, the questions before a cut or a pass, the statement, the reasons
