@@ -69,3 +69,66 @@ To fill the storage, write to a spare key of the site's localStorage until not o
   keyboard, with Enter held down.
 
 No other browser was tried.
+
+## 2027-01-09, at d795618
+
+This second review looked where the first didn't. It found two more bugs, both on small screens, and both
+rare. They were seen on the released page, in Chromium. The code hasn't changed since the review above, so
+its bugs and questions still stand.
+
+### Bugs
+
+**3. On a phone held sideways, or in half a laptop's screen, pressing a speck can take a look.** A look
+can't be taken back, so this costs money or a star. Use a touch screen of 667 by 375, or a mouse in a
+window of 683 by 650.
+
+- Take out Rough lot 164, and look from the north-east and the west. Press the west's speck at
+  (-7.2, -105.31), at the top of the stone.
+  - Right: its line is traced, and the looks stay at 2, which is par. README.md says that a speck is traced
+    by clicking it, and that's what happens at 375 by 667 and at 1366 by 650.
+  - Seen: the north loupe lies over the speck. Nothing is traced, and a third look is taken, so the star
+    for par is lost on that stone.
+- Pass every stone up to season 16's Cushion, and look from the south-west and the south-east. Press the
+  speck at (-4.31, 105.26).
+  - Right: it's traced, and the purse stays at $29,100, since tracing is free.
+  - Seen: a look from the south is bought, and the purse falls to $28,200.
+
+In those windows the canvas is only 215 and 231 pixels wide. Going by the specks' places at 215, one or two
+looks can leave the middle of a speck under an unused loupe on 64 of the 4,800 stones below. The speck can
+still be traced from the eyepiece.
+
+**4. On a phone, a tap on a speck in the eyepiece can trace another.** This one is slight.
+
+- On a touch screen of 360 by 700, take out Rough lot 25, and look from the north-east. In the eyepiece,
+  tap the very middle of the second speck from the left.
+  - Right: that speck is traced, as it is at 1366 by 800.
+  - Seen: the fifth is traced instead. Of the first 40 lots of each design, only Rough 25 and 39 have such
+    a speck at that width.
+
+### For the owner to decide
+
+Nothing new.
+
+### Tried, and found right
+
+- The optics, against a tracer written for this review, which follows light outward from each flaw. On 4,800
+  stones (lots 1 to 500 of each design, and 100 seasons), it found the same 164,315 specks, with none missed
+  or extra. A search by fiftieths of a degree agreed with each best cut to 0.01 ct. No two stones were the
+  same, and no two specks overlapped on the stone after one, two or all of the looks.
+- Snapping, on 51,702 cases of a flaw that two loupes show clearly, with all their lines traced. In a native
+  build of the rules, each flaw could be marked exactly by mouse, finger and keyboard. In the browser, marks
+  on the flaws of 800 lots explained every speck, and none was tagged.
+- The proved rules, on the built page: 1,400 random turns in two tabs with reloads, against a plain model
+  of the lots, the refusals, the best prices and the purse. They took in 266 cuts and 30 whole seasons.
+  Going round after lot 1,000,000 works too.
+- Games played on builds of 74fe557, 12a3075, 8e6efa9 and 53b4cb6, and then opened in today's page. Stars,
+  prices, looks, marks and certificates were kept. A later move in the old tab erased neither the season
+  nor a typed lot's cut.
+- Site data blocked altogether, and coming back by the Back button after moves in another tab.
+- Enter held down on a pass, a check and a cut, and pressed twice on the first two. Drags that met a dialog,
+  the right button or the canvas's edge. A drag among Rough lot 474's 78 traced lines kept up with the mouse.
+
+One oddity isn't counted, since it needs a hand in each of two tabs. If the saw is held in one tab while
+the other takes out a new lot, the rest of the drag plans a cut on the new stone.
+
+No other browser was tried, and phones were only emulated.
