@@ -1,8 +1,9 @@
 // The figures here are those of the ticket that asked for lot numbers.
 import test_tabs { BrowserTab, css, open_tab }
 import ./player {
-  click_at, counts, from_tray, ledger_key, look_and_trace, open_tab_behind, open_with,
-  open_workshop, save_unheard, saved_keys, set_saw,
+  as_cut, ask_for, click_at, counts, cut_unseen, from_tray, ledger_key, look_and_trace,
+  lozenge_in_tray, on_bench, open_tab_behind, open_with, open_workshop, refusal_of, save_unheard,
+  set_saw, take_out,
 }
 import ./rules/plane { point }
 
@@ -10,50 +11,8 @@ with test_tabs
 
 const not_a_number = "A lot number is a whole number from 1, such as 6 or 1,234."
 
-fn on_bench(tab: BrowserTab) -> Text { tab.texts(css(".panel h2, .panel .lot")).join(" ") }
-
 // The price on the certificate, if there is one, and the stars in the tray.
 fn takings(tab: BrowserTab) -> List<Text> { tab.texts(css(".star-count, .price")) }
-
-fn ask_for(tab: BrowserTab, title: Str, lot: Str) {
-  tab.click("Tray")
-  tab.type("Lot number", lot)
-  tab.click(css(".stone", showing: title))
-}
-
-fn take_out(tab: BrowserTab, title: Str, lot: Str) -> Text {
-  ask_for(tab, title, lot)
-  expect tab.count(css("dialog")) == 0
-  on_bench(tab)
-}
-
-// The reason that the tray gives. It has to stay open, and save nothing.
-fn refusal_of(tab: BrowserTab, title: Str, lot: Str) -> Text {
-  before = saved_keys.map(key => tab.stored(:local, key))
-  ask_for(tab, title, lot)
-  reason = tab.texts(css("dialog [role=alert]")).join("")
-  tab.click("Close")
-  expect saved_keys.map(key => tab.stored(:local, key)) == before
-  reason
-}
-
-fn as_cut(title: Str, lot: Int) -> Text {
-  "You've already cut {title} lot {lot}, so it can't be given again."
-}
-
-fn cut_unseen(tab: BrowserTab, angle: Str, position: Str) {
-  tab.click("Plan the cut")
-  set_saw(tab, angle, position)
-  tab.click("Make the cut")
-  tab.click("Cut it")
-}
-
-fn lozenge_in_tray(tab: BrowserTab) -> Text {
-  tab.click("Tray")
-  shown = tab.texts(css(".stone small"))[0]
-  tab.click("Close")
-  shown
-}
 
 test "a typed lot earns like any other, is followed by the next, and isn't given again" {
   set_time_limit(240s)

@@ -142,3 +142,45 @@ pub fn color_at(tab: BrowserTab, place: Point) -> TestColor {
 
 // The stone is deep blue, and whatever is drawn on it has far more red.
 pub fn is_drawn_on(tab: BrowserTab, place: Point) -> Bool { color_at(tab, place).r > 100 }
+
+pub fn on_bench(tab: BrowserTab) -> Text { tab.texts(css(".panel h2, .panel .lot")).join(" ") }
+
+pub fn ask_for(tab: BrowserTab, title: Str, lot: Str) {
+  tab.click("Tray")
+  tab.type("Lot number", lot)
+  tab.click(css(".stone", showing: title))
+}
+
+pub fn take_out(tab: BrowserTab, title: Str, lot: Str) -> Text {
+  ask_for(tab, title, lot)
+  expect tab.count(css("dialog")) == 0
+  on_bench(tab)
+}
+
+// The reason that the tray gives. It has to stay open, and save nothing.
+pub fn refusal_of(tab: BrowserTab, title: Str, lot: Str) -> Text {
+  before = saved_keys.map(key => tab.stored(:local, key))
+  ask_for(tab, title, lot)
+  reason = tab.texts(css("dialog [role=alert]")).join("")
+  tab.click("Close")
+  expect saved_keys.map(key => tab.stored(:local, key)) == before
+  reason
+}
+
+pub fn as_cut(title: Str, lot: Int) -> Text {
+  "You've already cut {title} lot {lot}, so it can't be given again."
+}
+
+pub fn cut_unseen(tab: BrowserTab, angle: Str, position: Str) {
+  tab.click("Plan the cut")
+  set_saw(tab, angle, position)
+  tab.click("Make the cut")
+  tab.click("Cut it")
+}
+
+pub fn lozenge_in_tray(tab: BrowserTab) -> Text {
+  tab.click("Tray")
+  shown = tab.texts(css(".stone small"))[0]
+  tab.click("Close")
+  shown
+}
