@@ -1,7 +1,10 @@
 // What a reload brings back, when storage had little or no room. A record can then still be
 // replaced by one that's no longer, so some saves succeed while others fail.
-import test_tabs { BrowserTab, css }
-import ./player { as_cut, click_at, cut_unseen, on_bench, open_workshop, refusal_of, take_out }
+import test_tabs { BrowserTab, css, open_tab, wait }
+import ./player {
+  as_cut, ask_for, click_at, cut_unseen, lozenge_in_tray, on_bench, open_workshop, refusal_of,
+  take_out,
+}
 import ./rules/plane { point }
 
 with test_tabs
@@ -51,4 +54,118 @@ test "lots that were skipped while the storage was full don't count as cut" {
   tab.reload()
   expect on_bench(tab) is "Lozenge Lot 1" | "Lozenge Lot 250"
   for lot in ["7", "249", "1"] { expect take_out(tab, "Lozenge", lot) == "Lozenge Lot {lot}" }
+}
+
+test "a lot that wasn't saved leaves no trace, once another tab has moved" {
+  set_time_limit(240s)
+  first = open_workshop()
+  expect take_out(first, "Lozenge", "5") == "Lozenge Lot 5"
+  second = open_tab("/")
+  take_out_with_no_room(first, "250000")
+  cut_unseen(second, "0", "0")
+  second.click("Another Lozenge")
+  expect refusal_of(first, "Lozenge", "5") == as_cut("Lozenge", 5)
+}
+
+table Named | number: Int {
+  first     | 1
+  second    | 2
+  third     | 3
+  far       | 250
+}
+
+type Deed = name(Named) | take_next | mark | cut | visit_pear
+type Deeds = List<Deed> where it.size <= 4
+type Room = Int where 0 <= it <= 250
+
+// A game of Lozenges, as the player knows it. `best` is the best price on a certificate.
+data Had { lot: Int = 1, cut: Set<Int> = Set(), best: Int = 0 }
+
+// Whether the lot is given. The tray is closed again either way.
+fn is_given(tab: BrowserTab, lot: Str) -> Bool {
+  ask_for(tab, "Lozenge", lot)
+  if tab.count(css("dialog")) == 0 { return true }
+  tab.click("Close")
+  false
+}
+
+fn after(tab: BrowserTab, take game: Had, deed: Deed) -> Had {
+  match deed {
+    :name(lot) => {
+      expect is_given(tab, "{lot.number}") != game.cut.has(lot.number)
+      if not game.cut.has(lot.number) { game.lot = lot.number }
+    }
+    :take_next | :visit_pear => {
+      if deed == :visit_pear { expect take_out(tab, "Pear", "17") == "Pear Lot 17" }
+      expect is_given(tab, "")
+      while game.cut.has(game.lot) { game.lot += 1 }
+    }
+    :mark => {
+      // Any sooner, this could be the rest of a double click in the tray.
+      wait(600ms)
+      click_at(tab, point(-20.0, 0.0))
+    }
+    :cut => if not game.cut.has(game.lot) {
+      cut_unseen(tab, "0", "0")
+      game.cut.add(game.lot)
+      price = tab.texts(css(".price"))[0].replace("$", "").replace(",", "").to_int()
+      game.best = max(game.best, price else panic("a price is a number"))
+    }
+  }
+
+  expect on_bench(tab) == "Lozenge Lot {game.lot}"
+  game
+}
+
+// These take in every lot that's named, and some that can only be reached or skipped.
+const probes = [1, 2, 3, 4, 249, 250, 251]
+
+// A reload has to bring back the game as it was at some moment since the storage filled. If there
+// has been a move since it was freed, that's the last.
+fn try_reload(before: [Deed], room: Int, meanwhile: [Deed], is_played_on: Bool) {
+  tab = open_workshop()
+  var game = Had {}
+  for deed in before { game = after(tab, game, deed) }
+  fill_storage(tab, room: room)
+  var games: List<Had> = [game]
+  for deed in meanwhile {
+    game = after(tab, game, deed)
+    games.push(game)
+  }
+
+  free_storage(tab)
+  if is_played_on {
+    games = [after(tab, game, if game.cut.has(game.lot) { :take_next } else { :mark })]
+  }
+
+  tab.reload()
+  if tab.is_visible("Pear") { expect is_given(tab, "") }
+  found = (on_bench(tab), lozenge_in_tray(tab), probes.filter(lot => not is_given(tab, "{lot}")))
+  had = games.map(it => {
+    best = if it.best > 0 { " · ${it.best.with_commas()}" } else { "" }
+    ("Lozenge Lot {it.lot}", "1 flaw{best}", probes.filter(lot => it.cut.has(lot)))
+  })
+
+  expect had.has(found)
+}
+
+test "whatever is done with little room, a reload brings back a game that the player had" (
+  before: Deeds,
+  room: Room,
+  meanwhile: Deeds,
+  is_played_on: Bool,
+) {
+  set_time_limit(480s)
+  try_reload(before, room, meanwhile, is_played_on)
+}
+
+// Each record fits from some amount of room on, and what's drawn at random can miss the gaps.
+test "so it does at every amount of room, whichever record is the first to fit" {
+  set_time_limit(480s)
+  room = 30 * each(0..8)
+  if each(true, false) {
+    try_reload([], room, [:name(:far)], false)
+  } else {
+    try_reload([:name(:third)], room, [:cut, :name(:second)], false)
+  }
 }
