@@ -22,19 +22,13 @@ played with a mouse, a finger or the keyboard.
 
 It's written in Stet, whose pages are experimental. It has only been tried in Chromium.
 
-## A question for the owner
-
-Should a lot above 1,000,000 ever be typed? Any whole number from 1 was asked for, but those lots are the
-seasons' stones. In the tray, one would show its flaws for free before its season, or come back after
-it, and the rules of a season forbid both. So they're refused, with that reason.
-
 ## Lot numbers
 
 A design's lot is the same stone for every player. Type its number in the tray and choose the design, and
 it's played like any other. The box is empty whenever the tray opens.
 
 - A lot number is a whole number from 1. It may have spaces round it, leading zeros, and commas between
-  thousands. The tray's lots end at 1,000,000, where the seasons' begin.
+  thousands. The tray's lots end at 1,000,000, where the seasons' begin, and a higher one is refused.
 - Lots may be taken in any order. Naming the one that's waiting brings it back as it was left.
 - A waiting stone that has had no look gives way, and loses its marks and planned cut. One that has had
   a look must be cut first.
@@ -48,6 +42,7 @@ These must always hold:
 
 - A design's lot is the same stone, whether it's typed or reached by cutting.
 - No stone earns twice and no look is taken back, whichever tab asks.
+- After a reload, a lot counts as cut just when its cut was saved, however full the storage was.
 - Old saves load, and no star or best price is lost.
 
 ## Seasons
@@ -180,9 +175,10 @@ are in units in which a stone's radius is at most 100.
   look is waiting, and then nothing changes. Otherwise the player gets that lot, and as it was left if it
   was waiting. With nothing typed, a cut is followed by the next uncut lot up, if the tray has one.
 - Only tested: reading what's typed, and going round after lot 1,000,000.
-- Not kept today if storage is full. The proofs need the game and the history of cut lots to be saved
-  together, and the page can save one without the other. After a reload, a cut lot can then earn again,
-  or lots that were never cut are refused for good. That's bug 1 in REVIEWS.md.
+- A change to the history of cut lots is saved in one write with the lot that made it, and only then moved
+  to its own record. Proved: the same lots count as cut before that second write and after it. Only tested:
+  the order of the writes, and so that a reload brings back a game that the player had, however little
+  room there was.
 
 **Only a clean piece is paid for.**
 

@@ -1,5 +1,6 @@
 // The stone on the bench, and what the player has done to it. The game is replayed from the ledger
 // or the season, so it shows every tab's moves.
+import json
 import storage
 import widgets/dialog
 import widgets/toasts
@@ -8,7 +9,7 @@ import ./money { dollars, reason_for }
 import ./rules/compass { Compass }
 import ./rules/design { Design }
 import ./rules/evidence { Check, SpeckId, check_marks, specks_seen }
-import ./rules/history { History, LotRefusal }
+import ./rules/history { Histories, LotRefusal }
 import ./rules/images { exactly }
 import ./rules/ledger { Ledger, Lot, Move }
 import ./rules/lot_number { Typed }
@@ -28,8 +29,10 @@ pub live ledger = @slot.value
 live season_slot = storage.slot("sapphire-season", Season())
 pub live saved_season = @season_slot.value
 
-// So has each design's history, which a tab from before lots could be typed would drop.
-live history_slot = storage.slot("sapphire-history", Map<Text, History>())
+// So has each design's history, which a tab from before lots could be typed would drop. If it can't
+// be saved there's nothing to tell the player, since the ledger still has it.
+const history_key = "sapphire-history"
+live history_slot = storage.slot(history_key, Histories(), shows_notice: false)
 
 // Tabs may be on different designs, or on the season.
 var tray_design = @ledger.current
@@ -107,6 +110,7 @@ pub live scene = Scene {
 fn play(lot: Lot, move: Move, shown: Int? = none) {
   if @is_trading { return trade(lot, :move(move), shown else 0) }
   @slot.change(it => it.play(lot, move))
+  file_histories()
 }
 
 // A season charges no more for a step than the price that was shown for it.
@@ -116,21 +120,30 @@ fn trade(lot: Lot, step: Step, shown: Int) {
   toasts.show(reason_for(refusal), kind: :warning)
 }
 
-fn history_of(design: Design) -> History { @history_slot.value.get(design.name) else History() }
+// The slot may not have heard of another tab's cuts, and goes on showing what it failed to save.
+fn filed_histories() -> Histories {
+  text = Storage.get(:local, history_key) else return Histories()
+  json.try_decode<Histories>(text) else Histories()
+}
+
+// What's filed must never be ahead of the ledger that's saved. If there's no room for it now, the
+// next move tries again.
+fn file_histories() {
+  histories = @ledger.unfiled else return
+  if @slot.has_failed { return }
+  @history_slot.set(histories)
+  if not @history_slot.has_failed { @slot.change(it => it.note_filed(histories)) }
+}
 
 pub fn take_from_tray(design: Design, typed: Typed = :blank) -> ignorable LotRefusal? {
-  // This tab may not have heard of another's cuts.
-  @history_slot.read_again()
-  was = history_of(design)
-  now = @slot.change(it => {
-    var history = was
-    if it.take_out(design, typed, edit history) is some(refusal) { fail refusal }
-    history
+  filed = filed_histories()
+  @slot.change(it => {
+    if it.take_out(design, typed, filed) is some(refusal) { fail refusal }
   }) catch refusal {
     return refusal
   }
 
-  if now != was { @history_slot.change(it => it[design.name] = copy now) }
+  file_histories()
   @tray_design = design
   @is_trading = false
   set_planning(false)
@@ -158,7 +171,7 @@ pub fn move_on() {
 // tab from before lots could be typed may bring out one that has been cut already.
 task pass_over_spoiled_lot {
   run while not @is_trading
-    and history_of(@design).has_cut(@notes, @lot_number)
+    and @ledger.history(@design, @history_slot.value).has_cut(@notes, @lot_number)
     and not @game.is_cut()
 
   take_from_tray(@design)

@@ -1,9 +1,10 @@
 // What a reload brings back, when storage had little or no room. A record can then still be
 // replaced by one that's no longer, so some saves succeed while others fail.
+import random { Rng }
 import test_tabs { BrowserTab, css, open_tab, wait }
 import ./player {
-  as_cut, ask_for, click_at, cut_unseen, lozenge_in_tray, on_bench, open_workshop, refusal_of,
-  take_out,
+  as_cut, ask_for, click_at, cut_unseen, history_key, ledger_key, lozenge_in_tray, on_bench,
+  open_workshop, refusal_of, take_out,
 }
 import ./rules/plane { point }
 
@@ -56,7 +57,8 @@ test "lots that were skipped while the storage was full don't count as cut" {
   for lot in ["7", "249", "1"] { expect take_out(tab, "Lozenge", lot) == "Lozenge Lot {lot}" }
 }
 
-test "a lot that wasn't saved leaves no trace, once another tab has moved" {
+// Such a tab never saves again, since that would erase the other's moves.
+test "a tab that failed to save leaves no trace, once another tab has moved" {
   set_time_limit(240s)
   first = open_workshop()
   expect take_out(first, "Lozenge", "5") == "Lozenge Lot 5"
@@ -64,7 +66,28 @@ test "a lot that wasn't saved leaves no trace, once another tab has moved" {
   take_out_with_no_room(first, "250000")
   cut_unseen(second, "0", "0")
   second.click("Another Lozenge")
+  expect take_out(first, "Lozenge", "77") == "Lozenge Lot 77"
+  first.reload()
+  expect on_bench(first) == "Lozenge Lot 6"
   expect refusal_of(first, "Lozenge", "5") == as_cut("Lozenge", 5)
+}
+
+test "a history that had no room is filed at the next move, out of an older page's reach" {
+  set_time_limit(240s)
+  tab = open_workshop()
+  click_at(tab, point(0.0, 0.0))
+  fill_storage(tab, room: 50)
+  expect take_out(tab, "Lozenge", "250") == "Lozenge Lot 250"
+  expect tab.stored(:local, history_key) is none
+  expect not tab.has_text(css("body"), "couldn't be saved")
+  free_storage(tab)
+  tab.reload()
+  tab.click(css(".loupe", text: "N"))
+
+  // That page saves only the fields that it knows.
+  tab.store(:local, ledger_key, `{"entries":{"lozenge":{"notes":{"lot":250}}}}`)
+  tab.reload()
+  expect take_out(tab, "Lozenge", "7") == "Lozenge Lot 7"
 }
 
 table Named | number: Int {
@@ -75,8 +98,6 @@ table Named | number: Int {
 }
 
 type Deed = name(Named) | take_next | mark | cut | visit_pear
-type Deeds = List<Deed> where it.size <= 4
-type Room = Int where 0 <= it <= 250
 
 // A game of Lozenges, as the player knows it. `best` is the best price on a certificate.
 data Had { lot: Int = 1, cut: Set<Int> = Set(), best: Int = 0 }
@@ -149,14 +170,20 @@ fn try_reload(before: [Deed], room: Int, meanwhile: [Deed], is_played_on: Bool) 
   expect had.has(found)
 }
 
-test "whatever is done with little room, a reload brings back a game that the player had" (
-  before: Deeds,
-  room: Room,
-  meanwhile: Deeds,
-  is_played_on: Bool,
-) {
+// A lot is named in each, since that's what changes a history.
+fn draw_deeds(edit rng: Rng) -> List<Deed> {
+  choices: List<Deed> = [:take_next, :mark, :cut, :cut, :visit_pear]
+  var deeds = List.filled_by(rng.below(4), _ => choices[rng.below(choices.size)])
+  deeds.insert(rng.below(deeds.size + 1), :name(Named.all[rng.below(Named.all.size)]))
+  deeds
+}
+
+// A run takes seconds, so these are drawn from a few seeds.
+test "whatever is done with little room, a reload brings back a game that the player had" {
   set_time_limit(480s)
-  try_reload(before, room, meanwhile, is_played_on)
+  var rng = random.new(each(0..24))
+  (before, meanwhile) = (draw_deeds(edit rng), draw_deeds(edit rng))
+  try_reload(before, rng.below(12) * rng.below(12) / 2, meanwhile, rng.below(2) == 0)
 }
 
 // Each record fits from some amount of room on, and what's drawn at random can miss the gaps.
@@ -168,4 +195,9 @@ test "so it does at every amount of room, whichever record is the first to fit" 
   } else {
     try_reload([:name(:third)], room, [:cut, :name(:second)], false)
   }
+}
+
+test "a move after the storage is freed saves the whole game" {
+  set_time_limit(240s)
+  try_reload([], 0, [:name(:far)], true)
 }

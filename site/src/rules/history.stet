@@ -13,6 +13,9 @@ Run is Json
 pub type History { earlier: List<Run> = [], start: Int = 1 }
 pub History is Json
 
+// Each design's history, under its name.
+pub type Histories = Map<Text, History>
+
 pub type LotRefusal =
   | unreadable
   | kept_for_seasons
@@ -63,7 +66,7 @@ fn History.first_uncut(self, latest: Notes, from: Int) -> Int? {
 
 // Keeps track of what has been cut, as `lot` takes the latest's place.
 pub fn History.turn_to(edit self, latest: Notes, lot: u32) {
-  // The latest is below the start only if the ledger was lost, or couldn't be saved.
+  // The latest is below the start only if the ledger was lost, or an older page failed to save it.
   run = Run {
     from: min(@start, latest.lot),
     until: Int(latest.lot) + if latest.cut is none { 0 } else { 1 },

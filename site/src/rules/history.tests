@@ -5,18 +5,27 @@ import ./shapes { upright_cut }
 const halving: Move = :cut(upright_cut(0.0))
 
 // All that a browser has saved of the Lozenge.
-type Saved { ledger: Ledger = Ledger(), history: History = History() }
+type Saved { ledger: Ledger = Ledger(), filed: Histories = Histories() }
 
 fn Saved.notes(self) -> Notes { @ledger.entry(:lozenge).notes }
 
+fn Saved.history(self) -> History { @ledger.history(:lozenge, @filed) }
+
 fn Saved.take_out(edit self, typed: Typed) -> LotRefusal? {
-  @ledger.take_out(:lozenge, typed, edit @history)
+  @ledger.take_out(:lozenge, typed, @filed)
+}
+
+fn Saved.file(edit self) {
+  @filed = @ledger.unfiled else return
+  @ledger.note_filed(@filed)
+  expect @ledger.unfiled is none
 }
 
 fn after_cutting(lots: [Int]) -> Saved {
   var saved = Saved {}
   for lot in lots {
     expect saved.take_out(:lot(lot)) is none
+    saved.file()
     saved.ledger.play(Lot(:lozenge, u32(lot)), halving)
   }
 
@@ -56,7 +65,7 @@ test "once every lot has been cut, the last stays on the bench" {
 }
 
 test "cuts are still remembered if the ledger has started afresh" {
-  var saved = Saved { history: after_cutting([2, 250]).history }
+  var saved = Saved { filed: after_cutting([2, 250]).filed }
   saved.ledger.play(Lot(:lozenge, 1), halving)
   expect saved.take_out(:blank) is none and saved.notes().lot == 3
   expect saved.take_out(:lot(1)) == :already_cut(1)
@@ -64,7 +73,7 @@ test "cuts are still remembered if the ledger has started afresh" {
 
 // A tab may be showing any lot when it makes a move.
 type Near = Int where 1 <= it <= 5
-type Deed = name(Near) | take_next | look(Near) | cut(Near) | cut_latest
+type Deed = name(Near) | take_next | look(Near) | cut(Near) | cut_latest | file
 
 // The ticket's rules, with every cut lot in a plain set.
 type Model { lot: Int, cut: Set<Int>, has_looked: Bool = false }
@@ -106,14 +115,16 @@ test "from any old save, lots are given as a plain set says" (old_lot: Near, dee
         saved.ledger.play(Lot(:lozenge, u32(model.lot)), halving)
         model.cut.add(model.lot)
       }
+      :file => saved.file()
     }
 
     notes = saved.notes()
     expect notes.lot == model.lot and notes.looks.is_empty() != model.has_looked
     for lot in 1..=model.lot + 9 {
-      expect saved.history.has_cut(notes, lot) == model.cut.has(lot)
+      expect saved.history().has_cut(notes, lot) == model.cut.has(lot)
     }
   }
 
-  expect json.decode<History>(json.encode(saved.history)) == saved.history
+  expect json.decode<History>(json.encode(saved.history())) == saved.history()
+  expect json.decode<Ledger>(json.encode(saved.ledger)) == saved.ledger
 }

@@ -6,7 +6,7 @@ import ./dealer { deal }
 import ./design { Design }
 import ./evidence { SpeckId }
 import ./game { Game }
-import ./history { History, LotRefusal }
+import ./history { Histories, History, LotRefusal }
 import ./lot_number { Typed }
 import ./plane { Point }
 import ./puzzle { Puzzle }
@@ -73,6 +73,9 @@ pub type Ledger {
   pub readonly current: Design = :lozenge,
   pub readonly is_trading: Bool = false,
   entries: Map<Text, Entry> = Map(),
+  // The histories are filed in a record of their own. But a change to one is saved here first, with
+  // the lot that made it, so that a full storage can't take one of those without the other.
+  pub readonly unfiled: Histories? = none,
 }
   // This holds for every change, from any tab, however far behind it is.
   claim every method {
@@ -82,6 +85,7 @@ pub type Ledger {
   claim every method except [take_out] {
     every design: Design { @entry(design).notes.lot == old @entry(design).notes.lot }
   }
+  claim every method except [take_out, note_filed] { identical(@unfiled, old @unfiled) }
 
 pub Ledger is Json
 
@@ -106,6 +110,11 @@ spec fn carries_on(was: Entry, now: Entry) -> Bool {
 pub fn Ledger.new() -> Ledger { Ledger {} }
 
 pub fn Ledger.entry(self, design: Design) -> Entry { @entries.get(design.name) else Entry {} }
+
+// Here and below, `filed` is what the histories' own record holds.
+pub fn Ledger.history(self, design: Design, filed: Histories) -> History {
+  (@unfiled else filed).get(design.name) else History()
+}
 
 pub fn Ledger.stars(self) -> Int { Design.all.sum(design => @entry(design).stars) }
 
@@ -181,14 +190,9 @@ pub fn Notes.write(edit self, move: Move, take game: Game) {
 }
 
 // Takes the lot that was typed. If none was, takes the unfinished stone, or else the next lot.
-pub fn Ledger.take_out(
-  edit self,
-  design: Design,
-  typed: Typed,
-  edit history: History,
-) -> LotRefusal? {
+pub fn Ledger.take_out(edit self, design: Design, typed: Typed, filed: Histories) -> LotRefusal? {
   spec was = old @entry(design).notes
-  spec past = old history
+  spec past = old @history(design, filed)
 
   // A lot is refused for just these reasons, and then nothing changes.
   claim (result is not none) == match typed {
@@ -199,15 +203,17 @@ pub fn Ledger.take_out(
       or (number != was.lot and was.cut is none and was.looks.size > 0)
   }
 
-  claim if result is not none { identical(self, old self) and identical(history, past) }
+  claim if result is not none { identical(self, old self) }
   claim if result is none and typed is :lot(number) { @entry(design).notes.lot == number }
   claim every other: Design {
-    other == design or identical(@entry(other), old @entry(other))
+    other == design
+      or (identical(@entry(other), old @entry(other))
+        and identical(@history(other, filed), old @history(other, filed)))
   }
 
-  // A lot that was cut is never forgotten, and never comes back.
+  // A lot that was cut is never forgotten, and never comes back, even if only the ledger is saved.
   claim every lot: Int {
-    history.has_cut(@entry(design).notes, lot) == past.has_cut(was, lot)
+    @history(design, filed).has_cut(@entry(design).notes, lot) == past.has_cut(was, lot)
   }
 
   claim if @entry(design).notes.lot == was.lot {
@@ -229,6 +235,7 @@ pub fn Ledger.take_out(
   }
 
   latest = @entry(design).notes
+  var history = @history(design, filed)
   lot = match typed {
     :unreadable => return :unreadable
     :blank => history.next_lot(latest)
@@ -242,10 +249,24 @@ pub fn Ledger.take_out(
   @is_trading = false
   if lot != latest.lot {
     history.turn_to(latest, lot)
+    if history != @history(design, filed) {
+      var histories = @unfiled else filed
+      histories[design.name] = history
+      @unfiled = histories
+    }
+
     @entries.get_or_insert(design.name, Entry {}).notes = Notes { lot }
   }
 
   none
+}
+
+// The ledger lets go of the histories once their own record has them.
+pub fn Ledger.note_filed(edit self, filed: Histories) {
+  claim every design: Design { @history(design, filed) == old @history(design, filed) }
+  claim identical(self, Ledger { ..old self, unfiled: @unfiled })
+
+  if @unfiled == filed { @unfiled = none }
 }
 
 // This is all that a season writes here.

@@ -18,8 +18,7 @@ fn ledger_after(moves: [Move]) -> Ledger {
 
 // Lots that are taken in turn leave nothing in the history.
 fn take_next(edit ledger: Ledger, design: Design) {
-  var history = History()
-  expect ledger.take_out(design, :blank, edit history) is none and history == History()
+  expect ledger.take_out(design, :blank, Histories()) is none and ledger.unfiled is none
 }
 
 fn waiting(take ledger: Ledger, design: Design) -> Notes {
