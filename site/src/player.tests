@@ -8,13 +8,16 @@ import ./rules/puzzle { Puzzle }
 pub fn first_puzzle() -> Puzzle { deal(:lozenge, 1) }
 
 // Without motion, the picture is finished a frame after each step.
-pub fn open_workshop() -> BrowserTab {
+pub fn open_window(width: Int, height: Int, is_touched: Bool = false) -> BrowserTab {
   tab = open_blank_tab()
-  tab.resize(1366, 800)
+  if is_touched { tab.add_touch_screen() }
+  tab.resize(width, height)
   tab.set_reduced_motion(true)
   tab.visit("/")
   tab
 }
+
+pub fn open_workshop() -> BrowserTab { open_window(1366, 800) }
 
 pub const ledger_key = "sapphire-ledger"
 pub const season_key = "sapphire-season"
