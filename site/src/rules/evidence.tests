@@ -102,10 +102,12 @@ test "no speck touches another, or goes inside the stone, or moves for a later l
     before = specks
   }
 
-  // A speck is drawn 5.2 across.
+  // The loupes leave room for this much. A speck is drawn 5.2 across.
+  expect puzzle.stone.corners().all(corner => corner.length() <= 100.000001)
   for i, speck in before {
     expect before[..i].all(other => distance(other.place, speck.place) > 5.2)
     expect not puzzle.stone.holds(speck.place, margin: 0.001)
+    expect speck.place.length() <= 108.0
     expect target_near(speck.place, puzzle.flaws, before, 10.0) == Target.speck(speck.id)
   }
 }
