@@ -101,6 +101,8 @@ These must always hold:
   only up to two reflections. Flaws don't hide one another.
 - "Clearly different directions" means lines from two views that cross at the flaw at 30° or more.
 - A speck that would overlap one that's already showing stands off from the edge, on a stalk.
+- In any window from 320 pixels each way, every loupe shows whole, and neither it nor its price covers a
+  speck or the stone. In a small window the loupes keep their size, and the stone and the panel shrink.
 - A flaw is a point to the eye, and has a radius of 2 to the saw. A stone's radius is at most 100.
 - The piece that's appraised is whichever is clean, even if it's the smaller. If neither is, the
   stone is worth nothing. A cut can be made only if each piece has a corner more than 1 from it.
@@ -225,7 +227,7 @@ are in units in which a stone's radius is at most 100.
 - Only tested: which lots and designs are dealt, and that a season's other moves leave the tray alone.
 
 Everything on the screen is only tested: the drawing, the figures, the advice, the red crosses, the tags
-on marks, keeping specks apart, snapping, the questions before a cut or a pass, the statement, the reasons
+on marks, keeping specks and loupes apart, snapping, the questions before a cut or a pass, the statement, the reasons
 for refusing a lot, and the gestures, including interrupted and doubled ones.
 
 ## The code

@@ -44,13 +44,15 @@ dialog {
 
 dialog h2 { font: 500 1.6rem var(--font-heading); }
 
+/* In a narrow window the panel gives up some of its width, so that the stone isn't tiny. */
 main {
   --room: calc(100dvh - var(--header-height));
   display: grid;
-  grid-template-columns: minmax(0, var(--room)) 24rem;
+  grid-template-columns: minmax(min(17.5rem, var(--room)), var(--room)) minmax(18rem, 24rem);
   justify-content: center;
   gap: clamp(1rem, 3vw, 3.5rem);
   padding-inline: 1.5rem;
+  overflow-x: clip;
 }
 
 .choices {

@@ -138,7 +138,11 @@ test "on the smallest screen, a tap on any speck or mark acts on that one alone"
 test "two loupes' specks at one place on the edge can each be seen and pressed" {
   set_time_limit(120s)
   tab = open_with(`{"current":"rough"}`)
-  tab.resize(each(320, 1366), 800)
+
+  // On the smallest screen a speck's ring is one pixel thick, unless those are as fine as a
+  // phone's.
+  (width, pixel_ratio) = each((320, 2.0), (1366, 1.0))
+  tab.resize(width, 800, pixel_ratio: pixel_ratio)
   look_and_trace(tab, "north-east")
   look_and_trace(tab, "east")
 

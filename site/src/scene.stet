@@ -9,9 +9,8 @@ import ./rules/saw { Cut, Piece }
 // The canvas is this many of the bench's units across, with the origin in its middle.
 pub const bench_size = 300.0
 
-// The radius of the graduated ring round the stone. The loupes stand just outside it.
+// The radius of the graduated ring round the stone. views/stage.css puts the loupes outside it.
 pub const dial_radius = 112.0
-pub const loupe_radius = 131.0
 
 // A cut that's being planned, and the piece that it would leave if the marks are right.
 pub data Plan { cut: Cut, piece: Piece? }

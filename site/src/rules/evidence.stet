@@ -21,7 +21,7 @@ const least_sine = 1e-3
 // Two specks whose middles are this far apart don't touch.
 const speck_room = 5.5
 
-// Farther from the middle than this, a speck could be under a loupe on a small screen.
+// Farther from the middle than this, a speck would stick out of the dial, where the loupes are.
 const farthest_speck = 108.0
 
 // `place` is where the speck is drawn and pressed. `mark_at` is how far along the line the first

@@ -101,3 +101,17 @@ test "in any window, every loupe and its price show whole, and clear of the ston
     }
   }
 }
+
+test "the loupes stay whole as the panel scrolls beside them, and are whole on coming back to them" {
+  set_time_limit(240s)
+  (width, height) = each((667, 320), (568, 320), (320, 320))
+  tab = open_window(width, height)
+  go_to_cushion(tab, 1)
+  for direction in ["north", "east"] { tab.click("Look from the {direction}") }
+  tab.scroll_by(css(".panel"), 0.0, 999.0)
+  if width > 640 { expect_loupes_clear(tab, width, height) }
+  tab.click("Plan the cut")
+  tab.click("Keep looking")
+  tab.hover(css("canvas"))
+  expect_loupes_clear(tab, width, height)
+}

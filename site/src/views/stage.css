@@ -1,15 +1,22 @@
+/* The stage is the size of the canvas, which is 300 units across. The stone and its specks stay
+   inside a dial that's 224 across, and a loupe needs a berth outside that, with room to swell. If
+   the canvas's own rim is too narrow, the stage shrinks and the loupes stand in its margin. */
 .stage {
+  --least-loupe: 2.6rem;
+  --berth: calc(1.15 * var(--least-loupe));
+  --square: min(100%, var(--room));
+  --side: min(var(--square), (var(--square) - 2 * var(--berth)) * 300 / 224);
   position: relative;
   place-self: start center;
-  width: min(100%, 100dvh);
+  width: var(--side);
+  margin-block: calc((var(--square) - var(--side)) / 2);
   aspect-ratio: 1;
-  overflow-x: clip;
   user-select: none;
 }
 
 /* The stone stays in sight if the panel beside it has to scroll. */
 @media not ((max-aspect-ratio: 1) or (max-width: 40rem)) {
-  .stage { position: sticky; top: 0; }
+  .stage { position: sticky; top: calc(var(--berth) / 2); }
 }
 
 canvas {
@@ -19,6 +26,7 @@ canvas {
   touch-action: none;
   border-radius: 1rem;
   outline-offset: -0.4rem;
+  scroll-margin-top: calc(var(--berth) / 2);
   cursor: crosshair;
 }
 
@@ -39,13 +47,17 @@ canvas.finished { cursor: auto; touch-action: auto; }
   pointer-events: none;
 }
 
+/* A loupe stands 131 units out, or farther if that's what it takes to keep its box off the dial. */
 .loupe {
+  --orbit: max(100% * 131 / 300, 100% * 112 / 300 + var(--slant) * var(--berth) / 2);
   position: absolute;
+  left: calc(50% + var(--x) * var(--orbit));
+  top: calc(50% + var(--y) * var(--orbit));
   display: grid;
   place-content: center;
   justify-items: center;
   gap: 0;
-  width: max(2.6rem, 7.5%);
+  width: max(var(--least-loupe), 7.5%);
   aspect-ratio: 1;
   padding: 0;
   translate: -50% -50%;

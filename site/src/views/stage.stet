@@ -9,7 +9,7 @@ import ../paint/picture { paint }
 import ../rules/compass { Compass }
 import ../rules/evidence { Verdict }
 import ../rules/plane { Point, point }
-import ../scene { bench_size, color_of, color_of_mark, loupe_radius, number_of_wrong }
+import ../scene { bench_size, color_of, color_of_mark, number_of_wrong }
 
 pub view Stage() {
   // On a small phone the saw's button is a long way below the stone, and so is the certificate.
@@ -134,8 +134,9 @@ view Loupe(view: Compass) {
     aria-description={@price}
     aria-pressed={@is_used}
     style.color={color_of(view)}
-    style.left="{50.0 + 100.0 * view.x * loupe_radius / bench_size}%"
-    style.top="{50.0 + 100.0 * view.y * loupe_radius / bench_size}%"
+    style.--x={view.x}
+    style.--y={view.y}
+    style.--slant={view.x.abs() + view.y.abs()}
     on.pointerenter={bench.consider(view)}
     on.pointerleave={bench.consider(none)}
     on.focus={bench.consider(view)}
