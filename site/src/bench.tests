@@ -1,7 +1,7 @@
 import test_tabs { BrowserTab, css, open_tab }
 import ./player {
   click_at, counts, first_puzzle, ledger_key, look_and_trace, open_at_saw, open_marked,
-  open_tab_behind, open_with, open_workshop, save_unheard, set_saw,
+  open_tab_behind, open_with, open_workshop, save_unheard, set_saw, takings,
 }
 import ./rules/dealer { deal }
 
@@ -19,9 +19,6 @@ test "a saved game of each design opens on the stone that its marks were made on
     tab.close()
   }
 }
-
-// The price on the certificate, if there is one, and the stars in the tray.
-fn takings(tab: BrowserTab) -> List<Text> { tab.texts(css(".star-count, .price")) }
 
 fn ruin(tab: BrowserTab) {
   set_saw(tab, "0", "-36")

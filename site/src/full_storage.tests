@@ -4,7 +4,7 @@ import random { Rng }
 import test_tabs { BrowserTab, css, open_tab, wait }
 import ./player {
   as_cut, ask_for, click_at, cut_unseen, history_key, ledger_key, lozenge_in_tray, on_bench,
-  open_workshop, refusal_of, take_out,
+  open_workshop, refusal_of, take_out, takings,
 }
 import ./rules/plane { point }
 
@@ -38,7 +38,7 @@ test "a lot that was cut before the storage filled doesn't come back" {
   tab = open_workshop()
   expect take_out(tab, "Lozenge", "3") == "Lozenge Lot 3"
   cut_unseen(tab, "0", "0")
-  expect tab.texts(css(".star-count, .price")) == ["★ 0", "$11,190"]
+  expect takings(tab) == ["★ 0", "$11,190"]
   tab.click("Another Lozenge")
   take_out_with_no_room(tab, "2")
   tab.reload()

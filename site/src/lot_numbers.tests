@@ -3,16 +3,13 @@ import test_tabs { BrowserTab, css, open_tab }
 import ./player {
   as_cut, ask_for, click_at, counts, cut_unseen, from_tray, ledger_key, look_and_trace,
   lozenge_in_tray, on_bench, open_tab_behind, open_with, open_workshop, refusal_of, save_unheard,
-  set_saw, take_out,
+  set_saw, take_out, takings,
 }
 import ./rules/plane { point }
 
 with test_tabs
 
 const not_a_number = "A lot number is a whole number from 1, such as 6 or 1,234."
-
-// The price on the certificate, if there is one, and the stars in the tray.
-fn takings(tab: BrowserTab) -> List<Text> { tab.texts(css(".star-count, .price")) }
 
 test "a typed lot earns like any other, is followed by the next, and isn't given again" {
   set_time_limit(240s)

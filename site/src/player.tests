@@ -148,6 +148,9 @@ pub fn is_drawn_on(tab: BrowserTab, place: Point) -> Bool { color_at(tab, place)
 
 pub fn on_bench(tab: BrowserTab) -> Text { tab.texts(css(".panel h2, .panel .lot")).join(" ") }
 
+// The price on the certificate, if there is one, and the stars in the tray.
+pub fn takings(tab: BrowserTab) -> List<Text> { tab.texts(css(".star-count, .price")) }
+
 pub fn ask_for(tab: BrowserTab, title: Str, lot: Str) {
   tab.click("Tray")
   tab.type("Lot number", lot)
