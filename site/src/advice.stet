@@ -7,6 +7,9 @@ import ./scene { Plan }
 
 // With no check, this goes by the specks alone.
 pub fn advice(game: Game, specks: [Speck], check: Check?) -> Text {
+  // The page never says that all is well after just one look at several flaws.
+  claim if game.looks.size == 1 and game.flaw_count() > 1 { not result.ends_with("Plan the cut.") }
+
   if game.looks.is_empty() {
     return "This sapphire is flawed, and its facets bend and mirror whatever you see in it. Click one of the glowing loupes round the stone to look inside."
   }
@@ -66,6 +69,15 @@ pub fn advice_for_cut(game: Game, plan: Plan) -> Str {
 
 // A reason to think again before cutting, if the player's own evidence gives one.
 pub fn doubt_about_cut(game: Game, specks: [Speck], check: Check?, expected: Piece?) -> Text? {
+  // A cut is made with no question only if every flaw has a mark that was checked and found sound,
+  // and never after just one look at several flaws, wherever those really are.
+  claim if result is none {
+    game.marks.size == game.flaw_count()
+      and (check is some(it) and it.verdicts.all(verdict => verdict == :sound))
+  }
+
+  claim if game.looks.size == 1 and game.flaw_count() > 1 { result is not none }
+
   if expected is none { return "By your own marks, neither piece will be clean." }
   if game.marks_left() > 0 {
     return "You still have {game.marks_left().with_noun("flaw", "flaws")} to mark."

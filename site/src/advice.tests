@@ -145,6 +145,31 @@ test "marks on the flaws are trusted, once two loupes show each of them clearly"
   }
 }
 
+test "where a check finds no fault, the page warns just after one look at several flaws" (
+  design: Design,
+  lot: u32,
+) {
+  set_time_limit(120s)
+  puzzle = deal(design, lot)
+  piece = best_piece(puzzle.stone, puzzle.flaws)
+
+  // The check is taken on trust, since the warning mustn't depend on whether it was fooled.
+  check = Check { missing: [], verdicts: puzzle.flaws.map(_ => :sound) }
+  for looks in few_looks(puzzle) + [puzzle.views] {
+    var game = Game(puzzle)
+    for view in looks { game.look(view) }
+    for mark in puzzle.flaws { _ = game.add_mark(mark) }
+    specks = specks_seen(game, Set())
+    if specks.is_empty() { continue }
+    is_due = looks.size == 1 and puzzle.flaws.size > 1
+    doubt = doubt_about_cut(game, specks, check, piece)
+    expect (doubt is not none) == is_due
+    for words in [advice(game, specks, check), doubt else "", findings(check)] {
+      expect words.contains("another look could prove them false") == is_due
+    }
+  }
+}
+
 test "the review says how a cut went" {
   expect review(appraise(square_puzzle(), Cut { normal: point(0.0, 1.0), offset: 0.0 }, [upper], 2))
     == "There's a flaw in each piece. Any flaw that you missed is red. The dashed line was the best cut."
