@@ -71,7 +71,7 @@ These must always hold:
 - The purse is $30,000 plus sales, less fees and stones bought, and is never below zero. Each counts
   exactly once, despite reloads, double clicks and tabs that are behind.
 - Until a season's stone is cut or passed, all that the page tells of its flaws comes from their number
-  and the looks and checks paid for.
+  and the looks and checks paid for. No warning depends on where they really are.
 - A stone that's cut or passed never comes back, and no move lowers the best final purse.
 
 ## Limits
@@ -79,8 +79,12 @@ These must always hold:
 - Par takes a little luck. Some two loupes are always enough, but about one pair in 20 leaves a flaw to
   be guessed (one in 8 on Rough), and a player can't tell which beforehand.
 - A false crossing can fit every view by chance, as on Emerald lot 6, and then only the number of flaws
-  rules it out. With only one or two looks, a whole set of marks can fit though some are false. Then no
-  mark is tagged, a season's check finds nothing, and the page doesn't ask before the cut.
+  rules it out.
+- A check, free or paid for, goes only by the looks taken, and even two can be fooled: a whole set of marks
+  can fit though some are false. Then no mark is tagged, and a season's check finds nothing. So after just
+  one look at a stone with more than one flaw, where the page would say that all is well, it says that
+  another look could prove the marks false, and it asks before the cut. True marks get that warning too.
+  After two looks there's none.
 - All of the tray's designs share one saved record. If any part of it can't be read, as after an edit by
   hand, every design starts afresh, though lots that were cut may stay barred, and the player isn't
   told. The same goes for the season and the best final purse. They're saved beside that record, so that
@@ -217,6 +221,14 @@ are in units in which a stone's radius is at most 100.
 - Only tested: the page shows flaws and judges marks in no other way, and nothing else ends a check.
 - Only tested: a check judges marks rightly by the specks that have been seen. It doesn't know where the
   flaws are, so it can pass a false mark, as Limits says.
+
+**One look at several flaws is never taken on trust.**
+
+- Proved: there's a doubt to raise about a cut unless every flaw has a mark and a check found them all
+  sound, and there always is after just one look at a stone with more than one flaw. The advice then never
+  ends with "Plan the cut."
+- Only tested: the page asks whenever there's a doubt. The warning is given just when Limits says, in the
+  advice, the check's findings and that question.
 
 **A season's stone never comes back, and the best final purse never falls.**
 

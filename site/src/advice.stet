@@ -5,6 +5,12 @@ import ./rules/game { Game }
 import ./rules/saw { Piece, flaw_radius }
 import ./scene { Plan }
 
+// A check goes only by the looks taken, and one look can fit a whole set of false crossings. This
+// can't tell true marks from false, or it would give a season's flaws away.
+fn rests_on_one_look(game: Game) -> Bool { game.looks.size == 1 and game.flaw_count() > 1 }
+
+const one_look_warning = "another look could prove the marks false"
+
 // With no check, this goes by the specks alone.
 pub fn advice(game: Game, specks: [Speck], check: Check?) -> Text {
   // The page never says that all is well after just one look at several flaws.
@@ -40,6 +46,8 @@ fn progress(game: Game, specks: [Speck], check: Check?) -> Text {
     (true, false) if check is none =>
       "Every mark is placed, and a hollow speck is still unexplained."
     (true, true) if has_found(check, :guess) => "A mark is only a guess until it's just where two of its own lines cross. Trace them and drag it there, or try another loupe."
+    (true, true) if rests_on_one_look(game) =>
+      "Every speck that you've seen is explained, but {one_look_warning}."
     (true, true) => "Your marks explain every speck that you've seen. Plan the cut."
     (true, false) =>
       "Every mark is placed, but a hollow speck is still unexplained. One mark must be wrong."
@@ -49,10 +57,16 @@ fn progress(game: Game, specks: [Speck], check: Check?) -> Text {
   }
 }
 
-pub fn findings(check: Check) -> Text {
+pub fn findings(game: Game, check: Check) -> Text {
   wrong = check.verdicts.count(it => it == :wrong).with_noun("wrong mark", "wrong marks")
   guesses = check.verdicts.count(it => it == :guess).with_noun("guess", "guesses")
-  "The check found {wrong} and {guesses}."
+  counts = "The check found {wrong} and {guesses}"
+  is_clear = check.verdicts.all(it => it == :sound)
+  if is_clear and rests_on_one_look(game) {
+    "{counts}, but {one_look_warning}."
+  } else {
+    "{counts}."
+  }
 }
 
 pub fn advice_for_cut(game: Game, plan: Plan) -> Str {
@@ -89,8 +103,11 @@ pub fn doubt_about_cut(game: Game, specks: [Speck], check: Check?, expected: Pie
   }
 
   if check is none { return "Your marks haven't been checked." }
-  if not has_found(check, :guess) { return none }
-  "One of your marks isn't just where two of its own lines cross."
+  if has_found(check, :guess) {
+    return "One of your marks isn't just where two of its own lines cross."
+  }
+
+  if rests_on_one_look(game) { "You've looked only once, and {one_look_warning}." } else { none }
 }
 
 // Says what went wrong, if anything did, and how to read the picture.

@@ -79,7 +79,8 @@ fn few_looks(puzzle: Puzzle) -> List<List<Compass>> {
   choices
 }
 
-// Whether the page would say to plan the cut, and whether it would make one with no question.
+// Whether the advice finds no fault in the marks, and whether the question before a cut finds none.
+// The warning about one look finds none, since true marks get it too.
 fn trust_in(puzzle: Puzzle, looks: [Compass], marks: [Point], piece: Piece?) -> (Bool, Bool) {
   var game = Game(puzzle)
   for view in looks { game.look(view) }
@@ -93,9 +94,10 @@ fn trust_in(puzzle: Puzzle, looks: [Compass], marks: [Point], piece: Piece?) -> 
     Check { missing: [], verdicts: marks.map(_ => :sound) }
   }
 
+  (said, doubt) = (advice(game, specks, check), doubt_about_cut(game, specks, check, piece))
   (
-    advice(game, specks, check).contains("Plan the cut"),
-    doubt_about_cut(game, specks, check, piece) is none,
+    said.contains("Plan the cut") or said.contains(one_look_warning),
+    doubt?.contains(one_look_warning) else true,
   )
 }
 
@@ -164,8 +166,8 @@ test "where a check finds no fault, the page warns just after one look at severa
     is_due = looks.size == 1 and puzzle.flaws.size > 1
     doubt = doubt_about_cut(game, specks, check, piece)
     expect (doubt is not none) == is_due
-    for words in [advice(game, specks, check), doubt else "", findings(check)] {
-      expect words.contains("another look could prove them false") == is_due
+    for words in [advice(game, specks, check), doubt else "", findings(game, check)] {
+      expect words.contains("another look could prove the marks false") == is_due
     }
   }
 }

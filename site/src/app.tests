@@ -86,6 +86,8 @@ test "the help opens and closes" {
     "$300, then $600, then $900",
     "A check costs $250",
     "type its lot number in the tray",
+    "goes only by the looks taken",
+    "even two can be fooled",
   ] {
     expect tab.has_text(css("dialog"), words)
   }

@@ -8,7 +8,7 @@ import ./rules/plane { point }
 
 with test_tabs
 
-const warning = "another look could prove them false"
+const warning = "another look could prove the marks false"
 
 fn findings_on(tab: BrowserTab) -> Text { tab.texts(css(".findings")).join("") }
 

@@ -24,6 +24,10 @@ pub view Help(on.close) {
       "Drag a mark to move it, or click it to lift it."
     </p>
     <p>
+      "A check of your marks, free or paid for, goes only by the looks taken. False marks can fit one look, and even two can be fooled. "
+      "So after just one look at a stone with more than one flaw, you're warned, and asked before the cut."
+    </p>
+    <p>
       "A clean piece can earn three stars: for being {fine_percent}% of the best possible, for having every flaw marked, "
       "and for marking them all with no more looks than par."
     </p>

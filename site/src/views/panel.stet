@@ -72,7 +72,7 @@ view Examining() {
   if bench.season is some(season) {
     <p class="findings" role="status">
       if bench.check is some(check) {
-        {findings(check)}
+        {findings(bench.game, check)}
       } else if season.trade.can_check() {
         "A check shows wrong marks and guesses."
       } else {
