@@ -1,5 +1,5 @@
 // The figures here are those of the tickets that asked for seasons and for lot numbers.
-import test_tabs { BrowserTab, css }
+import test_tabs { BrowserTab, css, wait }
 import ../player { from_tray, is_stone_in_view, open_season, purse, set_saw, standing }
 
 with test_tabs
@@ -85,12 +85,12 @@ fn open_at_last_stone() -> BrowserTab {
   tab
 }
 
-// The window is 800 high, and the page's header shows that it hasn't scrolled.
-fn is_statement_in_view(tab: BrowserTab) -> Bool {
+// The page's header shows that it hasn't scrolled.
+fn is_statement_in_view(tab: BrowserTab, height: Int = 800) -> Bool {
   parts = [css("h1"), css(".statement table"), css(".statement p"), css(".choices button")]
-  is_stone_in_view(tab, 800) and parts.all(part => {
+  is_stone_in_view(tab, height) and parts.all(part => {
     box = tab.bounding_box(part)
-    box.y >= 0.0 and box.y + box.height <= 800.0
+    box.y >= 0.0 and box.y + box.height <= F64(height)
   })
 }
 
@@ -114,4 +114,24 @@ test "the statement fits that screen if the last stone is passed" {
   tab.click("Pass")
   tab.click("Pass on it")
   expect is_statement_in_view(tab)
+}
+
+test "the statement stays in view on a laptop, with animation on, and after a reload too" {
+  set_time_limit(480s)
+  height = each(650, 625, 670)
+  tab = open_at_last_stone()
+  tab.resize(1366, height)
+  tab.set_reduced_motion(false)
+  tab.set_frame_rate(5)
+  tab.click("Plan the cut")
+  set_saw(tab, "-38", "9.25")
+  tab.click("Buy and cut, $9,799")
+  tab.click("Cut it")
+  for is_reloaded in [false, true] {
+    if is_reloaded { tab.reload() }
+    wait(3s)
+    expect tab.texts(css(".statement :is(h3, p), .choices button"))
+      == ["Statement for season 1", "Final purse $32,873", "Start season 2"]
+    expect tab.count(css(".statement tbody tr")) == 8 and is_statement_in_view(tab, height: height)
+  }
 }
