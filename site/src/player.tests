@@ -35,6 +35,14 @@ pub fn open_season() -> BrowserTab {
   tab
 }
 
+// Takes up a season in which every stone before this one has been passed.
+pub fn go_to_stone(tab: BrowserTab, season: Int, design: Design) {
+  notes = "\"notes\":\{\"lot\":{1_000_000 + season}}"
+  passed = List.filled(Int(design), "\{{notes},\"is_passed\":true}").join(",")
+  tab.store(:local, season_key, "\{\"earlier\":[{passed}],\"trade\":\{{notes}}}")
+  from_tray(tab, "Back to season {season}")
+}
+
 // Which stone this is, its asking price and the purse.
 pub fn standing(tab: BrowserTab) -> List<Text> { tab.texts(css(".purse dd")) }
 

@@ -1,6 +1,6 @@
 // The loupes keep their size in a small window, while the stone doesn't.
 import test_tabs { BoundingBox, BrowserTab, css, wait }
-import ../player { click_at, counts, from_tray, open_window, purse, season_key, take_out, tap_at }
+import ../player { click_at, counts, go_to_stone, open_window, purse, take_out, tap_at }
 import ../rules/dealer { deal }
 import ../rules/plane { Point, distance, point }
 
@@ -25,18 +25,10 @@ test "in a small window, a press on the speck at the top of the stone takes no l
   expect counts(tab)[0] == "2 par 2"
 }
 
-// Every stone before it has been passed.
-fn go_to_cushion(tab: BrowserTab, season: Int) {
-  notes = "\"notes\":\{\"lot\":{1_000_000 + season}}"
-  passed = List.filled(6, "\{{notes},\"is_passed\":true}").join(",")
-  tab.store(:local, season_key, "\{\"earlier\":[{passed}],\"trade\":\{{notes}}}")
-  from_tray(tab, "Back to season {season}")
-}
-
 test "on a phone held sideways, a press on the speck at the foot of the stone costs nothing" {
   set_time_limit(240s)
   tab = open_window(667, 375, is_touched: true)
-  go_to_cushion(tab, 16)
+  go_to_stone(tab, 16, :cushion)
   for direction in ["south-west", "south-east"] { tab.click("Look from the {direction}") }
   press_at(tab, point(-4.31, 105.26), true)
   expect tab.is_visible("Cushion") and tab.count(traced) == 1 and purse(tab) == "$29,100"
@@ -79,7 +71,7 @@ test "in any window, every loupe and its price show whole, and clear of the ston
   set_time_limit(480s)
   (season, is_touched) = each((1, false), (16, true))
   tab = open_window(1366, 800, is_touched: is_touched)
-  go_to_cushion(tab, season)
+  go_to_stone(tab, season, :cushion)
   views = deal(:cushion, u32(1_000_000 + season)).views
   for view in views[1..] { tab.click("Look from the {view.label}") }
   tab.hover(css("h1"))
@@ -106,7 +98,7 @@ test "the loupes stay whole as the panel scrolls beside them, and are whole on c
   set_time_limit(240s)
   (width, height) = each((667, 320), (568, 320), (320, 320))
   tab = open_window(width, height)
-  go_to_cushion(tab, 1)
+  go_to_stone(tab, 1, :cushion)
   for direction in ["north", "east"] { tab.click("Look from the {direction}") }
   tab.scroll_by(css(".panel"), 0.0, 999.0)
   if width > 640 { expect_loupes_clear(tab, width, height) }

@@ -1,6 +1,9 @@
 // The figures here are those of the tickets that asked for seasons and for lot numbers.
-import test_tabs { BrowserTab, css, wait }
-import ../player { from_tray, is_stone_in_view, open_season, purse, set_saw, standing }
+import test_tabs { BrowserTab, css, open_tab, wait }
+import ../player {
+  cut_unseen, from_tray, go_to_stone, is_stone_in_view, open_season, open_window, purse, set_saw,
+  standing,
+}
 
 with test_tabs
 
@@ -133,5 +136,47 @@ test "the statement stays in view on a laptop, with animation on, and after a re
     expect tab.texts(css(".statement :is(h3, p), .choices button"))
       == ["Statement for season 1", "Final purse $32,873", "Start season 2"]
     expect tab.count(css(".statement tbody tr")) == 8 and is_statement_in_view(tab, height: height)
+  }
+}
+
+type Arrival = by_cut | by_pass | by_another_tab | from_the_tray
+
+fn pass(tab: BrowserTab) {
+  tab.click("Pass")
+  tab.click("Pass on it")
+}
+
+fn arrive(tab: BrowserTab, arrival: Arrival) {
+  match arrival {
+    :by_cut => {
+      for step in ["Plan the cut", "Buy and cut, $9,799", "Cut it"] { tab.click(step) }
+    }
+    :by_pass => pass(tab)
+    :by_another_tab => pass(open_tab("/"))
+    :from_the_tray => {
+      pass(tab)
+      from_tray(tab, css(".stone", showing: "Pear"))
+      cut_unseen(tab, "0", "0")
+      from_tray(tab, "Back to season 1")
+    }
+  }
+}
+
+test "however the statement comes up, it's all in view, even if the page had been scrolled" {
+  set_time_limit(480s)
+  (height, is_animated) = each((625, true), (625, false), (660, true), (720, false))
+  tab = open_window(1366, height)
+  go_to_stone(tab, 1, :rough)
+  for direction in ["north", "east", "south"] { tab.click("Look from the {direction}") }
+  tab.set_reduced_motion(not is_animated)
+  tab.set_frame_rate(5)
+  tab.scroll_by(css(".panel"), 0.0, 999.0)
+  arrive(tab, each(Arrival.all))
+  for is_reloaded in [false, true] {
+    if is_reloaded { tab.reload() }
+    for _ in 0..2 {
+      wait(1s)
+      expect is_statement_in_view(tab, height: height)
+    }
   }
 }
