@@ -31,6 +31,10 @@ pub view Statement(season: Season) {
   ]
   live table = data_table.table(@lines, line => line.stone, @columns)
 
+  // The page may have been scrolled, or have followed the focus to the certificate below. From the
+  // top it shows the stone, and the statement if that's beside it.
+  task start_from_the_top { Window.scroll("html", 0, 0) }
+
   <section class="statement">
     <h3>"Statement for season {season.number()}"</h3>
     <data_table.Table table={@table} label="Statement" cards={false}/>
