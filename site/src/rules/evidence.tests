@@ -112,6 +112,22 @@ test "no speck touches another, or goes inside the stone, or moves for a later l
   }
 }
 
+test "a press on a speck's middle is for that speck, however near a mark is" (
+  design: Design,
+  lot: u32,
+  degrees: u16,
+  tenths: u8,
+) {
+  puzzle = deal(design, lot)
+  var game = Game(puzzle)
+  for view in puzzle.views { game.look(view) }
+  (specks, reach) = (specks_seen(game, Set()), each(4.0, 10.0))
+  for speck in specks {
+    mark = speck.place + direction_at(F64(degrees)) * (F64(tenths) / 10.0)
+    expect target_near(speck.place, [mark], specks, reach) == Target.speck(speck.id)
+  }
+}
+
 test "a false crossing that fits every view is never called sound once every mark is placed" {
   puzzle = deal(:emerald, 6)
   for flaw in puzzle.flaws {

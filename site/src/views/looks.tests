@@ -1,5 +1,7 @@
 import test_tabs { BrowserTab, css }
 import ../player { open_window, take_out }
+import ../rules/dealer { deal }
+import ../rules/plane { Point, direction_at, point }
 
 with test_tabs
 
@@ -8,11 +10,18 @@ fn is_only_one_traced(tab: BrowserTab, speck: Str) -> Bool {
     and tab.count(css(".speck[aria-pressed=true]")) == 1
 }
 
-// The place is measured from the speck's middle. The step fails if something else is there.
-fn tap_speck(tab: BrowserTab, speck: Str, x: F64 = 0.0, y: F64 = 0.0) {
+// The step fails if something else is at that place, which is measured from the speck's middle.
+fn press_speck(tab: BrowserTab, speck: Str, is_touched: Bool, shift: Point = point(0.0, 0.0)) {
   box = tab.bounding_box(speck)
-  tab.finger_down(speck, box.width / 2.0 + x, box.height / 2.0 + y)
-  tab.finger_up()
+  place = point(box.width, box.height) / 2.0 + shift
+  if is_touched {
+    tab.finger_down(speck, place.x, place.y)
+    tab.finger_up()
+  } else {
+    tab.point_at(speck, place.x, place.y)
+    tab.pointer_down()
+    tab.pointer_up()
+  }
 }
 
 test "on a phone, a tap on the middle of each speck in a crowded eyepiece traces that one" {
@@ -22,8 +31,44 @@ test "on a phone, a tap on the middle of each speck in a crowded eyepiece traces
   tab.click("Look from the north-east")
   expect tab.count(css(".speck")) == 12
   for number in 1..=12 {
-    tap_speck(tab, "Speck NE {number}")
+    press_speck(tab, "Speck NE {number}", true)
     expect is_only_one_traced(tab, "Speck NE {number}")
-    tap_speck(tab, "Speck NE {number}")
+    press_speck(tab, "Speck NE {number}", true)
+  }
+}
+
+// The lot of the Rough, and its loupe, that pack `count` specks into the least width.
+fn most_crowded(count: Int) -> (u32, Compass) {
+  var tightest = (u32(1), Compass.north), least = F64.infinity()
+  for lot in u32(1)..=100 {
+    specks = deal(:rough, lot).specks
+    for i in 0..=specks.size - count {
+      (first, last) = (specks[i], specks[i + count - 1])
+      if first.view == last.view and last.offset - first.offset < least {
+        least = last.offset - first.offset
+        tightest = (lot, first.view)
+      }
+    }
+  }
+
+  tightest
+}
+
+test "in the most crowded eyepieces, a press anywhere on a speck's dot traces that speck" {
+  set_time_limit(480s)
+  (count, width, is_touched) = each((3, 1366, false), (4, 641, false), (5, 320, true))
+  (lot, view) = most_crowded(count)
+  tab = open_window(width, 600, is_touched: is_touched)
+  expect take_out(tab, "Rough", "{lot}") == "Rough Lot {lot}"
+  tab.click("Look from the {view.label}")
+
+  // A dot is 11 pixels across.
+  for number in 1..=tab.count(css(".speck")) {
+    speck = "Speck {view.letters} {number}"
+    for degrees in 0..360 by 90 {
+      press_speck(tab, speck, is_touched, direction_at(F64(degrees)) * 4.0)
+      expect is_only_one_traced(tab, speck)
+      press_speck(tab, speck, is_touched)
+    }
   }
 }
