@@ -104,7 +104,10 @@ These must always hold:
 - Sapphire's refractive index is taken as 1.77. Only total internal reflection makes an image, and
   only up to two reflections. Flaws don't hide one another.
 - "Clearly different directions" means lines from two views that cross at the flaw at 30° or more.
-- A speck that would overlap one that's already showing stands off from the edge, on a stalk.
+- A speck that would overlap one that's already showing stands off from the edge, on a stalk. In the
+  eyepiece, specks take turns in three rows, or more if two would touch.
+- Pressing a speck traces that speck, and never costs a look or money. If a mark lies over it, a press on
+  the speck goes to whichever has the nearer middle, and the mark can be taken by its ring.
 - In any window from 320 pixels each way, every loupe shows whole, and neither it nor its price covers a
   speck or the stone. In a small window the loupes keep their size, and the stone and the panel shrink.
 - A flaw is a point to the eye, and has a radius of 2 to the saw. A stone's radius is at most 100.

@@ -158,11 +158,13 @@ pub fn mark_near(place: Point, marks: [Point], reach: F64) -> Size? {
 pub type Target = mark(index: Size) | speck(SpeckId)
 
 // What a press is meant for. A mark can be taken from farther off, but not past a speck that's
-// nearer. It's measured from the edge of its dot, so one that covers a speck can still be taken.
+// nearer. It's measured from the edge of its dot, so one that covers a speck can still be taken,
+// but from its middle if the press is on the speck, so that the speck can still be traced.
 pub fn target_near(place: Point, marks: [Point], specks: [Speck], reach: F64) -> Target? {
   index =
     mark_near(place, marks, reach * 1.5) else return :speck(try speck_near(place, specks, reach))
-  to_mark = distance(marks[index], place) - flaw_radius
+  to_middle = distance(marks[index], place)
+  to_mark = max(to_middle - flaw_radius, min(to_middle, speck_room / 2.0))
   speck = speck_near(place, specks, min(reach, to_mark)) else return :mark(index)
   :speck(speck)
 }

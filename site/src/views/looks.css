@@ -19,8 +19,10 @@
 }
 
 .eyepiece {
+  --row-height: 0.728rem;
   position: relative;
-  height: 2.6rem;
+  isolation: isolate;
+  height: calc(2.6rem + (var(--rows) - 3) * var(--row-height));
   border-radius: 0.4rem;
   background: #04061280;
 }
@@ -32,24 +34,32 @@
   box-shadow: inset 0 0 0 1px rgb(170 205 255 / 0.4);
 }
 
+/* Buttons overlap, so each has a target the size of its dot, above all of them. A translate would
+   trap that in its own button's layer, so a margin centers the button. */
 .speck {
   position: absolute;
+  top: calc(0.572rem + var(--row) * var(--row-height));
   width: 1.25rem;
   height: 1.25rem;
   min-height: 0;
+  margin: -0.625rem;
   padding: 0;
-  translate: -50% -50%;
   border-radius: 50%;
   color: inherit;
   cursor: pointer;
 }
 
-.speck::after {
+.speck::before, .speck::after {
   content: "";
   position: absolute;
   inset: 0.28rem;
-  border: 2px solid;
   border-radius: 50%;
+}
+
+.speck::before { z-index: 1; }
+
+.speck::after {
+  border: 2px solid;
   background: #05081a;
   transition: scale 0.15s;
 }

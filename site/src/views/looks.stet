@@ -14,6 +14,7 @@ pub view Looks() {
 view Look(view: Compass) {
   live specks = bench.specks.filter(speck => speck.id.view == view)
   live is_all_traced = @specks.all(speck => speck.is_traced)
+  live rows = rows_for(@specks)
   live verb = if @is_all_traced { "Hide" } else { "Trace" }
 
   <div class="look" role="group" aria-label="From the {view.label}" style.color={color_of(view)}>
@@ -30,11 +31,13 @@ view Look(view: Compass) {
         </button>
       }
     </div>
-    <div class="eyepiece">
+    <div class="eyepiece" style.--rows={@rows}>
       for i, facet in bench.game.stone().facets key i {
         if facet.faces(view) { <Band facet={facet} view={view}/> }
       }
-      for speck in @specks key speck.id.number { <SpeckButton speck={speck}/> }
+      for speck in @specks key speck.id.number {
+        <SpeckButton speck={speck} row={speck.id.number % @rows}/>
+      }
       for i, missing in bench.scene.check.missing.filter(it => it.line.view == view) key i {
         <span
           class="missing"
@@ -74,20 +77,41 @@ view Band(facet: Facet, view: Compass) {
   ></span>
 }
 
-// Neighbors take turns in three rows, so that close ones can still be pressed.
-view SpeckButton(speck: Speck) {
+// In the narrowest eyepiece, two specks' dots don't touch if their offsets differ by this much.
+const dot_room = 8.5
+
+// Neighbors take turns in three rows, or in as many more as it takes for no two dots to touch.
+fn rows_for(specks: [Speck]) -> Int {
+  offsets = specks.map(speck => speck.line.offset)
+  crowds = offsets.map(from => offsets.count(offset => from <= offset < from + dot_room))
+  max(3, crowds.max() else 0)
+}
+
+// Stet takes a quick tap on a neighbor for the rest of a double tap, and drops it. That's right
+// only if the first tap wasn't on a speck, as when it closed the tray.
+action allow_quick_presses() {
+  restart if running
+
+  await sleep(1s)
+}
+
+view SpeckButton(speck: Speck, row: Int) {
   <button
     class="plain speck"
     class.explained={speck.is_explained()}
     class.singled-out={bench.singled_out == speck.id}
     aria-label="Speck {speck.id.view.letters} {speck.id.number}"
     aria-pressed={speck.is_traced}
+    data-allow-double-press={if allow_quick_presses.running { "" } else { none }}
     style.left="{across(speck.line.offset)}%"
-    style.top="{22 + speck.id.number % 3 * 28}%"
+    style.--row={row}
     on.pointerenter={bench.single_out(speck.id)}
     on.pointerleave={bench.single_out(none)}
     on.focus={bench.single_out(speck.id)}
     on.blur={bench.single_out(none)}
-    on.click={bench.toggle_trace(speck.id)}
+    on.click={
+      bench.toggle_trace(speck.id)
+      allow_quick_presses()
+    }
   ></button>
 }

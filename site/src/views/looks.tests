@@ -1,4 +1,4 @@
-import test_tabs { BrowserTab, css }
+import test_tabs { BrowserTab, css, wait }
 import ../player { open_window, take_out }
 import ../rules/dealer { deal }
 import ../rules/plane { Point, direction_at, point }
@@ -70,5 +70,22 @@ test "in the most crowded eyepieces, a press anywhere on a speck's dot traces th
       expect is_only_one_traced(tab, speck)
       press_speck(tab, speck, is_touched)
     }
+  }
+}
+
+test "a double tap that closes the tray doesn't trace a speck that's under it, but a later tap does" {
+  set_time_limit(120s)
+  tab = open_window(390, 900, is_touched: true)
+  expect take_out(tab, "Emerald", "6") == "Emerald Lot 6"
+  tab.click("Look from the north")
+  (speck, card) = (tab.bounding_box("Speck N 1"), css(".stone", showing: "Emerald"))
+  tab.click("Tray")
+  box = tab.bounding_box(card)
+  tab.finger_down(card, speck.x + 10.0 - box.x, speck.y + 10.0 - box.y)
+  tab.finger_up()
+  for (pause, is_traced) in [(150ms, "false"), (600ms, "true")] {
+    wait(pause)
+    press_speck(tab, "Speck N 1", true)
+    expect tab.attribute("Speck N 1", "aria-pressed") == is_traced
   }
 }
