@@ -1,7 +1,7 @@
 import test_tabs { css, role, wait }
 import ../player {
   click_at, color_at, first_puzzle, is_drawn_on, is_stone_in_view, look_and_trace, open_at_saw,
-  open_with, open_workshop, pixel_of, set_saw, tags,
+  open_window, open_with, open_workshop, pixel_of, set_saw, tags,
 }
 import ../rules/images { images_of }
 import ../rules/plane { distance, point }
@@ -106,4 +106,11 @@ test "on a small phone, the whole stone is in view as it parts, even after a que
   }
 
   expect tab.is_focused(css(".certificate h3"))
+}
+
+test "the canvas is square at 300 pixels, which is the width that a browser first gives it" {
+  set_time_limit(120s)
+  tab = open_window(320, 568)
+  wait(100ms)
+  expect ["width", "height"].all(side => tab.attribute(css("canvas"), side) == "300")
 }
