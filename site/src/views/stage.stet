@@ -65,7 +65,7 @@ view Canvas() {
       now = await Window.next_frame()
       is_moving = @motion.advance(bench.scene, seconds_between(@last_frame, now))
       @last_frame = now
-      if element.width != @pixels {
+      if element.width != @pixels or element.height != @pixels {
         element.width = @pixels
         element.height = @pixels
       }
