@@ -126,7 +126,8 @@ These must always hold:
   mark moves, even if it's then put back. A stone that's cut or passed stays on the bench until the
   player moves on, and the statement stays until they start the next season. Where the panel is beside
   the stone, the statement goes above the last certificate. The page goes to its top when the statement
-  comes up, so at 1366 wide and any height from 625, all of it and its button are in view.
+  comes up, so at 1366 wide and any height from 625, all of it and its button are in view. A reload
+  keeps any scrolling that the player has done since.
 
 ## The rules, and how they're kept
 

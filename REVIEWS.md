@@ -1,5 +1,8 @@
 # Reviews
 
+The four bugs below have since been fixed, and the owner has settled the questions. README.md says what
+holds today.
+
 ## 2027-01-09, at a9f206f
 
 Two bugs were found, and four gaps are left for the owner. All were seen on the built page, in Chromium.

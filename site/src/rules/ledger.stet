@@ -264,6 +264,12 @@ pub fn Ledger.take_out(edit self, design: Design, typed: Typed, filed: Histories
 // The ledger lets go of the histories once their own record has them.
 pub fn Ledger.note_filed(edit self, filed: Histories) {
   claim every design: Design { @history(design, filed) == old @history(design, filed) }
+  claim every design: Design {
+    every before: Histories {
+      old @unfiled != filed or @history(design, filed) == old @history(design, before)
+    }
+  }
+
   claim identical(self, Ledger { ..old self, unfiled: @unfiled })
 
   if @unfiled == filed { @unfiled = none }
