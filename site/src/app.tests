@@ -1,7 +1,5 @@
 import test_tabs { css, open_tab, wait }
-import ./player {
-  click_at, color_at, first_puzzle, is_drawn_on, open_at_saw, open_workshop, set_saw,
-}
+import ./player { click_at, color_at, cut, first_puzzle, is_drawn_on, open_at_saw, open_workshop }
 import ./rules/plane { point }
 
 with test_tabs
@@ -68,9 +66,7 @@ test "with motion, a line travels to its flaw, and the saw crosses before the pi
   expect is_drawn_on(tab, flaw)
 
   click_at(tab, flaw)
-  tab.click("Plan the cut")
-  set_saw(tab, "0", "0")
-  tab.click("Make the cut")
+  cut(tab, "0", "0")
   expect color_at(tab, point(3.0, 30.0)).a == 255
   wait(2s)
   expect color_at(tab, point(3.0, 30.0)).a < 255

@@ -1,7 +1,8 @@
 import test_tabs { BrowserTab, css, open_tab }
 import ./player {
-  click_at, counts, first_puzzle, ledger_key, look_and_trace, open_at_saw, open_marked,
-  open_tab_behind, open_with, open_workshop, save_unheard, set_saw, takings,
+  card_of, click_at, counts, cut, cut_anyway, first_puzzle, from_tray, ledger_key, look_and_trace,
+  open_at_saw, open_marked, open_tab_behind, open_with_flaw_marked, open_workshop, save_unheard,
+  set_saw, takings,
 }
 import ./rules/dealer { deal }
 
@@ -20,33 +21,27 @@ test "a saved game of each design opens on the stone that its marks were made on
   }
 }
 
-fn ruin(tab: BrowserTab) {
-  set_saw(tab, "0", "-36")
-  tab.click("Make the cut")
-  tab.click("Cut it")
-}
-
 fn take_every_look(tab: BrowserTab) {
   for direction in ["north-east", "east", "north-west"] { tab.click("Look from the {direction}") }
 }
 
 test "a cut in one tab takes the saw away in another" {
   set_time_limit(120s)
-  first = open_at_saw()
+  first = open_with_flaw_marked()
   second = open_tab("/")
   second.click("Plan the cut")
   expect second.is_visible("Make the cut")
-  ruin(first)
+  cut_anyway(first, "0", "-36")
   expect takings(second) == ["★ 0", "$0"] and not second.is_visible("Make the cut")
 }
 
 test "a tab that hasn't heard of a ruined stone can't cut it again" {
   set_time_limit(120s)
-  first = open_at_saw()
+  first = open_with_flaw_marked()
   second = open_tab_behind(first)
   second.click("Plan the cut")
   set_saw(second, "0", "-34")
-  ruin(first)
+  cut_anyway(first, "0", "-36")
   save_unheard(first, second)
   second.click("Make the cut")
   expect takings(second) == ["★ 0", "$0"]
@@ -56,12 +51,10 @@ test "a tab that hasn't heard of a ruined stone can't cut it again" {
 
 test "a cut that's being questioned doesn't land on the next stone" {
   set_time_limit(120s)
-  first = open_at_saw()
+  first = open_with_flaw_marked()
   second = open_tab("/")
-  second.click("Plan the cut")
-  set_saw(second, "0", "-35")
-  second.click("Make the cut")
-  ruin(first)
+  cut(second, "0", "-35")
+  cut_anyway(first, "0", "-36")
   first.click("Another Lozenge")
   second.click("Cut it")
   for tab in [first, second] {
@@ -97,8 +90,7 @@ test "two tabs can work on two designs" {
   set_time_limit(120s)
   first = open_workshop()
   second = open_tab("/")
-  second.click("Tray")
-  second.click(css(".stone", showing: "Pear"))
+  from_tray(second, card_of("Pear"))
   first.click("Look from the east")
   second.click("Look from the north")
   second.click("Look from the west")
@@ -108,15 +100,17 @@ test "two tabs can work on two designs" {
 
 test "a saved cut that can't be made uses up its lot, and the next can be played" {
   set_time_limit(120s)
-  tab = open_with(`{"entries":{"lozenge":{"notes":{"cut":{"normal":{"x":1,"y":0},"offset":99}}}}}`)
+  tab = open_workshop(
+    ledger: `{"entries":{"lozenge":{"notes":{"cut":{"normal":{"x":1,"y":0},"offset":99}}}}}`
+  )
   tab.click("Plan the cut")
   expect tab.is_visible("Lot 2") and tab.is_visible("Make the cut") and takings(tab) == ["★ 0"]
 }
 
 test "a saved plan that isn't to scale is put right, and can be cut" {
   set_time_limit(120s)
-  tab = open_with(
-    `{"entries":{"lozenge":{"notes":{"plan":{"normal":{"x":1e308,"y":0},"offset":20}}}}}`
+  tab = open_workshop(
+    ledger: `{"entries":{"lozenge":{"notes":{"plan":{"normal":{"x":1e308,"y":0},"offset":20}}}}}`
   )
   tab.click("Plan the cut")
   tab.click("Make the cut")
@@ -130,8 +124,6 @@ test "a whole stone can be played though none of its moves can be saved" {
   tab.set_storage_full(true)
   look_and_trace(tab, "east")
   click_at(tab, first_puzzle().flaws[0])
-  tab.click("Plan the cut")
-  set_saw(tab, "0", "-34")
-  tab.click("Make the cut")
+  cut(tab, "0", "-34")
   expect takings(tab) == ["★ 3", "$24,553"] and tab.stored(:local, ledger_key) is none
 }

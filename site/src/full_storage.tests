@@ -3,7 +3,7 @@
 import random { Rng }
 import test_tabs { BrowserTab, css, open_tab, wait }
 import ./player {
-  as_cut, ask_for, click_at, cut_unseen, history_key, ledger_key, lozenge_in_tray, on_bench,
+  as_cut, ask_for, click_at, cut_anyway, history_key, ledger_key, lozenge_in_tray, on_bench,
   open_workshop, refusal_of, take_out, takings,
 }
 import ./rules/plane { point }
@@ -37,7 +37,7 @@ test "a lot that was cut before the storage filled doesn't come back" {
   set_time_limit(240s)
   tab = open_workshop()
   expect take_out(tab, "Lozenge", "3") == "Lozenge Lot 3"
-  cut_unseen(tab, "0", "0")
+  cut_anyway(tab, "0", "0")
   expect takings(tab) == ["★ 0", "$11,190"]
   tab.click("Another Lozenge")
   take_out_with_no_room(tab, "2")
@@ -64,7 +64,7 @@ test "a tab that failed to save leaves no trace, once another tab has moved" {
   expect take_out(first, "Lozenge", "5") == "Lozenge Lot 5"
   second = open_tab("/")
   take_out_with_no_room(first, "250000")
-  cut_unseen(second, "0", "0")
+  cut_anyway(second, "0", "0")
   second.click("Another Lozenge")
   expect take_out(first, "Lozenge", "77") == "Lozenge Lot 77"
   first.reload()
@@ -127,7 +127,7 @@ fn after(tab: BrowserTab, take game: Had, deed: Deed) -> Had {
       click_at(tab, point(-20.0, 0.0))
     }
     :cut => if not game.cut.has(game.lot) {
-      cut_unseen(tab, "0", "0")
+      cut_anyway(tab, "0", "0")
       game.cut.add(game.lot)
       price = tab.texts(css(".price"))[0].replace("$", "").replace(",", "").to_int()
       game.best = max(game.best, price else panic("a price is a number"))

@@ -1,7 +1,7 @@
 import test_tabs { BrowserTab, css, open_blank_tab, role, wait }
 import ./player {
-  advice_on, click_at, color_at, counts, drag, first_puzzle, ledger_key, look_and_trace,
-  open_marked, open_with, open_workshop, pixel_of, point_to, tap_at,
+  advice_on, card_of, click_at, color_at, counts, drag, first_puzzle, ledger_key, look_and_trace,
+  open_marked, open_workshop, pixel_of, tap_at,
 }
 import ./rules/dealer { deal }
 import ./rules/design { Design }
@@ -137,7 +137,7 @@ test "on the smallest screen, a tap on any speck or mark acts on that one alone"
 
 test "two loupes' specks at one place on the edge can each be seen and pressed" {
   set_time_limit(120s)
-  tab = open_with(`{"current":"rough"}`)
+  tab = open_workshop(ledger: `{"current":"rough"}`)
 
   // On the smallest screen a speck's ring is one pixel thick, unless those are as fine as a
   // phone's.
@@ -163,7 +163,7 @@ test "a double click on a stone in the tray puts no mark on it" {
   set_time_limit(120s)
   tab = open_workshop()
   tab.click("Tray")
-  tab.double_click(css(".stone", showing: "Shield"))
+  tab.double_click(card_of("Shield"))
   expect tab.is_visible("Shield") and counts(tab) == ["0 par 3", "0 of 2", "0"]
 }
 
@@ -173,7 +173,7 @@ test "a double tap in the tray doesn't lift the mark that's under it, but a late
   click_at(tab, flaw())
   (pixel, canvas) = (pixel_of(tab, flaw()), tab.bounding_box(css("canvas")))
   tab.click("Tray")
-  card = css(".stone", showing: "Lozenge")
+  card = card_of("Lozenge")
   box = tab.bounding_box(card)
   tab.finger_down(card, canvas.x + pixel.x - box.x, canvas.y + pixel.y - box.y)
   tab.finger_up()
@@ -191,7 +191,7 @@ fn saves_along_a_walk(width: Int, is_doubled: Bool) -> List<Text?> {
   tab.set_reduced_motion(true)
   tab.visit("/")
   var steps: List<Text> = ["How to play", "Close", "Tray", "Close"]
-  for design in Design.all { steps.extend(["Tray", css(".stone", showing: design.title)]) }
+  for design in Design.all { steps.extend(["Tray", card_of(design.title)]) }
   steps.extend(["Plan the cut", "Keep looking", "Plan the cut", "Make the cut", "Not yet"])
   steps.extend(["Make the cut", "Cut it", "Another Rough"])
 

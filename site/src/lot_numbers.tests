@@ -1,9 +1,9 @@
 // The figures here are those of the ticket that asked for lot numbers.
 import test_tabs { BrowserTab, css, open_tab }
 import ./player {
-  as_cut, ask_for, click_at, counts, cut_unseen, from_tray, ledger_key, look_and_trace,
-  lozenge_in_tray, on_bench, open_tab_behind, open_with, open_workshop, refusal_of, save_unheard,
-  set_saw, take_out, takings,
+  as_cut, ask_for, card_of, click_at, counts, cut, cut_anyway, from_tray, ledger_key,
+  look_and_trace, lozenge_in_tray, on_bench, open_tab_behind, open_workshop, refusal_of,
+  save_unheard, set_saw, take_out, takings,
 }
 import ./rules/plane { point }
 
@@ -19,9 +19,7 @@ test "a typed lot earns like any other, is followed by the next, and isn't given
   for direction in ["north", "east"] { look_and_trace(tab, direction) }
   expect tab.texts(css(".tally")) == ["5 specks", "4 specks"]
   for place in [point(-2.23, 28.18), point(0.2, -54.6)] { click_at(tab, place) }
-  tab.click("Plan the cut")
-  set_saw(tab, "1.5", "1")
-  tab.click("Make the cut")
+  cut(tab, "1.5", "1")
   expect takings(tab) == ["★ 3", "$15,629"] and tab.texts(css(".certificate dd"))[0] == "4.42 ct"
   expect refusal_of(tab, "Emerald", "6") == as_cut("Emerald", 6)
   tab.click("Another Emerald")
@@ -42,7 +40,7 @@ test "a typed lot waits like any other, and the box is empty whenever the tray o
     if is_reloaded { tab.reload() }
     tab.click("Tray")
     expect tab.value("Lot number") == ""
-    tab.click(css(".stone", showing: "Pear"))
+    tab.click(card_of("Pear"))
     expect on_bench(tab) == "Pear Lot 1234" and tab.texts(css(".tally")) == ["7 specks"]
   }
 
@@ -61,7 +59,7 @@ test "what isn't a lot number is refused, until it's put right" {
   expect tab.is_visible(not_a_number) and tab.value("Lot number") == "six"
   tab.type("Lot number", "6")
   expect not tab.is_visible(not_a_number)
-  tab.click(css(".stone", showing: "Pear"))
+  tab.click(card_of("Pear"))
   expect on_bench(tab) == "Pear Lot 6"
 }
 
@@ -76,7 +74,7 @@ test "lots can be taken in any order, and one with no look gives way" {
     ("3", "-36", "-36.5", "$27,565"), ("2", "77.5", "4", "$13,186"),
   ] {
     expect take_out(tab, "Lozenge", lot) == "Lozenge Lot {lot}"
-    cut_unseen(tab, angle, position)
+    cut_anyway(tab, angle, position)
     expect takings(tab)[1] == price
   }
 
@@ -87,12 +85,11 @@ test "lots can be taken in any order, and one with no look gives way" {
   expect (tab.value("Angle"), tab.value("Position")) == ("20", "0")
 }
 
-// The page saved this before lots could be typed.
-const old_save = `{"current":"lozenge","is_trading":false,"entries":{"lozenge":{"notes":{"lot":4,"looks":[],"traced":[],"marks":[]},"stars":3,"price":24553}}}`
+const save_before_typed_lots = `{"current":"lozenge","is_trading":false,"entries":{"lozenge":{"notes":{"lot":4,"looks":[],"traced":[],"marks":[]},"stars":3,"price":24553}}}`
 
 test "in an old save, every lot before the latest has been cut" {
   set_time_limit(240s)
-  tab = open_with(old_save)
+  tab = open_workshop(ledger: save_before_typed_lots)
   for lot in 1..=3 {
     expect refusal_of(tab, "Lozenge", "{lot}") == as_cut("Lozenge", lot)
   }
@@ -113,7 +110,7 @@ test "a season's stone can't be had from the tray, by typing or by cutting up to
   }
 
   expect take_out(tab, "Lozenge", "1,000,000") == "Lozenge Lot 1000000"
-  cut_unseen(tab, "0", "0")
+  cut_anyway(tab, "0", "0")
   tab.click("Another Lozenge")
   expect on_bench(tab) == "Lozenge Lot 1"
 }
@@ -167,7 +164,7 @@ test "a tab that hasn't heard that its stone gave way can't cut it" {
 // This cuts lot 3, and then goes back to lot 2.
 fn cut_out_of_turn(tab: BrowserTab) {
   expect take_out(tab, "Lozenge", "3") == "Lozenge Lot 3"
-  cut_unseen(tab, "-36", "-36.5")
+  cut_anyway(tab, "-36", "-36.5")
   expect take_out(tab, "Lozenge", "2") == "Lozenge Lot 2"
 }
 
@@ -179,9 +176,9 @@ test "a tab that hasn't heard of a cut isn't given that lot, typed or not" {
   save_unheard(first, second)
   expect refusal_of(second, "Lozenge", "3") == as_cut("Lozenge", 3)
   expect take_out(first, "Lozenge", "4") == "Lozenge Lot 4"
-  cut_unseen(first, "0", "0")
+  cut_anyway(first, "0", "0")
   expect take_out(first, "Lozenge", "2") == "Lozenge Lot 2"
-  cut_unseen(first, "77.5", "4")
+  cut_anyway(first, "77.5", "4")
   save_unheard(first, second)
   expect take_out(second, "Lozenge", "") == "Lozenge Lot 5"
 }
@@ -203,7 +200,7 @@ test "a tab that still has the older page can't erase a cut, or hand its lot bac
   cut_out_of_turn(tab)
 
   // That page cuts lot 2, and takes out lot 3.
-  tab.store(:local, ledger_key, old_save.replace(`"lot":4`, `"lot":3`))
+  tab.store(:local, ledger_key, save_before_typed_lots.replace(`"lot":4`, `"lot":3`))
   expect on_bench(tab) == "Lozenge Lot 4"
   tab.reload()
   for lot in [2, 3] {
@@ -218,7 +215,7 @@ test "cuts are remembered until a reload, though nothing can be saved" {
   tab = open_workshop()
   tab.set_storage_full(true)
   cut_out_of_turn(tab)
-  cut_unseen(tab, "77.5", "4")
+  cut_anyway(tab, "77.5", "4")
   tab.click("Another Lozenge")
   expect on_bench(tab) == "Lozenge Lot 4" and take_out(tab, "Lozenge", "1") == "Lozenge Lot 1"
 }

@@ -1,24 +1,22 @@
 // One look can fit a whole set of false marks. The figures are those of the ticket that found it.
 import test_tabs { BrowserTab, css }
 import ./player {
-  advice_on, click_at, look_and_trace, open_season, open_workshop, purse, set_saw, tags, take_out,
-  takings,
+  advice_on, click_at, cut, look_and_trace, open_season, open_workshop, pass_stones, purse, set_saw,
+  tags, take_out, takings,
 }
 import ./rules/plane { point }
 
 with test_tabs
 
 const warning = "another look could prove the marks false"
+const all_is_well = "Your marks explain every speck that you've seen. Plan the cut."
 
 fn findings_on(tab: BrowserTab) -> Text { tab.texts(css(".findings")).join("") }
 
 test "a check after one look doesn't vouch for false marks, and the cut is questioned" {
   set_time_limit(480s)
   tab = open_season()
-  for _ in 0..5 {
-    for step in ["Pass", "Pass on it", css("button", showing: "Next: ")] { tab.click(step) }
-  }
-
+  pass_stones(tab, 5)
   look_and_trace(tab, "east")
   for (x, y) in [(34.28, -18.54), (60.27, 44.76), (66.04, 20.72), (22.94, -32.3)] {
     click_at(tab, point(x, y))
@@ -47,9 +45,7 @@ test "true marks on one of the tray's stones get the same warning, and lose no s
   look_and_trace(tab, "north-east")
   for place in [point(-26.18, 45.96), point(9.88, 10.62)] { click_at(tab, place) }
   expect tags(tab).is_empty() and advice_on(tab).contains(warning)
-  tab.click("Plan the cut")
-  set_saw(tab, "47.5", "12")
-  tab.click("Make the cut")
+  cut(tab, "47.5", "12")
   expect tab.has_text(css("dialog"), warning)
   tab.click("Cut it")
   expect takings(tab) == ["★ 3", "$23,501"]
@@ -60,18 +56,14 @@ test "there's no warning on a stone with one flaw, or after two looks" {
   tab = open_workshop()
   look_and_trace(tab, "east")
   click_at(tab, point(-36.2, -3.65))
-  expect cut_as_advised(tab, "0", "-34") == ["★ 3", "$24,553"]
+  expect advice_on(tab) == all_is_well
+  cut(tab, "0", "-34")
+  expect takings(tab) == ["★ 3", "$24,553"]
 
   expect take_out(tab, "Emerald", "6") == "Emerald Lot 6"
   for direction in ["north", "east"] { look_and_trace(tab, direction) }
   for place in [point(-2.23, 28.18), point(0.2, -54.6)] { click_at(tab, place) }
-  expect cut_as_advised(tab, "1.5", "1") == ["★ 6", "$15,629"]
-}
-
-fn cut_as_advised(tab: BrowserTab, angle: Str, position: Str) -> List<Text> {
-  expect advice_on(tab) == "Your marks explain every speck that you've seen. Plan the cut."
-  tab.click("Plan the cut")
-  set_saw(tab, angle, position)
-  tab.click("Make the cut")
-  takings(tab)
+  expect advice_on(tab) == all_is_well
+  cut(tab, "1.5", "1")
+  expect takings(tab) == ["★ 6", "$15,629"]
 }

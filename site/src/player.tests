@@ -7,22 +7,33 @@ import ./rules/puzzle { Puzzle }
 
 pub fn first_puzzle() -> Puzzle { deal(:lozenge, 1) }
 
-// Without motion, the picture is finished a frame after each step.
-pub fn open_window(width: Int, height: Int, is_touched: Bool = false) -> BrowserTab {
-  tab = open_blank_tab()
-  if is_touched { tab.add_touch_screen() }
-  tab.resize(width, height)
-  tab.set_reduced_motion(true)
-  tab.visit("/")
-  tab
-}
-
-pub fn open_workshop() -> BrowserTab { open_window(1366, 800) }
-
 pub const ledger_key = "sapphire-ledger"
 pub const season_key = "sapphire-season"
 pub const history_key = "sapphire-history"
 pub const saved_keys = [ledger_key, season_key, history_key]
+
+// `ledger` and `season` are what's saved before the page opens. Without motion, the picture is
+// finished a frame after each step.
+pub fn open_workshop(
+  width: Int = 1366,
+  height: Int = 800,
+  is_touched: Bool = false,
+  ledger: Str? = none,
+  season: Str? = none,
+  browser: Str = "tab",
+) -> BrowserTab {
+  tab = open_blank_tab(browser: browser)
+  if is_touched { tab.add_touch_screen() }
+  tab.resize(width, height)
+  tab.set_reduced_motion(true)
+  if ledger is some(text) { tab.store(:local, ledger_key, text) }
+  if season is some(text) { tab.store(:local, season_key, text) }
+  tab.visit("/")
+  tab
+}
+
+// A design's button in the tray.
+pub fn card_of(title: Str) -> Text { css(".stone", showing: title) }
 
 pub fn from_tray(tab: BrowserTab, choice: Str) {
   tab.click("Tray")
@@ -48,22 +59,14 @@ pub fn standing(tab: BrowserTab) -> List<Text> { tab.texts(css(".purse dd")) }
 
 pub fn purse(tab: BrowserTab) -> Text { standing(tab)[2] }
 
-pub fn open_with(saved: Str) -> BrowserTab {
-  tab = open_blank_tab()
-  tab.set_reduced_motion(true)
-  tab.store(:local, ledger_key, saved)
-  tab.visit("/")
-  tab
-}
-
 // A saved game in which every look has been taken, and every flaw marked.
 pub fn open_marked(design: Design, lot: u32) -> BrowserTab {
   puzzle = deal(design, lot)
   looks = puzzle.views.map(view => "\"{view.name}\"").join(",")
   marks = puzzle.flaws.map(flaw => "\{\"x\":{flaw.x},\"y\":{flaw.y}}").join(",")
   moves = "\{\"lot\":{lot},\"looks\":[{looks}],\"marks\":[{marks}]}"
-  open_with(
-    "\{\"current\":\"{design.name}\",\"entries\":\{\"{design.name}\":\{\"notes\":{moves}}}}"
+  open_workshop(
+    ledger: "\{\"current\":\"{design.name}\",\"entries\":\{\"{design.name}\":\{\"notes\":{moves}}}}"
   )
 }
 
@@ -124,11 +127,16 @@ pub fn look_and_trace(tab: BrowserTab, direction: Str) {
   tab.click("Trace all from the {direction}")
 }
 
-// The first stone, with its flaw marked after one look, and the saw out.
-pub fn open_at_saw() -> BrowserTab {
+// The first stone, with its flaw marked after one look.
+pub fn open_with_flaw_marked() -> BrowserTab {
   tab = open_workshop()
   look_and_trace(tab, "east")
   click_at(tab, first_puzzle().flaws[0])
+  tab
+}
+
+pub fn open_at_saw() -> BrowserTab {
+  tab = open_with_flaw_marked()
   tab.click("Plan the cut")
   tab
 }
@@ -136,6 +144,44 @@ pub fn open_at_saw() -> BrowserTab {
 pub fn set_saw(tab: BrowserTab, angle: Str, position: Str) {
   tab.type("Angle", angle)
   tab.type("Position", position)
+}
+
+// The piece and its price. In a season, the costs and the gain follow.
+pub fn forecast(tab: BrowserTab) -> List<Text> { tab.texts(css(".forecast :is(strong, small, b)")) }
+
+pub const buy_and_cut = css("button", showing: "Buy and cut")
+
+// Takes out the saw, sets it and presses the button that cuts. Any question is left open.
+pub fn cut(tab: BrowserTab, angle: Str, position: Str) {
+  tab.click("Plan the cut")
+  set_saw(tab, angle, position)
+  tab.click(if standing(tab).is_empty() { "Make the cut" } else { buy_and_cut })
+}
+
+// The page has to ask "Cut it anyway?", and is told to.
+pub fn cut_anyway(tab: BrowserTab, angle: Str, position: Str) {
+  cut(tab, angle, position)
+  tab.click("Cut it")
+}
+
+pub fn pass(tab: BrowserTab) {
+  tab.click("Pass")
+  tab.click("Pass on it")
+}
+
+pub const next_stone = css("button", showing: "Next: ")
+
+// Passes this many of a season's stones, and brings out the next.
+pub fn pass_stones(tab: BrowserTab, count: Int) {
+  for _ in 0..count {
+    pass(tab)
+    tab.click(next_stone)
+  }
+}
+
+// The verdict, the price and each figure. In a season, the costs and the gain follow.
+pub fn certificate(tab: BrowserTab) -> List<Text> {
+  tab.texts(css(".certificate :is(h3, .price, dd, .gain)"))
 }
 
 // No stone reaches farther than 100 from the middle, and its pieces move 6 more.
@@ -162,7 +208,7 @@ pub fn takings(tab: BrowserTab) -> List<Text> { tab.texts(css(".star-count, .pri
 pub fn ask_for(tab: BrowserTab, title: Str, lot: Str) {
   tab.click("Tray")
   tab.type("Lot number", lot)
-  tab.click(css(".stone", showing: title))
+  tab.click(card_of(title))
 }
 
 pub fn take_out(tab: BrowserTab, title: Str, lot: Str) -> Text {
@@ -183,13 +229,6 @@ pub fn refusal_of(tab: BrowserTab, title: Str, lot: Str) -> Text {
 
 pub fn as_cut(title: Str, lot: Int) -> Text {
   "You've already cut {title} lot {lot}, so it can't be given again."
-}
-
-pub fn cut_unseen(tab: BrowserTab, angle: Str, position: Str) {
-  tab.click("Plan the cut")
-  set_saw(tab, angle, position)
-  tab.click("Make the cut")
-  tab.click("Cut it")
 }
 
 pub fn lozenge_in_tray(tab: BrowserTab) -> Text {

@@ -1,9 +1,9 @@
 // Seasons, as they're played on the page. The figures are those of the ticket that asked for them.
 import test_tabs { BrowserTab, css, open_blank_tab, open_tab, wait }
 import ./player {
-  advice_on, is_stone_in_view, click_at, color_at, drag, look_and_trace, tags, counts, from_tray,
-  ledger_key, season_key, open_season, open_tab_behind, open_with, purse, save_unheard, set_saw,
-  standing,
+  advice_on, buy_and_cut, card_of, certificate, click_at, color_at, counts, cut, cut_anyway, drag,
+  forecast, from_tray, is_stone_in_view, ledger_key, look_and_trace, open_season, open_tab_behind,
+  open_workshop, pass, purse, save_unheard, season_key, set_saw, standing, tags,
 }
 import ./rules/dealer { deal }
 import ./rules/images { images_of }
@@ -29,19 +29,6 @@ test "each look's price is shown, and is paid once" {
   expect purse(tab) == "$28,200" and counts(tab)[0] == "3"
 }
 
-fn forecast(tab: BrowserTab) -> List<Text> { tab.texts(css(".forecast :is(strong, small, b)")) }
-
-fn report(tab: BrowserTab) -> List<Text> { tab.texts(css(".certificate :is(.price, dd, .gain)")) }
-
-const buy_and_cut = css("button", showing: "Buy and cut")
-
-fn cut_anyway(tab: BrowserTab, angle: Str, position: Str) {
-  tab.click("Plan the cut")
-  set_saw(tab, angle, position)
-  tab.click(buy_and_cut)
-  tab.click("Cut it")
-}
-
 test "a cut gains what the forecast said, and leaves the tray as it was" {
   set_time_limit(120s)
   tab = open_season()
@@ -58,13 +45,13 @@ test "a cut gains what the forecast said, and leaves the tray as it was" {
   expect tab.has_text(css("dialog"), "Cutting buys the stone for $14,960.")
   tab.double_click("Cut it")
   tab.reload()
-  expect report(tab)[..2] == ["$27,378", "5.85 ct"]
-  expect report(tab)[6..] == ["$14,960", "$900", "Gain of $11,518"] and purse(tab) == "$41,518"
+  expect certificate(tab)[1..3] == ["$27,378", "5.85 ct"]
+  expect certificate(tab)[7..] == ["$14,960", "$900", "Gain of $11,518"] and purse(tab) == "$41,518"
   expect tab.count(css(".certificate li")) == 0 and tab.texts(css(".star-count")) == ["★ 0"]
 
   tab.click("Tray")
   expect tab.texts(css(".stone small"))[0] == "1 flaw"
-  tab.click(css(".stone", showing: "Lozenge"))
+  tab.click(card_of("Lozenge"))
   expect tab.is_visible("Lot 1") and counts(tab) == ["0 par 2", "0 of 1", "0"]
 }
 
@@ -107,9 +94,7 @@ test "a right mark is vouched for only by a check, which a nudge that snaps back
   flaw = point(28.31, 16.5)
   click_at(tab, flaw)
   expect advice_on(tab).ends_with("but they haven't been checked.")
-  tab.click("Plan the cut")
-  set_saw(tab, "33.5", "30.5")
-  tab.click(buy_and_cut)
+  cut(tab, "33.5", "30.5")
   expect tab.has_text(css("dialog"), "Your marks haven't been checked.")
   tab.click("Not yet")
   tab.click("Keep looking")
@@ -121,7 +106,7 @@ test "a right mark is vouched for only by a check, which a nudge that snaps back
   expect advice_on(tab).ends_with("Plan the cut.") and tab.is_visible("Checked")
   tab.click("Plan the cut")
   tab.click(buy_and_cut)
-  expect report(tab)[7..] == ["$550", "Gain of $11,868"] and purse(tab) == "$41,868"
+  expect certificate(tab)[8..] == ["$550", "Gain of $11,868"] and purse(tab) == "$41,868"
 }
 
 test "a check that another tab has bought isn't paid for again" {
@@ -140,17 +125,12 @@ test "a check that another tab has bought isn't paid for again" {
 fn open_short_of_money() -> BrowserTab {
   tab = open_season()
   cut_anyway(tab, "33.5", "32")
-  expect report(tab).last() == "Loss of $14,960" and purse(tab) == "$15,040"
+  expect certificate(tab).last() == "Loss of $14,960" and purse(tab) == "$15,040"
   tab.click("Next: Shield")
   tab.click("Look from the north")
   expect tab.count(css(".shortfall")) == 0
   tab.click("Look from the east")
   tab
-}
-
-fn pass(tab: BrowserTab) {
-  tab.click("Pass")
-  tab.click("Pass on it")
 }
 
 test "a stone that the purse can't cover is refused, and passing shows what it was" {
@@ -166,11 +146,11 @@ test "a stone that the purse can't cover is refused, and passing shows what it w
   tab.click("Pass")
   tab.click("Not yet")
   flaws = [point(58.01, 18.11), point(-50.46, 12.34)]
-  expect report(tab).is_empty() and not flaws.any(flaw => color_at(tab, flaw).r == 0xff)
+  expect certificate(tab).is_empty() and not flaws.any(flaw => color_at(tab, flaw).r == 0xff)
 
   pass(tab)
   tab.reload()
-  expect report(tab) == ["2", "5.53 ct", "$24,464", "$0", "$900", "Loss of $900"]
+  expect certificate(tab) == ["Passed", "2", "5.53 ct", "$24,464", "$0", "$900", "Loss of $900"]
   expect flaws.all(flaw => color_at(tab, flaw).r == 0xff) and purse(tab) == "$14,140"
 
   // The best piece is above the flaws, and is lit.
@@ -254,12 +234,11 @@ test "a tab that still shows a stone that was passed can't cut it, or pass the n
   expect second.is_visible("Plan the cut")
 }
 
-// The page saved this before it had seasons.
-const old_save = `{"current":"rough","entries":{"lozenge":{"notes":{"lot":1,"looks":["east"],"traced":[],"marks":[{"x":-36.2,"y":-3.6}],"plan":{"normal":{"x":1,"y":0},"offset":-34},"cut":{"normal":{"x":1,"y":0},"offset":-34}},"stars":3,"price":24553},"rough":{"notes":{"lot":1,"looks":["east"],"traced":[{"view":"east","number":2}],"marks":[{"x":27.23,"y":-3.58},{"x":-0.89,"y":-49.69}]},"stars":0,"price":0}}}`
+const save_before_seasons = `{"current":"rough","entries":{"lozenge":{"notes":{"lot":1,"looks":["east"],"traced":[],"marks":[{"x":-36.2,"y":-3.6}],"plan":{"normal":{"x":1,"y":0},"offset":-34},"cut":{"normal":{"x":1,"y":0},"offset":-34}},"stars":3,"price":24553},"rough":{"notes":{"lot":1,"looks":["east"],"traced":[{"view":"east","number":2}],"marks":[{"x":27.23,"y":-3.58},{"x":-0.89,"y":-49.69}]},"stars":0,"price":0}}}`
 
 test "an old save loads, and the season and the tray's stones each wait for the other" {
   set_time_limit(480s)
-  tab = open_with(old_save)
+  tab = open_workshop(ledger: save_before_seasons)
   rough = tab.texts(css(".panel"))
   expect counts(tab)[..2] == ["1 par 2", "2 of 5"] and tab.texts(css(".star-count")) == ["★ 3"]
   from_tray(tab, "Start season 1")
@@ -270,7 +249,7 @@ test "an old save loads, and the season and the tray's stones each wait for the 
   tab.click("Tray")
   expect tab.texts(css(".stone small"))[0] == "1 flaw · $24,553"
   expect tab.count(css(".stone[aria-current=true]")) == 0
-  tab.click(css(".stone", showing: "Rough"))
+  tab.click(card_of("Rough"))
   tab.reload()
   expect tab.texts(css(".panel")) == rough and fees_on_loupes(tab).is_empty()
   tab.click("Look from the north-east")
@@ -286,7 +265,7 @@ test "a tab that still has the older page can't erase the season" {
   set_time_limit(120s)
   tab = open_season()
   tab.click("Look from the north")
-  tab.store(:local, ledger_key, old_save)
+  tab.store(:local, ledger_key, save_before_seasons)
   tab.reload()
   from_tray(tab, "Back to season 1")
   expect purse(tab) == "$29,700"
@@ -296,7 +275,7 @@ test "one tab can trade while another works on the tray's stone of the same desi
   set_time_limit(120s)
   first = open_season()
   second = open_tab("/")
-  from_tray(second, css(".stone", showing: "Lozenge"))
+  from_tray(second, card_of("Lozenge"))
   first.click("Look from the north-east")
   second.click("Look from the north-west")
   second.click("Look from the east")

@@ -2,15 +2,13 @@
 // were worked out apart from the page, from the corners of that stone.
 import test_tabs { BrowserTab, css, role }
 import ../player {
-  advice_on, click_at, color_at, counts, drag, first_puzzle, is_drawn_on, look_and_trace,
-  open_at_saw, open_with, open_workshop, set_saw,
+  advice_on, certificate, click_at, color_at, counts, cut, drag, first_puzzle, is_drawn_on,
+  look_and_trace, open_at_saw, open_workshop, set_saw,
 }
 import ../rules/dealer { deal }
 import ../rules/plane { point }
 
 with test_tabs
-
-fn report(tab: BrowserTab) -> List<Text> { tab.texts(css(".certificate :is(h3, .price, dd)")) }
 
 fn stars(tab: BrowserTab) -> Int { tab.count(role(:img, "Earned")) }
 
@@ -19,7 +17,8 @@ test "a close cut, on a flaw that was found in one look, earns every star" {
   tab = open_at_saw()
   set_saw(tab, "0", "-34")
   tab.double_click("Make the cut")
-  expect report(tab) == ["A master's cut", "$24,553", "5.54 ct", "5.57 ct", "99%", "1 of 1", "1"]
+  expect certificate(tab)
+    == ["A master's cut", "$24,553", "5.54 ct", "5.57 ct", "99%", "1 of 1", "1"]
   expect stars(tab) == 3
 
   // The flaw has moved 6 to the left with its piece, and is gold. The pieces have a gap between
@@ -38,10 +37,9 @@ test "a timid cut after every look earns only the star for the marks" {
   tab.click("Keep looking")
   tab.click("Look from the north-east")
   tab.click("Look from the north-west")
-  tab.click("Plan the cut")
-  set_saw(tab, "0", "20")
-  tab.click("Make the cut")
-  expect report(tab) == ["Clean, but small", "$5,788", "2.69 ct", "5.57 ct", "48%", "1 of 1", "3"]
+  cut(tab, "0", "20")
+  expect certificate(tab)
+    == ["Clean, but small", "$5,788", "2.69 ct", "5.57 ct", "48%", "1 of 1", "3"]
   expect tab.texts(css("li.earned")) == ["A clean piece, with every flaw marked"]
   expect tab.is_visible("You marked every flaw. The dashed line was the best cut.")
 
@@ -53,15 +51,14 @@ test "a timid cut after every look earns only the star for the marks" {
 test "a blind cut is questioned, and is paid for the piece that's really clean" {
   set_time_limit(120s)
   tab = open_workshop()
-  tab.click("Plan the cut")
-  set_saw(tab, "0", "-60")
-  tab.click("Make the cut")
+  cut(tab, "0", "-60")
   expect tab.is_visible("You still have 1 flaw to mark.")
   tab.click("Not yet")
-  expect report(tab).is_empty()
+  expect certificate(tab).is_empty()
   tab.click("Make the cut")
   tab.click("Cut it")
-  expect report(tab) == ["Clean, but small", "$414", "0.72 ct", "5.57 ct", "13%", "0 of 1", "0"]
+  expect certificate(tab)
+    == ["Clean, but small", "$414", "0.72 ct", "5.57 ct", "13%", "0 of 1", "0"]
   expect color_at(tab, first_puzzle().flaws[0] + point(6.0, 0.0)).g == 0x5a
 }
 
@@ -76,7 +73,7 @@ test "a cut that rests on a mark just beside its flaw is questioned, until the m
   tab.click("Plan the cut")
   drag(tab, point(-33.0, -90.0), point(-33.0, 90.0))
   tab.click("Make the cut")
-  expect report(tab).is_empty() and tab.is_visible("Cut it anyway?")
+  expect certificate(tab).is_empty() and tab.is_visible("Cut it anyway?")
 
   tab.click("Not yet")
   tab.click("Keep looking")
@@ -90,7 +87,7 @@ test "a cut that rests on a mark just beside its flaw is questioned, until the m
 
 test "a mark on one line that's seen from both of its ends is called a guess" {
   set_time_limit(120s)
-  tab = open_with(`{"current":"emerald","entries":{"emerald":{"notes":{"lot":5}}}}`)
+  tab = open_workshop(ledger: `{"current":"emerald","entries":{"emerald":{"notes":{"lot":5}}}}`)
   flaws = deal(:emerald, 5).flaws
   look_and_trace(tab, "east")
   look_and_trace(tab, "west")
@@ -107,7 +104,8 @@ test "a cut through the flaw ruins the stone" {
   tab.click("Make the cut")
   expect tab.is_visible("By your own marks, neither piece will be clean.")
   tab.click("Cut it")
-  expect report(tab) == ["Ruined", "$0", "None", "5.57 ct", "0%", "1 of 1", "1"] and stars(tab) == 0
+  expect certificate(tab) == ["Ruined", "$0", "None", "5.57 ct", "0%", "1 of 1", "1"]
+    and stars(tab) == 0
   expect tab.has_text(css(".review"), "The saw went through a flaw.")
 }
 
@@ -123,8 +121,8 @@ test "nothing on the canvas changes the appraisal" {
   tab = open_at_saw()
   set_saw(tab, "0", "20")
   tab.click("Make the cut")
-  before = report(tab)
+  before = certificate(tab)
   click_at(tab, point(10.0, 10.0))
   drag(tab, point(-30.0, -90.0), point(-30.0, 90.0))
-  expect report(tab) == before and tab.count(css(".loupe, .toast")) == 0
+  expect certificate(tab) == before and tab.count(css(".loupe, .toast")) == 0
 }

@@ -1,5 +1,5 @@
 import test_tabs { BrowserTab, css, wait }
-import ../player { open_window, take_out }
+import ../player { card_of, open_workshop, take_out }
 import ../rules/dealer { deal }
 import ../rules/plane { Point, direction_at, point }
 
@@ -26,7 +26,7 @@ fn press_speck(tab: BrowserTab, speck: Str, is_touched: Bool, shift: Point = poi
 
 test "on a phone, a tap on the middle of each speck in a crowded eyepiece traces that one" {
   set_time_limit(240s)
-  tab = open_window(360, 700, is_touched: true)
+  tab = open_workshop(width: 360, height: 700, is_touched: true)
   expect take_out(tab, "Rough", "25") == "Rough Lot 25"
   tab.click("Look from the north-east")
   expect tab.count(css(".speck")) == 12
@@ -58,7 +58,7 @@ test "in the most crowded eyepieces, a press anywhere on a speck's dot traces th
   set_time_limit(480s)
   (count, width, is_touched) = each((3, 1366, false), (4, 641, false), (5, 320, true))
   (lot, view) = most_crowded(count)
-  tab = open_window(width, 600, is_touched: is_touched)
+  tab = open_workshop(width: width, height: 600, is_touched: is_touched)
   expect take_out(tab, "Rough", "{lot}") == "Rough Lot {lot}"
   tab.click("Look from the {view.label}")
 
@@ -75,10 +75,10 @@ test "in the most crowded eyepieces, a press anywhere on a speck's dot traces th
 
 test "a double tap that closes the tray doesn't trace a speck that's under it, but a later tap does" {
   set_time_limit(120s)
-  tab = open_window(390, 900, is_touched: true)
+  tab = open_workshop(width: 390, height: 900, is_touched: true)
   expect take_out(tab, "Emerald", "6") == "Emerald Lot 6"
   tab.click("Look from the north")
-  (speck, card) = (tab.bounding_box("Speck N 1"), css(".stone", showing: "Emerald"))
+  (speck, card) = (tab.bounding_box("Speck N 1"), card_of("Emerald"))
   tab.click("Tray")
   box = tab.bounding_box(card)
   tab.finger_down(card, speck.x + 10.0 - box.x, speck.y + 10.0 - box.y)

@@ -1,6 +1,6 @@
 // The loupes keep their size in a small window, while the stone doesn't.
 import test_tabs { BoundingBox, BrowserTab, css, wait }
-import ../player { click_at, counts, go_to_stone, open_window, purse, take_out, tap_at }
+import ../player { click_at, counts, go_to_stone, open_workshop, purse, take_out, tap_at }
 import ../rules/dealer { deal }
 import ../rules/plane { Point, distance, point }
 
@@ -17,7 +17,7 @@ const traced = css(".speck[aria-pressed=true]")
 test "in a small window, a press on the speck at the top of the stone takes no look" {
   set_time_limit(240s)
   (width, height, is_touched) = each((667, 375, true), (683, 650, false))
-  tab = open_window(width, height, is_touched: is_touched)
+  tab = open_workshop(width: width, height: height, is_touched: is_touched)
   expect take_out(tab, "Rough", "164") == "Rough Lot 164"
   for direction in ["north-east", "west"] { tab.click("Look from the {direction}") }
   press_at(tab, point(-7.2, -105.31), is_touched)
@@ -27,7 +27,7 @@ test "in a small window, a press on the speck at the top of the stone takes no l
 
 test "on a phone held sideways, a press on the speck at the foot of the stone costs nothing" {
   set_time_limit(240s)
-  tab = open_window(667, 375, is_touched: true)
+  tab = open_workshop(width: 667, height: 375, is_touched: true)
   go_to_stone(tab, 16, :cushion)
   for direction in ["south-west", "south-east"] { tab.click("Look from the {direction}") }
   press_at(tab, point(-4.31, 105.26), true)
@@ -70,7 +70,7 @@ fn expect_loupes_clear(tab: BrowserTab, width: Int, height: Int) {
 test "in any window, every loupe and its price show whole, and clear of the stone and its specks" {
   set_time_limit(480s)
   (season, is_touched) = each((1, false), (16, true))
-  tab = open_window(1366, 800, is_touched: is_touched)
+  tab = open_workshop(width: 1366, height: 800, is_touched: is_touched)
   go_to_stone(tab, season, :cushion)
   views = deal(:cushion, u32(1_000_000 + season)).views
   for view in views[1..] { tab.click("Look from the {view.label}") }
@@ -97,7 +97,7 @@ test "in any window, every loupe and its price show whole, and clear of the ston
 test "the loupes stay whole as the panel scrolls beside them, and are whole on coming back to them" {
   set_time_limit(240s)
   (width, height) = each((667, 320), (568, 320), (320, 320))
-  tab = open_window(width, height)
+  tab = open_workshop(width: width, height: height)
   go_to_stone(tab, 1, :cushion)
   for direction in ["north", "east"] { tab.click("Look from the {direction}") }
   tab.scroll_by(css(".panel"), 0.0, 999.0)

@@ -2,14 +2,12 @@
 // from the corners of that stone.
 import test_tabs { BrowserTab, css }
 import ../player {
-  advice_on, click_at, color_at, counts, drag, is_drawn_on, open_at_saw, open_workshop, pixel_of,
-  set_saw,
+  advice_on, click_at, color_at, counts, drag, forecast, is_drawn_on, open_at_saw, open_workshop,
+  pixel_of, set_saw,
 }
 import ../rules/plane { point }
 
 with test_tabs
-
-fn forecast(tab: BrowserTab) -> Text { tab.texts(css(".forecast strong")).join("") }
 
 fn sliders(tab: BrowserTab) -> (Text, Text) { (tab.value("Angle"), tab.value("Position")) }
 
@@ -17,13 +15,13 @@ test "the forecast is for the side that has no mark, and that side is lit" {
   set_time_limit(120s)
   tab = open_at_saw()
   set_saw(tab, "0", "20")
-  expect forecast(tab) == "2.69 ct · $5,788"
+  expect forecast(tab) == ["2.69 ct · $5,788"]
   expect is_drawn_on(tab, point(20.0, 80.0)) and not is_drawn_on(tab, point(-20.0, 80.0))
   expect color_at(tab, point(30.0, -50.0)).b > 2 * color_at(tab, point(10.0, -50.0)).b
   set_saw(tab, "90", "20")
-  expect forecast(tab) == "2.29 ct · $4,195"
+  expect forecast(tab) == ["2.29 ct · $4,195"]
   set_saw(tab, "0", "-36")
-  expect forecast(tab) == "No clean piece" and advice_on(tab).starts_with("Every mark has to be")
+  expect forecast(tab) == ["No clean piece"] and advice_on(tab).starts_with("Every mark has to be")
 }
 
 test "with no marks, the forecast is for the larger side, and says that it's a guess" {
@@ -31,16 +29,16 @@ test "with no marks, the forecast is for the larger side, and says that it's a g
   tab = open_workshop()
   tab.click("Plan the cut")
   set_saw(tab, "0", "20")
-  expect tab.is_visible("If it's clean") and forecast(tab) == "4.80 ct · $18,432"
+  expect tab.is_visible("If it's clean") and forecast(tab) == ["4.80 ct · $18,432"]
 }
 
 test "a cut is drawn, slid to rest against a mark, and turned by an end" {
   set_time_limit(120s)
   tab = open_at_saw()
   drag(tab, point(-60.0, -90.0), point(-60.0, 90.0))
-  expect sliders(tab) == ("0", "-60") and forecast(tab) == "0.72 ct · $414"
+  expect sliders(tab) == ("0", "-60") and forecast(tab) == ["0.72 ct · $414"]
   drag(tab, point(-60.0, 30.0), point(-33.0, 50.0))
-  expect forecast(tab) == "5.55 ct · $24,642"
+  expect forecast(tab) == ["5.55 ct · $24,642"]
 
   set_saw(tab, "0", "0")
   drag(tab, point(0.0, -112.0), point(112.0, 0.0))

@@ -1,7 +1,7 @@
 import test_tabs { css, role, wait }
 import ../player {
   click_at, color_at, first_puzzle, is_drawn_on, is_stone_in_view, look_and_trace, open_at_saw,
-  open_window, open_with, open_workshop, pixel_of, set_saw, tags,
+  open_workshop, pixel_of, set_saw, tags,
 }
 import ../rules/images { images_of }
 import ../rules/plane { distance, point }
@@ -54,7 +54,7 @@ test "an eyepiece has a band for each facet in view, and only its own missing sp
 
 test "of three marks, just the wrong one is shown as wrong, and several are told apart" {
   set_time_limit(120s)
-  tab = open_with(`{"current":"rough"}`)
+  tab = open_workshop(ledger: `{"current":"rough"}`)
   look_and_trace(tab, "north-east")
   look_and_trace(tab, "east")
   (right, wrong) = (point(27.23, -3.58), point(3.0, 3.0))
@@ -110,7 +110,7 @@ test "on a small phone, the whole stone is in view as it parts, even after a que
 
 test "the canvas is square at 300 pixels, which is the width that a browser first gives it" {
   set_time_limit(120s)
-  tab = open_window(320, 568)
+  tab = open_workshop(width: 320, height: 568)
   wait(100ms)
   expect ["width", "height"].all(side => tab.attribute(css("canvas"), side) == "300")
 }

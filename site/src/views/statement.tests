@@ -1,8 +1,8 @@
 // The figures here are those of the tickets that asked for seasons and for lot numbers.
 import test_tabs { BrowserTab, css, open_tab, wait }
 import ../player {
-  cut_unseen, from_tray, go_to_stone, is_stone_in_view, open_season, open_window, purse, set_saw,
-  standing,
+  card_of, cut_anyway, from_tray, go_to_stone, is_stone_in_view, next_stone, open_season,
+  open_workshop, pass, pass_stones, purse, set_saw, standing,
 }
 
 with test_tabs
@@ -13,8 +13,6 @@ fn best_in_tray(tab: BrowserTab) -> List<Text> {
   tab.click("Close")
   best
 }
-
-const next = css("button", showing: "Next: ")
 
 test "a season ends with a statement, and its purse stays the best after a worse one" {
   set_time_limit(480s)
@@ -30,7 +28,7 @@ test "a season ends with a statement, and its purse stays the best after a worse
     ("north", "$13,094", "-19", "-1", "$73,599"),
     ("north", "$9,799", "-38", "9.25", "$76,172"),
   ] {
-    if i > 0 { tab.click(next) }
+    if i > 0 { tab.click(next_stone) }
     tab.click("Look from the {view}")
     tab.click("Plan the cut")
     set_saw(tab, angle, position)
@@ -57,34 +55,24 @@ test "a season ends with a statement, and its purse stays the best after a worse
   expect tab.bounding_box(css(".statement table")).width <= 288.0
 
   // The statement waits through a visit to the tray.
-  from_tray(tab, css(".stone", showing: "Pear"))
+  from_tray(tab, card_of("Pear"))
   from_tray(tab, "Back to season 1")
   tab.double_click("Start season 2")
   expect standing(tab)[0] == "Stone 1 of 8"
     and purse(tab) == "$30,000"
     and tab.is_visible("Season 2")
-  for i in 0..8 {
-    if i > 0 { tab.click(next) }
-    tab.click("Pass")
-    tab.click("Pass on it")
-  }
-
+  pass_stones(tab, 7)
+  pass(tab)
   lines = tab.texts(css(".statement :is(tbody tr, p)"))
   expect lines[7..] == ["Rough $0 Passed $0 $0", "Final purse $30,000"]
   expect best_in_tray(tab) == ["Best final purse: $76,172"]
-  tab.click("Tray")
-  tab.click(css(".offer button", text: "Start season 3"))
+  from_tray(tab, css(".offer button", text: "Start season 3"))
   expect tab.is_visible("Season 3") and purse(tab) == "$30,000"
 }
 
 fn open_at_last_stone() -> BrowserTab {
   tab = open_season()
-  for _ in 0..7 {
-    tab.click("Pass")
-    tab.click("Pass on it")
-    tab.click(next)
-  }
-
+  pass_stones(tab, 7)
   tab
 }
 
@@ -114,8 +102,7 @@ test "the whole statement and its button fit a 1366 by 800 screen, after a reloa
 test "the statement fits that screen if the last stone is passed" {
   set_time_limit(480s)
   tab = open_at_last_stone()
-  tab.click("Pass")
-  tab.click("Pass on it")
+  pass(tab)
   expect is_statement_in_view(tab)
 }
 
@@ -141,11 +128,6 @@ test "the statement stays in view on a laptop, with animation on, and after a re
 
 type Arrival = by_cut | by_pass | by_another_tab | from_the_tray
 
-fn pass(tab: BrowserTab) {
-  tab.click("Pass")
-  tab.click("Pass on it")
-}
-
 fn arrive(tab: BrowserTab, arrival: Arrival) {
   match arrival {
     :by_cut => {
@@ -155,8 +137,8 @@ fn arrive(tab: BrowserTab, arrival: Arrival) {
     :by_another_tab => pass(open_tab("/"))
     :from_the_tray => {
       pass(tab)
-      from_tray(tab, css(".stone", showing: "Pear"))
-      cut_unseen(tab, "0", "0")
+      from_tray(tab, card_of("Pear"))
+      cut_anyway(tab, "0", "0")
       from_tray(tab, "Back to season 1")
     }
   }
@@ -165,7 +147,7 @@ fn arrive(tab: BrowserTab, arrival: Arrival) {
 test "however the statement comes up, it's all in view, even if the page had been scrolled" {
   set_time_limit(480s)
   (height, is_animated) = each((625, true), (625, false), (660, true), (720, false))
-  tab = open_window(1366, height)
+  tab = open_workshop(width: 1366, height: height)
   go_to_stone(tab, 1, :rough)
   for direction in ["north", "east", "south"] { tab.click("Look from the {direction}") }
   tab.set_reduced_motion(not is_animated)

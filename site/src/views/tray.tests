@@ -1,7 +1,7 @@
 import test_tabs { BrowserTab, css, role }
 import ../player {
-  click_at, counts, drag, first_puzzle, look_and_trace, open_at_saw, open_tab_behind, open_workshop,
-  save_unheard, set_saw,
+  card_of, click_at, counts, cut, drag, first_puzzle, from_tray, look_and_trace, open_at_saw,
+  open_tab_behind, open_with_flaw_marked, open_workshop, save_unheard, set_saw,
 }
 import ../rules/dealer { deal }
 import ../rules/saw { best_piece }
@@ -12,15 +12,9 @@ with test_tabs
 
 fn heading(tab: BrowserTab) -> List<Text> { tab.texts(css(".panel > hgroup > *")) }
 
-fn choose(tab: BrowserTab, title: Str) {
-  tab.click("Tray")
-  tab.click(css(".stone", showing: title))
-}
-
 fn open_after_cut() -> BrowserTab {
-  tab = open_at_saw()
-  set_saw(tab, "0", "-34")
-  tab.click("Make the cut")
+  tab = open_with_flaw_marked()
+  cut(tab, "0", "-34")
   tab
 }
 
@@ -42,7 +36,7 @@ test "after a cut, there's the next design or a new lot of the same" {
   tab.click("Next: Shield")
   expect heading(tab) == ["Shield", "Lot 1", "Exactly 2 flaws"]
   expect counts(tab) == ["0 par 3", "0 of 2", "0"]
-  choose(tab, "Lozenge")
+  from_tray(tab, card_of("Lozenge"))
   expect heading(tab) == ["Lozenge", "Lot 2", "Exactly 1 flaw"]
   tab.click("Plan the cut")
   expect (tab.value("Angle"), tab.value("Position")) == ("20", "0")
@@ -53,11 +47,11 @@ test "an unfinished stone keeps its looks, lines and marks through the tray and 
   tab = open_workshop()
   look_and_trace(tab, "east")
   click_at(tab, first_puzzle().flaws[0])
-  choose(tab, "Pear")
+  from_tray(tab, card_of("Pear"))
   expect counts(tab) == ["0 par 2", "0 of 3", "0"]
   tab.reload()
   expect heading(tab)[0] == "Pear"
-  choose(tab, "Lozenge")
+  from_tray(tab, card_of("Lozenge"))
   tab.reload()
   expect counts(tab) == ["1 par 2", "1 of 1", "0"]
     and tab.count(css(".speck[aria-pressed=true]")) == 5
@@ -68,7 +62,7 @@ test "a planned cut waits with its own stone, through the tray and a reload" {
   tab = open_at_saw()
   set_saw(tab, "12", "-33")
   for (title, sliders) in [("Pear", ("20", "0")), ("Lozenge", ("12", "-33"))] {
-    choose(tab, title)
+    from_tray(tab, card_of(title))
     tab.click("Plan the cut")
     expect (tab.value("Angle"), tab.value("Position")) == sliders
   }
@@ -111,8 +105,8 @@ test "whatever a player does to a stone is still there after the tray, and after
     do_work(tab, work)
     done = all_work(tab)
     expect done != before
-    choose(tab, "Shield")
-    choose(tab, "Lozenge")
+    from_tray(tab, card_of("Shield"))
+    from_tray(tab, card_of("Lozenge"))
     expect all_work(tab) == done
     tab.reload()
     expect all_work(tab) == done
@@ -144,7 +138,7 @@ test "the game goes on if nothing can be saved" {
 test "the hardest stone can be played to three stars with the pointer" {
   set_time_limit(480s)
   tab = open_workshop()
-  choose(tab, "Rough")
+  from_tray(tab, card_of("Rough"))
   puzzle = deal(:rough, 1)
   for view in puzzle.views[..2] { look_and_trace(tab, view.label) }
   for flaw in puzzle.flaws { click_at(tab, flaw + 1.0) }
