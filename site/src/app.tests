@@ -1,3 +1,4 @@
+// The page as a whole: its first screen, its motion, its help, and its fit on a phone.
 import test_tabs { css, open_tab, wait }
 import ./player { click_at, color_at, cut, first_puzzle, is_drawn_on, open_at_saw, open_workshop }
 import ./rules/plane { point }
@@ -14,43 +15,6 @@ test "the first stone states its flaws, and shows no specks until a loupe is cho
   expect tab.attribute("Look from the east", "aria-pressed") == "true"
   expect tab.attribute("Look from the north-east", "aria-pressed") == "false"
   expect tab.texts(css(".tally")) == ["5 specks"] and tab.count(css(".speck")) == 5
-}
-
-test "the eyepiece shows each speck as far across as it is on the stone" {
-  set_time_limit(120s)
-  tab = open_workshop()
-  tab.click("Look from the east")
-  eyepiece = tab.bounding_box(css(".eyepiece"))
-  for i, line in first_puzzle().specks.filter(it => it.view == :east) {
-    speck = tab.bounding_box("Speck E {i + 1}")
-    share = (speck.x + speck.width / 2.0 - eyepiece.x) / eyepiece.width
-    expect share.is_near((100.0 - line.entry().y) / 200.0, 0.005)
-  }
-}
-
-test "a click on a speck draws every leg of its line, and a second click hides it" {
-  set_time_limit(120s)
-  tab = open_workshop()
-  tab.click("Look from the east")
-  for i, line in first_puzzle().specks.filter(it => it.view == :east) {
-    click_at(tab, line.entry())
-    expect tab.attribute("Speck E {i + 1}", "aria-pressed") == "true"
-    expect line.legs.all(leg => is_drawn_on(tab, leg.path.at(0.5)))
-    tab.click("Speck E {i + 1}")
-    expect not line.legs.any(leg => is_drawn_on(tab, leg.path.at(0.5)))
-  }
-}
-
-test "a flaw can't be seen until its lines are traced, and those can all be hidden again" {
-  set_time_limit(120s)
-  tab = open_workshop()
-  flaw = first_puzzle().flaws[0]
-  tab.click("Look from the east")
-  tab.click("Speck E 2")
-  tab.click("Trace all from the east")
-  expect tab.count(css(".speck[aria-pressed=true]")) == 5 and is_drawn_on(tab, flaw)
-  tab.click("Hide all from the east")
-  expect tab.count(css(".speck[aria-pressed=true]")) == 0 and not is_drawn_on(tab, flaw)
 }
 
 test "with motion, a line travels to its flaw, and the saw crosses before the pieces part" {

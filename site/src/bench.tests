@@ -1,8 +1,8 @@
+// Opening a saved game, and playing one from several tabs, some of which are behind.
 import test_tabs { BrowserTab, css, open_tab }
 import ./player {
-  card_of, click_at, counts, cut, cut_anyway, first_puzzle, from_tray, ledger_key, look_and_trace,
-  open_at_saw, open_marked, open_tab_behind, open_with_flaw_marked, open_workshop, save_unheard,
-  set_saw, takings,
+  card_of, counts, cut, cut_anyway, from_tray, open_at_saw, open_marked, open_tab_behind,
+  open_with_flaw_marked, open_workshop, save_unheard, set_saw, takings,
 }
 import ./rules/dealer { deal }
 
@@ -86,6 +86,18 @@ test "a tab that hasn't heard of some looks is still charged for them" {
   expect takings(second) == ["★ 2", "$24,553"] and second.count(css("li.earned")) == 2
 }
 
+test "a second tab that's behind loses neither the stars nor the cut" {
+  set_time_limit(120s)
+  first = open_at_saw()
+  second = open_tab_behind(first)
+  set_saw(first, "0", "-34")
+  first.click("Make the cut")
+  save_unheard(first, second)
+  second.click("Look from the north-west")
+  second.reload()
+  expect second.texts(css(".star-count")) == ["★ 3"] and second.texts(css(".price")) == ["$24,553"]
+}
+
 test "two tabs can work on two designs" {
   set_time_limit(120s)
   first = open_workshop()
@@ -116,14 +128,4 @@ test "a saved plan that isn't to scale is put right, and can be cut" {
   tab.click("Make the cut")
   tab.click("Cut it")
   expect takings(tab) == ["★ 0", "$5,788"]
-}
-
-test "a whole stone can be played though none of its moves can be saved" {
-  set_time_limit(120s)
-  tab = open_workshop()
-  tab.set_storage_full(true)
-  look_and_trace(tab, "east")
-  click_at(tab, first_puzzle().flaws[0])
-  cut(tab, "0", "-34")
-  expect takings(tab) == ["★ 3", "$24,553"] and tab.stored(:local, ledger_key) is none
 }

@@ -1,14 +1,46 @@
-// What a reload brings back, when storage had little or no room. A record can then still be
-// replaced by one that's no longer, so some saves succeed while others fail.
+// The game goes on when storage has little or no room, and a reload brings back one that the player
+// had. `set_storage_full` fails every save. With `fill_storage`, as in a real browser, a record can
+// still be replaced by one that's no longer, so some saves succeed while others fail.
 import random { Rng }
 import test_tabs { BrowserTab, css, open_tab, wait }
 import ./player {
-  as_cut, ask_for, click_at, cut_anyway, history_key, ledger_key, lozenge_in_tray, on_bench,
-  open_workshop, refusal_of, take_out, takings,
+  as_cut, ask_for, click_at, counts, cut, cut_anyway, cut_out_of_turn, first_puzzle, history_key,
+  ledger_key, look_and_trace, lozenge_in_tray, on_bench, open_at_saw, open_workshop, refusal_of,
+  set_saw, take_out, takings,
 }
 import ./rules/plane { point }
 
 with test_tabs
+
+test "a whole stone can be played though none of its moves can be saved" {
+  set_time_limit(120s)
+  tab = open_workshop()
+  tab.set_storage_full(true)
+  look_and_trace(tab, "east")
+  click_at(tab, first_puzzle().flaws[0])
+  cut(tab, "0", "-34")
+  expect takings(tab) == ["★ 3", "$24,553"] and tab.stored(:local, ledger_key) is none
+}
+
+test "the game goes on if nothing can be saved" {
+  set_time_limit(120s)
+  tab = open_at_saw()
+  tab.set_storage_full(true)
+  set_saw(tab, "0", "-34")
+  tab.click("Make the cut")
+  tab.click("Another Lozenge")
+  expect on_bench(tab) == "Lozenge Lot 2" and counts(tab)[0] == "0 par 2"
+}
+
+test "cuts are remembered until a reload, though nothing can be saved" {
+  set_time_limit(240s)
+  tab = open_workshop()
+  tab.set_storage_full(true)
+  cut_out_of_turn(tab)
+  cut_anyway(tab, "77.5", "4")
+  tab.click("Another Lozenge")
+  expect on_bench(tab) == "Lozenge Lot 4" and take_out(tab, "Lozenge", "1") == "Lozenge Lot 1"
+}
 
 // Chromium gives a site this many characters, for its keys and their values.
 const quota = 5_242_880
@@ -187,7 +219,7 @@ test "whatever is done with little room, a reload brings back a game that the pl
 }
 
 // Each record fits from some amount of room on, and what's drawn at random can miss the gaps.
-test "so it does at every amount of room, whichever record is the first to fit" {
+test "a reload brings back a game that the player had, whichever record is the first to fit" {
   set_time_limit(480s)
   room = 30 * each(0..8)
   if each(true, false) {

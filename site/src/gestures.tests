@@ -1,3 +1,4 @@
+// What the pointer does to marks and specks on the stone. views/sawing.tests has dragging the saw.
 import test_tabs { BrowserTab, css, open_blank_tab, role, wait }
 import ./player {
   advice_on, card_of, click_at, color_at, counts, drag, first_puzzle, ledger_key, look_and_trace,

@@ -1,8 +1,8 @@
-// The figures here are those of the ticket that asked for lot numbers.
+// Taking out a lot by its number: which are given and which refused, in one tab or several.
 import test_tabs { BrowserTab, css, open_tab }
 import ./player {
-  as_cut, ask_for, card_of, click_at, counts, cut, cut_anyway, from_tray, ledger_key,
-  look_and_trace, lozenge_in_tray, on_bench, open_tab_behind, open_workshop, refusal_of,
+  as_cut, ask_for, card_of, click_at, counts, cut, cut_anyway, cut_out_of_turn, from_tray,
+  ledger_key, look_and_trace, lozenge_in_tray, on_bench, open_tab_behind, open_workshop, refusal_of,
   save_unheard, set_saw, take_out, takings,
 }
 import ./rules/plane { point }
@@ -161,13 +161,6 @@ test "a tab that hasn't heard that its stone gave way can't cut it" {
   }
 }
 
-// This cuts lot 3, and then goes back to lot 2.
-fn cut_out_of_turn(tab: BrowserTab) {
-  expect take_out(tab, "Lozenge", "3") == "Lozenge Lot 3"
-  cut_anyway(tab, "-36", "-36.5")
-  expect take_out(tab, "Lozenge", "2") == "Lozenge Lot 2"
-}
-
 test "a tab that hasn't heard of a cut isn't given that lot, typed or not" {
   set_time_limit(240s)
   first = open_workshop()
@@ -208,14 +201,4 @@ test "a tab that still has the older page can't erase a cut, or hand its lot bac
   }
 
   expect take_out(tab, "Lozenge", "1") == "Lozenge Lot 1"
-}
-
-test "cuts are remembered until a reload, though nothing can be saved" {
-  set_time_limit(240s)
-  tab = open_workshop()
-  tab.set_storage_full(true)
-  cut_out_of_turn(tab)
-  cut_anyway(tab, "77.5", "4")
-  tab.click("Another Lozenge")
-  expect on_bench(tab) == "Lozenge Lot 4" and take_out(tab, "Lozenge", "1") == "Lozenge Lot 1"
 }

@@ -1,4 +1,5 @@
-// One look can fit a whole set of false marks. The figures are those of the ticket that found it.
+// One look can fit a whole set of false marks, so the page warns of that. Only one of the four
+// marks on season 1's Marquise, the last, is on a flaw.
 import test_tabs { BrowserTab, css }
 import ./player {
   advice_on, click_at, cut, look_and_trace, open_season, open_workshop, pass_stones, purse, set_saw,

@@ -237,3 +237,10 @@ pub fn lozenge_in_tray(tab: BrowserTab) -> Text {
   tab.click("Close")
   shown
 }
+
+// Cuts Lozenge lot 3, and then goes back to lot 2.
+pub fn cut_out_of_turn(tab: BrowserTab) {
+  expect take_out(tab, "Lozenge", "3") == "Lozenge Lot 3"
+  cut_anyway(tab, "-36", "-36.5")
+  expect take_out(tab, "Lozenge", "2") == "Lozenge Lot 2"
+}

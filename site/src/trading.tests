@@ -1,4 +1,4 @@
-// Seasons, as they're played on the page. The figures are those of the ticket that asked for them.
+// Seasons, as they're played on the page. views/statement.tests has how one ends.
 import test_tabs { BrowserTab, css, open_blank_tab, open_tab, wait }
 import ./player {
   advice_on, buy_and_cut, card_of, certificate, click_at, color_at, counts, cut, cut_anyway, drag,

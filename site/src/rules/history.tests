@@ -75,7 +75,7 @@ test "cuts are still remembered if the ledger has started afresh" {
 type Near = Int where 1 <= it <= 5
 type Deed = name(Near) | take_next | look(Near) | cut(Near) | cut_latest | file
 
-// The ticket's rules, with every cut lot in a plain set.
+// The rules for lots as README.md tells them, with every cut lot in a plain set.
 type Model { lot: Int, cut: Set<Int>, has_looked: Bool = false }
 
 fn Model.name(edit self, lot: Int) -> LotRefusal? {

@@ -1,4 +1,4 @@
-// The figures here are those of the ticket that asked for seasons.
+// The figures here were set before seasons were written, so they owe nothing to this code.
 import ./compass { Compass }
 import ./evidence { SpeckId }
 import ./plan { cut_at }

@@ -1,9 +1,67 @@
+// The eyepieces: what they show, and what a press in one traces.
 import test_tabs { BrowserTab, css, wait }
-import ../player { card_of, open_workshop, take_out }
+import ../player { card_of, click_at, first_puzzle, is_drawn_on, open_workshop, take_out }
 import ../rules/dealer { deal }
+import ../rules/images { images_of }
 import ../rules/plane { Point, direction_at, point }
 
 with test_tabs
+
+test "the eyepiece shows each speck as far across as it is on the stone" {
+  set_time_limit(120s)
+  tab = open_workshop()
+  tab.click("Look from the east")
+  eyepiece = tab.bounding_box(css(".eyepiece"))
+  for i, line in first_puzzle().specks.filter(it => it.view == :east) {
+    speck = tab.bounding_box("Speck E {i + 1}")
+    share = (speck.x + speck.width / 2.0 - eyepiece.x) / eyepiece.width
+    expect share.is_near((100.0 - line.entry().y) / 200.0, 0.005)
+  }
+}
+
+test "an eyepiece has a band for each facet in view, and only its own missing specks" {
+  set_time_limit(120s)
+  tab = open_workshop()
+  tab.click("Look from the east")
+
+  // From the east, the corners in view are at y = 68.1, 5.2, -63.7 and -68.1.
+  unit = tab.bounding_box(css(".eyepiece")).width / 200.0
+  expect tab.bounding_boxes(css(".band")).map(box => (box.width / unit).round()).sorted()
+    == [4.0, 63.0, 69.0]
+
+  tab.click("Look from the north-west")
+  wrong = point(20.0, 10.0)
+  click_at(tab, wrong)
+  for view in [Compass.east, Compass.north_west] {
+    crosses = tab.count(css("[aria-label='From the {view.label}'] .missing"))
+    expect crosses == images_of(wrong, first_puzzle().stone, view).size
+  }
+}
+
+test "a click on a speck draws every leg of its line, and a second click hides it" {
+  set_time_limit(120s)
+  tab = open_workshop()
+  tab.click("Look from the east")
+  for i, line in first_puzzle().specks.filter(it => it.view == :east) {
+    click_at(tab, line.entry())
+    expect tab.attribute("Speck E {i + 1}", "aria-pressed") == "true"
+    expect line.legs.all(leg => is_drawn_on(tab, leg.path.at(0.5)))
+    tab.click("Speck E {i + 1}")
+    expect not line.legs.any(leg => is_drawn_on(tab, leg.path.at(0.5)))
+  }
+}
+
+test "a flaw can't be seen until its lines are traced, and those can all be hidden again" {
+  set_time_limit(120s)
+  tab = open_workshop()
+  flaw = first_puzzle().flaws[0]
+  tab.click("Look from the east")
+  tab.click("Speck E 2")
+  tab.click("Trace all from the east")
+  expect tab.count(css(".speck[aria-pressed=true]")) == 5 and is_drawn_on(tab, flaw)
+  tab.click("Hide all from the east")
+  expect tab.count(css(".speck[aria-pressed=true]")) == 0 and not is_drawn_on(tab, flaw)
+}
 
 fn is_only_one_traced(tab: BrowserTab, speck: Str) -> Bool {
   tab.attribute(speck, "aria-pressed") == "true"

@@ -1,9 +1,9 @@
+// What the stage shows: the loupes, the traced lines, the tags on marks, and the stone as it parts.
 import test_tabs { css, role, wait }
 import ../player {
   click_at, color_at, first_puzzle, is_drawn_on, is_stone_in_view, look_and_trace, open_at_saw,
   open_workshop, pixel_of, set_saw, tags,
 }
-import ../rules/images { images_of }
 import ../rules/plane { distance, point }
 
 with test_tabs
@@ -31,25 +31,6 @@ test "a traced line comes in from its loupe's side, and a mark fills its speck a
   expect is_drawn_on(tab, beyond) and not is_drawn_on(tab, direct.entry())
   click_at(tab, flaw)
   expect not is_drawn_on(tab, beyond) and is_drawn_on(tab, direct.entry())
-}
-
-test "an eyepiece has a band for each facet in view, and only its own missing specks" {
-  set_time_limit(120s)
-  tab = open_workshop()
-  tab.click("Look from the east")
-
-  // From the east, the corners in view are at y = 68.1, 5.2, -63.7 and -68.1.
-  unit = tab.bounding_box(css(".eyepiece")).width / 200.0
-  expect tab.bounding_boxes(css(".band")).map(box => (box.width / unit).round()).sorted()
-    == [4.0, 63.0, 69.0]
-
-  tab.click("Look from the north-west")
-  wrong = point(20.0, 10.0)
-  click_at(tab, wrong)
-  for view in [Compass.east, Compass.north_west] {
-    crosses = tab.count(css("[aria-label='From the {view.label}'] .missing"))
-    expect crosses == images_of(wrong, first_puzzle().stone, view).size
-  }
 }
 
 test "of three marks, just the wrong one is shown as wrong, and several are told apart" {

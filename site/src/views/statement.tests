@@ -1,4 +1,4 @@
-// The figures here are those of the tickets that asked for seasons and for lot numbers.
+// The end of a season: the statement's figures, the best final purse, and keeping it all in view.
 import test_tabs { BrowserTab, css, open_tab, wait }
 import ../player {
   card_of, cut_anyway, from_tray, go_to_stone, is_stone_in_view, next_stone, open_season,

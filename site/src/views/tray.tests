@@ -1,7 +1,8 @@
+// Choosing a stone from the tray, and finding one's work and results there again.
 import test_tabs { BrowserTab, css, role }
 import ../player {
   card_of, click_at, counts, cut, drag, first_puzzle, from_tray, look_and_trace, open_at_saw,
-  open_tab_behind, open_with_flaw_marked, open_workshop, save_unheard, set_saw,
+  open_with_flaw_marked, open_workshop, set_saw,
 }
 import ../rules/dealer { deal }
 import ../rules/saw { best_piece }
@@ -111,28 +112,6 @@ test "whatever a player does to a stone is still there after the tray, and after
     tab.reload()
     expect all_work(tab) == done
   }
-}
-
-test "a second tab that's behind loses neither the stars nor the cut" {
-  set_time_limit(120s)
-  first = open_at_saw()
-  second = open_tab_behind(first)
-  set_saw(first, "0", "-34")
-  first.click("Make the cut")
-  save_unheard(first, second)
-  second.click("Look from the north-west")
-  second.reload()
-  expect second.texts(css(".star-count")) == ["★ 3"] and second.texts(css(".price")) == ["$24,553"]
-}
-
-test "the game goes on if nothing can be saved" {
-  set_time_limit(120s)
-  tab = open_at_saw()
-  tab.set_storage_full(true)
-  set_saw(tab, "0", "-34")
-  tab.click("Make the cut")
-  tab.click("Another Lozenge")
-  expect heading(tab)[1] == "Lot 2" and counts(tab)[0] == "0 par 2"
 }
 
 test "the hardest stone can be played to three stars with the pointer" {
