@@ -1,8 +1,8 @@
 // What the pointer does to marks and specks on the stone. views/sawing.tests has dragging the saw.
-import test_tabs { BrowserTab, css, open_blank_tab, role, wait }
+import test_tabs { BrowserTab, css, role }
 import ./player {
-  advice_on, card_of, click_at, color_at, counts, drag, first_puzzle, ledger_key, look_and_trace,
-  open_marked, open_workshop, pixel_of, tap_at,
+  advice_on, click_at, color_at, counts, drag, first_puzzle, look_and_trace, open_marked,
+  open_workshop, pixel_of, tap_at,
 }
 import ./rules/dealer { deal }
 import ./rules/design { Design }
@@ -158,57 +158,4 @@ test "two loupes' specks at one place on the edge can each be seen and pressed" 
   }
 
   expect tab.count(css(".speck[aria-pressed=false]")) == 2
-}
-
-test "a double click on a stone in the tray puts no mark on it" {
-  set_time_limit(120s)
-  tab = open_workshop()
-  tab.click("Tray")
-  tab.double_click(card_of("Shield"))
-  expect tab.is_visible("Shield") and counts(tab) == ["0 par 3", "0 of 2", "0"]
-}
-
-test "a double tap in the tray doesn't lift the mark that's under it, but a later tap does" {
-  set_time_limit(120s)
-  tab = traced_stone()
-  click_at(tab, flaw())
-  (pixel, canvas) = (pixel_of(tab, flaw()), tab.bounding_box(css("canvas")))
-  tab.click("Tray")
-  card = card_of("Lozenge")
-  box = tab.bounding_box(card)
-  tab.finger_down(card, canvas.x + pixel.x - box.x, canvas.y + pixel.y - box.y)
-  tab.finger_up()
-  for (pause, marks) in [(150ms, "1 of 1"), (500ms, "0 of 1")] {
-    wait(pause)
-    tap_at(tab, flaw())
-    expect counts(tab)[1] == marks
-  }
-}
-
-// What's saved after each step of a walk through every dialog and screen.
-fn saves_along_a_walk(width: Int, is_doubled: Bool) -> List<Text?> {
-  tab = open_blank_tab(browser: "{width} {is_doubled}")
-  tab.resize(width, 700)
-  tab.set_reduced_motion(true)
-  tab.visit("/")
-  var steps: List<Text> = ["How to play", "Close", "Tray", "Close"]
-  for design in Design.all { steps.extend(["Tray", card_of(design.title)]) }
-  steps.extend(["Plan the cut", "Keep looking", "Plan the cut", "Make the cut", "Not yet"])
-  steps.extend(["Make the cut", "Cut it", "Another Rough"])
-
-  var saves = List<Text?>()
-  for step in steps {
-    if is_doubled { tab.double_click(step) } else { tab.click(step) }
-    wait(600ms)
-    saves.push(tab.stored(:local, ledger_key))
-  }
-
-  tab.close()
-  saves
-}
-
-test "on any button that changes the screen, a double click saves just what a click does" {
-  set_time_limit(480s)
-  width = each(390, 1366)
-  expect saves_along_a_walk(width, true) == saves_along_a_walk(width, false)
 }

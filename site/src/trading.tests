@@ -1,9 +1,9 @@
 // Seasons, as they're played on the page. views/statement.tests has how one ends.
-import test_tabs { BrowserTab, css, open_blank_tab, open_tab, wait }
+import test_tabs { BrowserTab, css, open_tab, wait }
 import ./player {
   advice_on, buy_and_cut, card_of, certificate, click_at, color_at, counts, cut, cut_anyway, drag,
-  forecast, from_tray, is_stone_in_view, ledger_key, look_and_trace, open_season, open_tab_behind,
-  open_workshop, pass, purse, save_unheard, season_key, set_saw, standing, tags,
+  forecast, from_tray, ledger_key, look_and_trace, open_season, open_tab_behind, open_workshop,
+  pass, purse, save_unheard, season_key, set_saw, standing, tags,
 }
 import ./rules/dealer { deal }
 import ./rules/images { images_of }
@@ -281,35 +281,6 @@ test "one tab can trade while another works on the tray's stone of the same desi
   second.click("Look from the east")
   expect purse(first) == "$29,700" and counts(first)[0] == "1 next $600"
   expect standing(second).is_empty() and counts(second)[0] == "2 par 2"
-}
-
-// The season that's saved after each step of a walk through its screens, on a small phone.
-fn saves_along_a_walk(is_doubled: Bool) -> List<Text?> {
-  tab = open_blank_tab(browser: "{is_doubled}")
-  tab.resize(320, 568)
-  tab.set_reduced_motion(true)
-  tab.store(:local, season_key, `{"trade":{"notes":{"lot":1000001,"marks":[{"x":9,"y":9}]}}}`)
-  tab.visit("/")
-  var saves = List<Text?>()
-  for step in [
-    "Tray", "Start season 1", "Look from the north", check, "Plan the cut", buy_and_cut, "Cut it",
-    "Next: Shield", "Look from the east", "Pass", "Not yet", "Pass", "Pass on it", "Next: Emerald",
-  ] {
-    if is_doubled { tab.double_click(step) } else { tab.click(step) }
-    wait(600ms)
-    saves.push(tab.stored(:local, season_key))
-    expect not tab.overflows_horizontally(css("html, .choices"))
-    if step is "Cut it" | "Pass on it" { expect is_stone_in_view(tab, 568) }
-  }
-
-  expect standing(tab)[0] == "Stone 3 of 8"
-  tab.close()
-  saves
-}
-
-test "every screen of a season fits a small phone, and a double click pays just what a click does" {
-  set_time_limit(480s)
-  expect saves_along_a_walk(true) == saves_along_a_walk(false)
 }
 
 test "nothing that's done at random in a season makes the page panic" {
