@@ -122,6 +122,19 @@ test "a history that had no room is filed at the next move, out of an older page
   expect take_out(tab, "Lozenge", "7") == "Lozenge Lot 7"
 }
 
+test "a history that was left in the ledger counts, and is filed with the next lot" {
+  set_time_limit(240s)
+  tab = open_workshop(
+    ledger: `{"entries":{"lozenge":{"notes":{"lot":250}}},"unfiled":{"lozenge":{"earlier":[{"from":3,"until":4}],"start":250}}}`
+  )
+  expect on_bench(tab) == "Lozenge Lot 250"
+  expect refusal_of(tab, "Lozenge", "3") == as_cut("Lozenge", 3)
+  expect take_out(tab, "Lozenge", "7") == "Lozenge Lot 7"
+  expect tab.stored(:local, ledger_key)?.contains("unfiled") == false
+  expect tab.stored(:local, history_key)
+    == `{"lozenge":{"earlier":[{"from":3,"until":4}],"start":7}}`
+}
+
 table Named | number: Int {
   first     | 1
   second    | 2

@@ -32,3 +32,15 @@ test "the aim stays on the stone, and the keys do nothing at the saw" {
   tab.click("Keep looking")
   expect tab.is_focused("The stone")
 }
+
+test "the first Enter only shows the aim, and Ctrl+Enter does nothing" {
+  set_time_limit(120s)
+  tab = open_workshop()
+  tab.focus("The stone")
+  for (key, marks) in [
+    ("enter", "0 of 1"), ("enter", "1 of 1"), ("ctrl+enter", "1 of 1"), ("enter", "0 of 1"),
+  ] {
+    tab.press(key)
+    expect counts(tab)[1] == marks
+  }
+}

@@ -39,6 +39,21 @@ test "a check after one look doesn't vouch for false marks, and the cut is quest
   expect not tab.has_text(css("body"), warning)
 }
 
+test "with flaws left to mark, only the check's findings give the warning" {
+  set_time_limit(480s)
+  tab = open_season()
+  pass_stones(tab, 5)
+  look_and_trace(tab, "east")
+  click_at(tab, point(22.94, -32.3))
+  expect findings_on(tab) == "A check shows wrong marks and guesses."
+  tab.click("Check, $250")
+  expect purse(tab) == "$29,450"
+  expect findings_on(tab) == "The check found 0 wrong marks and 0 guesses, but {warning}."
+  expect advice_on(tab) == "That leaves 3 flaws to mark. Follow the lines from the hollow specks."
+  cut(tab, "0", "40")
+  expect tab.is_visible("You still have 3 flaws to mark. Cutting buys the stone for $6,147.")
+}
+
 test "true marks on one of the tray's stones get the same warning, and lose no star by it" {
   set_time_limit(240s)
   tab = open_workshop()

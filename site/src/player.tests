@@ -244,3 +244,6 @@ pub fn cut_out_of_turn(tab: BrowserTab) {
   cut_anyway(tab, "-36", "-36.5")
   expect take_out(tab, "Lozenge", "2") == "Lozenge Lot 2"
 }
+
+// The button that the panel highlights, as the thing to do next.
+pub fn highlighted(tab: BrowserTab) -> List<Text> { tab.texts(css(".panel button.primary")) }

@@ -159,6 +159,20 @@ test "a stone that the purse can't cover is refused, and passing shows what it w
   expect tab.count(css(".loupe, .toast")) == 0
 }
 
+test "a pass is questioned, and then the certificate shows what the stone could have been" {
+  set_time_limit(120s)
+  tab = open_season()
+  tab.click("Pass")
+  expect tab.is_visible("Pass on this Lozenge?")
+  expect tab.is_visible("Passing is free, but fees aren't refunded, and the stone won't come back.")
+  tab.click("Pass on it")
+  expect tab.texts(css(".certificate .heading, .review")) == [
+    "Returned to the dealer",
+    "Any flaw that you missed is red. The dashed line was the best cut.",
+  ]
+  expect certificate(tab) == ["Passed", "1", "5.87 ct", "$27,565", "$0", "$0", "No gain or loss"]
+}
+
 test "a look that the purse can't cover is refused, with the reason" {
   set_time_limit(120s)
   tab = open_season()

@@ -2,8 +2,8 @@
 // were worked out apart from the page, from the corners of that stone.
 import test_tabs { BrowserTab, css, role }
 import ../player {
-  advice_on, certificate, click_at, color_at, counts, cut, drag, first_puzzle, is_drawn_on,
-  look_and_trace, open_at_saw, open_workshop, set_saw,
+  advice_on, certificate, click_at, color_at, counts, cut, cut_anyway, drag, first_puzzle,
+  highlighted, is_drawn_on, look_and_trace, open_at_saw, open_workshop, set_saw,
 }
 import ../rules/dealer { deal }
 import ../rules/plane { point }
@@ -46,6 +46,22 @@ test "a timid cut after every look earns only the star for the marks" {
   // The best cut leans 12° and passes (-34.2, -3.2). It has moved 6 to the left with the offcut.
   along = point(-0.2079, 0.9781)
   expect [30.0, 31.5, 33.0].any(run => is_drawn_on(tab, point(-40.2, -3.2) + along * run))
+}
+
+test "the verdict goes by the share of the best, and only a master's cut earns its star" {
+  set_time_limit(240s)
+  (position, verdict, share, price, earned) = each(
+    ("-31", "A master's cut", "97%", "$23,155", 1),
+    ("-30.75", "A fine stone", "96%", "$23,069", 0),
+    ("-18.25", "A fine stone", "85%", "$17,747", 0),
+    ("-18", "A cautious cut", "84%", "$17,672", 0),
+    ("8", "A cautious cut", "60%", "$8,817", 0),
+    ("8.25", "Clean, but small", "59%", "$8,764", 0),
+  )
+  tab = open_workshop()
+  cut_anyway(tab, "0", position)
+  expect certificate(tab)[..2] == [verdict, price] and certificate(tab)[4] == share
+  expect stars(tab) == earned and highlighted(tab) == ["Next: Shield"]
 }
 
 test "a blind cut is questioned, and is paid for the piece that's really clean" {

@@ -1,8 +1,8 @@
 // Choosing a stone from the tray, and finding one's work and results there again.
-import test_tabs { BrowserTab, css, role }
+import test_tabs { BrowserTab, css, role, wait }
 import ../player {
   card_of, click_at, counts, cut, drag, first_puzzle, from_tray, look_and_trace, open_at_saw,
-  open_with_flaw_marked, open_workshop, set_saw,
+  open_with_flaw_marked, open_workshop, pass, pass_stones, set_saw, standing,
 }
 import ../rules/dealer { deal }
 import ../rules/saw { best_piece }
@@ -112,6 +112,44 @@ test "whatever a player does to a stone is still there after the tray, and after
     tab.reload()
     expect all_work(tab) == done
   }
+}
+
+// The words and the buttons of the tray's offer of a season.
+fn offer(tab: BrowserTab) -> List<Text> {
+  tab.click("Tray")
+  shown = tab.texts(css(".offer :is(p, button)"))
+  tab.click("Close")
+  shown
+}
+
+test "the tray offers a season until something is paid, and then says where it stands" {
+  set_time_limit(480s)
+  tab = open_workshop()
+  fresh: List<Text> = [
+    "Eight stones, a purse of $30,000, and a price on every look.",
+    "Start season 1",
+  ]
+  expect offer(tab) == fresh
+
+  // A season takes no notice of a lot that's typed.
+  tab.click("Tray")
+  tab.type("Lot number", "6")
+  tab.click("Start season 1")
+  expect standing(tab) == ["Stone 1 of 8", "$14,960", "$30,000"]
+  wait(600ms)
+  click_at(tab, point(0.0, 0.0))
+  expect counts(tab)[1] == "1 of 1" and offer(tab) == fresh
+
+  tab.click("Look from the north")
+  expect offer(tab) == ["Stone 1 of 8, with $29,700 in the purse.", "Back to season 1"]
+  pass_stones(tab, 7)
+  pass(tab)
+  expect offer(tab) == [
+    "Season 1 ended on $29,700.",
+    "Best final purse: $29,700",
+    "Back to season 1",
+    "Start season 2",
+  ]
 }
 
 test "the hardest stone can be played to three stars with the pointer" {
