@@ -11,8 +11,9 @@ import ./rules/design { Design }
 import ./rules/evidence { Check, SpeckId, check_marks, specks_seen }
 import ./rules/history { Histories, LotRefusal }
 import ./rules/images { exactly }
-import ./rules/ledger { Ledger, Lot, Move }
+import ./rules/ledger { Ledger }
 import ./rules/lot_number { Typed }
+import ./rules/notes { Lot, Move }
 import ./rules/plan { cut_at, expected_piece, tidied }
 import ./rules/plane { Point, distance }
 import ./rules/saw { Cut }

@@ -1,8 +1,8 @@
 // Which lots of one design the player has cut, and so which can be given. Throughout, `latest` is
 // the design's notes in the ledger.
 import json { Json }
-import ./ledger { Notes }
-import ./season { lot_before_seasons }
+import ./lot_number { last_tray_lot }
+import ./notes { Notes }
 
 // Lots that were cut one after another. `until` isn't among them.
 data Run { from: Int, until: Int }
@@ -43,7 +43,7 @@ fn must_be_cut(latest: Notes) -> Bool { latest.cut is none and not latest.looks.
 
 // In the tray, a season's stone would show its flaws for free, or come back after its season.
 pub fn History.refusal(self, latest: Notes, lot: Int) -> LotRefusal? {
-  if lot > lot_before_seasons { return :kept_for_seasons }
+  if lot > last_tray_lot { return :kept_for_seasons }
   if @has_cut(latest, lot) { return :already_cut(lot) }
   if lot != latest.lot and must_be_cut(latest) { :must_cut_first(latest.lot) } else { none }
 }
@@ -57,7 +57,7 @@ pub fn History.next_lot(self, latest: Notes) -> u32 {
 }
 
 fn History.first_uncut(self, latest: Notes, from: Int) -> Int? {
-  for lot in from..=lot_before_seasons {
+  for lot in from..=last_tray_lot {
     if not @has_cut(latest, lot) { return lot }
   }
 

@@ -1,5 +1,6 @@
-import ./ledger { Ledger, Lot, Move }
+import ./ledger { Ledger }
 import ./lot_number { Typed }
+import ./notes { Lot, Move }
 import ./shapes { upright_cut }
 
 const halving: Move = :cut(upright_cut(0.0))

@@ -1,69 +1,12 @@
-// What's kept between visits: the work on each design's latest stone, and the best results. Every
-// tab makes its moves on this one record, so none has a game of its own that could disagree.
+// What's saved of the tray's stones: the notes on each design's latest lot, and its best results.
+// Tabs share one ledger, so none has a game of its own that could disagree. The season and the
+// histories of cut lots are saved beside it.
 import json { Json }
-import ./compass { Compass }
-import ./dealer { deal }
 import ./design { Design }
-import ./evidence { SpeckId }
-import ./game { Game }
 import ./history { Histories, History, LotRefusal }
 import ./lot_number { Typed }
-import ./plane { Point }
-import ./puzzle { Puzzle }
-import ./saw { Cut }
-
-// Only the player's own moves are saved. The stone is dealt again from its lot number.
-pub data Notes {
-  lot: u32 = 1,
-  looks: List<Compass> = [],
-  traced: List<SpeckId> = [],
-  marks: List<Point> = [],
-  plan: Cut? = none,
-  cut: Cut? = none,
-}
-
-pub Notes is Json
-
-// One stone as it was dealt. Dealing is slow and replaying is quick, so a tab keeps this.
-pub type Lot { pub readonly design: Design, pub readonly number: u32, puzzle: Puzzle }
-
-pub fn Lot.new(design: Design, number: u32) -> Lot {
-  Lot { design, number, puzzle: deal(design, number) }
-}
-
-// The moves go through the game's own rules, so notes that were tampered with can't break those.
-pub fn Lot.replay(self, notes: Notes) -> Game {
-  // Every allowed look that was saved is counted, and no other. The only cut is the saved one.
-  claim every view: Compass {
-    result.looks.has(view) == (notes.looks.has(view) and @puzzle.views.has(view))
-  }
-
-  claim result.views() == @puzzle.views
-  claim identical(result.stone(), @puzzle.stone) and result.design() == @puzzle.design
-  claim result.forgone is none
-  claim result.is_cut() == (notes.cut is some(cut) and is_to_scale(cut) and result.is_split_by(cut))
-  claim if result.appraisal is some(it) {
-    identical(it.puzzle, @puzzle) and identical(some(it.cut), notes.cut)
-  }
-
-  var game = Game(@puzzle)
-  for view in notes.looks { game.look(view) }
-  for mark in notes.marks { _ = game.add_mark(mark) }
-  if notes.cut is some(cut) and is_to_scale(cut) { game.cut(cut) }
-  game
-}
-
-// With a normal of any other length, a flaw's distance from the saw would be measured wrongly.
-pub fn is_to_scale(cut: Cut) -> Bool { cut.normal.length().is_near(1.0, 1e-9) }
-
-pub type Move =
-  | look(Compass)
-  | trace(specks: List<SpeckId>, is_traced: Bool)
-  | add_mark(Point)
-  | move_mark(index: Size, place: Point)
-  | remove_mark(index: Size)
-  | plan(Cut)
-  | cut(Cut)
+import ./notes { Lot, Move, Notes }
+import ./saw { is_to_scale }
 
 pub data Entry { notes: Notes = Notes {}, stars: Int = 0, price: Int = 0 } where 0 <= stars <= 3
 pub Entry is Json
@@ -153,7 +96,7 @@ fn Entry.after(self, lot: Lot, move: Move) -> Entry {
   }
 
   // An allowed look is saved, and so is a cut that makes two pieces.
-  claim if is_in_play and move is :look(view) and lot.puzzle.views.has(view) {
+  claim if is_in_play and move is :look(view) and lot.replay(@notes).views().has(view) {
     result.notes.looks.has(view)
   }
 
@@ -169,24 +112,6 @@ fn Entry.after(self, lot: Lot, move: Move) -> Entry {
   notes.write(move, lot.replay(@notes))
   appraisal = lot.replay(notes).appraisal else return Entry { ..self, notes }
   Entry { notes, stars: max(@stars, appraisal.stars()), price: max(@price, appraisal.price()) }
-}
-
-// Writes down a move, if the game allows it.
-pub fn Notes.write(edit self, move: Move, take game: Game) {
-  match move {
-    :look(view) => if game.views().has(view) and not @looks.has(view) { @looks.push(view) }
-    :trace(specks, is_traced) => {
-      @traced.retain(speck => not specks.has(speck))
-      if is_traced { @traced.extend(specks) }
-    }
-    :add_mark(place) => _ = game.add_mark(place)
-    :move_mark(index, place) => game.move_mark(index, place)
-    :remove_mark(index) => game.remove_mark(index)
-    :plan(cut) => if is_to_scale(cut) and cut.offset.is_finite() { @plan = cut }
-    :cut(cut) => if is_to_scale(cut) and game.is_split_by(cut) { @cut = cut }
-  }
-
-  @marks = game.marks
 }
 
 // Takes the lot that was typed. If none was, takes the unfinished stone, or else the next lot.
@@ -263,13 +188,18 @@ pub fn Ledger.take_out(edit self, design: Design, typed: Typed, filed: Histories
 
 // The ledger lets go of the histories once their own record has them.
 pub fn Ledger.note_filed(edit self, filed: Histories) {
+  // Letting go loses nothing, even if another tab has left newer histories here meanwhile.
   claim every design: Design { @history(design, filed) == old @history(design, filed) }
+
+  // Filing changes no history. Whatever their record held `before`, the same lots count as cut now
+  // that it holds what was waiting here.
   claim every design: Design {
     every before: Histories {
       old @unfiled != filed or @history(design, filed) == old @history(design, before)
     }
   }
 
+  // No stone or result is touched.
   claim identical(self, Ledger { ..old self, unfiled: @unfiled })
 
   if @unfiled == filed { @unfiled = none }

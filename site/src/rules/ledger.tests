@@ -1,4 +1,5 @@
 import ./plane { point }
+import ./saw { Cut }
 import ./shapes { upright_cut }
 
 // These earn three stars and $24,553 on the first stone.
@@ -79,9 +80,4 @@ test "a move that the game refuses isn't written down" {
 test "a ledger reads back as it was saved" {
   ledger = ledger_after(masterly)
   expect json.decode<Ledger>(json.encode(ledger)) == ledger
-}
-
-test "any notes at all can be replayed" (design: Design, notes: Notes) {
-  game = Lot(design, notes.lot).replay(notes)
-  expect game.marks.size <= design.flaw_count and game.looks.size <= design.loupes
 }

@@ -1,5 +1,8 @@
-// Reads the lot number that a player has typed.
+// Which lots are the tray's, and how to read the number that a player has typed.
 import unicode
+
+// The seasons' lots follow. Season N's stones are this lot plus N.
+pub const last_tray_lot = 1_000_000
 
 pub type LotNumber = Int where it >= 1
 pub type Typed = blank | lot(LotNumber) | unreadable

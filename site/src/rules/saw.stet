@@ -10,6 +10,9 @@ pub const flaw_radius = 2.0
 pub data Cut { normal: Point, offset: F64 }
 pub Cut is Json
 
+// With a normal of any other length, a flaw's distance from the saw would be measured wrongly.
+pub fn is_to_scale(cut: Cut) -> Bool { cut.normal.length().is_near(1.0, 1e-9) }
+
 // The same cut, with its two sides exchanged.
 pub fn Cut.reversed(self) -> Cut { Cut { normal: -@normal, offset: -@offset } }
 

@@ -6,7 +6,9 @@ import ./compass { Compass }
 import ./design { Design }
 import ./evidence { Check, check_marks }
 import ./game { Game }
-import ./ledger { Lot, Move, Notes, is_to_scale }
+import ./lot_number { last_tray_lot }
+import ./notes { Lot, Move, Notes }
+import ./saw { is_to_scale }
 
 // The claims in this file spell out README.md's numbers, so that a slip in a constant is caught.
 
@@ -16,9 +18,6 @@ pub const opening_purse = 30_000
 pub const first_look_fee = 300
 
 pub const check_fee = 250
-
-// Season N's stones are this lot plus N.
-pub const lot_before_seasons = 1_000_000
 
 // In dollars. It's found from the Game's public side, so it can't give a flaw away.
 pub fn asking_price(game: Game) -> Int {
@@ -166,7 +165,7 @@ pub type Refusal = dearer(price: Int) | too_poor(price: Int, purse: Int)
 // `trade` is the stone on the bench, which stays there once it's settled until the player moves on.
 pub type Season {
   pub readonly earlier: List<Trade> = [],
-  pub readonly trade: Trade = Trade { notes: Notes { lot: lot_before_seasons + 1 } },
+  pub readonly trade: Trade = Trade { notes: Notes { lot: last_tray_lot + 1 } },
   earlier_best: Int? = none,
 }
   claim @earlier.size < 8 and @trade.notes.lot > 1_000_000
@@ -219,7 +218,7 @@ pub fn Season.new() -> Season { Season {} }
 
 pub fn Season.lot(self) -> u32 { @trade.notes.lot }
 
-pub fn Season.number(self) -> Int { Int(@lot()) - lot_before_seasons }
+pub fn Season.number(self) -> Int { Int(@lot()) - last_tray_lot }
 
 pub fn Season.design(self) -> Design { Design.all[@earlier.size] }
 

@@ -6,8 +6,8 @@ import ../bench
 import ../money { dollars }
 import ../rules/design { Design }
 import ../rules/history { LotRefusal }
-import ../rules/lot_number { read_lot }
-import ../rules/season { Season, lot_before_seasons, opening_purse }
+import ../rules/lot_number { last_tray_lot, read_lot }
+import ../rules/season { Season, opening_purse }
 
 pub view Tray(on.close) {
   var typed = ""
@@ -67,7 +67,7 @@ pub view Tray(on.close) {
 fn reason_for(refusal: LotRefusal, design: Design) -> Text {
   match refusal {
     :unreadable => "A lot number is a whole number from 1, such as 6 or 1,234."
-    :kept_for_seasons => "Lots above {lot_before_seasons.with_commas()} are kept for seasons."
+    :kept_for_seasons => "Lots above {last_tray_lot.with_commas()} are kept for seasons."
     :already_cut(lot) => "You've already cut {design.title} lot {lot}, so it can't be given again."
     :must_cut_first(lot) => "{design.title} lot {lot} has had a look, so it must be cut first."
   }
