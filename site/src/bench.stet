@@ -13,7 +13,7 @@ import ./rules/history { Histories, LotRefusal }
 import ./rules/images { exactly }
 import ./rules/ledger { Ledger }
 import ./rules/lot_number { Typed }
-import ./rules/notes { Lot, Move }
+import ./rules/notes { DealtStone, Move }
 import ./rules/plan { cut_at, expected_piece, tidied }
 import ./rules/plane { Point, distance }
 import ./rules/saw { Cut }
@@ -44,9 +44,14 @@ pub live season: Season? = if @is_trading { @saved_season } else { none }
 
 live design = @season?.design() else @tray_design
 live notes = @season?.trade.notes else @ledger.entry(@design).notes
-pub live lot_number = @notes.lot
-live lot = Lot(@design, @lot_number)
-pub live game = if @season is some(season) { season.trade.game(@lot) } else { @lot.replay(@notes) }
+pub live lot = @notes.lot
+live dealt = DealtStone(@design, @lot)
+
+pub live game = if @season is some(season) {
+  season.trade.game(@dealt)
+} else {
+  @dealt.replay(@notes)
+}
 
 // The prices that are shown. The tray's stones have none.
 pub live asking = @season.map(_ => asking_price(@game))
@@ -57,7 +62,7 @@ pub live shortfall = @season?.shortfall(asking_price(@game))
 
 // The saw is put away once its stone is cut, passed or replaced, whichever tab does that.
 var stone_at_saw: (Design, u32)? = none
-pub live is_planning = @stone_at_saw == some((@design, @lot_number)) and not @game.is_over()
+pub live is_planning = @stone_at_saw == some((@design, @lot)) and not @game.is_over()
 
 // A lot that gave way may come back, and the saw mustn't come back with it.
 task put_saw_away {
@@ -108,16 +113,16 @@ pub live scene = Scene {
   forgone: @game.forgone,
 }
 
-fn play(lot: Lot, move: Move, shown: Int? = none) {
-  if @is_trading { return trade(lot, :move(move), shown else 0) }
-  @slot.change(it => it.play(lot, move))
+fn play(dealt: DealtStone, move: Move, shown: Int? = none) {
+  if @is_trading { return trade(dealt, :move(move), shown else 0) }
+  @slot.change(it => it.play(dealt, move))
   file_histories()
 }
 
 // A season charges no more for a step than the price that was shown for it.
-fn trade(lot: Lot, step: Step, shown: Int) {
+fn trade(dealt: DealtStone, step: Step, shown: Int) {
   turn_to_season()
-  refusal = @season_slot.change(it => it.play(lot, step, shown)) else return
+  refusal = @season_slot.change(it => it.play(dealt, step, shown)) else return
   toasts.show(reason_for(refusal), kind: :warning)
 }
 
@@ -172,7 +177,7 @@ pub fn move_on() {
 // tab from before lots could be typed may bring out one that has been cut already.
 task pass_over_spoiled_lot {
   run while not @is_trading
-    and @ledger.history(@design, @history_slot.value).has_cut(@notes, @lot_number)
+    and @ledger.history(@design, @history_slot.value).has_cut(@notes, @lot)
     and not @game.is_cut()
 
   take_from_tray(@design)
@@ -181,16 +186,16 @@ task pass_over_spoiled_lot {
 pub fn consider(view: Compass?) { @considered = view }
 
 pub fn look(view: Compass) {
-  play(@lot, :look(view), shown: @look_fee)
+  play(@dealt, :look(view), shown: @look_fee)
   @considered = none
 }
 
 pub fn single_out(speck: SpeckId?) { @singled_out = speck }
 
-pub fn toggle_trace(speck: SpeckId) { play(@lot, :trace([speck], not @notes.traced.has(speck))) }
+pub fn toggle_trace(speck: SpeckId) { play(@dealt, :trace([speck], not @notes.traced.has(speck))) }
 
 pub fn trace_view(view: Compass, is_traced: Bool) {
-  play(@lot, :trace(@specks.map(speck => speck.id).filter(id => id.view == view), is_traced))
+  play(@dealt, :trace(@specks.map(speck => speck.id).filter(id => id.view == view), is_traced))
 }
 
 pub fn aim_at(place: Point?) { @aim = place }
@@ -201,27 +206,27 @@ pub fn add_mark(place: Point) -> Bool {
   }
 
   marks_before = @game.marks.size
-  play(@lot, :add_mark(place))
+  play(@dealt, :add_mark(place))
   @game.marks.size > marks_before
 }
 
 // A mark that snaps back to its crossing may differ by rounding, which mustn't end a check.
 pub fn move_mark(index: Size, place: Point) {
   if @game.marks.get(index) is some(mark) and distance(mark, place) <= exactly { return }
-  play(@lot, :move_mark(index, place))
+  play(@dealt, :move_mark(index, place))
 }
 
-pub fn remove_mark(index: Size) { play(@lot, :remove_mark(index)) }
+pub fn remove_mark(index: Size) { play(@dealt, :remove_mark(index)) }
 
 pub fn buy_check() {
-  trade(@lot, :check, check_fee)
+  trade(@dealt, :check, check_fee)
 
   // The button is about to be disabled, and what was paid for is on the stone.
   Window.focus("stone")
 }
 
 pub fn set_planning(is_planning: Bool) {
-  @stone_at_saw = if is_planning { (@design, @lot_number) } else { none }
+  @stone_at_saw = if is_planning { (@design, @lot) } else { none }
   @considered = none
   @singled_out = none
   @aim = none
@@ -230,14 +235,14 @@ pub fn set_planning(is_planning: Bool) {
   if @is_examining { Window.focus("stone") }
 }
 
-pub fn set_cut(cut: Cut) { play(@lot, :plan(cut)) }
+pub fn set_cut(cut: Cut) { play(@dealt, :plan(cut)) }
 
 // The cut can't be undone, so this asks first if the marks give reason for doubt.
 pub action make_cut() {
   skip if running
 
   // Another tab may bring out the next stone while the question is open.
-  (stone, planned, price) = (@lot, @cut, @asking)
+  (stone, planned, price) = (@dealt, @cut, @asking)
   if doubt_about_cut(@game, @specks, @check, @expected) is some(doubt) {
     is_sure = await dialog.confirm(
       "Cut it anyway?",
@@ -260,7 +265,7 @@ pub action pass_stone() {
   skip if running
 
   // Another tab may bring out the next stone while the question is open.
-  stone = @lot
+  stone = @dealt
   is_sure = await dialog.confirm(
     "Pass on this {stone.design.title}?",
     detail: "Passing is free, but fees aren't refunded, and the stone won't come back.",

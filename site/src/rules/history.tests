@@ -1,6 +1,6 @@
 import ./ledger { Ledger }
 import ./lot_number { Typed }
-import ./notes { Lot, Move }
+import ./notes { DealtStone, Move }
 import ./shapes { upright_cut }
 
 const halving: Move = :cut(upright_cut(0.0))
@@ -27,7 +27,7 @@ fn after_cutting(lots: [Int]) -> Saved {
   for lot in lots {
     expect saved.take_out(:lot(lot)) is none
     saved.file()
-    saved.ledger.play(Lot(:lozenge, u32(lot)), halving)
+    saved.ledger.play(DealtStone(:lozenge, u32(lot)), halving)
   }
 
   saved
@@ -67,7 +67,7 @@ test "once every lot has been cut, the last stays on the bench" {
 
 test "cuts are still remembered if the ledger has started afresh" {
   var saved = Saved { filed: after_cutting([2, 250]).filed }
-  saved.ledger.play(Lot(:lozenge, 1), halving)
+  saved.ledger.play(DealtStone(:lozenge, 1), halving)
   expect saved.take_out(:blank) is none and saved.notes().lot == 3
   expect saved.take_out(:lot(1)) == :already_cut(1)
 }
@@ -104,16 +104,16 @@ test "from any old save, lots are given as a plain set says" (old_lot: Near, dee
         while model.name(lot) is not none { lot += 1 }
       }
       :look(lot) => {
-        stone = Lot(:lozenge, u32(lot))
+        stone = DealtStone(:lozenge, u32(lot))
         saved.ledger.play(stone, :look(stone.replay(Notes {}).views()[0]))
         if lot == model.lot and not model.cut.has(lot) { model.has_looked = true }
       }
       :cut(lot) => {
-        saved.ledger.play(Lot(:lozenge, u32(lot)), halving)
+        saved.ledger.play(DealtStone(:lozenge, u32(lot)), halving)
         if lot == model.lot { model.cut.add(lot) }
       }
       :cut_latest => {
-        saved.ledger.play(Lot(:lozenge, u32(model.lot)), halving)
+        saved.ledger.play(DealtStone(:lozenge, u32(model.lot)), halving)
         model.cut.add(model.lot)
       }
       :file => saved.file()

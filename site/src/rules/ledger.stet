@@ -5,7 +5,7 @@ import json { Json }
 import ./design { Design }
 import ./history { Histories, History, LotRefusal }
 import ./lot_number { Typed }
-import ./notes { Lot, Move, Notes }
+import ./notes { DealtStone, Move, Notes }
 import ./saw { is_to_scale }
 
 pub data Entry { notes: Notes = Notes {}, stars: Int = 0, price: Int = 0 } where 0 <= stars <= 3
@@ -62,55 +62,55 @@ pub fn Ledger.history(self, design: Design, filed: Histories) -> History {
 pub fn Ledger.stars(self) -> Int { Design.all.sum(design => @entry(design).stars) }
 
 // Makes a move on the stone that a tab is showing.
-pub fn Ledger.play(edit self, lot: Lot, move: Move) {
-  claim identical(@entry(lot.design), (old @entry(lot.design)).after(lot, move))
+pub fn Ledger.play(edit self, dealt: DealtStone, move: Move) {
+  claim identical(@entry(dealt.design), (old @entry(dealt.design)).after(dealt, move))
   claim every other: Design {
-    other == lot.design or identical(@entry(other), old @entry(other))
+    other == dealt.design or identical(@entry(other), old @entry(other))
   }
 
   // A stone counts as cut from the move that cuts it, and no other lot's standing changes.
   claim every history: History {
-    every number: Int {
-      history.has_cut(@entry(lot.design).notes, number)
-        == (history.has_cut(old @entry(lot.design).notes, number)
-          or (number == @entry(lot.design).notes.lot and @entry(lot.design).notes.cut is not none))
+    every lot: Int {
+      history.has_cut(@entry(dealt.design).notes, lot)
+        == (history.has_cut(old @entry(dealt.design).notes, lot)
+          or (lot == @entry(dealt.design).notes.lot and @entry(dealt.design).notes.cut is not none))
     }
   }
 
-  @current = lot.design
+  @current = dealt.design
   @is_trading = false
-  @entries[lot.design.name] = @entry(lot.design).after(lot, move)
+  @entries[dealt.design.name] = @entry(dealt.design).after(dealt, move)
 }
 
-fn Entry.after(self, lot: Lot, move: Move) -> Entry {
+fn Entry.after(self, dealt: DealtStone, move: Move) -> Entry {
   // The tab may be behind, so nothing happens if its stone has been cut or replaced since.
-  spec is_in_play = @notes.lot == lot.number and @notes.cut is none
+  spec is_in_play = @notes.lot == dealt.lot and @notes.cut is none
   claim if not is_in_play { identical(result, self) }
   claim carries_on(self, result)
 
   // The tray gains just what the certificate for the saved notes shows.
-  claim if is_in_play and lot.replay(result.notes).appraisal is some(it) {
+  claim if is_in_play and dealt.replay(result.notes).appraisal is some(it) {
     result.stars == max(@stars, it.stars()) and result.price == max(@price, it.price())
   } else {
     result.stars == @stars and result.price == @price
   }
 
   // An allowed look is saved, and so is a cut that makes two pieces.
-  claim if is_in_play and move is :look(view) and lot.replay(@notes).views().has(view) {
+  claim if is_in_play and move is :look(view) and dealt.replay(@notes).views().has(view) {
     result.notes.looks.has(view)
   }
 
   claim if is_in_play
       and move is :cut(cut)
       and is_to_scale(cut)
-      and lot.replay(@notes).is_split_by(cut) {
+      and dealt.replay(@notes).is_split_by(cut) {
     identical(result.notes.cut, some(cut))
   }
 
-  if @notes.lot != lot.number or @notes.cut is not none { return self }
+  if @notes.lot != dealt.lot or @notes.cut is not none { return self }
   var notes = @notes
-  notes.write(move, lot.replay(@notes))
-  appraisal = lot.replay(notes).appraisal else return Entry { ..self, notes }
+  notes.write(move, dealt.replay(@notes))
+  appraisal = dealt.replay(notes).appraisal else return Entry { ..self, notes }
   Entry { notes, stars: max(@stars, appraisal.stars()), price: max(@price, appraisal.price()) }
 }
 

@@ -6,9 +6,9 @@ import ./shapes { upright_cut }
 const masterly: List<Move> = [:look(:east), :add_mark(point(-36.0, -4.0)), :cut(upright_cut(-34.0))]
 
 // Makes the moves as a tab would that's showing this lot of the Lozenge.
-fn play_all(edit ledger: Ledger, number: u32, moves: [Move]) {
-  lot = Lot(:lozenge, number)
-  for move in moves { ledger.play(lot, move) }
+fn play_all(edit ledger: Ledger, lot: u32, moves: [Move]) {
+  dealt = DealtStone(:lozenge, lot)
+  for move in moves { ledger.play(dealt, move) }
 }
 
 fn ledger_after(moves: [Move]) -> Ledger {

@@ -49,15 +49,16 @@ pub fn Notes.write(edit self, move: Move, take game: Game) {
   @marks = game.marks
 }
 
-// One stone as it was dealt. Dealing is slow and replaying is quick, so a tab keeps this.
-pub type Lot { pub readonly design: Design, pub readonly number: u32, puzzle: Puzzle }
+// The stone that a design and a lot number stand for. Dealing is slow and replaying is quick, so a
+// tab keeps this.
+pub type DealtStone { pub readonly design: Design, pub readonly lot: u32, puzzle: Puzzle }
 
-pub fn Lot.new(design: Design, number: u32) -> Lot {
-  Lot { design, number, puzzle: deal(design, number) }
+pub fn DealtStone.new(design: Design, lot: u32) -> DealtStone {
+  DealtStone { design, lot, puzzle: deal(design, lot) }
 }
 
 // The moves go through the game's own rules, so notes that were tampered with can't break those.
-pub fn Lot.replay(self, notes: Notes) -> Game {
+pub fn DealtStone.replay(self, notes: Notes) -> Game {
   // Every allowed look that was saved is counted, and no other. The only cut is the saved one.
   claim every view: Compass {
     result.looks.has(view) == (notes.looks.has(view) and @puzzle.views.has(view))

@@ -7,7 +7,7 @@ import ./design { Design }
 import ./evidence { Check, check_marks }
 import ./game { Game }
 import ./lot_number { last_tray_lot }
-import ./notes { Lot, Move, Notes }
+import ./notes { DealtStone, Move, Notes }
 import ./saw { is_to_scale }
 
 // The claims in this file spell out README.md's numbers, so that a slip in a constant is caught.
@@ -60,12 +60,12 @@ pub fn Trade.fees(self) -> Int {
 pub fn Trade.gain(self) -> Int { Int(@sale) - @cost - @fees() }
 
 // A saved cut that can't be made, as after an edit by hand, is shown as a pass.
-pub fn Trade.game(self, lot: Lot) -> Game {
+pub fn Trade.game(self, dealt: DealtStone) -> Game {
   // The flaws are given out only once the stone is cut or passed, and specks only for paid looks.
   claim result.is_over() == @is_settled()
   claim every view: Compass { not result.looks.has(view) or @notes.looks.has(view) }
 
-  var game = lot.replay(@notes)
+  var game = dealt.replay(@notes)
   if @is_settled() { game.pass() }
   game
 }
@@ -84,8 +84,8 @@ pub fn Trade.check(self, game: Game) -> Check? {
 pub type Step = move(Move) | check | pass
 
 // What a step costs. One that the game doesn't allow does nothing, and so is free.
-spec fn price_for(step: Step, trade: Trade, lot: Lot) -> Int {
-  (notes, game) = (trade.notes, lot.replay(trade.notes))
+spec fn price_for(step: Step, trade: Trade, dealt: DealtStone) -> Int {
+  (notes, game) = (trade.notes, dealt.replay(trade.notes))
   match step {
     :move(:look(view)) if game.views().has(view) and not notes.looks.has(view) =>
       300 * (notes.looks.size + 1)
@@ -96,8 +96,8 @@ spec fn price_for(step: Step, trade: Trade, lot: Lot) -> Int {
 }
 
 // The player gets what the step is for, if it's allowed.
-spec fn delivers(step: Step, was: Trade, now: Trade, lot: Lot) -> Bool {
-  game = lot.replay(was.notes)
+spec fn delivers(step: Step, was: Trade, now: Trade, dealt: DealtStone) -> Bool {
+  game = dealt.replay(was.notes)
   match step {
     :move(:look(view)) => not game.views().has(view) or now.notes.looks.has(view)
     :move(:cut(cut)) =>
@@ -123,18 +123,18 @@ spec fn follows(was: Trade, now: Trade) -> Bool {
 }
 
 // What a step would make of this trade, if the purse allowed it.
-fn Trade.after(self, lot: Lot, step: Step) -> Trade {
+fn Trade.after(self, dealt: DealtStone, step: Step) -> Trade {
   proved require not @is_settled() and @cost == 0 and @sale == 0
-  claim fees_for(result) + result.cost == fees_for(self) + price_for(step, self, lot)
+  claim fees_for(result) + result.cost == fees_for(self) + price_for(step, self, dealt)
   claim result.notes.cut is not none or (result.cost == 0 and result.sale == 0)
-  claim delivers(step, self, result, lot)
+  claim delivers(step, self, result, dealt)
   claim follows(self, result)
   claim if result.notes.cut is not none {
-    lot.replay(result.notes).appraisal is some(it) and result.sale == it.price()
+    dealt.replay(result.notes).appraisal is some(it) and result.sale == it.price()
   }
 
   match step {
-    :move(move) => @after_move(lot, move)
+    :move(move) => @after_move(dealt, move)
     :pass => Trade { ..self, is_passed: true }
     :check => if @can_check() {
       Trade { ..self, checks: @checks + 1, is_checked: true }
@@ -144,17 +144,17 @@ fn Trade.after(self, lot: Lot, step: Step) -> Trade {
   }
 }
 
-fn Trade.after_move(self, lot: Lot, move: Move) -> Trade {
+fn Trade.after_move(self, dealt: DealtStone, move: Move) -> Trade {
   proved require not @is_settled() and @cost == 0 and @sale == 0
-  claim fees_for(result) + result.cost == fees_for(self) + price_for(:move(move), self, lot)
+  claim fees_for(result) + result.cost == fees_for(self) + price_for(:move(move), self, dealt)
 
   var trade = self
-  trade.notes.write(move, lot.replay(@notes))
+  trade.notes.write(move, dealt.replay(@notes))
   if trade.notes.looks != @notes.looks or trade.notes.marks != @notes.marks {
     trade.is_checked = false
   }
 
-  game = lot.replay(trade.notes)
+  game = dealt.replay(trade.notes)
   appraisal = game.appraisal else return trade
   Trade { ..trade, cost: u32(asking_price(game)), sale: u32(appraisal.price()) }
 }
@@ -245,30 +245,30 @@ pub fn Season.shortfall(self, price: Int) -> Refusal? {
 }
 
 // Takes a step on the stone that a tab is showing, where its price was given as `shown`.
-pub fn Season.play(edit self, lot: Lot, step: Step, shown: Int) -> Refusal? {
+pub fn Season.play(edit self, dealt: DealtStone, step: Step, shown: Int) -> Refusal? {
   spec was = old self
 
   // The tab may be behind, so nothing happens if its stone has been cut or passed since.
   spec is_in_play =
-    lot.design == was.design() and lot.number == was.lot() and not was.trade.is_settled()
-  spec due = price_for(step, was.trade, lot)
+    dealt.design == was.design() and dealt.lot == was.lot() and not was.trade.is_settled()
+  spec due = price_for(step, was.trade, dealt)
   claim (result is not none) == (is_in_play and (due > shown or due > was.purse()))
   claim if is_in_play and result is none {
-    @purse() == was.purse() - due + @trade.sale and delivers(step, was.trade, @trade, lot)
+    @purse() == was.purse() - due + @trade.sale and delivers(step, was.trade, @trade, dealt)
   } else {
     identical(self, was)
   }
 
   // The sale is just what the certificate shows.
   claim if is_in_play and @trade.notes.cut is not none {
-    lot.replay(@trade.notes).appraisal is some(it) and @trade.sale == it.price()
+    dealt.replay(@trade.notes).appraisal is some(it) and @trade.sale == it.price()
   }
 
   // The player is never charged more than they were told.
   claim was.purse() - @purse() <= max(shown, 0)
 
-  if lot.design != @design() or lot.number != @lot() or @trade.is_settled() { return none }
-  trade = @trade.after(lot, step)
+  if dealt.design != @design() or dealt.lot != @lot() or @trade.is_settled() { return none }
+  trade = @trade.after(dealt, step)
   price = trade.fees() - @trade.fees() + trade.cost - @trade.cost
   if price > shown { return :dearer(price) }
   if @shortfall(price) is some(refusal) { return refusal }

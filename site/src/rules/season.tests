@@ -4,12 +4,12 @@ import ./evidence { SpeckId }
 import ./plan { cut_at }
 import ./plane { point }
 
-fn lot_of(season: Season) -> Lot { Lot(season.design(), season.lot()) }
+fn on_bench(season: Season) -> DealtStone { DealtStone(season.design(), season.lot()) }
 
 // Makes moves from a tab that never shows too low a price.
 fn play_all(edit season: Season, moves: [Move]) {
-  lot = lot_of(season)
-  for move in moves { expect season.play(lot, :move(move), 99_999) is none }
+  dealt = on_bench(season)
+  for move in moves { expect season.play(dealt, :move(move), 99_999) is none }
 }
 
 fn go_on(edit season: Season) { season.move_on(season.design(), season.lot()) }
@@ -42,7 +42,7 @@ test "a season of one look at each stone ends on $76,172, and the next begins af
     (13_094, -19.0, -1.0, 19_129, 73_599),
     (9_799, -38.0, 9.25, 12_672, 76_172),
   ] {
-    game = season.trade.game(lot_of(season))
+    game = season.trade.game(on_bench(season))
     expect asking_price(game) == asking and season.lot() == 1_000_001
     play_all(edit season, [:look(game.views()[0]), :cut(cut_at(angle, position))])
     expect (Int(season.trade.cost), Int(season.trade.sale), season.purse()) == (asking, sale, purse)
@@ -62,20 +62,20 @@ test "a stone has to be paid for before its piece is sold" {
   go_on(edit season)
   play_all(edit season, [:look(:north), :look(:east)])
   before = copy season
-  refusal = season.play(lot_of(season), :move(:cut(cut_at(-87.0, -12.75))), 14_586)
+  refusal = season.play(on_bench(season), :move(:cut(cut_at(-87.0, -12.75))), 14_586)
   expect refusal == Refusal.too_poor(14_586, 14_140) and season == before
 }
 
 test "a look is dropped if its price was shown too low, and never costs more than its price" {
   var season = Season()
-  lot = lot_of(season)
-  expect season.play(lot, :move(:look(:north)), 900) is none
-  expect season.play(lot, :move(:look(:north)), 300) is none
-  expect season.play(lot, :move(:look(:north_east)), 300) == Refusal.dearer(600)
+  dealt = on_bench(season)
+  expect season.play(dealt, :move(:look(:north)), 900) is none
+  expect season.play(dealt, :move(:look(:north)), 300) is none
+  expect season.play(dealt, :move(:look(:north_east)), 300) == Refusal.dearer(600)
   expect season.purse() == 29_700 and season.trade.notes.looks == [:north]
 }
 
-fn check(edit season: Season) { expect season.play(lot_of(season), :check, 250) is none }
+fn check(edit season: Season) { expect season.play(on_bench(season), :check, 250) is none }
 
 test "a check needs a look and a mark, and can't be bought while it stands" {
   var season = Season()
@@ -118,25 +118,25 @@ test "a check lasts until the marks change, or there's another look" {
 
 test "a tab that's behind can't cut a stone twice, or skip the next" {
   var season = Season()
-  lozenge = lot_of(season)
+  lozenge = on_bench(season)
   go_on(edit season)
   expect season == Season()
   play_all(edit season, [ruinous])
   for _ in 0..2 {
     expect season.play(lozenge, :move(:cut(cut_at(33.5, 30.5))), 14_960) is none
     expect season.purse() == 15_040
-    season.move_on(:lozenge, lozenge.number)
+    season.move_on(:lozenge, lozenge.lot)
   }
 
   play_all(edit season, [:cut(cut_at(0.0, 0.0))])
-  season.move_on(:lozenge, lozenge.number)
+  season.move_on(:lozenge, lozenge.lot)
   expect season.design() == :shield
 }
 
 test "a pass is free, refunds nothing, and is final" {
   var season = Season()
   play_all(edit season, [:look(:north)])
-  expect season.play(lot_of(season), :pass, 0) is none
+  expect season.play(on_bench(season), :pass, 0) is none
   before = copy season
   play_all(edit season, [:look(:north_east), :cut(cut_at(33.5, 30.5))])
   expect season == before and season.purse() == 29_700
@@ -146,7 +146,7 @@ test "a pass is free, refunds nothing, and is final" {
 
 test "a saved cut that can't be made is shown as a pass" {
   trade = Trade { notes: Notes { cut: cut_at(0.0, 100.0) } }
-  expect trade.game(lot_of(Season())).forgone is not none
+  expect trade.game(on_bench(Season())).forgone is not none
 }
 
 test "a season reads back as it was saved, unless its purse would be below zero" {
@@ -185,15 +185,15 @@ fn Model.end_stone(edit self) {
 }
 
 // Does a deed both to the season and to its model, from a tab that last saw `seen`.
-fn do_both(edit season: Season, edit model: Model, seen: Model, lot: Lot, deed: Deed) {
-  (design, number) = (lot.design, lot.number)
-  fresh = lot.replay(Notes {})
+fn do_both(edit season: Season, edit model: Model, seen: Model, dealt: DealtStone, deed: Deed) {
+  (design, lot) = (dealt.design, dealt.lot)
+  fresh = dealt.replay(Notes {})
   is_in_play = seen.stone == model.stone and not model.is_over
   match deed {
     :catch_up => {}
     :look(choice) => {
       (view, shown) = (fresh.views()[Int(choice) % design.loupes], 300 + 300 * seen.looks.size)
-      _ = season.play(lot, :move(:look(view)), shown)
+      _ = season.play(dealt, :move(:look(view)), shown)
       if is_in_play
           and not model.looks.has(view)
           and model.pay(300 + 300 * model.looks.size, shown) {
@@ -204,7 +204,7 @@ fn do_both(edit season: Season, edit model: Model, seen: Model, lot: Lot, deed: 
     :mark | :lift => {
       is_marking = deed == :mark
       _ = season.play(
-        lot,
+        dealt,
         :move(if is_marking { :add_mark(point(1.0, 1.0)) } else { :remove_mark(0) }),
         0,
       )
@@ -214,7 +214,7 @@ fn do_both(edit season: Season, edit model: Model, seen: Model, lot: Lot, deed: 
       }
     }
     :check => {
-      _ = season.play(lot, :check, 250)
+      _ = season.play(dealt, :check, 250)
       if is_in_play and not model.is_checked and model.marks > 0 and model.looks.size > 0 {
         model.is_checked = model.pay(250, 250)
       }
@@ -223,19 +223,19 @@ fn do_both(edit season: Season, edit model: Model, seen: Model, lot: Lot, deed: 
       cut = cut_at(0.0, F64(position))
       points = (fresh.stone().area() / 25.0).floor().to_int_clamped(0, 9999)
       asking = points * points * 8 / 100 / (design.flaw_count + 2)
-      _ = season.play(lot, :move(:cut(cut)), asking)
-      appraisal = lot.replay(Notes { cut }).appraisal else return
+      _ = season.play(dealt, :move(:cut(cut)), asking)
+      appraisal = dealt.replay(Notes { cut }).appraisal else return
       if is_in_play and model.pay(asking, asking) {
         model.purse += appraisal.price()
         model.end_stone()
       }
     }
     :pass => {
-      _ = season.play(lot, :pass, 0)
+      _ = season.play(dealt, :pass, 0)
       if is_in_play { model.end_stone() }
     }
     :go_on => {
-      season.move_on(design, number)
+      season.move_on(design, lot)
       if seen.stone == model.stone and model.is_over {
         purse = if model.stone % 8 == 7 { 30_000 } else { model.purse }
         model = Model { stone: model.stone + 1, purse, best: model.best }
@@ -244,7 +244,9 @@ fn do_both(edit season: Season, edit model: Model, seen: Model, lot: Lot, deed: 
   }
 }
 
-fn lot_at(stone: Int) -> Lot { Lot(Design.all[stone % 8], u32(1_000_001 + stone / 8)) }
+fn deal_stone(stone: Int) -> DealtStone {
+  DealtStone(Design.all[stone % 8], u32(1_000_001 + stone / 8))
+}
 
 type Deeds = List<(Tab, Deed)> where it.size <= 40
 
@@ -253,21 +255,21 @@ test "three tabs, each as far behind as it likes, agree with a plain purse" (
   deeds: Deeds,
 ) {
   set_time_limit(120s)
-  var season = Season(), model = Model {}, lots: List<Lot> = [lot_at(0)]
+  var season = Season(), model = Model {}, stones: List<DealtStone> = [deal_stone(0)]
 
   // Passing some stones first lets the deeds reach the end of a season.
   for _ in 0..Int(passes) % 8 {
     for deed in [Deed.pass, :go_on] {
-      do_both(edit season, edit model, copy model, lots[model.stone], deed)
+      do_both(edit season, edit model, copy model, stones[model.stone], deed)
     }
 
-    lots.push(lot_at(model.stone))
+    stones.push(deal_stone(model.stone))
   }
 
   var seen = List.filled(3, model)
   for (tab, deed) in deeds {
-    do_both(edit season, edit model, seen[Int(tab)], lots[seen[Int(tab)].stone], deed)
-    if model.stone == lots.size { lots.push(lot_at(model.stone)) }
+    do_both(edit season, edit model, seen[Int(tab)], stones[seen[Int(tab)].stone], deed)
+    if model.stone == stones.size { stones.push(deal_stone(model.stone)) }
     seen[Int(tab)] = model
     season = json.decode<Season>(json.encode(season))
     expect (season.purse(), season.best()) == (model.purse, model.best)
@@ -279,10 +281,10 @@ test "three tabs, each as far behind as it likes, agree with a plain purse" (
 test "the best final purse rises with a better season, and outlasts a worse one" {
   var season = Season()
   for (looks, best) in [(2, 29_100), (1, 29_700), (3, 29_700)] {
-    views = season.trade.game(lot_of(season)).views()[..looks].map(view => Move.look(view))
+    views = season.trade.game(on_bench(season)).views()[..looks].map(view => Move.look(view))
     play_all(edit season, views)
     for _ in 0..8 {
-      expect season.play(lot_of(season), :pass, 0) is none
+      expect season.play(on_bench(season), :pass, 0) is none
       if season.is_finished() { expect season.best() == best }
       go_on(edit season)
     }

@@ -15,7 +15,7 @@ pub view Panel() {
   <aside class="panel">
     <hgroup>
       <h2>{bench.game.design().title}</h2>
-      if bench.season is none { <p class="lot">"Lot {bench.lot_number}"</p> }
+      if bench.season is none { <p class="lot">"Lot {bench.lot}"</p> }
       <p class="flaw-count">"Exactly {bench.game.flaw_count().with_noun("flaw", "flaws")}"</p>
     </hgroup>
     if bench.season is some(season) { <Purse season={season}/> }
