@@ -77,7 +77,6 @@ pub fn Game.seen_from(self, view: Compass) -> List<SightLine> {
 }
 
 pub fn Game.look(edit self, view: Compass) {
-  claim if old @is_over() { identical(self, old self) }
   claim if not old @is_over() and @puzzle.views.has(view) { @looks.has(view) }
   claim identical(self, Game { ..old self, looks: @looks })
 
@@ -101,7 +100,6 @@ pub fn Game.add_mark(edit self, place: Point) -> Bool {
 }
 
 pub fn Game.move_mark(edit self, index: Size, place: Point) {
-  claim if old @is_over() { identical(self, old self) }
   claim identical(self, Game { ..old self, marks: @marks })
 
   if @is_over() or index >= @marks.size or not @puzzle.stone.holds(place) { return }
@@ -109,7 +107,6 @@ pub fn Game.move_mark(edit self, index: Size, place: Point) {
 }
 
 pub fn Game.remove_mark(edit self, index: Size) {
-  claim if old @is_over() { identical(self, old self) }
   claim identical(self, Game { ..old self, marks: @marks })
 
   if @is_over() or index >= @marks.size { return }
