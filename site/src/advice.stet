@@ -1,8 +1,9 @@
 // The sentence that tells the player where they stand, and what to try next.
 import ./rules/appraisal { Appraisal }
-import ./rules/evidence { Check, Speck, Verdict }
+import ./rules/evidence { Check, Verdict }
 import ./rules/game { Game }
 import ./rules/saw { Piece, flaw_radius }
+import ./rules/specks { Speck }
 import ./scene { Plan }
 
 // A check goes only by the looks taken, and one look can fit a whole set of false crossings. This

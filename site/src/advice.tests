@@ -4,12 +4,13 @@ import ./rules/appraisal { appraise }
 import ./rules/compass { Compass }
 import ./rules/dealer { deal }
 import ./rules/design { Design }
-import ./rules/evidence { check_marks, specks_seen }
+import ./rules/evidence { check_marks }
 import ./rules/plan { expected_piece }
 import ./rules/plane { Point, Segment, direction_at, distance, point }
 import ./rules/puzzle { Puzzle, is_revealed }
 import ./rules/saw { Cut, best_piece }
 import ./rules/shapes { square_puzzle, upright_cut }
+import ./rules/specks { specks_seen }
 
 const upper = point(20.0, -30.0)
 const lower = point(20.0, 30.0)

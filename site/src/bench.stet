@@ -8,7 +8,7 @@ import ./advice { doubt_about_cut }
 import ./money { dollars, reason_for }
 import ./rules/compass { Compass }
 import ./rules/design { Design }
-import ./rules/evidence { Check, SpeckId, check_marks, specks_seen }
+import ./rules/evidence { Check, check_marks }
 import ./rules/history { Histories, LotRefusal }
 import ./rules/images { exactly }
 import ./rules/ledger { Ledger }
@@ -18,6 +18,7 @@ import ./rules/plan { cut_at, expected_piece, tidied }
 import ./rules/plane { Point, distance }
 import ./rules/saw { Cut }
 import ./rules/season { Season, Step, asking_price, check_fee }
+import ./rules/specks { SpeckId, specks_seen }
 import ./scene { Plan, Scene }
 
 const first_cut = cut_at(20.0, 0.0)

@@ -1,6 +1,6 @@
 // What the pointer does on the canvas.
 import ./bench
-import ./rules/evidence { snap, target_near }
+import ./rules/aim { snap, target_near }
 import ./rules/plan { chord_of, rest_against, tidied }
 import ./rules/plane { Point, distance, point }
 import ./rules/saw { Cut }

@@ -6,9 +6,9 @@ import ./player {
 }
 import ./rules/dealer { deal }
 import ./rules/design { Design }
-import ./rules/evidence { specks_seen }
 import ./rules/game { Game }
 import ./rules/images { images_of }
+import ./rules/specks { specks_seen }
 
 with test_tabs
 

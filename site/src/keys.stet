@@ -1,6 +1,6 @@
 // Marking flaws from the keyboard. The loupes, the specks and the saw have ordinary controls.
 import ./bench
-import ./rules/evidence { mark_near, snap }
+import ./rules/aim { mark_near, snap }
 import ./rules/plane { Point, point }
 
 // A step is no longer than the reach, so every crossing can be reached.

@@ -1,10 +1,11 @@
 // All that the canvas shows, as plain values.
 import ./rules/appraisal { Appraisal, Forgone }
 import ./rules/compass { Compass }
-import ./rules/evidence { Check, Speck, SpeckId, Verdict }
+import ./rules/evidence { Check, Verdict }
 import ./rules/outline { Outline }
 import ./rules/plane { Point }
 import ./rules/saw { Cut, Piece }
+import ./rules/specks { Speck, SpeckId }
 
 // The canvas is this many of the bench's units across, with the origin in its middle.
 pub const bench_size = 300.0

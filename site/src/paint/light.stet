@@ -1,10 +1,10 @@
 // The light from the loupes, and the specks that they show.
 import browser
 import ../rules/compass { Compass }
-import ../rules/evidence { Speck }
 import ../rules/outline { Outline }
 import ../rules/plane { Point }
 import ../rules/sight_line { SightLine, trace }
+import ../rules/specks { Speck }
 import ../scene { color_of, dial_radius }
 import ./drawing { Pen, circle, fill, layer, path_through, stroke }
 

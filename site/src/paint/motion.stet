@@ -1,6 +1,6 @@
 // The parts of the picture that ease toward a scene, so that nothing appears all at once.
 import ../rules/compass { Compass }
-import ../rules/evidence { SpeckId }
+import ../rules/specks { SpeckId }
 import ../scene { Scene }
 
 // Each number runs from 0 to 1.

@@ -7,7 +7,7 @@ import ./saw { Cut, Piece, best_piece, clean_piece }
 // The claims in this file spell out README.md's numbers, so that a slip in a constant is caught.
 
 // A mark that's this near a flaw has found it. Flaws are too far apart for one mark to find two.
-const mark_tolerance = 4.0
+const finding_distance = 4.0
 
 // A piece that weighs this percentage of the best one earns a star.
 pub const fine_percent = 97
@@ -83,7 +83,7 @@ fn weigh(piece: Piece?) -> Weight {
 pub fn is_found(flaw: Point, marks: [Point]) -> Bool {
   claim result == any mark in marks { distance(mark, flaw) <= 4.0 }
 
-  marks.any(mark => distance(mark, flaw) <= mark_tolerance)
+  marks.any(mark => distance(mark, flaw) <= finding_distance)
 }
 
 pub fn Appraisal.price(self) -> Int {

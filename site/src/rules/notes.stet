@@ -4,11 +4,11 @@ import json { Json }
 import ./compass { Compass }
 import ./dealer { deal }
 import ./design { Design }
-import ./evidence { SpeckId }
 import ./game { Game }
 import ./plane { Point }
 import ./puzzle { Puzzle }
 import ./saw { Cut, is_to_scale }
+import ./specks { SpeckId }
 
 pub type Move =
   | look(Compass)

@@ -1,8 +1,8 @@
 // The figures here were set before seasons were written, so they owe nothing to this code.
 import ./compass { Compass }
-import ./evidence { SpeckId }
 import ./plan { cut_at }
 import ./plane { point }
+import ./specks { SpeckId }
 
 fn on_bench(season: Season) -> DealtStone { DealtStone(season.design(), season.lot()) }
 

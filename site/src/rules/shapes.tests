@@ -1,8 +1,11 @@
-// Plain shapes and puzzles, for tests whose answers are worked out by hand.
+// Plain shapes, puzzles and games, for tests whose answers are worked out by hand.
+import ./compass { Compass }
+import ./game { Game }
 import ./outline { Outline }
 import ./plane { Point, distance, point }
 import ./puzzle { Puzzle }
 import ./saw { Cut }
+import ./specks { Speck, specks_seen }
 
 // A square of 100 by 100, centered on the origin.
 pub fn square() -> Outline {
@@ -24,3 +27,14 @@ pub fn square_puzzle() -> Puzzle {
 
 // A cut that runs down the screen.
 pub fn upright_cut(x: F64) -> Cut { Cut { normal: point(1.0, 0.0), offset: x } }
+
+// The square's game, after these looks.
+pub fn game_after(looks: [Compass]) -> Game {
+  var game = Game(square_puzzle())
+  for view in looks { game.look(view) }
+  game
+}
+
+pub fn all_traced(game: Game) -> List<Speck> {
+  specks_seen(game, Set()).map(speck => Speck { ..speck, is_traced: true })
+}

@@ -1,8 +1,8 @@
 // What each loupe has shown: the stone seen edge on, with its specks.
 import ../bench
 import ../rules/compass { Compass }
-import ../rules/evidence { Speck }
 import ../rules/outline { Facet }
+import ../rules/specks { Speck }
 import ../scene { color_of, number_of_wrong }
 
 pub view Looks() {
