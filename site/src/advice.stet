@@ -1,8 +1,8 @@
-// The sentence that tells the player where they stand, and what to try next.
-import ./rules/appraisal { Appraisal }
+// What the player is told about their marks before the cut: the advice, a check's findings, and any
+// doubt about cutting. Each gives the same warning where it would trust just one look.
 import ./rules/evidence { Check, Verdict }
 import ./rules/game { Game }
-import ./rules/saw { Piece, flaw_radius }
+import ./rules/saw { Piece }
 import ./rules/specks { Speck }
 import ./scene { Plan }
 
@@ -12,7 +12,7 @@ fn rests_on_one_look(game: Game) -> Bool { game.looks.size == 1 and game.flaw_co
 
 const one_look_warning = "another look could prove the marks false"
 
-// With no check, this goes by the specks alone.
+// Where the player stands, and what to try next. With no check, this goes by the specks alone.
 pub fn advice(game: Game, specks: [Speck], check: Check?) -> Text {
   // The page never says that all is well after just one look at several flaws.
   claim if game.looks.size == 1 and game.flaw_count() > 1 { not result.ends_with("Plan the cut.") }
@@ -26,7 +26,8 @@ pub fn advice(game: Game, specks: [Speck], check: Check?) -> Text {
   }
 
   if specks.is_empty() { return "Nothing shows from there. Try another loupe." }
-  if not game.marks.is_empty() { return progress(game, specks, check) }
+  if game.marks_left() == 0 { return advice_with_every_mark(game, specks, check) }
+  if not game.marks.is_empty() { return advice_with_some_marks(game, specks) }
   if not specks.any(speck => speck.is_traced) {
     return "Each speck on the edge is a flaw, or a reflection of one. Click a speck to trace its sight line into the stone."
   }
@@ -38,26 +39,45 @@ fn has_found(check: Check?, verdict: Verdict) -> Bool {
   check is some(it) and it.verdicts.has(verdict)
 }
 
-fn progress(game: Game, specks: [Speck], check: Check?) -> Text {
-  unexplained = specks.count(speck => not speck.is_explained())
+fn are_explained(specks: [Speck]) -> Bool { specks.all(speck => speck.is_explained()) }
+
+fn advice_with_some_marks(game: Game, specks: [Speck]) -> Text {
   flaws_left = game.marks_left().with_noun("flaw", "flaws")
-  match (game.marks_left() == 0, unexplained == 0) {
-    (true, true) if check is none =>
-      "Your marks fill in every speck that you've seen, but they haven't been checked."
-    (true, false) if check is none =>
-      "Every mark is placed, and a hollow speck is still unexplained."
-    (true, true) if has_found(check, :guess) => "A mark is only a guess until it's just where two of its own lines cross. Trace them and drag it there, or try another loupe."
-    (true, true) if rests_on_one_look(game) =>
-      "Every speck that you've seen is explained, but {one_look_warning}."
-    (true, true) => "Your marks explain every speck that you've seen. Plan the cut."
-    (true, false) =>
-      "Every mark is placed, but a hollow speck is still unexplained. One mark must be wrong."
-    (false, true) =>
-      "Every speck so far is explained, with {flaws_left} still to mark. Try another loupe."
-    (false, false) => "That leaves {flaws_left} to mark. Follow the lines from the hollow specks."
+  if are_explained(specks) {
+    "Every speck so far is explained, with {flaws_left} still to mark. Try another loupe."
+  } else {
+    "That leaves {flaws_left} to mark. Follow the lines from the hollow specks."
   }
 }
 
+fn advice_with_every_mark(game: Game, specks: [Speck], check: Check?) -> Text {
+  if check is none { return advice_with_no_check(specks) }
+  if not are_explained(specks) {
+    return "Every mark is placed, but a hollow speck is still unexplained. One mark must be wrong."
+  }
+
+  if has_found(check, :guess) {
+    return "A mark is only a guess until it's just where two of its own lines cross. Trace them and drag it there, or try another loupe."
+  }
+
+  // No fault has been found, so the warning takes the place of saying that all is well.
+  if rests_on_one_look(game) {
+    "Every speck that you've seen is explained, but {one_look_warning}."
+  } else {
+    "Your marks explain every speck that you've seen. Plan the cut."
+  }
+}
+
+// Every mark is placed, and nothing may be said of whether any is right.
+fn advice_with_no_check(specks: [Speck]) -> Str {
+  if are_explained(specks) {
+    "Your marks fill in every speck that you've seen, but they haven't been checked."
+  } else {
+    "Every mark is placed, and a hollow speck is still unexplained."
+  }
+}
+
+// What a season's check has found.
 pub fn findings(game: Game, check: Check) -> Text {
   wrong = check.verdicts.count(it => it == :wrong).with_noun("wrong mark", "wrong marks")
   guesses = check.verdicts.count(it => it == :guess).with_noun("guess", "guesses")
@@ -70,6 +90,7 @@ pub fn findings(game: Game, check: Check) -> Text {
   }
 }
 
+// The advice while the saw is out.
 pub fn advice_for_cut(game: Game, plan: Plan) -> Str {
   if not game.is_split_by(plan.cut) {
     return "The saw would miss the stone. Drag a line across it."
@@ -99,41 +120,11 @@ pub fn doubt_about_cut(game: Game, specks: [Speck], check: Check?, expected: Pie
   }
 
   if has_found(check, :wrong) { return "A red × shows that one of your marks is wrong." }
-  if not specks.all(speck => speck.is_explained()) {
-    return "Your marks don't explain every speck."
-  }
-
+  if not are_explained(specks) { return "Your marks don't explain every speck." }
   if check is none { return "Your marks haven't been checked." }
   if has_found(check, :guess) {
     return "One of your marks isn't just where two of its own lines cross."
   }
 
   if rests_on_one_look(game) { "You've looked only once, and {one_look_warning}." } else { none }
-}
-
-// Says what went wrong, if anything did, and how to read the picture.
-pub fn review(appraisal: Appraisal) -> Text {
-  flaws = appraisal.puzzle.flaws
-  var sentences = List<Text>()
-  if flaws.any(flaw => appraisal.cut.height_of(flaw).abs() < flaw_radius) {
-    sentences.push("The saw went through a flaw.")
-  } else if appraisal.kept is none {
-    sentences.push("There's a flaw in each piece.")
-  }
-
-  sentences.push(
-    if appraisal.flaws_found == flaws.size {
-      "You marked every flaw."
-    } else {
-      "Any flaw that you missed is red."
-    }
-  )
-  sentences.push(
-    if appraisal.percent() < 100 {
-      "The dashed line was the best cut."
-    } else {
-      "No cut could have done noticeably better."
-    }
-  )
-  sentences.join(" ")
 }

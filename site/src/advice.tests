@@ -1,6 +1,5 @@
 // The square's flaws are at (20, -30) and (20, 30). From the east each is on a line of its own, and
 // from the south they're on the same one.
-import ./rules/appraisal { appraise }
 import ./rules/compass { Compass }
 import ./rules/dealer { deal }
 import ./rules/design { Design }
@@ -8,7 +7,7 @@ import ./rules/evidence { check_marks }
 import ./rules/plan { expected_piece }
 import ./rules/plane { Point, Segment, direction_at, distance, point }
 import ./rules/puzzle { Puzzle, is_revealed }
-import ./rules/saw { Cut, best_piece }
+import ./rules/saw { best_piece }
 import ./rules/shapes { square_puzzle, upright_cut }
 import ./rules/specks { specks_seen }
 
@@ -171,11 +170,4 @@ test "where a check finds no fault, the page warns just after one look at severa
       expect words.contains("another look could prove the marks false") == is_due
     }
   }
-}
-
-test "the review says how a cut went" {
-  expect review(appraise(square_puzzle(), Cut { normal: point(0.0, 1.0), offset: 0.0 }, [upper], 2))
-    == "There's a flaw in each piece. Any flaw that you missed is red. The dashed line was the best cut."
-  expect review(appraise(square_puzzle(), upright_cut(17.9), [upper, lower], 2))
-    == "You marked every flaw. No cut could have done noticeably better."
 }

@@ -1,8 +1,9 @@
 // The notes beside the stone.
 import icons { Icon }
-import ../advice { advice, advice_for_cut, findings, review }
+import ../advice { advice, advice_for_cut, findings }
 import ../bench
 import ../money { dollars, reason_for }
+import ../review { review_of_cut, review_of_pass }
 import ../rules/design { Design }
 import ../rules/season { Season, asking_price, check_fee }
 import ./certificate { Certificate, Passed }
@@ -21,7 +22,7 @@ pub view Panel() {
     if bench.season is some(season) { <Purse season={season}/> }
     if bench.game.appraisal is some(appraisal) {
       <Certificate appraisal={appraisal} trade={bench.season?.trade}/>
-      <p class="review">{review(appraisal)}</p>
+      <p class="review">{review_of_cut(appraisal)}</p>
       if bench.season is some(season) {
         <MoveOn season={season}/>
       } else {
@@ -29,7 +30,7 @@ pub view Panel() {
       }
     } else if bench.game.forgone is some(forgone) and bench.season is some(season) {
       <Passed forgone={forgone} trade={season.trade}/>
-      <p class="review">"Any flaw that you missed is red. The dashed line was the best cut."</p>
+      <p class="review">{review_of_pass}</p>
       <MoveOn season={season}/>
     } else if bench.scene.plan is some(plan) {
       <div class="wide-only"><Counts/></div>
