@@ -87,13 +87,17 @@ fn rows_for(specks: [Speck]) -> Int {
   max(3, crowds.max() else 0)
 }
 
-// Stet takes a quick tap on a neighbor for the rest of a double tap, and drops it. That's right
-// only if the first tap wasn't on a speck, as when it closed the tray.
-action allow_quick_presses() {
+// This runs for a second after each press on a speck, so its `running` says that there was one.
+action note_speck_press() {
   restart if running
 
   await sleep(1s)
 }
+
+// Stet drops a press that comes just after one on another control, as the rest of a double tap,
+// unless the control has data-allow-double-press. That's right if the first tap closed the tray,
+// but not if it was on the neighboring speck. So specks have it only just after a speck's press.
+live allows_double_press = note_speck_press.running
 
 view SpeckButton(speck: Speck, row: Int) {
   <button
@@ -102,7 +106,7 @@ view SpeckButton(speck: Speck, row: Int) {
     class.singled-out={bench.singled_out == speck.id}
     aria-label="Speck {speck.id.view.letters} {speck.id.number}"
     aria-pressed={speck.is_traced}
-    data-allow-double-press={if allow_quick_presses.running { "" } else { none }}
+    data-allow-double-press={if @allows_double_press { "" } else { none }}
     style.left="{across(speck.line.offset)}%"
     style.--row={row}
     on.pointerenter={bench.single_out(speck.id)}
@@ -111,7 +115,7 @@ view SpeckButton(speck: Speck, row: Int) {
     on.blur={bench.single_out(none)}
     on.click={
       bench.toggle_trace(speck.id)
-      allow_quick_presses()
+      note_speck_press()
     }
   ></button>
 }
