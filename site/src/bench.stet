@@ -5,7 +5,7 @@ import storage
 import widgets/dialog
 import widgets/toasts
 import ./advice { doubt_about_cut }
-import ./money { dollars, reason_for }
+import ./money { dollars, why_not_paid }
 import ./rules/compass { Compass }
 import ./rules/design { Design }
 import ./rules/evidence { Check, check_marks }
@@ -59,7 +59,7 @@ pub live asking = @season.map(_ => asking_price(@game))
 pub live look_fee = @season?.trade.next_look_fee()
 
 // Why the purse can't buy the stone on the bench, if it can't.
-pub live shortfall = @season?.shortfall(asking_price(@game))
+pub live shortfall = if @asking is some(price) { @season?.shortfall(price) } else { none }
 
 // The saw is put away once its stone is cut, passed or replaced, whichever tab does that.
 var stone_at_saw: (Design, u32)? = none
@@ -124,7 +124,7 @@ fn play(dealt: DealtStone, move: Move, shown: Int? = none) {
 fn trade(dealt: DealtStone, step: Step, shown: Int) {
   turn_to_season()
   refusal = @season_slot.change(it => it.play(dealt, step, shown)) else return
-  toasts.show(reason_for(refusal), kind: :warning)
+  toasts.show(why_not_paid(refusal), kind: :warning)
 }
 
 // The slot may not have heard of another tab's cuts, and goes on showing what it failed to save.

@@ -8,7 +8,7 @@ pub fn gain_or_loss(gain: Int) -> Text {
   if gain < 0 { "Loss of {dollars(-gain)}" } else { "Gain of {dollars(gain)}" }
 }
 
-pub fn reason_for(refusal: Refusal, thing: Str = "That") -> Text {
+pub fn why_not_paid(refusal: Refusal, thing: Str = "That") -> Text {
   match refusal {
     :dearer(price) =>
       "{thing} costs {dollars(price)} now, after a move in another tab. Nothing was paid."

@@ -11,7 +11,7 @@ pub view Certificate(appraisal: Appraisal, trade: Trade?) {
   <section class="certificate light" aria-label="Appraisal">
     <p class="heading">"Certificate of appraisal"</p>
     <h3 tabindex="-1" autofocus>{verdict(appraisal)}</h3>
-    <p class="price">"${appraisal.price().with_commas()}"</p>
+    <p class="price">{dollars(appraisal.price())}</p>
     <dl>
       <Entry name="Clean piece">
         if appraisal.kept is none { "None" } else { {carats(appraisal.weight)} }

@@ -1,98 +1,122 @@
-// The notes beside the stone.
+// The notes beside the stone. The tray's stones and a season's each have their own top and bottom,
+// and share the report between those.
 import icons { Icon }
 import ../advice { advice, advice_for_cut, findings }
 import ../bench
-import ../money { dollars, reason_for }
+import ../money { dollars, why_not_paid }
 import ../review { review_of_cut, review_of_pass }
 import ../rules/design { Design }
-import ../rules/season { Season, asking_price, check_fee }
+import ../rules/season { Season, Trade, check_fee }
 import ./certificate { Certificate, Passed }
 import ./help { Steps }
 import ./looks { Looks }
 import ./sawing { Sawing }
 import ./statement { Statement }
 
+// The report is outside both branches, so that it stays on the page as the player goes from the
+// tray to a season. A certificate that was drawn afresh would fade in again, and take the focus.
 pub view Panel() {
   <aside class="panel">
-    <hgroup>
-      <h2>{bench.game.design().title}</h2>
-      if bench.season is none { <p class="lot">"Lot {bench.lot}"</p> }
-      <p class="flaw-count">"Exactly {bench.game.flaw_count().with_noun("flaw", "flaws")}"</p>
-    </hgroup>
-    if bench.season is some(season) { <Purse season={season}/> }
-    if bench.game.appraisal is some(appraisal) {
-      <Certificate appraisal={appraisal} trade={bench.season?.trade}/>
-      <p class="review">{review_of_cut(appraisal)}</p>
-      if bench.season is some(season) {
-        <MoveOn season={season}/>
-      } else {
-        <WhatNext is_clean={appraisal.kept is not none}/>
-      }
-    } else if bench.game.forgone is some(forgone) and bench.season is some(season) {
-      <Passed forgone={forgone} trade={season.trade}/>
-      <p class="review">{review_of_pass}</p>
-      <MoveOn season={season}/>
-    } else if bench.scene.plan is some(plan) {
-      <div class="wide-only"><Counts/></div>
-      <p class="advice" role="status">{advice_for_cut(bench.game, plan)}</p>
-      <Sawing/>
-      <Shortfall/>
-      if bench.shortfall is not none { <div class="choices"><Pass/></div> }
-    } else {
-      <Examining/>
-    }
+    if bench.season is some(season) { <SeasonTop season={season}/> } else { <TrayTop/> }
+    <Report trade={bench.season?.trade}/>
+    if bench.season is some(season) { <SeasonBottom season={season}/> } else { <TrayBottom/> }
   </aside>
 }
 
-view Purse(season: Season) {
+// One of the tray's stones
+
+view TrayTop() {
+  <Heading><p class="lot">"Lot {bench.lot}"</p></Heading>
+}
+
+view TrayBottom() {
+  if bench.game.appraisal is some(appraisal) {
+    <WhatNext is_clean={appraisal.kept is not none}/>
+  } else if bench.is_planning {
+    <Sawing/>
+  } else {
+    if bench.game.looks.is_empty() and bench.ledger.stars() == 0 { <Steps/> }
+    <div class="choices"><PlanButton/></div>
+    <Looks/>
+  }
+}
+
+view WhatNext(is_clean: Bool) {
+  design = bench.game.design()
+
+  <div class="choices">
+    <button class.primary={not is_clean} on.click={bench.take_from_tray(design)}>
+      "Another {design.title}"
+    </button>
+    <button class.primary={is_clean} on.click={bench.take_from_tray(design.next())}>
+      "Next: {design.next().title}"<Icon name={icons.arrow_right}/>
+    </button>
+  </div>
+}
+
+// A season's stone
+
+view SeasonTop(season: Season) {
+  <Heading/>
   <dl class="purse">
     <div>
       <dt>"Season {season.number()}"</dt>
       <dd>"Stone {season.earlier.size + 1} " <small>"of {Design.all.size}"</small></dd>
     </div>
-    <div><dt>"Asking"</dt><dd>{dollars(asking_price(bench.game))}</dd></div>
+    if bench.asking is some(asking) { <div><dt>"Asking"</dt><dd>{dollars(asking)}</dd></div> }
     <div><dt>"Purse"</dt><dd aria-live="polite">{dollars(season.purse())}</dd></div>
   </dl>
 }
 
-view Examining() {
-  <Counts/>
-  <p class="advice" role="status">{advice(bench.game, bench.specks, bench.check)}</p>
-  if bench.season is none and bench.game.looks.is_empty() and bench.ledger.stars() == 0 { <Steps/> }
-  <div class="choices">
-    if bench.season is some(season) {
-      <button disabled={not season.trade.can_check()} on.click={bench.buy_check()}>
-        if season.trade.is_checked { "Checked" } else { "Check, {dollars(check_fee)}" }
-      </button>
-    }
-    <button class.primary={bench.game.marks_left() == 0} on.click={bench.set_planning(true)}>
-      <Icon name={icons.slice}/>"Plan the cut"
-    </button>
-    if bench.season is not none { <Pass/> }
-  </div>
-  if bench.season is some(season) {
-    <p class="findings" role="status">
-      if bench.check is some(check) {
-        {findings(bench.game, check)}
-      } else if season.trade.can_check() {
-        "A check shows wrong marks and guesses."
-      } else {
-        "A check needs a look and a mark."
-      }
-    </p>
+view SeasonBottom(season: Season) {
+  if bench.game.is_cut() {
+    <MoveOn season={season}/>
+  } else if bench.game.forgone is some(forgone) {
+    <Passed forgone={forgone} trade={season.trade}/>
+    <p class="review">{review_of_pass}</p>
+    <MoveOn season={season}/>
+  } else if bench.is_planning {
+    <Sawing/>
+    <Shortfall/>
+    if bench.shortfall is not none { <div class="choices"><PassButton/></div> }
+  } else {
+    <div class="choices">
+      <CheckButton trade={season.trade}/>
+      <PlanButton/>
+      <PassButton/>
+    </div>
+    <Findings trade={season.trade}/>
+    <Shortfall/>
+    <Looks/>
   }
-  <Shortfall/>
-  <Looks/>
 }
 
-view Pass() {
+view CheckButton(trade: Trade) {
+  <button disabled={not trade.can_check()} on.click={bench.buy_check()}>
+    if trade.is_checked { "Checked" } else { "Check, {dollars(check_fee)}" }
+  </button>
+}
+
+view PassButton() {
   <button on.click={bench.pass_stone()}>"Pass"</button>
+}
+
+view Findings(trade: Trade) {
+  <p class="findings" role="status">
+    if bench.check is some(check) {
+      {findings(bench.game, check)}
+    } else if trade.can_check() {
+      "A check shows wrong marks and guesses."
+    } else {
+      "A check needs a look and a mark."
+    }
+  </p>
 }
 
 view Shortfall() {
   if bench.shortfall is some(refusal) {
     <p class="shortfall" role="status">
-      "{reason_for(refusal, thing: "The stone")} You can only pass."
+      "{why_not_paid(refusal, thing: "The stone")} You can only pass."
     </p>
   }
 }
@@ -110,17 +134,34 @@ view MoveOn(season: Season) {
   </div>
 }
 
-view WhatNext(is_clean: Bool) {
-  design = bench.game.design()
+// What they share
 
-  <div class="choices">
-    <button class.primary={not is_clean} on.click={bench.take_from_tray(design)}>
-      "Another {design.title}"
-    </button>
-    <button class.primary={is_clean} on.click={bench.take_from_tray(design.next())}>
-      "Next: {design.next().title}"<Icon name={icons.arrow_right}/>
-    </button>
-  </div>
+view Heading(children: view()) {
+  <hgroup>
+    <h2>{bench.game.design().title}</h2>
+    children()
+    <p class="flaw-count">"Exactly {bench.game.flaw_count().with_noun("flaw", "flaws")}"</p>
+  </hgroup>
+}
+
+// The counts and the advice, or the certificate for a cut. Only a season's stone has a `trade`.
+view Report(trade: Trade?) {
+  if bench.game.appraisal is some(appraisal) {
+    <Certificate appraisal={appraisal} trade={trade}/>
+    <p class="review">{review_of_cut(appraisal)}</p>
+  } else if bench.scene.plan is some(plan) {
+    <div class="wide-only"><Counts/></div>
+    <p class="advice" role="status">{advice_for_cut(bench.game, plan)}</p>
+  } else if bench.is_examining {
+    <Counts/>
+    <p class="advice" role="status">{advice(bench.game, bench.specks, bench.check)}</p>
+  }
+}
+
+view PlanButton() {
+  <button class.primary={bench.game.marks_left() == 0} on.click={bench.set_planning(true)}>
+    <Icon name={icons.slice}/>"Plan the cut"
+  </button>
 }
 
 view Counts() {

@@ -14,7 +14,7 @@ pub view Sawing() {
       <span>
         if bench.game.marks.is_empty() { "If it's clean" } else { "If your marks are right" }
       </span>
-      <strong>"{carats(weight)} · ${price_of(weight).with_commas()}"</strong>
+      <strong>"{carats(weight)} · {dollars(price_of(weight))}"</strong>
     } else {
       <span>"If your marks are right"</span>
       <strong class="danger">"No clean piece"</strong>

@@ -15,7 +15,7 @@ pub view Tray(on.close) {
 
   fn choose(design: Design) {
     refusal = bench.take_from_tray(design, typed: read_lot(@typed)) else return on.close()
-    @reason = reason_for(refusal, design)
+    @reason = why_not_given(refusal, design)
 
     // On a phone, the stone that was chosen may be a long way below the box.
     Window.focus("lot-number")
@@ -64,7 +64,7 @@ pub view Tray(on.close) {
   </dialog.Dialog>
 }
 
-fn reason_for(refusal: LotRefusal, design: Design) -> Text {
+fn why_not_given(refusal: LotRefusal, design: Design) -> Text {
   match refusal {
     :unreadable => "A lot number is a whole number from 1, such as 6 or 1,234."
     :kept_for_seasons => "Lots above {last_tray_lot.with_commas()} are kept for seasons."
@@ -125,7 +125,7 @@ view Stone(design: Design, on.choose) {
     <strong>{design.title}</strong>
     <small>
       {design.flaw_count.with_noun("flaw", "flaws")}
-      if @entry.price > 0 { " · ${@entry.price.with_commas()}" }
+      if @entry.price > 0 { " · {dollars(@entry.price)}" }
     </small>
     <span class="stars" role="img" aria-label="{@entry.stars} of 3 stars">
       for star in 1..=3 {
