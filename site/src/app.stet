@@ -1,7 +1,7 @@
 import icons { Icon }
 import widgets/dialog
 import widgets/toasts
-import ./bench
+import ./saves
 import ./views/help { Help }
 import ./views/panel { Panel }
 import ./views/stage { Stage }
@@ -10,11 +10,11 @@ import ./views/tray { Tray }
 // No handler saves anything except by the methods of the Ledger and the Season, whose claims keep
 // looks, cuts and money.
 claim never uses Storage.set except [
-  bench.play,
-  bench.trade,
-  bench.take_from_tray,
-  bench.turn_to_season,
-  bench.move_on,
+  saves.play,
+  saves.take_out,
+  saves.trade,
+  saves.move_on,
+  saves.note_trading,
 ]
 
 view Page() {
@@ -27,7 +27,7 @@ view Page() {
       <button class="ghost" aria-label="Tray" on.click={@is_tray_open = true}>
         <Icon name={icons.gem}/>
         "Tray"
-        <span class="star-count">"★ {bench.ledger.stars()}"</span>
+        <span class="star-count">"★ {saves.ledger.stars()}"</span>
       </button>
       <button class="ghost" aria-label="How to play" on.click={@is_help_open = true}>
         <Icon name={icons.circle_question_mark}/><span class="wide-only">"How to play"</span>

@@ -1,7 +1,5 @@
 // The stone on the bench, and what the player has done to it. The game is replayed from the ledger
 // or the season, so it shows every tab's moves.
-import json
-import storage
 import widgets/dialog
 import widgets/toasts
 import ./advice { doubt_about_cut }
@@ -9,9 +7,8 @@ import ./money { dollars, why_not_paid }
 import ./rules/compass { Compass }
 import ./rules/design { Design }
 import ./rules/evidence { Check, check_marks }
-import ./rules/history { Histories, LotRefusal }
+import ./rules/history { LotRefusal }
 import ./rules/images { exactly }
-import ./rules/ledger { Ledger }
 import ./rules/lot_number { Typed }
 import ./rules/notes { DealtStone, Move }
 import ./rules/plan { cut_at, expected_piece, tidied }
@@ -19,32 +16,20 @@ import ./rules/plane { Point, distance }
 import ./rules/saw { Cut }
 import ./rules/season { Season, Step, asking_price, check_fee }
 import ./rules/specks { SpeckId, specks_seen }
+import ./saves
 import ./scene { Plan, Scene }
 
 const first_cut = cut_at(20.0, 0.0)
 
-live slot = storage.slot("sapphire-ledger", Ledger())
-pub live ledger = @slot.value
-
-// The season has a record of its own, since a tab that still has the page from before there were
-// seasons would drop it from the ledger.
-live season_slot = storage.slot("sapphire-season", Season())
-pub live saved_season = @season_slot.value
-
-// So has each design's history, which a tab from before lots could be typed would drop. If it can't
-// be saved there's nothing to tell the player, since the ledger still has it.
-const history_key = "sapphire-history"
-live history_slot = storage.slot(history_key, Histories(), shows_notice: false)
-
 // Tabs may be on different designs, or on the season.
-var tray_design = @ledger.current
-var is_trading = @ledger.is_trading
+var tray_design = saves.ledger.current
+var is_trading = saves.ledger.is_trading
 
 // This is none while one of the tray's stones is on the bench.
-pub live season: Season? = if @is_trading { @saved_season } else { none }
+pub live season: Season? = if @is_trading { saves.season } else { none }
 
 live design = @season?.design() else @tray_design
-live notes = @season?.trade.notes else @ledger.entry(@design).notes
+live notes = @season?.trade.notes else saves.ledger.entry(@design).notes
 pub live lot = @notes.lot
 live dealt = DealtStone(@design, @lot)
 
@@ -115,62 +100,33 @@ pub live scene = Scene {
 }
 
 fn play(dealt: DealtStone, move: Move, shown: Int? = none) {
-  if @is_trading { return trade(dealt, :move(move), shown else 0) }
-  @slot.change(it => it.play(dealt, move))
-  file_histories()
+  if @is_trading { trade(dealt, :move(move), shown else 0) } else { saves.play(dealt, move) }
 }
 
 // A season charges no more for a step than the price that was shown for it.
 fn trade(dealt: DealtStone, step: Step, shown: Int) {
-  turn_to_season()
-  refusal = @season_slot.change(it => it.play(dealt, step, shown)) else return
+  refusal = saves.trade(dealt, step, shown) else return
   toasts.show(why_not_paid(refusal), kind: :warning)
 }
 
-// The slot may not have heard of another tab's cuts, and goes on showing what it failed to save.
-fn filed_histories() -> Histories {
-  text = Storage.get(:local, history_key) else return Histories()
-  json.try_decode<Histories>(text) else Histories()
-}
-
-// What's filed must never be ahead of the ledger that's saved. If there's no room for it now, the
-// next move tries again.
-fn file_histories() {
-  histories = @ledger.unfiled else return
-  if @slot.has_failed { return }
-  @history_slot.set(histories)
-  if not @history_slot.has_failed { @slot.change(it => it.note_filed(histories)) }
-}
-
 pub fn take_from_tray(design: Design, typed: Typed = :blank) -> ignorable LotRefusal? {
-  filed = filed_histories()
-  @slot.change(it => {
-    if it.take_out(design, typed, filed) is some(refusal) { fail refusal }
-  }) catch refusal {
-    return refusal
-  }
-
-  file_histories()
+  if saves.take_out(design, typed) is some(refusal) { return refusal }
   @tray_design = design
   @is_trading = false
   set_planning(false)
   none
 }
 
-fn turn_to_season() {
-  if not @ledger.is_trading { @slot.change(it => it.turn_to_season()) }
-  @is_trading = true
-}
-
+// Puts the season's stone on the bench.
 pub fn take_up_season() {
-  turn_to_season()
+  saves.note_trading()
+  @is_trading = true
   set_planning(false)
 }
 
 // Goes on to the season's next stone, or to the next season.
 pub fn move_on() {
-  (shown, number) = (@saved_season.design(), @saved_season.lot())
-  @season_slot.change(it => it.move_on(shown, number))
+  saves.move_on()
   take_up_season()
 }
 
@@ -178,7 +134,7 @@ pub fn move_on() {
 // tab from before lots could be typed may bring out one that has been cut already.
 task pass_over_spoiled_lot {
   run while not @is_trading
-    and @ledger.history(@design, @history_slot.value).has_cut(@notes, @lot)
+    and saves.history_as_heard(@design).has_cut(@notes, @lot)
     and not @game.is_cut()
 
   take_from_tray(@design)

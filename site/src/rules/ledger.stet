@@ -206,7 +206,7 @@ pub fn Ledger.note_filed(edit self, filed: Histories) {
 }
 
 // This is all that a season writes here.
-pub fn Ledger.turn_to_season(edit self) {
+pub fn Ledger.note_trading(edit self) {
   claim every design: Design { identical(@entry(design), old @entry(design)) }
 
   @is_trading = true

@@ -7,6 +7,7 @@ import ../money { dollars, why_not_paid }
 import ../review { review_of_cut, review_of_pass }
 import ../rules/design { Design }
 import ../rules/season { Season, Trade, check_fee }
+import ../saves
 import ./certificate { Certificate, Passed }
 import ./help { Steps }
 import ./looks { Looks }
@@ -35,7 +36,7 @@ view TrayBottom() {
   } else if bench.is_planning {
     <Sawing/>
   } else {
-    if bench.game.looks.is_empty() and bench.ledger.stars() == 0 { <Steps/> }
+    if bench.game.looks.is_empty() and saves.ledger.stars() == 0 { <Steps/> }
     <div class="choices"><PlanButton/></div>
     <Looks/>
   }

@@ -8,6 +8,7 @@ import ../rules/design { Design }
 import ../rules/history { LotRefusal }
 import ../rules/lot_number { last_tray_lot, read_lot }
 import ../rules/season { Season, opening_purse }
+import ../saves
 
 pub view Tray(on.close) {
   var typed = ""
@@ -32,7 +33,7 @@ pub view Tray(on.close) {
         <Icon name={icons.x}/>
       </button>
     </header>
-    <Offer season={bench.saved_season} on.choose={on.close()}/>
+    <Offer season={saves.season} on.choose={on.close()}/>
     <div id="lot-box" class="lot-box">
       <label>
         "Lot number"
@@ -114,7 +115,7 @@ view Offer(season: Season, on.choose) {
 }
 
 view Stone(design: Design, on.choose) {
-  live entry = bench.ledger.entry(design)
+  live entry = saves.ledger.entry(design)
 
   <button
     class="plain stone"
