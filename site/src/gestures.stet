@@ -1,5 +1,7 @@
 // What the pointer does on the canvas.
 import ./bench
+import ./moves
+import ./pointing
 import ./rules/aim { snap, target_near }
 import ./rules/plan { chord_of, rest_against, tidied }
 import ./rules/plane { Point, distance, point }
@@ -58,7 +60,7 @@ pub fn press(event: PointerEvent) {
   }
 
   @drag = Drag { pointer: event.id, start: place, held }
-  bench.aim_at(none)
+  pointing.aim_at(none)
 }
 
 // A press that's away from the cut begins a new one, which turns about that point.
@@ -78,9 +80,9 @@ fn take_mark(place: Point, reach: F64) -> Held? {
   marks = bench.game.marks
   match target_near(place, marks, bench.specks, reach) {
     some(:mark(index)) => return :mark(index, marks[index])
-    some(:speck(speck)) => bench.toggle_trace(speck)
+    some(:speck(speck)) => moves.toggle_trace(speck)
     none => {
-      if bench.game.stone().holds(place) and bench.add_mark(snap(place, bench.specks, reach)) {
+      if bench.game.stone().holds(place) and moves.add_mark(snap(place, bench.specks, reach)) {
         return :new_mark(bench.game.marks.size - 1)
       }
     }
@@ -98,7 +100,7 @@ pub fn move(event: PointerEvent) {
   if not ongoing.has_moved and distance(place, ongoing.start) < reach / 3.0 { return }
   @drag = Drag { ..ongoing, has_moved: true }
   match ongoing.held {
-    :new_mark(index) | :mark(index, _) => bench.move_mark(index, snap(place, bench.specks, reach))
+    :new_mark(index) | :mark(index, _) => moves.move_mark(index, snap(place, bench.specks, reach))
     :whole_cut(home) => {
       lay_cut(Cut { ..home, offset: home.offset + (place - ongoing.start).dot(home.normal) }, reach)
     }
@@ -107,7 +109,7 @@ pub fn move(event: PointerEvent) {
 }
 
 fn lay_cut(cut: Cut, reach: F64) {
-  bench.set_cut(rest_against(bench.game.marks, tidied(cut), reach * 0.75))
+  moves.set_cut(rest_against(bench.game.marks, tidied(cut), reach * 0.75))
 }
 
 fn hover(place: Point, reach: F64) {
@@ -118,9 +120,9 @@ fn hover(place: Point, reach: F64) {
 
   target = target_near(place, bench.game.marks, bench.specks, reach)
   @can_grab = target is some(:mark(_))
-  bench.single_out(if target is some(:speck(speck)) { speck } else { none })
+  pointing.single_out(if target is some(:speck(speck)) { speck } else { none })
   would_mark = target is none and bench.game.marks_left() > 0 and bench.game.stone().holds(place)
-  bench.aim_at(if would_mark { snap(place, bench.specks, reach) } else { none })
+  pointing.aim_at(if would_mark { snap(place, bench.specks, reach) } else { none })
 }
 
 // A mark is lifted by a click, or by being dragged off the stone.
@@ -128,8 +130,8 @@ pub fn release(event: PointerEvent) {
   ended = end_drag(event) else return
   is_off_stone = not bench.game.stone().holds(place_of(event))
   match ended.held {
-    :new_mark(index) => if is_off_stone { bench.remove_mark(index) }
-    :mark(index, _) => if is_off_stone or not ended.has_moved { bench.remove_mark(index) }
+    :new_mark(index) => if is_off_stone { moves.remove_mark(index) }
+    :mark(index, _) => if is_off_stone or not ended.has_moved { moves.remove_mark(index) }
     :whole_cut(_) | :end_of_cut(_, _) => {}
   }
 }
@@ -137,9 +139,9 @@ pub fn release(event: PointerEvent) {
 pub fn cancel(event: PointerEvent) {
   ended = end_drag(event) else return
   match ended.held {
-    :new_mark(index) => bench.remove_mark(index)
-    :mark(index, home) => bench.move_mark(index, home)
-    :whole_cut(home) | :end_of_cut(home, _) => bench.set_cut(home)
+    :new_mark(index) => moves.remove_mark(index)
+    :mark(index, home) => moves.move_mark(index, home)
+    :whole_cut(home) | :end_of_cut(home, _) => moves.set_cut(home)
   }
 }
 
@@ -148,6 +150,6 @@ fn end_drag(event: PointerEvent) -> Drag? {
 }
 
 pub fn leave() {
-  bench.single_out(none)
-  bench.aim_at(none)
+  pointing.single_out(none)
+  pointing.aim_at(none)
 }

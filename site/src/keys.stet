@@ -1,5 +1,7 @@
 // Marking flaws from the keyboard. The loupes, the specks and the saw have ordinary controls.
 import ./bench
+import ./moves
+import ./pointing
 import ./rules/aim { mark_near, snap }
 import ./rules/plane { Point, point }
 
@@ -36,15 +38,15 @@ fn move_cursor(shift: Point) {
   stone = bench.game.stone()
   if not stone.holds(@cursor) { @cursor = point(0.0, 0.0) }
   if stone.holds(@cursor + shift) { @cursor += shift }
-  bench.aim_at(snap(@cursor, bench.specks, reach))
+  pointing.aim_at(snap(@cursor, bench.specks, reach))
 }
 
 // If the aim isn't showing, the first press only shows it.
 fn toggle_mark() {
-  aim = bench.aim else return move_cursor(point(0.0, 0.0))
+  aim = pointing.aim else return move_cursor(point(0.0, 0.0))
   if mark_near(aim, bench.game.marks, reach) is some(index) {
-    bench.remove_mark(index)
+    moves.remove_mark(index)
   } else {
-    _ = bench.add_mark(aim)
+    _ = moves.add_mark(aim)
   }
 }

@@ -1,5 +1,7 @@
 // What each loupe has shown: the stone seen edge on, with its specks.
 import ../bench
+import ../moves
+import ../pointing
 import ../rules/compass { Compass }
 import ../rules/outline { Facet }
 import ../rules/specks { Speck }
@@ -25,7 +27,7 @@ view Look(view: Compass) {
         <button
           class="small ghost"
           aria-label="{@verb} all from the {view.label}"
-          on.click={bench.trace_view(view, not @is_all_traced)}
+          on.click={moves.trace_view(view, not @is_all_traced)}
         >
           "{@verb} all"
         </button>
@@ -103,18 +105,18 @@ view SpeckButton(speck: Speck, row: Int) {
   <button
     class="plain speck"
     class.explained={speck.is_explained()}
-    class.singled-out={bench.singled_out == speck.id}
+    class.singled-out={pointing.singled_out == speck.id}
     aria-label="Speck {speck.id.view.letters} {speck.id.number}"
     aria-pressed={speck.is_traced}
     data-allow-double-press={if @allows_double_press { "" } else { none }}
     style.left="{across(speck.line.offset)}%"
     style.--row={row}
-    on.pointerenter={bench.single_out(speck.id)}
-    on.pointerleave={bench.single_out(none)}
-    on.focus={bench.single_out(speck.id)}
-    on.blur={bench.single_out(none)}
+    on.pointerenter={pointing.single_out(speck.id)}
+    on.pointerleave={pointing.single_out(none)}
+    on.focus={pointing.single_out(speck.id)}
+    on.blur={pointing.single_out(none)}
     on.click={
-      bench.toggle_trace(speck.id)
+      moves.toggle_trace(speck.id)
       note_speck_press()
     }
   ></button>

@@ -4,6 +4,7 @@ import icons { Icon }
 import ../advice { advice, advice_for_cut, findings }
 import ../bench
 import ../money { dollars, why_not_paid }
+import ../moves
 import ../review { review_of_cut, review_of_pass }
 import ../rules/design { Design }
 import ../rules/season { Season, Trade, check_fee }
@@ -93,13 +94,13 @@ view SeasonBottom(season: Season) {
 }
 
 view CheckButton(trade: Trade) {
-  <button disabled={not trade.can_check()} on.click={bench.buy_check()}>
+  <button disabled={not trade.can_check()} on.click={moves.buy_check()}>
     if trade.is_checked { "Checked" } else { "Check, {dollars(check_fee)}" }
   </button>
 }
 
 view PassButton() {
-  <button on.click={bench.pass_stone()}>"Pass"</button>
+  <button on.click={moves.pass_stone()}>"Pass"</button>
 }
 
 view Findings(trade: Trade) {

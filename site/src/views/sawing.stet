@@ -2,6 +2,7 @@
 import icons { Icon }
 import ../bench
 import ../money { dollars, gain_or_loss }
+import ../moves
 import ../rules/appraisal { carats, price_of, weight_of }
 import ../rules/plan { cut_at, degrees_of, farthest_offset }
 
@@ -36,7 +37,7 @@ pub view Sawing() {
       step="0.5"
       autofocus
       value={@degrees}
-      on.input={bench.set_cut(cut_at(value, bench.cut.offset))}
+      on.input={moves.set_cut(cut_at(value, bench.cut.offset))}
     />
   </label>
   <label>
@@ -48,7 +49,7 @@ pub view Sawing() {
       max={farthest_offset}
       step="0.25"
       value={bench.cut.offset}
-      on.input={bench.set_cut(cut_at(degrees_of(bench.cut), value))}
+      on.input={moves.set_cut(cut_at(degrees_of(bench.cut), value))}
     />
   </label>
   <div class="choices">
@@ -58,7 +59,7 @@ pub view Sawing() {
     <button
       class="primary"
       disabled={not bench.game.is_split_by(bench.cut) or bench.shortfall is not none}
-      on.click={bench.make_cut()}
+      on.click={moves.make_cut()}
     >
       if bench.asking is some(asking) {
         "Buy and cut, {dollars(asking)}"

@@ -4,6 +4,8 @@ import ../bench
 import ../gestures
 import ../keys
 import ../money { dollars }
+import ../moves
+import ../pointing
 import ../paint/motion { Motion }
 import ../paint/picture { paint }
 import ../rules/compass { Compass }
@@ -81,7 +83,7 @@ view Canvas() {
     tabindex="0"
     aria-label="The stone"
     aria-description="The arrow keys aim, and Enter places or lifts a mark."
-    class.over-speck={bench.singled_out is not none}
+    class.over-speck={pointing.singled_out is not none}
     class.finished={bench.game.is_over()}
     class.can-grab={gestures.can_grab}
     on.mount={
@@ -89,7 +91,7 @@ view Canvas() {
       watch_clicks(element)
     }
     on.keydown={keys.press(event)}
-    on.blur={bench.aim_at(none)}
+    on.blur={pointing.aim_at(none)}
     on.pointerdown={gestures.press(event)}
     on.pointermove={gestures.move(event)}
     on.pointerup={gestures.release(event)}
@@ -137,11 +139,11 @@ view Loupe(view: Compass) {
     style.--x={view.x}
     style.--y={view.y}
     style.--slant={view.x.abs() + view.y.abs()}
-    on.pointerenter={bench.consider(view)}
-    on.pointerleave={bench.consider(none)}
-    on.focus={bench.consider(view)}
-    on.blur={bench.consider(none)}
-    on.click={if event.click_count < 2 { bench.look(view) }}
+    on.pointerenter={pointing.consider(view)}
+    on.pointerleave={pointing.consider(none)}
+    on.focus={pointing.consider(view)}
+    on.blur={pointing.consider(none)}
+    on.click={if event.click_count < 2 { moves.look(view) }}
   >
     <span>{view.letters}</span>
     if @price is some(price) { <span class="fee">{price}</span> }
