@@ -1,6 +1,9 @@
-// The page as a whole: its first screen, its motion, its help, and its fit on a phone.
+// The page as a whole: its first stone, its motion, its help, and its fit on a phone.
 import test_tabs { css, open_tab, wait }
-import ./player { click_at, color_at, cut, first_puzzle, is_drawn_on, open_at_saw, open_workshop }
+import ./player {
+  certificate, click_at, color_at, cut, first_puzzle, is_drawn_on, on_bench, open_at_saw,
+  open_workshop, takings,
+}
 import ./rules/plane { point }
 
 with test_tabs
@@ -15,6 +18,20 @@ test "the first stone states its flaws, and shows no specks until a loupe is cho
   expect tab.attribute("Look from the east", "aria-pressed") == "true"
   expect tab.attribute("Look from the north-east", "aria-pressed") == "false"
   expect tab.texts(css(".tally")) == ["5 specks"] and tab.count(css(".speck")) == 5
+}
+
+test "the first Lozenge plays as README.md shows" {
+  set_time_limit(120s)
+  tab = open_workshop()
+  expect on_bench(tab) == "Lozenge Lot 1"
+  tab.click(css(".loupe", text: "E"))
+  expect tab.texts(css(".tally")) == ["5 specks"]
+  tab.click(css("button", text: "Trace all"))
+  click_at(tab, point(-36.0, -4.0))
+  expect tab.texts(css(".tally")) == ["5 of 5 explained"]
+  cut(tab, "0", "-34")
+  expect certificate(tab)[..5] == ["A master's cut", "$24,553", "5.54 ct", "5.57 ct", "99%"]
+  expect takings(tab) == ["★ 3", "$24,553"]
 }
 
 test "with motion, a line travels to its flaw, and the saw crosses before the pieces part" {

@@ -1,5 +1,5 @@
-// The player's moves on one stone, which is the same for the tray's stones and a season's. Moves
-// are written down as notes, and notes are replayed on the stone to make a Game.
+// The player's moves on one stone, whether it's the tray's or a season's. Moves are written down as
+// notes, and notes are replayed on the stone to make a Game.
 import json { Json }
 import ./compass { Compass }
 import ./dealer { deal }
